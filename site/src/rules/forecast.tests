@@ -1,0 +1,52 @@
+// A month of 1,000 requests an hour, so 99.9% allows 720 failures.
+fn month_with(failures: [(Int, Size)]) -> Account {
+  var account = Account()
+  for hour in 0..720 {
+    count = failures.filter(it => it.0 == hour).sum(it => it.1)
+    account.record(Tally { requests: 1000, failures: count })
+  }
+
+  account
+}
+
+test "a freeze ends in the hour that enough old failures have aged out" {
+  // Losing hour 10 leaves 800, which is still too many. Losing hour 99 leaves 500.
+  account = month_with([(10, 100), (99, 300), (500, 500)])
+  forecast = at_rate(account, :t99_9, Tally {})
+  expect forecast.turns_in == 100
+  expect [0, 10, 11, 99, 100].map(ahead => forecast.months[ahead].failures)
+    == [900, 900, 800, 800, 500]
+}
+
+test "new failures put the end of a freeze back, or prevent it" {
+  account = month_with([(99, 300), (500, 700)])
+  expect at_rate(account, :t99_9, Tally {}).turns_in == 100
+  expect at_rate(account, :t99_9, Tally { requests: 2000, failures: 1 }).turns_in == 501
+  expect at_rate(account, :t99_9, Tally { requests: 1000, failures: 2 }).turns_in is none
+}
+
+test "a team that isn't frozen is told when its allowance will run out" {
+  account = month_with([(700, 600)])
+  expect at_rate(account, :t99_9, Tally { requests: 1000, failures: 40 }).turns_in == 4
+  expect at_rate(account, :t99_9, Tally {}).turns_in is none
+}
+
+test "the coming hours repeat last week's traffic, and small rates aren't rounded away" {
+  var account = Account()
+  for hour in 0..200 { account.record(Tally { requests: hour }) }
+  hours = expected_hours(account, Tally { requests: 1000, failures: 1 })
+  expect [0, 1, 167, 168].map(ahead => hours[ahead].requests) == [32, 33, 199, 32]
+  expect hours.sum(hour => hour.failures) == hours.sum(hour => hour.requests) / 1000
+}
+
+test "the usual day is the middle one of the last seven" {
+  days = [(23, 900), (24, 1), (25, 2), (26, 500), (27, 4), (28, 3), (29, 5), (22, 1000)]
+  account = month_with(days.map(((day, count)) => (day * 24, Size(count))))
+  expect usual_day(account) == Tally { requests: 24_000, failures: 4 }
+}
+
+test "a service with no traffic has a forecast too" {
+  var account = Account()
+  for _ in 0..168 { account.record(Tally {}) }
+  expect at_rate(account, :t99_99, usual_day(account)).turns_in is none
+}
