@@ -1,0 +1,137 @@
+// The people behind a service: what they're building, and what's wrong with it. They can release
+// only by asking the books, and a release that's refused has no effect.
+import ../rules/books { Books }
+import ../rules/services { Service }
+import ./calendar
+import ./roadmap { Feature }
+
+pub const hours_per_feature = 54
+pub const hours_per_hardening = 72
+pub const most_waiting = 3
+
+// These are in failures per million requests.
+const first_everyday_rate = 260
+const best_everyday_rate = 40
+pub const outage_rate = 150_000
+pub const outage_hours = 4
+
+const hardening_jobs: List<Text> = [
+  "Retry timeouts", "Plug a memory leak", "Add spare capacity", "Tune slow queries",
+  "Remove dead code", "Test the failover",
+]
+
+// `feature` is the release that caused it. An outage has none, and can't be rolled back.
+pub data Fault { feature: Feature?, per_million: Int, began: Int, fixed_at: Int }
+
+pub type Crew {
+  seed: Int,
+  service: Service,
+  pub readonly faults: List<Fault> = [],
+  // The features that are built and not yet released, oldest first.
+  pub readonly waiting: List<Feature> = [],
+  everyday_rate: Int = first_everyday_rate,
+  features_built: Int = 0,
+  feature_hours: Int = 0,
+  hardening_hours: Int = 0,
+}
+
+pub fn Crew.new(seed: Int, service: Service) -> Crew { Crew { seed, service } }
+
+// The failures per million requests that the service has now.
+pub fn Crew.failure_rate(self) -> Int { @everyday_rate + @faults.sum(fault => fault.per_million) }
+
+pub fn Crew.feature_in_progress(self) -> Feature {
+  roadmap.feature(@seed, @service, @features_built)
+}
+
+pub fn Crew.percent_built(self) -> Int { @feature_hours * 100 / hours_per_feature }
+
+pub fn Crew.has_outage(self) -> Bool { @faults.any(fault => fault.feature is none) }
+
+// An hour's work. A fault stops everything else. A frozen team hardens its service, and has half
+// of its time left for features.
+pub fn Crew.work(edit self, edit books: Books) {
+  @release_fixes(edit books)
+  if not @faults.is_empty() { return }
+
+  now = books.now()
+  is_frozen = books.team(@service).is_frozen()
+  if is_frozen { @harden(edit books) }
+  if not is_frozen or now % 2 == 0 { @build() }
+  if is_release_slot(@service, now) { _ = @release_feature(edit books) }
+}
+
+// Each team has an hour of its own on weekdays, from 10:00 to 15:00.
+fn is_release_slot(service: Service, hour: Int) -> Bool {
+  not calendar.is_weekend(hour) and hour % 24 == 10 + Int(service)
+}
+
+fn Crew.release_fixes(edit self, edit books: Books) {
+  while @faults.find_where(fault => fault.fixed_at <= books.now()) is some(position) {
+    title = @faults[position].feature?.title else "Outage"
+    if not books.release(@service, :fix, title) { return }
+    _ = @faults.remove(position)
+  }
+}
+
+fn Crew.harden(edit self, edit books: Books) {
+  @hardening_hours += 1
+  if @hardening_hours < hours_per_hardening { return }
+
+  number = books.team(@service).count_of(:hardening) + Int(@service)
+  if books.release(@service, :hardening, hardening_jobs[number % hardening_jobs.size]) {
+    @hardening_hours = 0
+    @everyday_rate = max(@everyday_rate * 80 / 100, best_everyday_rate)
+  }
+}
+
+fn Crew.build(edit self) {
+  if @waiting.size >= most_waiting { return }
+
+  @feature_hours += 1
+  if @feature_hours == hours_per_feature {
+    @waiting.push(@feature_in_progress())
+    @features_built += 1
+    @feature_hours = 0
+  }
+}
+
+// Releases the feature that has waited longest. Returns false if there's none, or if it's refused.
+pub fn Crew.release_feature(edit self, edit books: Books) -> Bool {
+  // A frozen team's service doesn't get the feature behind the books' back.
+  claim if (old books).team(old @service).is_frozen() { not result and identical(self, old self) }
+
+  if @waiting.is_empty() or not books.release(@service, :feature, @waiting[0].title) {
+    return false
+  }
+
+  feature = @waiting.remove(0)
+  @everyday_rate = max(@everyday_rate + feature.wear, best_everyday_rate)
+  if feature.flaw is some(flaw) {
+    @break_down(feature, flaw.per_million, books.now(), flaw.hours_to_fix)
+  }
+
+  true
+}
+
+// Withdraws the newest faulty feature for good. Returns false if there's none.
+pub fn Crew.roll_back(edit self, edit books: Books) -> Bool {
+  position = @faults.find_last_where(fault => fault.feature is not none) else return false
+  feature = copy @faults[position].feature else return false
+  if not books.release(@service, :rollback, feature.title) { return false }
+
+  _ = @faults.remove(position)
+  true
+}
+
+// Returns false if the service is already having one.
+pub fn Crew.start_outage(edit self, now: Int) -> Bool {
+  if @has_outage() { return false }
+
+  @break_down(none, outage_rate, now, outage_hours)
+  true
+}
+
+fn Crew.break_down(edit self, take feature: Feature?, per_million: Int, now: Int, hours: Int) {
+  @faults.push(Fault { feature, per_million, began: now, fixed_at: now + hours })
+}

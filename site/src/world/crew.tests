@@ -1,0 +1,60 @@
+import ../rules/allowance { Target }
+import ../rules/crossing { Health, cross }
+
+// Passes some hours in which every service fails this many requests in a million.
+fn work_for(edit crew: Crew, edit books: Books, hours: Int, failure_rate: Int = 0) {
+  for _ in 0..hours {
+    books.record([cross(:sign_in, 1000, List.filled(6, Health { failure_rate }))])
+    crew.work(edit books)
+  }
+}
+
+fn new_books() -> Books { Books(List.filled(6, Target.t99_9)) }
+
+fn seed_where(is_first_faulty: Bool) -> Int {
+  seeds = List.filled_by(100, seed => Int(seed))
+  seeds.first_where(
+    seed => (roadmap.feature(seed, :gateway, 0).flaw is not none) == is_first_faulty
+  ) else panic("no such seed")
+}
+
+test "a built feature waits for its team's next weekday slot" {
+  var crew = Crew(seed_where(false), :gateway), books = new_books()
+  work_for(edit crew, edit books, 57)
+  expect crew.waiting.map(it => it.title) == ["Faster app start"]
+  work_for(edit crew, edit books, 1)
+  expect crew.waiting.is_empty() and books.team(:gateway).count_of(:feature) == 1
+
+  // The second is built at noon on Friday, just too late, so it waits for Monday.
+  work_for(edit crew, edit books, 130)
+  expect books.team(:gateway).releases.map(it => it.hour) == [58, 178]
+}
+
+test "a frozen team holds its features and hardens its service" {
+  var crew = Crew(1, :gateway), books = new_books()
+  work_for(edit crew, edit books, 500, failure_rate: 5000)
+  expect crew.waiting.size == most_waiting and not crew.release_feature(edit books)
+  expect books.team(:gateway).releases.map(it => it.kind) == List.filled(6, :hardening)
+  expect crew.failure_rate() == 67
+}
+
+test "a faulty feature fails requests until its fix is released, even in a freeze" {
+  var crew = Crew(seed_where(true), :gateway), books = new_books()
+  flaw = crew.feature_in_progress().flaw else panic("it's faulty")
+  work_for(edit crew, edit books, 58)
+  work_for(edit crew, edit books, flaw.hours_to_fix - 1, failure_rate: 500_000)
+  expect crew.failure_rate() > flaw.per_million and books.team(:gateway).is_frozen()
+
+  work_for(edit crew, edit books, 1)
+  expect crew.failure_rate() < 400
+  expect books.team(:gateway).releases.map(it => it.kind) == [:feature, :fix]
+}
+
+test "a rollback ends a faulty feature at once, but not an outage" {
+  var crew = Crew(seed_where(true), :gateway), books = new_books()
+  work_for(edit crew, edit books, 58)
+  expect crew.start_outage(58) and not crew.start_outage(58)
+  expect crew.roll_back(edit books) and not crew.roll_back(edit books)
+  expect crew.faults.map(it => it.per_million) == [outage_rate]
+  expect books.team(:gateway).count_of(:rollback) == 1
+}
