@@ -6,10 +6,10 @@ pub data Tally { requests: Size = 0, failures: Size = 0 } where failures <= requ
 
 // The share of requests that has to succeed. They're listed from the loosest to the strictest.
 pub table Target | label: Str | failures_per_10k: Int {
-  t99            | "99%"      | 100
   t99_5          | "99.5%"    | 50
   t99_7          | "99.7%"    | 30
   t99_8          | "99.8%"    | 20
+  t99_85         | "99.85%"   | 15
   t99_9          | "99.9%"    | 10
   t99_95         | "99.95%"   | 5
   t99_99         | "99.99%"   | 1

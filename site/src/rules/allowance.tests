@@ -19,6 +19,6 @@ test "each target allows what its label says" {
 
 test "the burn rate compares the failed share with the allowed share" {
   expect Tally { requests: 4000, failures: 10 }.burn_rate(:t99_9) == 2.5
-  expect Tally { requests: 4000, failures: 10 }.burn_rate(:t99) == 0.25
-  expect Tally {}.burn_rate(:t99) == 0.0
+  expect Tally { requests: 4000, failures: 10 }.burn_rate(:t99_5) == 0.5
+  expect Tally {}.burn_rate(:t99_5) == 0.0
 }

@@ -4,9 +4,9 @@ import random
 import ../rules/services { Service }
 
 pub table Risk | label: Str  | fault_percent: Int {
-  low          | "Low risk"  | 4
-  medium       | "Some risk" | 12
-  high         | "High risk" | 30
+  low          | "Low risk"  | 3
+  medium       | "Some risk" | 8
+  high         | "High risk" | 20
 }
 
 // What a faulty feature does, and how long its team needs to put it right.
@@ -31,7 +31,7 @@ pub fn feature(seed: Int, service: Service, number: Int) -> Feature {
   var dice = random.stream(seed, (Int(service) + 1) * 1_000_000 + number)
   risk = Risk.all[dice.below(Risk.all.size)]
   wear = dice.between(-20, 50)
-  flaw = Flaw { per_million: dice.between(6_000, 45_000), hours_to_fix: dice.between(4, 12) }
+  flaw = Flaw { per_million: dice.between(10_000, 55_000), hours_to_fix: dice.between(4, 12) }
   is_faulty = dice.below(100) < risk.fault_percent
   Feature { title: title(service, number), risk, wear, flaw: if is_faulty { flaw } else { none } }
 }

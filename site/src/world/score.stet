@@ -1,0 +1,28 @@
+// What the quarter has gained and cost so far.
+import ../rules/books { Books }
+import ../rules/team { Kind, Team }
+import ./calendar { quarter_start }
+
+// A feature that was rolled back isn't shipped. Each failed journey disappoints one customer.
+pub data Score { shipped: Int, disappointed: Int, hours_frozen: Int }
+
+pub fn of_team(team: Team) -> Score {
+  Score {
+    shipped: released(team, :feature) - released(team, :rollback),
+    disappointed: team.account.between(quarter_start, team.account.hours.size).failures,
+    hours_frozen: team.was_frozen[quarter_start..].count(was_frozen => was_frozen),
+  }
+}
+
+pub fn of_bank(books: Books) -> Score {
+  scores = books.teams.map(of_team)
+  Score {
+    shipped: scores.sum(score => score.shipped),
+    disappointed: scores.sum(score => score.disappointed),
+    hours_frozen: scores.sum(score => score.hours_frozen),
+  }
+}
+
+fn released(team: Team, kind: Kind) -> Int {
+  team.releases.count(release => release.kind == kind and release.hour >= quarter_start)
+}
