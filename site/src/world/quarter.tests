@@ -1,0 +1,56 @@
+import ./score
+
+fn pass(edit quarter: Quarter, hours: Int) {
+  for _ in 0..hours { quarter.advance() }
+}
+
+data Step { service: Service, order: Order, hours_after: u8 }
+
+test "a quarter's diary plays it again exactly" (seed: u8, steps: [Step; 4]) {
+  set_time_limit(120s)
+  var quarter = Quarter(seed)
+  for step in steps {
+    _ = quarter.obey(step.service, step.order)
+    pass(edit quarter, step.hours_after % 40)
+  }
+
+  expect replay(json.decode<Diary>(json.encode(quarter.diary))) == quarter
+}
+
+test "a lead who only causes outages ends up level with the opening targets" {
+  var quarter = Quarter(30)
+  pass(edit quarter, 100)
+  expect quarter.obey(:cards, :cause_outage)
+  pass(edit quarter, 400)
+  expect quarter.rivals[0].bank == quarter.bank
+}
+
+test "every rival meets the same customers, and none follows the lead's targets" {
+  var quarter = Quarter(30)
+  expect quarter.obey(:cards, :set_target(:t99_99))
+  pass(edit quarter, 300)
+
+  arrivals = quarter.bank.books.customers.hours.map(hour => hour.requests)
+  for rival in quarter.rivals {
+    expect rival.bank.books.customers.hours.map(hour => hour.requests) == arrivals
+    expect rival.bank.books.team(:cards).target == (rival.target else :t99_8)
+  }
+}
+
+test "over a quarter, a much stricter target ships less and disappoints fewer" {
+  for seed in 1..=5 {
+    quarter = replay(Diary { seed, now: quarter_end })
+    [loose, middling, strict] =
+      [1, 5, 7].map(i => score.of_bank(quarter.rivals[i].bank.books)) else panic("three")
+    expect loose.shipped > middling.shipped > strict.shipped
+    expect loose.disappointed > middling.disappointed > strict.disappointed
+  }
+}
+
+test "nothing happens after the quarter's end" {
+  var quarter = replay(Diary { seed: 30, now: quarter_end })
+  before = copy quarter
+  quarter.advance()
+  expect not quarter.obey(:cards, :cause_outage)
+  expect quarter == before and quarter.bank.books.now() == quarter_end
+}
