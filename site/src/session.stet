@@ -1,0 +1,43 @@
+// The quarter that's on the screen, and the clock that moves it.
+import ./world/quarter { Quarter }
+
+// This seed's quarter opens with one team frozen, so there's something to look into at once.
+const first_seed = 30
+
+pub table Speed | label: Str | hours_a_second: Int {
+  slow          | "Slow"     | 2
+  steady        | "Steady"   | 6
+  fast          | "Fast"     | 24
+}
+
+pub var quarter = Quarter(first_seed)
+pub var is_playing = false
+pub var speed = Speed.steady
+
+pub live now = @quarter.now()
+pub live has_ended = @quarter.has_ended()
+
+pub fn toggle_playing() { @is_playing = not @is_playing and not @quarter.has_ended() }
+
+pub fn set_speed(chosen: Speed) { @speed = chosen }
+
+pub fn pass(hours: Int) {
+  for _ in 0..hours { @quarter.advance() }
+  if @quarter.has_ended() { @is_playing = false }
+}
+
+task run_clock {
+  run while @is_playing
+
+  var last_frame = await Window.next_frame(), hours_due = 0.0
+  loop {
+    frame = await Window.next_frame()
+
+    // A hidden tab gets no frames, so a long gap counts as a short one.
+    hours_due += min(frame - last_frame, 250.0) / 1000.0 * F64(@speed.hours_a_second)
+    last_frame = frame
+    hours = hours_due.floor().to_int_clamped(0, 24)
+    hours_due -= F64(hours)
+    if hours > 0 { pass(hours) }
+  }
+}
