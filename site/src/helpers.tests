@@ -1,5 +1,8 @@
 // What the page tests share.
 import test_tabs { BrowserTab, css, open_tab }
+import ./rules/services { Service }
+import ./world/calendar
+import ./world/quarter { Diary, Quarter }
 
 // The page draws on every frame, so tests run it at a low frame rate.
 pub fn open_console() -> BrowserTab {
@@ -9,3 +12,17 @@ pub fn open_console() -> BrowserTab {
 }
 
 pub fn text_of(tab: BrowserTab, selector: Str) -> Text { tab.texts(css(selector)).join(" | ") }
+
+// The first visit's quarter after some hours, for a test to work its own answers out from.
+pub fn quarter_after(hours: Int) -> Quarter {
+  quarter.replay(Diary { seed: 30, now: calendar.quarter_start + hours })
+}
+
+// A plain sum of a team's latest hours, as (requests, failures).
+pub fn latest(played: Quarter, service: Service, count: Int) -> (Int, Int) {
+  hours = played.bank.books.team(service).account.hours
+  (
+    hours[hours.size - count..].sum(it => it.requests),
+    hours[hours.size - count..].sum(it => it.failures),
+  )
+}

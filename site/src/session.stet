@@ -1,4 +1,5 @@
 // The quarter that's on the screen, and the clock that moves it.
+import ./rules/services { Service }
 import ./world/quarter { Quarter }
 
 // This seed's quarter opens with one team frozen, so there's something to look into at once.
@@ -13,6 +14,7 @@ pub table Speed | label: Str | hours_a_second: Int {
 pub var quarter = Quarter(first_seed)
 pub var is_playing = false
 pub var speed = Speed.steady
+pub var selected = Service.gateway
 
 pub live now = @quarter.now()
 pub live has_ended = @quarter.has_ended()
@@ -20,6 +22,8 @@ pub live has_ended = @quarter.has_ended()
 pub fn toggle_playing() { @is_playing = not @is_playing and not @quarter.has_ended() }
 
 pub fn set_speed(chosen: Speed) { @speed = chosen }
+
+pub fn select(service: Service) { @selected = service }
 
 pub fn pass(hours: Int) {
   for _ in 0..hours { @quarter.advance() }

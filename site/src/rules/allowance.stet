@@ -35,6 +35,15 @@ pub fn Tally.is_over(self, target: Target) -> Bool {
   @failures > @allowance(target)
 }
 
+// The part of the allowance that's spent, rounded so that it's above 100 just when it's overspent.
+pub fn Tally.percent_spent(self, target: Target) -> Int {
+  claim (result > 100) == @is_over(target)
+
+  allowed = @allowance(target)
+  percent = @failures * 100 / max(allowed, 1)
+  if @failures > allowed { max(percent, 101) } else { percent }
+}
+
 // How many times faster than the target allows these requests failed. At 1, a month's allowance
 // lasts just the month. With no requests, nothing burns.
 pub fn Tally.burn_rate(self, target: Target) -> F64 {

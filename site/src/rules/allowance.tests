@@ -22,3 +22,11 @@ test "the burn rate compares the failed share with the allowed share" {
   expect Tally { requests: 4000, failures: 10 }.burn_rate(:t99_5) == 0.5
   expect Tally {}.burn_rate(:t99_5) == 0.0
 }
+
+test "one failure too many never shows as 100% spent" {
+  spent = [0, 999, 1000, 1001, 2500].map(
+    failures => Tally { requests: 1_000_000, failures }.percent_spent(:t99_9)
+  )
+  expect spent == [0, 99, 100, 101, 250]
+  expect Tally { requests: 5, failures: 1 }.percent_spent(:t99_9) == 101
+}

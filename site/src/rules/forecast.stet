@@ -92,3 +92,8 @@ pub fn usual_day(account: Account) -> Tally {
 pub fn at_rate(account: Account, target: Target, rate: Tally) -> Forecast {
   look_ahead(account, target, expected_hours(account, rate))
 }
+
+// The coming month, if every day is like a usual one.
+pub fn as_usual(account: Account, target: Target) -> Forecast {
+  at_rate(account, target, usual_day(account))
+}

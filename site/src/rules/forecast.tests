@@ -48,5 +48,5 @@ test "the usual day is the middle one of the last seven" {
 test "a service with no traffic has a forecast too" {
   var account = Account()
   for _ in 0..168 { account.record(Tally {}) }
-  expect at_rate(account, :t99_99, usual_day(account)).turns_in is none
+  expect as_usual(account, :t99_99).turns_in is none
 }
