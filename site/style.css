@@ -12,7 +12,7 @@
   --ice-soft: light-dark(#dff2fd, #12344a);
 }
 
-body {
+html, body {
   background: var(--sidebar);
   font-variant-numeric: tabular-nums;
 }

@@ -1,9 +1,9 @@
-import ./views/team_cards { TeamCards }
+import ./views/journey_map { JourneyMap }
 import ./views/top_bar { TopBar }
 
 view Page() {
   <main class="console">
     <TopBar/>
-    <TeamCards/>
+    <JourneyMap/>
   </main>
 }

@@ -6,7 +6,7 @@ import ../rules/crossing { Crossing, cross }
 import ../rules/services { Journey, Service }
 import ../rules/team { Kind }
 import ./calendar
-import ./crew { Crew }
+import ./crew { Crew, Fault }
 import ./weather { Weather }
 
 // What the reliability lead can do to a service.
@@ -48,6 +48,11 @@ pub fn Bank.new(seed: Int) -> Bank {
 
 pub fn Bank.crew(self, service: Service) -> read Crew { @crews[Int(service)] }
 
+// Nobody knows of a fault until it has been failing requests for an hour.
+pub fn Bank.known_faults(self, service: Service) -> List<Fault> {
+  @crew(service).faults.filter(fault => fault.began < @books.now())
+}
+
 // Passes an hour.
 pub fn Bank.advance(edit self, weather: Weather) {
   @serve_customers(weather)
@@ -86,7 +91,6 @@ fn Bank.serve_customers(edit self, weather: Weather) {
   @books.record(@crossings)
 }
 
-// Nobody knows of a fault until it has been failing requests for an hour.
 fn Bank.report_faults(edit self, service: Service) {
   for fault in @crew(service).faults.filter(it => it.began == @books.now() - 1) {
     @announce(service, :fault(fault.feature?.title))

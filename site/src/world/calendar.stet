@@ -25,8 +25,10 @@ pub fn date(hour: Int) -> Text {
 // As in "Mon 4 Jan".
 pub fn day(hour: Int) -> Text { "{weekdays[hour / 24 % 7]} {date(hour)}" }
 
+pub fn time_of_day(hour: Int) -> Text { "{(hour % 24).zero_pad(2)}:00" }
+
 // As in "Mon 4 Jan, 09:00".
-pub fn moment(hour: Int) -> Text { "{day(hour)}, {(hour % 24).zero_pad(2)}:00" }
+pub fn moment(hour: Int) -> Text { "{day(hour)}, {time_of_day(hour)}" }
 
 // As in "2 days 5 hours".
 pub fn span(hours: Int) -> Text {
