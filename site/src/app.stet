@@ -1,9 +1,12 @@
 import ./views/journey_map { JourneyMap }
+import ./session
+import ./views/team_panel { TeamPanel }
 import ./views/top_bar { TopBar }
 
 view Page() {
   <main class="console">
     <TopBar/>
     <JourneyMap/>
+    <TeamPanel service={session.selected}/>
   </main>
 }

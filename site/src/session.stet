@@ -1,5 +1,6 @@
 // The quarter that's on the screen, and the clock that moves it.
 import ./rules/services { Service }
+import ./world/bank { Order }
 import ./world/quarter { Quarter }
 
 // This seed's quarter opens with one team frozen, so there's something to look into at once.
@@ -24,6 +25,9 @@ pub fn toggle_playing() { @is_playing = not @is_playing and not @quarter.has_end
 pub fn set_speed(chosen: Speed) { @speed = chosen }
 
 pub fn select(service: Service) { @selected = service }
+
+// An order that no longer applies does nothing, as when its button is pressed twice.
+pub fn give(service: Service, order: Order) { _ = @quarter.obey(service, order) }
 
 pub fn pass(hours: Int) {
   for _ in 0..hours { @quarter.advance() }

@@ -1,0 +1,54 @@
+// A team's forecast, in words.
+import ../rules/allowance { Tally }
+import ../rules/forecast { Forecast }
+import ../rules/services { Service }
+import ../rules/team { Team }
+import ../world/calendar
+
+pub fn headline(service: Service, team: Team, usual: Forecast) -> Text {
+  if not team.is_frozen() { return "{service.label} is free to release" }
+
+  hours = usual.turns_in else return "{service.label} is frozen, with no end in sight"
+  "{service.label} is frozen until {moment_in(team, hours)}"
+}
+
+pub fn detail(team: Team, usual: Forecast, has_fault: Bool) -> Text {
+  if team.is_frozen() {
+    while_frozen(team, usual, has_fault)
+  } else if has_fault {
+    during_fault(team)
+  } else if usual.turns_in is some(hours) {
+    "At its usual failure rate, it will be over its allowance by {moment_in(team, hours)}."
+  } else {
+    "At its usual failure rate, it will stay within its allowance for the next 30 days."
+  }
+}
+
+fn while_frozen(team: Team, usual: Forecast, has_fault: Bool) -> Text {
+  var text = match usual.turns_in {
+    some(hours) =>
+      "It can release only repairs for {calendar.span(hours)}, at its usual failure rate."
+    none => "It can release only repairs, and even its usual failure rate won't bring it back."
+  }
+
+  clean = forecast.at_rate(team.account, team.target, Tally {})
+  if has_fault {
+    text.add(" A fault is still adding failures.")
+  } else if clean.turns_in is some(hours) and clean.turns_in != usual.turns_in {
+    text.add(" With no more failures, it would thaw on {moment_in(team, hours)}.")
+  }
+
+  text
+}
+
+// What happens to a team if its requests keep failing as they did in the last hour.
+pub fn during_fault(team: Team) -> Text {
+  if team.is_frozen() { return "It's already over its allowance." }
+
+  match forecast.at_rate(team.account, team.target, team.account.latest(1)).turns_in {
+    some(hours) => "If the fault goes on, the allowance runs out in {calendar.span(hours)}."
+    none => "The allowance can absorb this fault."
+  }
+}
+
+fn moment_in(team: Team, hours: Int) -> Text { calendar.moment(team.account.hours.size + hours) }

@@ -1,0 +1,53 @@
+import ../rules/allowance { Target }
+
+// A month to midnight on Wed 2 Dec, with 10,000 requests an hour. So 99.9% allows 7,200 failures.
+fn team_with(usual_failures: Size, bad_hour: Int, bad_failures: Size) -> Team {
+  var team = Team(Target.t99_9)
+  for hour in 0..720 {
+    team.record(Tally {
+      requests: 10_000,
+      failures: if hour == bad_hour { bad_failures } else { usual_failures },
+    })
+  }
+
+  team
+}
+
+fn words(team: Team, has_fault: Bool = false) -> [Text; 2] {
+  usual = forecast.as_usual(team.account, team.target)
+  [headline(:cards, team, usual), detail(team, usual, has_fault)]
+}
+
+test "a frozen team is told when its bad hour ages out, and what a clean run would gain" {
+  // It has 7,595 failures, and with none to replace them, 79 hours take off the 395 too many.
+  expect words(team_with(5, 99, 4000)) == [
+    "Cards is frozen until Sun 6 Dec, 04:00",
+    "It can release only repairs for 4 days 4 hours, at its usual failure rate. With no more failures, it would thaw on Sat 5 Dec, 07:00.",
+  ]
+  expect words(team_with(5, 99, 4000), has_fault: true)[1]
+    .ends_with("rate. A fault is still adding failures.")
+}
+
+test "a team whose everyday failures are too many gets no date" {
+  expect words(team_with(20, 0, 20)) == [
+    "Cards is frozen, with no end in sight",
+    "It can release only repairs, and even its usual failure rate won't bring it back. With no more failures, it would thaw on Thu 17 Dec, 00:00.",
+  ]
+}
+
+test "a free team is told how long a fault would take to use up its allowance" {
+  // It has 2,605 to spare, and each hour adds 1,000 as 5 age out.
+  expect words(team_with(5, 719, 1000), has_fault: true)
+    == ["Cards is free to release", "If the fault goes on, the allowance runs out in 3 hours."]
+  expect during_fault(team_with(5, 719, 9)) == "The allowance can absorb this fault."
+  expect words(team_with(5, 719, 1000))[1].ends_with("within its allowance for the next 30 days.")
+}
+
+test "a free team is warned when its usual rate has become too high" {
+  var team = team_with(0, 0, 0)
+  for _ in 0..168 { team.record(Tally { requests: 10_000, failures: 40 }) }
+
+  // It has 480 to spare at midnight on Wed 9 Dec, which lasts for 12 hours.
+  expect words(team)[1]
+    == "At its usual failure rate, it will be over its allowance by Wed 9 Dec, 13:00."
+}
