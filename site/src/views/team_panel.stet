@@ -5,7 +5,9 @@ import ../rules/forecast
 import ../rules/services { Service }
 import ../rules/team { Team }
 import ../session
+import ./month_chart { MonthChart }
 import ./outlook
+import ./timeline { Timeline }
 import ./wording
 
 pub view TeamPanel(service: Service) {
@@ -20,6 +22,7 @@ pub view TeamPanel(service: Service) {
         <p class="outlook">{outlook.detail(@team, @usual, @has_fault)}</p>
       </hgroup>
       <Figures team={@team}/>
+      <MonthChart timeline={Timeline(@team, @usual)}/>
     </div>
     <div class="levers">
       <TargetPicker team={@team} on.choose={session.give(service, :set_target(value))}/>

@@ -1,0 +1,59 @@
+import test_tabs { BrowserTab, css }
+import ../helpers { latest, open_console, quarter_after, text_of }
+
+with test_tabs
+
+// The value that a line shows at some hours from now, on an axis that goes up to 5,000. Points are
+// rounded to a thousandth of that, so they can be 2.5 out.
+fn drawn(tab: BrowserTab, line: Str, offset: Int) -> F64 {
+  pairs = tab.attribute(css(line), "points") else panic("the line has no points")
+  for pair in pairs.words() {
+    if pair.strip_prefix("{offset},") is some(y) {
+      return (100.0 - (y.to_float() else -1.0)) * 50.0
+    }
+  }
+
+  panic("the line has no point at that hour")
+}
+
+test "the lines show the team's failures and allowance, and cross where the freeze ends" {
+  tab = open_console()
+  expect text_of(tab, ".month-chart .count") == "0 | 1,000 | 2,000 | 3,000 | 4,000 | 5,000"
+  played = quarter_after(0)
+  (requests, failures) = latest(played, :gateway, 720)
+  expect (drawn(tab, ".past", 0) - F64(failures)).abs() <= 2.5
+  expect (drawn(tab, "polyline.allowance", 0) - F64(requests / 1000)).abs() <= 2.5
+
+  a_month_ago = latest(played, :gateway, 1440).1 - failures
+  expect (drawn(tab, ".past", -720) - F64(a_month_ago)).abs() <= 2.5
+
+  // The freeze ends in 99 hours.
+  expect drawn(tab, ".ahead", 96) > drawn(tab, "polyline.allowance", 96)
+  expect drawn(tab, ".ahead", 99) < drawn(tab, "polyline.allowance", 99)
+  expect text_of(tab, ".turn text") == "Thaws 8 Jan"
+  expect text_of(tab, ".month-chart .date") == "14 Dec | 28 Dec | 11 Jan | 25 Jan"
+}
+
+test "the worst day is named, with the day that it ages out" {
+  tab = open_console()
+  hours = quarter_after(0).bank.books.team(:gateway).account.hours
+  by_day = hours.chunks(24).map(day => day.sum(hour => hour.failures))
+
+  // Day 44 is 16 December.
+  expect by_day[33..].max() == by_day[44]
+  expect tab.texts(css(".caption"))
+    == ["Worst day: {by_day[44].with_commas()} on 16 Dec", "It ages out on 15 Jan"]
+  expect tab.count(css(".month-chart .charged")) == 31
+}
+
+test "pointing at the chart reads out that hour" {
+  tab = open_console()
+  (requests, failures) = latest(quarter_after(0), :gateway, 720)
+  box = tab.bounding_box(css(".month-chart"))
+  tab.point_at(css(".month-chart"), box.width / 2.0, 100.0)
+  expect text_of(tab, ".readout")
+    == "Mon 4 Jan, 09:00: {failures.with_commas()} failures, {(requests / 1000).with_commas()} allowed"
+
+  tab.hover("Play")
+  expect tab.is_visible("Allowance at today's target")
+}

@@ -1,0 +1,27 @@
+import ../rules/forecast
+
+// It's 06:00, and 1,000 requests failed in one hour that ended 100 hours ago.
+fn timeline() -> Timeline {
+  var team = Team(Target.t99_9)
+  for hour in 0..1446 {
+    team.record(Tally { requests: 1000, failures: if hour == 1345 { 1000 } else { 0 } })
+  }
+
+  Timeline(team, forecast.as_usual(team.account, team.target))
+}
+
+test "a bad hour raises the line, and freezes the team, for just a month" {
+  drawn = timeline()
+  expect [-720, -101, -100, 0, 619, 620, 720].map(it => drawn.failures_at(it))
+    == [0, 0, 1000, 1000, 1000, 0, 0]
+  expect drawn.allowance_at(300) == 720 and drawn.scale.top == 1000
+  expect drawn.freezes == [Span { from: -100, to: 620 }]
+}
+
+test "the days cover the month, and break at midnight" {
+  days = timeline().days
+  expect days[0].hours == Span { from: -720, to: -702 }
+    and days[30].hours == Span { from: -6, to: 0 }
+  expect days.filter(day => day.failures > 0)
+    == [Day { hours: Span { from: -102, to: -78 }, failures: 1000 }]
+}
