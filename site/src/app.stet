@@ -1,3 +1,4 @@
+import widgets/toasts
 import ./views/journey_map { JourneyMap }
 import ./session
 import ./views/team_panel { TeamPanel }
@@ -8,5 +9,6 @@ view Page() {
     <TopBar/>
     <JourneyMap/>
     <TeamPanel service={session.selected}/>
+    <toasts.ToastList/>
   </main>
 }

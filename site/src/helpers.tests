@@ -5,8 +5,8 @@ import ./world/calendar
 import ./world/quarter { Diary, Quarter }
 
 // The page draws on every frame, so tests run it at a low frame rate.
-pub fn open_console() -> BrowserTab {
-  tab = open_tab("/")
+pub fn open_console(browser: Str = "") -> BrowserTab {
+  tab = open_tab("/", browser: browser)
   tab.set_frame_rate(4)
   tab
 }

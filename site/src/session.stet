@@ -26,8 +26,8 @@ pub fn set_speed(chosen: Speed) { @speed = chosen }
 
 pub fn select(service: Service) { @selected = service }
 
-// An order that no longer applies does nothing, as when its button is pressed twice.
-pub fn give(service: Service, order: Order) { _ = @quarter.obey(service, order) }
+// Returns false if the order is refused, or no longer applies.
+pub fn give(service: Service, order: Order) -> ignorable Bool { @quarter.obey(service, order) }
 
 pub fn pass(hours: Int) {
   for _ in 0..hours { @quarter.advance() }

@@ -7,6 +7,7 @@ import ../rules/team { Team }
 import ../session
 import ./month_chart { MonthChart }
 import ./outlook
+import ./release_queue { ReleaseQueue }
 import ./timeline { Timeline }
 import ./wording
 
@@ -27,6 +28,7 @@ pub view TeamPanel(service: Service) {
     <div class="levers">
       <TargetPicker team={@team} on.choose={session.give(service, :set_target(value))}/>
       <BurnRates team={@team}/>
+      <ReleaseQueue service={service}/>
     </div>
   </section>
 }
