@@ -15,6 +15,7 @@ pub table Speed | label: Str | hours_a_second: Int {
 pub var quarter = Quarter(first_seed)
 pub var is_playing = false
 pub var speed = Speed.steady
+pub var stops_at_faults = true
 pub var selected = Service.gateway
 
 pub live now = @quarter.now()
@@ -24,13 +25,24 @@ pub fn toggle_playing() { @is_playing = not @is_playing and not @quarter.has_end
 
 pub fn set_speed(chosen: Speed) { @speed = chosen }
 
+pub fn set_stops_at_faults(stops: Bool) { @stops_at_faults = stops }
+
 pub fn select(service: Service) { @selected = service }
 
 // Returns false if the order is refused, or no longer applies.
 pub fn give(service: Service, order: Order) -> ignorable Bool { @quarter.obey(service, order) }
 
+// Passes this many hours, unless a fault stops the clock sooner.
 pub fn pass(hours: Int) {
-  for _ in 0..hours { @quarter.advance() }
+  for _ in 0..hours {
+    @quarter.advance()
+    if @stops_at_faults and @quarter.bank.newly_faulty() is some(service) {
+      @is_playing = false
+      @selected = service
+      break
+    }
+  }
+
   if @quarter.has_ended() { @is_playing = false }
 }
 

@@ -37,6 +37,7 @@ test "the targets in blue are the ones that freeze the team, and no other team i
 test "the frozen team thaws in the hour that was forecast" {
   tab = open_console()
   expect text_of(tab, ".headline") == "Gateway is frozen until Fri 8 Jan, 12:00"
+  tab.click("Stop at faults")
   while text_of(tab, ".now") != "Fri 8 Jan, 11:00" {
     tab.click("+1 hour")
     expect text_of(tab, ".headline").starts_with("Gateway is frozen")

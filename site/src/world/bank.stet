@@ -53,11 +53,20 @@ pub fn Bank.known_faults(self, service: Service) -> List<Fault> {
   @crew(service).faults.filter(fault => fault.began < @books.now())
 }
 
+// The first service whose fault came to light in the latest hour.
+pub fn Bank.newly_faulty(self) -> Service? {
+  Service.all.first_where(service => not @new_faults(service).is_empty())
+}
+
+fn Bank.new_faults(self, service: Service) -> List<Fault> {
+  @crew(service).faults.filter(fault => fault.began == @books.now() - 1)
+}
+
 // Passes an hour.
 pub fn Bank.advance(edit self, weather: Weather) {
   @serve_customers(weather)
   for service in Service.all {
-    @report_faults(service)
+    for fault in @new_faults(service) { @announce(service, :fault(fault.feature?.title)) }
     @report_standing(service)
     @crews[Int(service)].work(edit @books)
     @report_standing(service)
@@ -89,12 +98,6 @@ fn Bank.serve_customers(edit self, weather: Weather) {
   health = Service.all.map(service => weather.health_of(service, @crew(service).failure_rate()))
   @crossings = Journey.all.map(journey => cross(journey, weather.arrivals_of(journey), health))
   @books.record(@crossings)
-}
-
-fn Bank.report_faults(edit self, service: Service) {
-  for fault in @crew(service).faults.filter(it => it.began == @books.now() - 1) {
-    @announce(service, :fault(fault.feature?.title))
-  }
 }
 
 fn Bank.report_standing(edit self, service: Service) {

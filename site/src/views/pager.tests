@@ -1,0 +1,60 @@
+import test_tabs { BrowserTab, css, wait }
+import ../helpers { latest, open_console, quarter_after, text_of }
+
+with test_tabs
+
+// The first visit's first fault is noticed after 31 hours.
+fn play_to_first_fault() -> BrowserTab {
+  tab = open_console()
+  tab.click("Fast")
+  tab.click("Play")
+  wait(3s)
+  tab
+}
+
+test "the clock stops at a fault, and the pager says what it's costing" {
+  tab = play_to_first_fault()
+  expect text_of(tab, ".now") == "Tue 5 Jan, 16:00" and tab.is_visible("Play")
+  expect text_of(tab, ".headline") == "Ledger is free to release"
+
+  // The ledger has 571 failures to spare. At this rate the evening takes some 420 and the
+  // night 140.
+  expect latest(quarter_after(31), :ledger, 1) == (3504, 67)
+  expect text_of(tab, ".incident span")
+    == "Ledger is failing 1.9% of its requests since releasing “Early payday v2”. If the fault goes on, the allowance runs out in 18 hours. A fix is due in 4 hours."
+}
+
+test "a rollback ends the fault, takes the feature off the score and spares customers" {
+  tab = play_to_first_fault()
+  expect text_of(tab, ".shipped") == "10"
+  tab.click(css(".incident button"))
+  expect text_of(tab, ".shipped") == "9" and tab.is_visible("No faults at the moment.")
+
+  tab.click("+1 hour")
+  charged = (text_of(tab, ".at-ledger .charged").strip_prefix("−") else "0").to_int()
+  expect (charged else 99) <= 3 and latest(quarter_after(32), :ledger, 1).1 > 40
+}
+
+test "playing on lets the team fix the fault, without stopping for it again" {
+  tab = play_to_first_fault()
+  tab.click("+1 day")
+  expect text_of(tab, ".now") == "Wed 6 Jan, 16:00" and tab.is_visible("No faults at the moment.")
+}
+
+test "the clock runs through faults once it's told not to stop" {
+  tab = open_console()
+  tab.click("Stop at faults")
+  tab.click("+1 day")
+  tab.click("+1 day")
+  expect text_of(tab, ".now") == "Wed 6 Jan, 09:00"
+}
+
+test "an outage pages too, but can't be rolled back" {
+  tab = open_console()
+  tab.click("Cause an outage")
+  tab.click("+1 day")
+  expect text_of(tab, ".now") == "Mon 4 Jan, 10:00"
+  expect text_of(tab, ".incident")
+    .ends_with("in an outage. It's already over its allowance. A fix is due in 3 hours.")
+  expect tab.count(css(".incident button")) == 0
+}
