@@ -26,7 +26,12 @@ html, body {
   padding: 0 20px 32px;
 }
 
+.console > [role="tablist"] { margin: -4px 0 -4px; padding-inline: 8px; border: 0; box-shadow: none }
+.console > [role="tabpanel"] { padding: 0 }
+
 .panel {
+  /* Tables take their background from this. */
+  --background: var(--card);
   min-width: 0;
   padding: 16px 18px;
   border: 1px solid var(--border);

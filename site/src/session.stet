@@ -12,10 +12,16 @@ pub table Speed | label: Str | hours_a_second: Int {
   fast          | "Fast"     | 24
 }
 
+pub table Screen | label: Str {
+  team           | "Team forecast"
+  trade_off      | "Features or customers"
+}
+
 pub var quarter = Quarter(first_seed)
 pub var is_playing = false
 pub var speed = Speed.steady
 pub var stops_at_faults = true
+pub var screen = Screen.team
 pub var selected = Service.gateway
 
 pub live now = @quarter.now()
@@ -27,7 +33,12 @@ pub fn set_speed(chosen: Speed) { @speed = chosen }
 
 pub fn set_stops_at_faults(stops: Bool) { @stops_at_faults = stops }
 
-pub fn select(service: Service) { @selected = service }
+pub fn show(chosen: Screen) { @screen = chosen }
+
+pub fn select(service: Service) {
+  @selected = service
+  @screen = :team
+}
 
 // Returns false if the order is refused, or no longer applies.
 pub fn give(service: Service, order: Order) -> ignorable Bool { @quarter.obey(service, order) }
@@ -43,7 +54,10 @@ pub fn pass(hours: Int) {
     }
   }
 
-  if @quarter.has_ended() { @is_playing = false }
+  if @quarter.has_ended() {
+    @is_playing = false
+    @screen = :trade_off
+  }
 }
 
 task run_clock {

@@ -5,6 +5,7 @@ import ../rules/services { Service }
 import ../session
 import ../world/calendar
 import ../world/crew { Fault }
+import ../world/score
 import ./outlook
 import ./wording
 
@@ -23,7 +24,10 @@ pub view Pager() {
       aria-live={if session.is_playing { "off" } else { "polite" }}
     >
       if session.has_ended {
-        <p><Icon name={icons.flag}/><span><strong>"The quarter is over."</strong></span></p>
+        <p>
+          <Icon name={icons.flag}/>
+          <span><strong>"The quarter is over. "</strong>{closing_words()}</span>
+        </p>
       } else if not @faulty.is_empty() {
         for service in @faulty { <Incident service={service}/> }
       } else if session.now == calendar.quarter_start {
@@ -80,4 +84,9 @@ view Incident(service: Service) {
 fn cause(fault: Fault) -> Text {
   feature = fault.feature else return "in an outage"
   "since releasing “{feature.title}”"
+}
+
+fn closing_words() -> Text {
+  total = score.of_bank(session.quarter.bank.books)
+  "Your teams shipped {total.shipped} features, and {total.disappointed.with_commas()} customers were disappointed."
 }

@@ -1,0 +1,18 @@
+.trade-off {
+  display: grid;
+  grid-template-columns: minmax(0, 1fr) minmax(0, 42rem);
+  align-items: start;
+  gap: 8px 28px;
+}
+
+hgroup { grid-column: 1 / -1 }
+.verdict { min-height: 1.5em; max-width: none; color: var(--muted-foreground); font-size: 1em }
+.empty { align-self: stretch; align-content: center }
+
+.yours { color: var(--primary-text); font-weight: 650 }
+.standings :global(tr:has(.yours)) { --row-background: var(--selected) }
+.standings :global(td) { height: auto; padding-block: 6px }
+
+@media (max-width: 1150px) {
+  .trade-off { grid-template-columns: minmax(0, 1fr) }
+}

@@ -1,0 +1,90 @@
+// Features shipped against customers disappointed, for the lead and for each rival.
+import fields
+import extra/data_table
+import widgets/toasts
+import ../rules/allowance { Target }
+import ../rules/services { Service }
+import ../session
+import ./scatter { Scatter }
+import ./standings { Standing }
+
+pub view TradeOff() {
+  live all = standings.standings(session.quarter)
+
+  <section class="panel trade-off" aria-label="Features or customers">
+    <hgroup>
+      <h2>"What would other targets have done?"</h2>
+      <p class="verdict">
+        "Copies of the bank meet the same customers, features and outages as yours. "
+        {standings.verdict(@all[0].score, @all[1].score)}
+      </p>
+    </hgroup>
+    if @all.all(standing => standing.score.shipped == 0) {
+      <div class="empty">
+        <p>"Nothing has shipped yet. Play a few days, and the banks will draw apart."</p>
+        <button on.click={session.pass(7 * 24)}>"Skip ahead"</button>
+      </div>
+    } else {
+      <Scatter standings={@all}/>
+    }
+    <StandingsTable all={@all}/>
+  </section>
+}
+
+data Row {
+  name: Text,
+  shipped: Int,
+  disappointed: Int,
+  days_frozen: Int,
+  target: Target?,
+  is_yours: Bool,
+}
+
+Row is fields.Fields
+
+fn row_of(standing: Standing) -> Row {
+  Row {
+    name: standing.policy.label(),
+    shipped: standing.score.shipped,
+    disappointed: standing.score.disappointed,
+    days_frozen: standing.score.hours_frozen.ceil_div(24),
+    target: if standing.policy is :every_team(target) { target } else { none },
+    is_yours: standing.policy == :yours,
+  }
+}
+
+view StandingsTable(all: List<Standing>) {
+  live columns = [
+    data_table.column("name", "Targets", sortable: false),
+    data_table.column("shipped", "Features"),
+    data_table.column("disappointed", "Disappointed"),
+    data_table.column("days_frozen", "Team-days frozen"),
+    data_table.actions_column("Adopt"),
+  ]
+  live table = data_table.table(all.map(row_of), row => row.name, @columns)
+
+  <data_table.Table table={@table} label="Standings" class="standings" cards={false}>
+    view cell(row, field) {
+      match field {
+        "name" => <span class.yours={row.is_yours}>{row.name}</span>
+        "shipped" | "days_frozen" => "{@table.cell_text(row, field)}"
+        "disappointed" => "{row.disappointed.with_commas()}"
+        else => if row.target is some(target) {
+          <button
+            class="link"
+            aria-label="Adopt {target.label}"
+            disabled={session.has_ended}
+            on.click={adopt(target)}
+          >
+            "Adopt"
+          </button>
+        }
+      }
+    }
+  </data_table.Table>
+}
+
+fn adopt(target: Target) {
+  for service in Service.all { session.give(service, :set_target(target)) }
+  toasts.show("Every team's target is now {target.label}.")
+}

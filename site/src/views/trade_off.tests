@@ -1,0 +1,70 @@
+import test_tabs { BrowserTab, css }
+import ../helpers { open_console, quarter_after, text_of }
+import ../world/bank { Bank }
+import ../world/calendar { quarter_start }
+
+with test_tabs
+
+// A bank's features and failed journeys this quarter, from its news and its customers' record.
+fn results(bank: Bank) -> (Int, Int) {
+  features = bank.news.count(it => it.hour >= quarter_start and it.event is :released(:feature, _))
+  (features, bank.books.customers.hours[quarter_start..].sum(hour => hour.failures))
+}
+
+fn after_ten_days(tab: BrowserTab) {
+  tab.click("Stop at faults")
+  for _ in 0..10 { tab.click("+1 day") }
+}
+
+fn number(tab: BrowserTab, selector: Str, name: Str) -> F64 {
+  text = tab.attribute(css(selector), name) else panic("no such attribute")
+  text.replace("%", "").to_float() else panic("not a number")
+}
+
+test "the table has each bank's own features, failures and frozen days" {
+  tab = open_console()
+  tab.click("Features or customers")
+  expect tab.count(css(".scatter")) == 0
+  after_ten_days(tab)
+
+  played = quarter_after(240)
+  banks = [played.bank] + played.rivals.map(rival => rival.bank)
+  expect tab.texts(css(".standings td:nth-child(2)")) == banks.map(bank => "{results(bank).0}")
+  expect tab.texts(css(".standings td:nth-child(3)"))
+    == banks.map(bank => results(bank).1.with_commas())
+  expect text_of(tab, ".scoreboard dd")
+    == "{results(played.bank).0} | {results(played.bank).1.with_commas()}"
+
+  // Nobody is frozen at the loosest target, and at the strictest all six teams are, throughout.
+  expect tab.texts(css(".standings td:nth-child(1)"))[2..].map(name => Text(name[14..]))
+    == Target.all.map(it => Text(it.label))
+  frozen = tab.texts(css(".standings td:nth-child(4)"))
+  expect frozen[2] == "0" and frozen[8] == "60"
+}
+
+test "adopting a target from the first hour lands the lead on that rival's point" {
+  tab = open_console()
+  tab.click("Features or customers")
+  tab.click("Adopt 99.5%")
+  expect tab.texts(css(".team-card .target")) == List.filled(6, Text("99.5%"))
+  after_ten_days(tab)
+
+  played = quarter_after(240)
+  (features, failures) = results(played.rivals[1].bank)
+  (usual_features, usual_failures) = results(played.bank)
+  expect text_of(tab, ".trade-off .verdict").ends_with(
+    "you shipped {features - usual_features} more features and disappointed {(failures - usual_failures).with_commas()} more customers."
+  )
+
+  // The plot is 280 pixels high, and ends 304 from the top.
+  (most_features, most_failures) = (last_tick(tab, ".across"), last_tick(tab, ".up"))
+  expect (number(tab, "circle.yours", "cx") - F64(features) * 100.0 / most_features).abs() < 0.01
+  expect (number(tab, "circle.yours", "cy") - 304.0 + F64(failures) * 280.0 / most_failures).abs()
+    < 0.01
+  expect (number(tab, "circle.opening", "cx") - F64(usual_features) * 100.0 / most_features).abs()
+    < 0.01
+}
+
+fn last_tick(tab: BrowserTab, selector: Str) -> F64 {
+  (tab.texts(css(selector)).last() else "").replace(",", "").to_float() else panic("no ticks")
+}
