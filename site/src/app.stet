@@ -1,6 +1,7 @@
 import widgets/tabs
 import widgets/toasts
 import ./session { Screen }
+import ./views/history { History }
 import ./views/journey_map { JourneyMap }
 import ./views/pager { Pager }
 import ./views/team_panel { TeamPanel }
@@ -25,6 +26,7 @@ view Page() {
       match session.screen {
         :team => <TeamPanel service={session.selected}/>
         :trade_off => <TradeOff/>
+        :history => <History/>
       }
     </tabs.Panel>
     <toasts.ToastList/>

@@ -15,6 +15,7 @@ pub table Speed | label: Str | hours_a_second: Int {
 pub table Screen | label: Str {
   team           | "Team forecast"
   trade_off      | "Features or customers"
+  history        | "History"
 }
 
 pub var quarter = Quarter(first_seed)

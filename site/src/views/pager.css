@@ -16,6 +16,7 @@
 p { display: flex; align-items: center; gap: 6px 10px; line-height: 1.35 }
 p span { flex: 1 }
 p :global(svg), button, label { flex: none }
+.latest { color: var(--muted-foreground) }
 .incident strong, .incident :global(svg) { color: var(--destructive) }
 
 @media (max-width: 900px) {

@@ -6,6 +6,7 @@ import ../session
 import ../world/calendar
 import ../world/crew { Fault }
 import ../world/score
+import ./history
 import ./outlook
 import ./wording
 
@@ -39,7 +40,13 @@ pub view Pager() {
           </span>
         </p>
       } else {
-        <p><Icon name={icons.circle_check}/><span>"No faults at the moment."</span></p>
+        <p>
+          <Icon name={icons.circle_check}/>
+          <strong>"No faults at the moment."</strong> if session.quarter.bank.news.last()
+              is some(news) {
+            <span class="latest">"{calendar.moment(news.hour)}: {history.sentence(news)}"</span>
+          }
+        </p>
       }
     </div>
     <label>

@@ -1,0 +1,1 @@
+.badge.ice { background: var(--ice-soft); color: var(--ice) }
