@@ -1,3 +1,4 @@
+import widgets/dialog
 import widgets/tabs
 import widgets/toasts
 import ./session { Screen }
@@ -29,6 +30,7 @@ view Page() {
         :history => <History/>
       }
     </tabs.Panel>
+    <dialog.ConfirmDialog/>
     <toasts.ToastList/>
   </main>
 }

@@ -1,5 +1,6 @@
-import test_tabs { wait }
-import ./helpers { open_console, text_of }
+import test_tabs { BrowserTab, css, wait }
+import ./helpers { open_console, quarter_after, text_of }
+import ./world/calendar { quarter_end, quarter_start }
 
 with test_tabs
 
@@ -21,4 +22,73 @@ test "the clock can be stepped by an hour or a day" {
   tab.click("+1 day")
   tab.click("+1 hour")
   expect text_of(tab, ".clock > *:not(progress)") == "Tue 5 Jan, 10:00 | Day 2 of 91"
+}
+
+fn figures(tab: BrowserTab) -> Text { text_of(tab, ".now, .scoreboard dd, .team-card, .pager p") }
+
+test "a reload brings back the same quarter, with the lead's orders in it" {
+  tab = open_console()
+  tab.click("99.8%")
+  tab.click("Release now")
+  tab.click("+1 day")
+  tab.click("Cause an outage")
+  tab.click("+1 day")
+  tab.click("99.95%")
+  before = figures(tab)
+  tab.reload()
+  expect figures(tab) == before and text_of(tab, ".now") == "Tue 5 Jan, 10:00"
+}
+
+test "a damaged save gives the first quarter" {
+  tab = open_console()
+  first = figures(tab)
+  for text in ["nonsense", `{"seed":1,"now":99999999,"orders":[]}`] {
+    tab.store(:local, "quarter", text)
+    tab.reload()
+    expect figures(tab) == first
+  }
+}
+
+test "starting over asks first, and stops the clock while it asks" {
+  tab = open_console()
+  first = figures(tab)
+  tab.click("Play")
+  wait(1s)
+  tab.click("Start over")
+  tab.click("Restart this quarter")
+  played = figures(tab)
+  wait(1s)
+  tab.press("escape")
+  expect figures(tab) == played and played != first
+
+  tab.click("Start over")
+  tab.click("Restart this quarter")
+  tab.click("Discard this quarter")
+  tab.reload()
+  expect figures(tab) == first
+
+  tab.click("Start over")
+  tab.click("Start a different quarter")
+  expect figures(tab) != first and text_of(tab, ".now") == "Mon 4 Jan, 09:00"
+}
+
+test "the quarter ends on its last hour, with the comparison and a way to play again" {
+  set_time_limit(120s)
+  tab = open_console()
+  tab.store(:local, "quarter", "\{\"seed\":30,\"now\":{quarter_end - 3},\"orders\":[]}")
+  tab.reload()
+  tab.click("Play")
+  wait(2s)
+  expect text_of(tab, ".now, .day") == "Mon 5 Apr, 09:00 | Day 91 of 91"
+  expect tab.is_disabled("Play") and tab.is_disabled("+1 day") and tab.is_disabled("Adopt 99.9%")
+
+  bank = quarter_after(91 * 24).bank
+  features = bank.news.count(it => it.hour >= quarter_start and it.event is :released(:feature, _))
+  failures = bank.books.customers.hours[quarter_start..].sum(hour => hour.failures)
+  expect text_of(tab, ".pager p span")
+    == "The quarter is over. Your teams shipped {features} features, and {failures.with_commas()} customers were disappointed."
+
+  tab.click("Play it again")
+  expect text_of(tab, ".now, .headline")
+    == "Mon 4 Jan, 09:00 | Gateway is frozen until Fri 8 Jan, 12:00"
 }

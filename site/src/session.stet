@@ -1,7 +1,10 @@
 // The quarter that's on the screen, and the clock that moves it.
+import storage
+import widgets/dialog
 import ./rules/services { Service }
 import ./world/bank { Order }
-import ./world/quarter { Quarter }
+import ./world/calendar
+import ./world/quarter { Diary, Quarter, replay }
 
 // This seed's quarter opens with one team frozen, so there's something to look into at once.
 const first_seed = 30
@@ -18,7 +21,10 @@ pub table Screen | label: Str {
   history        | "History"
 }
 
-pub var quarter = Quarter(first_seed)
+// Only the diary is saved. Each tab plays its own quarter, and the last one to move is kept.
+live saved = storage.slot("quarter", Diary { seed: first_seed })
+
+pub var quarter = replay(@saved.value)
 pub var is_playing = false
 pub var speed = Speed.steady
 pub var stops_at_faults = true
@@ -42,7 +48,11 @@ pub fn select(service: Service) {
 }
 
 // Returns false if the order is refused, or no longer applies.
-pub fn give(service: Service, order: Order) -> ignorable Bool { @quarter.obey(service, order) }
+pub fn give(service: Service, order: Order) -> ignorable Bool {
+  is_done = @quarter.obey(service, order)
+  if is_done { save() }
+  is_done
+}
 
 // Passes this many hours, unless a fault stops the clock sooner.
 pub fn pass(hours: Int) {
@@ -59,7 +69,38 @@ pub fn pass(hours: Int) {
     @is_playing = false
     @screen = :trade_off
   }
+
+  save()
 }
+
+// The same customers and features come again, so that other choices can be tried on them.
+pub fn play_again() { start_over(@quarter.diary.seed) }
+
+pub fn start_new_quarter() { start_over(Random.below(1_000_000_000)) }
+
+action start_over(seed: Int) {
+  skip if running
+
+  @is_playing = false
+  has_begun = @quarter.now() > calendar.quarter_start or not @quarter.diary.orders.is_empty()
+  if has_begun and not @quarter.has_ended() {
+    detail = "The quarter that you're playing will be lost."
+    if not await dialog.confirm(
+      "Start over?",
+      detail: detail,
+      accept: "Discard this quarter",
+      is_destructive: true,
+    ) {
+      return
+    }
+  }
+
+  @quarter = Quarter(seed)
+  @screen = :team
+  save()
+}
+
+fn save() { @saved.set(@quarter.diary) }
 
 task run_clock {
   run while @is_playing

@@ -28,6 +28,10 @@ pub view Pager() {
         <p>
           <Icon name={icons.flag}/>
           <span><strong>"The quarter is over. "</strong>{closing_words()}</span>
+          <button class="small" on.click={session.play_again()}>"Play it again"</button>
+          <button class="small primary" on.click={session.start_new_quarter()}>
+            "New quarter"
+          </button>
         </p>
       } else if not @faulty.is_empty() {
         for service in @faulty { <Incident service={service}/> }

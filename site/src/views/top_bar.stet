@@ -1,5 +1,6 @@
 // The title, the clock with its controls, and the quarter's score.
 import icons { Icon }
+import widgets/menus
 import ../session { Speed }
 import ../world/calendar { quarter_days, quarter_start }
 import ../world/score
@@ -41,6 +42,13 @@ view Controls() {
     </div>
     <button class="ghost" disabled={session.has_ended} on.click={session.pass(1)}>"+1 hour"</button>
     <button class="ghost" disabled={session.has_ended} on.click={session.pass(24)}>"+1 day"</button>
+    <menus.Menu class="ghost icon" aria-label="Start over" title="Start over">
+      view label() { <Icon name={icons.rotate_ccw}/> }
+      <menus.MenuItem on.click={session.play_again()}>"Restart this quarter"</menus.MenuItem>
+      <menus.MenuItem on.click={session.start_new_quarter()}>
+        "Start a different quarter"
+      </menus.MenuItem>
+    </menus.Menu>
   </div>
 }
 
