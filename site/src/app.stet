@@ -1,7 +1,11 @@
 import widgets/dialog
+import widgets/shortcuts
 import widgets/tabs
 import widgets/toasts
+import widgets/tooltips
+import ./commands
 import ./session { Screen }
+import ./views/help { Help }
 import ./views/history { History }
 import ./views/journey_map { JourneyMap }
 import ./views/pager { Pager }
@@ -10,7 +14,12 @@ import ./views/top_bar { TopBar }
 import ./views/trade_off { TradeOff }
 
 view Page() {
-  <main class="console">
+  var listener = shortcuts.Listener()
+
+  <main
+    class="console"
+    on.keydown={if @listener.press(event, commands.all) is some(action) { commands.run(action) }}
+  >
     <TopBar/>
     <Pager/>
     <JourneyMap/>
@@ -30,6 +39,8 @@ view Page() {
         :history => <History/>
       }
     </tabs.Panel>
+    if session.shows_help { <Help/> }
+    <tooltips.Tooltips/>
     <dialog.ConfirmDialog/>
     <toasts.ToastList/>
   </main>

@@ -92,3 +92,24 @@ test "the quarter ends on its last hour, with the comparison and a way to play a
   expect text_of(tab, ".now, .headline")
     == "Mon 4 Jan, 09:00 | Gateway is frozen until Fri 8 Jan, 12:00"
 }
+
+test "the shortcuts work, but not while a search is being typed" {
+  tab = open_console()
+  for key in ["d", "h", "t", "t", "p"] { tab.press(key) }
+  expect text_of(tab, ".now, .headline") == "Tue 5 Jan, 10:00 | Payments is free to release"
+  expect tab.is_visible("Pause")
+
+  tab.press("?")
+  expect tab.is_visible("How it works")
+  tab.click("Close")
+  expect tab.is_visible("Play")
+
+  tab.click("History")
+  tab.press_in(css("input[type=search]"), "d")
+  expect text_of(tab, ".now") == "Tue 5 Jan, 10:00"
+}
+
+test "random use never breaks the page" {
+  set_time_limit(120s)
+  open_console().run_random_steps(150)
+}

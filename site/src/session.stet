@@ -29,6 +29,7 @@ pub var is_playing = false
 pub var speed = Speed.steady
 pub var stops_at_faults = true
 pub var screen = Screen.team
+pub var shows_help = false
 pub var selected = Service.gateway
 
 pub live now = @quarter.now()
@@ -39,6 +40,14 @@ pub fn toggle_playing() { @is_playing = not @is_playing and not @quarter.has_end
 pub fn set_speed(chosen: Speed) { @speed = chosen }
 
 pub fn set_stops_at_faults(stops: Bool) { @stops_at_faults = stops }
+
+// The clock stops, so that nothing is missed while the help is read.
+pub fn open_help() {
+  @is_playing = false
+  @shows_help = true
+}
+
+pub fn close_help() { @shows_help = false }
 
 pub fn show(chosen: Screen) { @screen = chosen }
 

@@ -32,7 +32,7 @@ view TeamCard(service: Service) {
     </span>
     <span class="line">
       <span class="spent"><b>"{spent}%"</b>" spent"</span>
-      <small class="burn" class.hot={burn_rate > 1.0} title="The last day's burn rate">
+      <small class="burn" class.hot={burn_rate > 1.0} data-tip="The last day's burn rate">
         <Icon name={icons.flame}/>{wording.times(burn_rate)}
       </small>
     </span>

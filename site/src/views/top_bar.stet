@@ -42,13 +42,21 @@ view Controls() {
     </div>
     <button class="ghost" disabled={session.has_ended} on.click={session.pass(1)}>"+1 hour"</button>
     <button class="ghost" disabled={session.has_ended} on.click={session.pass(24)}>"+1 day"</button>
-    <menus.Menu class="ghost icon" aria-label="Start over" title="Start over">
+    <menus.Menu class="ghost icon" aria-label="Start over" data-tip="Start over">
       view label() { <Icon name={icons.rotate_ccw}/> }
       <menus.MenuItem on.click={session.play_again()}>"Restart this quarter"</menus.MenuItem>
       <menus.MenuItem on.click={session.start_new_quarter()}>
         "Start a different quarter"
       </menus.MenuItem>
     </menus.Menu>
+    <button
+      class="ghost icon"
+      aria-label="Help"
+      data-tip="How it works"
+      on.click={session.open_help()}
+    >
+      <Icon name={icons.circle_question_mark}/>
+    </button>
   </div>
 }
 

@@ -1,0 +1,34 @@
+import widgets/dialog
+import widgets/shortcuts
+import ../commands
+import ../session
+
+pub view Help() {
+  <dialog.Dialog class="help" aria-label="How it works" on.close={session.close_help()}>
+    <h2 tabindex="-1" autofocus>"How it works"</h2>
+    <dl class="ideas">
+      <dt>"The allowance"</dt>
+      <dd>
+        "A target of 99.9% lets 1 request in 1,000 fail, over the last 30 days. Every request counts the same, so a bad hour at lunchtime costs far more than one at night."
+      </dd>
+      <dt>"Who pays"</dt>
+      <dd>
+        "A failed journey disappoints one customer. It's charged once, to the service where it first failed, and never reaches the services after that."
+      </dd>
+      <dt>"The freeze"</dt>
+      <dd>
+        "A team over its allowance can release only repairs: fixes, rollbacks, and hardening that makes its service fail less. The freeze ends once it's back within its allowance, usually because old failures have aged out."
+      </dd>
+      <dt>"The forecast"</dt>
+      <dd>
+        "It supposes that last week's traffic repeats, and fails as often as on that week's middling day. It can't foresee a fault."
+      </dd>
+      <dt>"Your job"</dt>
+      <dd>
+        "Loose targets ship more features, and strict ones disappoint fewer customers. Choose each team's target, decide which faults to roll back, and see if you can beat the curve in “Features or customers”."
+      </dd>
+    </dl>
+    <shortcuts.Sheet commands={commands.all}/>
+    <footer><button class="primary" on.click={session.close_help()}>"Close"</button></footer>
+  </dialog.Dialog>
+}
