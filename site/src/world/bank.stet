@@ -48,9 +48,8 @@ pub fn Bank.new(seed: Int) -> Bank {
 
 pub fn Bank.crew(self, service: Service) -> read Crew { @crews[Int(service)] }
 
-// Nobody knows of a fault until it has been failing requests for an hour.
 pub fn Bank.known_faults(self, service: Service) -> List<Fault> {
-  @crew(service).faults.filter(fault => fault.began < @books.now())
+  @crew(service).faults.filter(fault => fault.is_known(@books.now()))
 }
 
 // The first service whose fault came to light in the latest hour.

@@ -71,7 +71,7 @@ test "the score counts only this quarter, and leaves out a feature that was roll
   expect score.of_bank(bank.books) == score.Score { shipped: 0, disappointed: 0, hours_frozen: 0 }
 
   var lost = 0
-  while Service.all.all(it => bank.crew(it).faults.is_empty()) {
+  while Service.all.all(it => bank.known_faults(it).is_empty()) {
     pass(edit bank, 30, 1)
     lost += bank.crossings.sum(it => it.started - it.completed)
   }

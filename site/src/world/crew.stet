@@ -23,6 +23,9 @@ const hardening_jobs: List<Text> = [
 // `feature` is the release that caused it. An outage has none, and can't be rolled back.
 pub data Fault { feature: Feature?, per_million: Int, began: Int, fixed_at: Int }
 
+// Nobody knows of a fault until it has been failing requests for an hour.
+pub fn Fault.is_known(self, now: Int) -> Bool { @began < now }
+
 pub type Crew {
   seed: Int,
   service: Service,
@@ -114,9 +117,10 @@ pub fn Crew.release_feature(edit self, edit books: Books) -> Bool {
   true
 }
 
-// Withdraws the newest faulty feature for good. Returns false if there's none.
+// Withdraws for good the newest feature that's known to be faulty. Returns false if there's none.
 pub fn Crew.roll_back(edit self, edit books: Books) -> Bool {
-  position = @faults.find_last_where(fault => fault.feature is not none) else return false
+  position = @faults.find_last_where(it => it.feature is not none and it.is_known(books.now()))
+    else return false
   feature = copy @faults[position].feature else return false
   if not books.release(@service, :rollback, feature.title) { return false }
 

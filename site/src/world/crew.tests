@@ -52,9 +52,18 @@ test "a faulty feature fails requests until its fix is released, even in a freez
 
 test "a rollback ends a faulty feature at once, but not an outage" {
   var crew = Crew(seed_where(true), :gateway), books = new_books()
-  work_for(edit crew, edit books, 58)
-  expect crew.start_outage(58) and not crew.start_outage(58)
+  work_for(edit crew, edit books, 59)
+  expect crew.start_outage(59) and not crew.start_outage(59)
   expect crew.roll_back(edit books) and not crew.roll_back(edit books)
   expect crew.faults.map(it => it.per_million) == [outage_rate]
   expect books.team(:gateway).count_of(:rollback) == 1
+}
+
+test "a rollback takes the fault that's known, and not one that was released this hour" {
+  var crew = Crew(seed_where(true), :gateway), books = new_books()
+  work_for(edit crew, edit books, 59)
+  crew.waiting.push(Feature { ..roadmap.feature(seed_where(true), :gateway, 0), title: "Newer" })
+  expect crew.release_feature(edit books) and crew.roll_back(edit books)
+  expect crew.faults.map(it => it.feature?.title else "") == ["Newer"]
+  expect not crew.roll_back(edit books)
 }
