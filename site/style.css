@@ -30,8 +30,6 @@ html, body {
 .console > [role="tabpanel"] { padding: 0 }
 
 .panel {
-  /* Tables take their background from this. */
-  --background: var(--card);
   min-width: 0;
   padding: 16px 18px;
   border: 1px solid var(--border);
@@ -47,6 +45,13 @@ html, body {
   font-weight: 600;
   letter-spacing: 0.05em;
   text-transform: uppercase;
+}
+
+/* This leaves room for the clock's controls, which move to the bottom of the screen. */
+@media (max-width: 1200px) {
+  html { scroll-padding-bottom: 72px }
+  .console { padding-bottom: 72px }
+  .toasts { --toasts-inset: auto 1rem 4.5rem auto }
 }
 
 @media (max-width: 700px) {

@@ -113,3 +113,19 @@ test "random use never breaks the page" {
   set_time_limit(120s)
   open_console().run_random_steps(150)
 }
+
+test "every screen fits a phone" {
+  tab = open_console()
+  tab.resize(360, 740)
+  tab.click("99.99%")
+  tab.click("+1 day")
+  tab.click("+1 day")
+  expect not tab.overflows_horizontally(css(".service-gateway"))
+  for screen in ["Team forecast", "Features or customers", "History"] {
+    tab.click(screen)
+    expect not tab.overflows_horizontally(css("html"))
+  }
+
+  last_button = tab.bounding_box("+1 day")
+  expect tab.bounding_box("Play").x >= 0.0 and last_button.x + last_button.width <= 360.0
+}

@@ -5,28 +5,27 @@ import ../session
 import ../world/bank { Event, News }
 import ../world/calendar
 
-// `number` is the event's place in the news, which orders those of the same hour too.
-data Row { number: Int, when: Text, team: Text, kind: Text, detail: Text }
+// `number` is the event's place in the news. `order` is the same as text, to sort the times by,
+// since a column of numbers would be aligned as one.
+data Row { number: Int, order: Text, when: Text, team: Text, kind: Text, detail: Text }
 Row is fields.Fields
 
 pub view History() {
   live news = session.quarter.bank.news
   live rows = List.filled_by(@news.size, number => row_of(number, @news[number]))
   live columns = [
-    data_table.column("number", "When", width: 170, numeric: false, searchable: false, also_shows: [
-      "when",
-    ]),
+    data_table.column("order", "When", width: 170, searchable: false, also_shows: ["when"]),
     data_table.column("team", "Team", filter: true, width: 130),
     data_table.column("kind", "Event", filter: true, width: 140),
     data_table.column("detail", "What happened", sortable: false, cell_class: "wrap"),
   ]
-  live table = data_table.table(@rows, row => "{row.number}", @columns, default_sort: "-number")
+  live table = data_table.table(@rows, row => row.order, @columns, default_sort: "-order")
 
-  <section class="panel history" aria-label="History">
+  <section class="card panel history" aria-label="History">
     <DataTable table={@table} label="Events">
       view cell(row, field) {
         match field {
-          "number" => "{row.when}"
+          "order" => "{row.when}"
           "kind" => <span class="badge {tone(@news[row.number].event)}">{row.kind}</span>
           else => "{@table.cell_text(row, field)}"
         }
@@ -38,6 +37,7 @@ pub view History() {
 fn row_of(number: Int, news: News) -> Row {
   Row {
     number,
+    order: number.zero_pad(6),
     when: calendar.moment(news.hour),
     team: news.service.label,
     kind: kind_of(news.event),

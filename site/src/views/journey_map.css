@@ -48,7 +48,8 @@
   .lines { grid-template: auto auto / repeat(3, auto); gap: 4px 8px }
   .hour { grid-column: 1 / -1 }
   .line-label { align-content: start }
-  .key { order: 1 }
+  .key { display: flex; order: 1; justify-content: space-between; gap: 16px }
+  .key label { flex: none }
 }
 
 @media (max-width: 700px) {

@@ -6,7 +6,7 @@ import ./timeline { Span, Timeline }
 
 // These are in pixels. Across the chart, everything is a percentage.
 const plot_top = 20.0
-const plot_height = 160.0
+const plot_height = 170.0
 const plot_bottom = plot_top + plot_height
 const bars_height = 40.0
 const bars_bottom = plot_bottom + 20.0 + bars_height

@@ -19,7 +19,10 @@ p :global(svg), button, label { flex: none }
 .latest { color: var(--muted-foreground) }
 .incident strong, .incident :global(svg) { color: var(--destructive) }
 
-@media (max-width: 900px) {
-  .pager { flex-direction: column; align-items: stretch; min-height: 9.5rem; padding: 10px 12px }
+@media (max-width: 700px) {
+  .pager { flex-direction: column; align-items: stretch; min-height: 11rem; padding: 10px 12px }
+  .messages { align-content: start }
   p { flex-wrap: wrap }
+  p span { flex-basis: 100% }
+  p :global(svg) { display: none }
 }

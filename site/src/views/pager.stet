@@ -25,32 +25,13 @@ pub view Pager() {
       aria-live={if session.is_playing { "off" } else { "polite" }}
     >
       if session.has_ended {
-        <p>
-          <Icon name={icons.flag}/>
-          <span><strong>"The quarter is over. "</strong>{closing_words()}</span>
-          <button class="small" on.click={session.play_again()}>"Play it again"</button>
-          <button class="small primary" on.click={session.start_new_quarter()}>
-            "New quarter"
-          </button>
-        </p>
+        <Closing/>
       } else if not @faulty.is_empty() {
         for service in @faulty { <Incident service={service}/> }
       } else if session.now == calendar.quarter_start {
-        <p>
-          <Icon name={icons.info}/>
-          <span>
-            <strong>"You're the reliability lead of a digital bank. "</strong>
-            "Only a small share of each team's requests may fail in any 30 days, and a team that goes over can release only repairs. Press Play, or pick a team and change its target."
-          </span>
-        </p>
+        <Welcome/>
       } else {
-        <p>
-          <Icon name={icons.circle_check}/>
-          <strong>"No faults at the moment."</strong> if session.quarter.bank.news.last()
-              is some(news) {
-            <span class="latest">"{calendar.moment(news.hour)}: {history.sentence(news)}"</span>
-          }
-        </p>
+        <AllClear/>
       }
     </div>
     <label>
@@ -63,6 +44,26 @@ pub view Pager() {
       "Stop at faults"
     </label>
   </section>
+}
+
+view Welcome() {
+  <p>
+    <Icon name={icons.info}/>
+    <span>
+      <strong>"You're the reliability lead of a digital bank. "</strong>
+      "A team that fails too many requests in 30 days can release only repairs. Press Play, or pick a team and change its target."
+    </span>
+  </p>
+}
+
+view AllClear() {
+  <p>
+    <Icon name={icons.circle_check}/>
+    <strong>"No faults at the moment."</strong>
+    if session.quarter.bank.news.last() is some(news) {
+      <span class="latest">"{calendar.moment(news.hour)}: {history.sentence(news)}"</span>
+    }
+  </p>
 }
 
 view Incident(service: Service) {
@@ -79,6 +80,7 @@ view Incident(service: Service) {
         "{service.label} is failing {wording.failed_share(team.account.latest(1))} of its requests {cause(fault)}. "
       </strong>
       "{outlook.during_fault(team)} A fix is due in {calendar.span(fault.fixed_at - session.now)}."
+      if fault.feature is not none { " A rollback ends it now, but loses the feature." }
     </span>
     if fault.feature is some(feature) {
       <button
@@ -86,7 +88,7 @@ view Incident(service: Service) {
         aria-label="Roll back {feature.title}"
         on.click={session.give(service, :roll_back)}
       >
-        "Roll back, and lose the feature"
+        "Roll back"
       </button>
     }
   </p>
@@ -97,7 +99,16 @@ fn cause(fault: Fault) -> Text {
   "since releasing “{feature.title}”"
 }
 
-fn closing_words() -> Text {
+view Closing() {
   total = score.of_bank(session.quarter.bank.books)
-  "Your teams shipped {total.shipped} features, and {total.disappointed.with_commas()} customers were disappointed."
+
+  <p>
+    <Icon name={icons.flag}/>
+    <span>
+      <strong>"The quarter is over. "</strong>
+      "Your teams shipped {total.shipped} features, and {total.disappointed.with_commas()} customers were disappointed."
+    </span>
+    <button class="small" on.click={session.play_again()}>"Play it again"</button>
+    <button class="small primary" on.click={session.start_new_quarter()}>"New quarter"</button>
+  </p>
 }

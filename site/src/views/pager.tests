@@ -21,7 +21,7 @@ test "the clock stops at a fault, and the pager says what it's costing" {
   // night 140.
   expect latest(quarter_after(31), :ledger, 1) == (3504, 67)
   expect text_of(tab, ".incident span")
-    == "Ledger is failing 1.9% of its requests since releasing “Early payday v2”. If the fault goes on, the allowance runs out in 18 hours. A fix is due in 4 hours."
+    == "Ledger is failing 1.9% of its requests since releasing “Early payday v2”. If the fault goes on, the allowance runs out in 18 hours. A fix is due in 4 hours. A rollback ends it now, but loses the feature."
 }
 
 test "a rollback ends the fault, takes the feature off the score and spares customers" {

@@ -22,9 +22,9 @@ pub view ReleaseQueue(service: Service) {
           }
         </FeatureRow>
       }
-      if @crew.waiting.size < most_waiting {
-        <FeatureRow feature={@crew.feature_in_progress()}>
-          "{@crew.percent_built()}% built"
+      for ahead in 0..most_waiting - @crew.waiting.size {
+        <FeatureRow feature={@crew.planned(ahead)}>
+          if ahead == 0 { "{@crew.percent_built()}% built" } else { "Planned" }
         </FeatureRow>
       }
     </ol>

@@ -22,6 +22,7 @@ test "a frozen team's feature is refused, until a looser target lets it out" {
   tab.click("Release now")
   tab.click("Release now")
   expect tab.is_disabled("Release now") and text_of(tab, ".shipped") == "3"
+  expect text_of(tab, ".queue .stage") == "0% built | Planned | Planned"
 }
 
 test "an outage at the ledger freezes the ledger, and costs the teams before it nothing" {

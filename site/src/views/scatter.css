@@ -3,6 +3,8 @@
 
 text { fill: var(--muted-foreground); font-size: 0.75rem }
 .up, .better, .target { text-anchor: end }
+.target.near-axis { text-anchor: start }
+.target, .you { paint-order: stroke; stroke: var(--card); stroke-width: 3 }
 .across, .across-title, .you { text-anchor: middle }
 .title, .target { fill: var(--foreground) }
 .title, .better, .you { font-weight: 600 }

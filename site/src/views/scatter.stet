@@ -63,7 +63,14 @@ pub view Scatter(standings: List<Standing>) {
       }
       for i, stop in curve key i {
         <circle class="rival" cx="{stop.point.x}%" cy={stop.point.y} r="4"/>
-        <text class="target" x="{stop.point.x}%" dx="-7" y={stop.point.y - 7.0}>{stop.label}</text>
+        <text
+          class="target"
+          class.near-axis={stop.point.x < 20.0}
+          x="{stop.point.x}%"
+          y={stop.point.y - 12.0}
+        >
+          {stop.label}
+        </text>
       }
       <circle class="opening" cx="{opening.x}%" cy={opening.y} r="10"/>
       <circle class="yours" cx="{yours.x}%" cy={yours.y} r="6"/>
@@ -84,5 +91,5 @@ view Grid(axes: Axes) {
   <text class="title across-title" x="50%" y={plot_bottom + 34.0}>"Features shipped"</text>
   <text class="better" x="100%" y={plot_bottom - 8.0}>"Better ↘"</text>
   <circle class="opening-key" cx="14" cy={plot_top + 16.0} r="6"/>
-  <text x="26" y={plot_top + 20.0}>"Opening targets, left alone"</text>
+  <text x="26" y={plot_top + 20.0}>"Left alone, with the opening targets"</text>
 }

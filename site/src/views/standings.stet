@@ -9,9 +9,9 @@ pub data Standing { key policy: Policy, score: Score }
 
 pub fn Policy.label(self) -> Text {
   match self {
-    :yours => "Your quarter"
-    :opening => "Opening targets, left alone"
-    :every_team(target) => "Every team at {target.label}"
+    :yours => "You"
+    :opening => "Left alone"
+    :every_team(target) => "All at {target.label}"
   }
 }
 
@@ -30,13 +30,11 @@ pub fn standings(quarter: Quarter) -> List<Standing> {
 pub fn verdict(yours: Score, untouched: Score) -> Text {
   (features, customers) =
     (yours.shipped - untouched.shipped, yours.disappointed - untouched.disappointed)
-  if features == 0 and customers == 0 {
-    return "You're level with the opening targets, left alone."
-  }
+  if features == 0 and customers == 0 { return "You're level with the one that's left alone." }
 
   shipped = difference(features, "feature", "features")
   disappointed = difference(customers, "customer", "customers")
-  "Compared with leaving the opening targets alone, you shipped {shipped} and disappointed {disappointed}."
+  "Against the one that's left alone, you shipped {shipped} and disappointed {disappointed}."
 }
 
 fn difference(count: Int, one: Str, many: Str) -> Text {

@@ -7,10 +7,10 @@
   --tone: var(--success-mark);
   display: grid;
   grid-template-columns: minmax(0, 1fr);
-  gap: 5px;
+  gap: 2px;
   width: auto;
   margin-inline: 5px;
-  padding: 10px 12px;
+  padding: 8px 10px;
   border: 1px solid var(--border);
   border-radius: 10px;
   background: var(--muted);
@@ -25,21 +25,21 @@
 
 .line { display: flex; align-items: baseline; justify-content: space-between; gap: 6px }
 .target, .burn, .spent { color: var(--muted-foreground); white-space: nowrap }
-.spent b { color: var(--foreground); font-size: 1.35rem; font-weight: 650 }
-.burn { display: flex; align-items: center; gap: 2px }
+.spent b { color: var(--foreground); font-size: 1.35rem; font-weight: 650; line-height: 1.2 }
+.burn { display: flex; align-items: center; justify-content: end; gap: 2px }
 .burn.hot { color: var(--failure); font-weight: 600 }
 
+.gauge { display: grid; grid-template-columns: 1fr 2.9rem; align-items: center; gap: 6px }
 .meter { height: 6px; overflow: hidden; border-radius: 3px; background: var(--accent) }
 .fill { display: block; height: 100%; background: var(--tone); transition: width 0.2s }
 
-.verdict { display: flex; align-items: center; gap: 5px; color: var(--muted-foreground); font-size: 0.8rem; white-space: nowrap }
+.verdict { display: flex; align-items: center; gap: 4px; color: var(--muted-foreground); font-size: 0.75rem; white-space: nowrap }
 .frozen .verdict { color: var(--ice); font-weight: 600 }
 
-@media (max-width: 1150px) {
+@media (max-width: 1000px) {
   .team-cards { grid-template-columns: repeat(3, minmax(0, 1fr)); row-gap: 10px }
 }
 
 @media (max-width: 700px) {
   .team-cards { grid-template-columns: repeat(2, minmax(0, 1fr)) }
-  .team-card { padding-inline: 8px }
 }

@@ -30,13 +30,13 @@ view TeamCard(service: Service) {
     <span class="line">
       <strong class="name">{service.label}</strong><small class="target">{team.target.label}</small>
     </span>
-    <span class="line">
-      <span class="spent"><b>"{spent}%"</b>" spent"</span>
+    <span class="spent"><b>"{spent.with_commas()}%"</b>" spent"</span>
+    <span class="gauge">
+      <span class="meter"><span class="fill" style.width="{min(spent, 100)}%"></span></span>
       <small class="burn" class.hot={burn_rate > 1.0} data-tip="The last day's burn rate">
         <Icon name={icons.flame}/>{wording.times(burn_rate)}
       </small>
     </span>
-    <span class="meter"><span class="fill" style.width="{min(spent, 100)}%"></span></span>
     <span class="verdict">
       if team.is_frozen() {
         <Icon name={icons.snowflake}/>{thaw(team)}
@@ -48,7 +48,6 @@ view TeamCard(service: Service) {
 }
 
 fn thaw(team: Team) -> Text {
-  hours =
-    forecast.as_usual(team.account, team.target).turns_in else return "Frozen, no end in sight"
+  hours = forecast.as_usual(team.account, team.target).turns_in else return "Frozen indefinitely"
   "Frozen until {calendar.date(team.account.hours.size + hours)}"
 }

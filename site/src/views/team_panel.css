@@ -44,3 +44,9 @@ dd { margin: 0; font-size: 1.15rem; font-weight: 600 }
   .figures { grid-template-columns: repeat(2, 1fr) }
   .targets button { padding-block: 12px }
 }
+
+@media (min-width: 1300px) {
+  .month { grid-template-columns: minmax(0, 1fr) auto; column-gap: 24px }
+  .month > :global(figure) { grid-column: 1 / -1 }
+  .figures { grid-template-columns: 7.6rem repeat(3, 5rem); align-content: start }
+}

@@ -13,6 +13,7 @@ header {
 
 h1 {
   width: 9.5em;
+  margin: 0;
   font-size: 1.05rem;
   line-height: 1.2;
 }
@@ -39,13 +40,29 @@ dd { margin: 0; font-size: 1.4rem; font-weight: 650; line-height: 1.15 }
 .shipped { color: var(--primary-text) }
 .disappointed { color: var(--failure) }
 
-@media (max-width: 1150px) {
+.tools { display: flex; margin-inline-start: -10px }
+
+/* On a small screen, the controls stay within reach of a thumb however far the page is scrolled. */
+@media (max-width: 1200px) {
   header { position: static }
-  .controls { order: 1; width: 100% }
+
+  .controls {
+    position: fixed;
+    inset: auto 0 0;
+    z-index: 5;
+    flex-wrap: nowrap;
+    justify-content: center;
+    padding: 8px;
+    border-top: 1px solid var(--border);
+    background: var(--card);
+  }
 }
 
-@media (max-width: 700px) {
-  h1, .clock, .scoreboard { width: 100% }
+@media (max-width: 800px) {
+  h1 { flex: 1 1 70%; width: auto }
+  .clock, .scoreboard { order: 1; width: 100% }
   .scoreboard { text-align: start }
-  .play { min-width: 0 }
+  .controls { gap: 4px }
+  .controls button { min-width: 0; padding-inline: 7px; font-size: 0.8rem }
+  .controls .play { min-width: 4.75rem }
 }

@@ -11,6 +11,7 @@ pub view TopBar() {
     <Clock/>
     <Controls/>
     <Scoreboard/>
+    <Tools/>
   </header>
 }
 
@@ -42,6 +43,11 @@ view Controls() {
     </div>
     <button class="ghost" disabled={session.has_ended} on.click={session.pass(1)}>"+1 hour"</button>
     <button class="ghost" disabled={session.has_ended} on.click={session.pass(24)}>"+1 day"</button>
+  </div>
+}
+
+view Tools() {
+  <div class="tools">
     <menus.Menu class="ghost icon" aria-label="Start over" data-tip="Start over">
       view label() { <Icon name={icons.rotate_ccw}/> }
       <menus.MenuItem on.click={session.play_again()}>"Restart this quarter"</menus.MenuItem>

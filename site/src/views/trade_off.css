@@ -1,6 +1,6 @@
 .trade-off {
   display: grid;
-  grid-template-columns: minmax(0, 1fr) minmax(0, 42rem);
+  grid-template-columns: minmax(0, 1fr) minmax(0, 36rem);
   align-items: start;
   gap: 8px 28px;
 }
@@ -15,4 +15,9 @@ hgroup { grid-column: 1 / -1 }
 
 @media (max-width: 1150px) {
   .trade-off { grid-template-columns: minmax(0, 1fr) }
+}
+
+@media (max-width: 700px) {
+  .standings :global(:is(th, td)) { padding-inline: 4px; font-size: 0.8rem }
+  .standings :global(:is(th, td):nth-child(4)) { display: none }
 }

@@ -11,7 +11,7 @@ import ./standings { Standing }
 pub view TradeOff() {
   live all = standings.standings(session.quarter)
 
-  <section class="panel trade-off" aria-label="Features or customers">
+  <section class="card panel trade-off" aria-label="Features or customers">
     <hgroup>
       <h2>"What would other targets have done?"</h2>
       <p class="verdict">

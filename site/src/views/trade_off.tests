@@ -36,7 +36,7 @@ test "the table has each bank's own features, failures and frozen days" {
     == "{results(played.bank).0} | {results(played.bank).1.with_commas()}"
 
   // Nobody is frozen at the loosest target, and at the strictest all six teams are, throughout.
-  expect tab.texts(css(".standings td:nth-child(1)"))[2..].map(name => Text(name[14..]))
+  expect tab.texts(css(".standings td:nth-child(1)"))[2..].map(name => Text(name[7..]))
     == Target.all.map(it => Text(it.label))
   frozen = tab.texts(css(".standings td:nth-child(4)"))
   expect frozen[2] == "0" and frozen[8] == "60"

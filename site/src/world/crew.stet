@@ -43,8 +43,9 @@ pub fn Crew.new(seed: Int, service: Service) -> Crew { Crew { seed, service } }
 // The failures per million requests that the service has now.
 pub fn Crew.failure_rate(self) -> Int { @everyday_rate + @faults.sum(fault => fault.per_million) }
 
-pub fn Crew.feature_in_progress(self) -> Feature {
-  roadmap.feature(@seed, @service, @features_built)
+// A feature that isn't built yet. The one in progress is 0 ahead.
+pub fn Crew.planned(self, ahead: Int) -> Feature {
+  roadmap.feature(@seed, @service, @features_built + ahead)
 }
 
 pub fn Crew.percent_built(self) -> Int { @feature_hours * 100 / hours_per_feature }
@@ -93,7 +94,7 @@ fn Crew.build(edit self) {
 
   @feature_hours += 1
   if @feature_hours == hours_per_feature {
-    @waiting.push(@feature_in_progress())
+    @waiting.push(@planned(0))
     @features_built += 1
     @feature_hours = 0
   }
