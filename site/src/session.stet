@@ -70,6 +70,7 @@ pub fn pass(hours: Int) {
     if @stops_at_faults and @quarter.bank.newly_faulty() is some(service) {
       @is_playing = false
       @selected = service
+      Window.scroll_into_view("pager")
       break
     }
   }

@@ -3,6 +3,7 @@
   align-items: center;
   gap: 8px 20px;
   min-height: 54px;
+  scroll-margin-top: 72px;
   padding: 6px 18px;
   border: 1px solid var(--border);
   border-radius: 14px;

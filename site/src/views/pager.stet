@@ -15,6 +15,7 @@ pub view Pager() {
     Service.all.filter(service => not session.quarter.bank.known_faults(service).is_empty())
 
   <section
+    id="pager"
     class="pager"
     class.alarm={not @faulty.is_empty() and not session.has_ended}
     aria-label="Pager"

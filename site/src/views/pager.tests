@@ -58,3 +58,13 @@ test "an outage pages too, but can't be rolled back" {
     .ends_with("in an outage. It's already over its allowance. A fix is due in 3 hours.")
   expect tab.count(css(".incident button")) == 0
 }
+
+test "a fault that stops the clock brings the pager into view" {
+  tab = open_console()
+  tab.resize(390, 700)
+  tab.click("Cause an outage")
+  expect tab.bounding_box(css(".pager")).y < 0.0
+  tab.click("+1 hour")
+  wait(1s)
+  expect tab.bounding_box(css(".pager")).y >= 0.0
+}
