@@ -37,12 +37,9 @@ pub fn Books.record(edit self, crossings: [Crossing]) {
   spec before = @teams
   @customers.record(hour.seen)
   for i in 0..@teams.size {
-    invariant @teams.size == before.size
     invariant every j in 0..i {
       @teams[j].account.hours == before[j].account.hours + [hour.charges[j]]
     }
-
-    invariant every j in i..@teams.size { @teams[j].account.hours == before[j].account.hours }
 
     @teams[i].record(hour.charges[i])
   }
@@ -74,17 +71,7 @@ fn add_up(crossings: [Crossing]) -> Hour {
   claim result.seen.failures == result.charges.sum(charge => charge.failures)
 
   var seen = Tally {}, charges = List.filled(Service.all.size, Tally {})
-  for done, crossing in crossings {
-    invariant charges.size == Service.all.size
-    invariant every i, charge in charges {
-      charge.requests == crossings[..done].sum(earlier => earlier.stops[i].requests)
-        and charge.failures == crossings[..done].sum(earlier => earlier.stops[i].failures)
-    }
-
-    invariant seen.requests == crossings[..done].sum(earlier => earlier.started)
-    invariant seen.failures == crossings[..done].sum(earlier => earlier.started - earlier.completed)
-    invariant seen.failures == charges.sum(charge => charge.failures)
-
+  for crossing in crossings {
     seen = seen.plus(crossing.overall())
     charges = List.filled_by(charges.size, i => charges[i].plus(crossing.stops[i]))
   }

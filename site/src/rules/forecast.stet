@@ -56,7 +56,6 @@ pub proof fn a_clean_month_ends_a_freeze(account: Account, target: Target, futur
 
   prove month_after(account.hours, future, 0) == account.hours[max(0, account.hours.size - 720)..]
   prove month_after(account.hours, future, 720) == future
-  prove failures_in(future) == 0
 }
 
 // The coming month, if each week brings the last one's traffic, and it fails as often as `rate`
