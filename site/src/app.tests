@@ -129,3 +129,14 @@ test "every screen fits a phone" {
   last_button = tab.bounding_box("+1 day")
   expect tab.bounding_box("Play").x >= 0.0 and last_button.x + last_button.width <= 360.0
 }
+
+test "two tabs play apart, and the last one to move is the one that's kept" {
+  (first, second) = (open_console(), open_console())
+  first.click("+1 day")
+  second.click("99.8%")
+  second.click("+1 hour")
+  expect text_of(first, ".now, .service-gateway .target") == "Tue 5 Jan, 09:00 | 99.9%"
+
+  first.reload()
+  expect figures(first) == figures(second)
+}

@@ -26,3 +26,11 @@ pub fn latest(played: Quarter, service: Service, count: Int) -> (Int, Int) {
     hours[hours.size - count..].sum(it => it.failures),
   )
 }
+
+// A drawing's coordinate, in pixels or as a percentage.
+pub fn coordinate(tab: BrowserTab, selector: Str, name: Str) -> F64 {
+  text = tab.attribute(css(selector), name) else panic("no such attribute")
+  text.replace("%", "").to_float() else panic("not a number")
+}
+
+pub fn is_near(a: F64, b: F64) -> Bool { (a - b).abs() < 0.01 }

@@ -34,4 +34,5 @@ test "a search finds one feature's story, and the pager repeats the latest news"
   tab.type(css(".history input[type=search]"), "Early payday v2")
   test_tabs.wait(1s)
   expect text_of(tab, ".history .badge") == "Rollback | Fault | Feature"
+  expect text_of(tab, ".history td:nth-child(2)") == "Ledger | Ledger | Ledger"
 }

@@ -1,5 +1,5 @@
 import test_tabs { css, wait }
-import ../helpers { latest, open_console, quarter_after, text_of }
+import ../helpers { coordinate, latest, open_console, quarter_after, text_of }
 
 with test_tabs
 
@@ -35,4 +35,15 @@ test "dots fall at a faulty station, and can be turned off" {
 
   tab.click("Moving dots")
   expect tab.count(css(".dot")) == 0
+}
+
+test "each station covers just the lines that call at it" {
+  tab = open_console()
+  covered = Service.all.map(service => {
+    station = ".at-{service.name} rect"
+    (top, size) = (coordinate(tab, station, "y"), coordinate(tab, station, "height"))
+    Journey.all.count(it => top < coordinate(tab, ".track.{it.name}", "y1") < top + size)
+  })
+
+  expect covered == [3, 2, 1, 1, 3, 2]
 }

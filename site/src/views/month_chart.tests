@@ -1,5 +1,5 @@
 import test_tabs { BrowserTab, css }
-import ../helpers { latest, open_console, quarter_after, text_of }
+import ../helpers { coordinate, is_near, latest, open_console, quarter_after, text_of }
 
 with test_tabs
 
@@ -34,6 +34,23 @@ test "the lines show the team's failures and allowance, and cross where the free
   expect text_of(tab, ".month-chart .date") == "14 Dec | 28 Dec | 11 Jan | 25 Jan"
 }
 
+test "the freeze is shaded from the hour that it began to the hour that it will end" {
+  tab = open_console()
+  played = quarter_after(0)
+  froze = played.bank.news.last_where(it => it.service == :gateway and it.event == :froze)
+    else panic("it's frozen")
+  hours_ago = F64(played.now() - froze.hour)
+
+  // An hour is 1/14.4 of a percent across.
+  expect is_near(coordinate(tab, "rect.freeze", "x"), 50.0 - hours_ago / 14.4)
+  expect is_near(coordinate(tab, "rect.freeze", "width"), (hours_ago + 99.0) / 14.4)
+  expect is_near(coordinate(tab, ".turn circle", "cx"), 50.0 + 99.0 / 14.4)
+
+  // The plot is 170 pixels high, and ends 190 from the top.
+  marked = (190.0 - coordinate(tab, ".turn circle", "cy")) / 170.0 * 5000.0
+  expect (marked - drawn(tab, "polyline.allowance", 99)).abs() <= 2.5
+}
+
 test "the worst day is named, with the day that it ages out" {
   tab = open_console()
   hours = quarter_after(0).bank.books.team(:gateway).account.hours
@@ -44,6 +61,15 @@ test "the worst day is named, with the day that it ages out" {
   expect tab.texts(css(".caption"))
     == ["Worst day: {by_day[44].with_commas()} on 16 Dec", "It ages out on 15 Jan"]
   expect tab.count(css(".month-chart .charged")) == 31
+
+  // The first bar is 5 December, so the fifth is 9 December, which began 633 hours ago.
+  for (bar, start) in [
+    ("rect:nth-child(5 of .charged)", 0.0),
+    ("rect:nth-child(5 of .ageing)", 50.0),
+  ] {
+    expect is_near(coordinate(tab, bar, "x"), start + (720.0 - 633.0) / 14.4)
+    expect is_near(coordinate(tab, bar, "height"), 40.0 * F64(by_day[37]) / F64(by_day[44]))
+  }
 }
 
 test "pointing at the chart reads out that hour" {
@@ -53,6 +79,10 @@ test "pointing at the chart reads out that hour" {
   tab.point_at(css(".month-chart"), box.width / 2.0, 100.0)
   expect text_of(tab, ".readout")
     == "Mon 4 Jan, 09:00: {failures.with_commas()} failures, {(requests / 1000).with_commas()} allowed"
+
+  tab.point_at(css(".month-chart"), box.width * 0.76, 100.0)
+  expect text_of(tab, ".readout").starts_with("Tue 19 Jan, ")
+  expect text_of(tab, ".readout").contains(" (forecast): ")
 
   tab.hover("Play")
   expect tab.is_visible("Allowance at today's target")

@@ -23,6 +23,8 @@ test "a frozen team's feature is refused, until a looser target lets it out" {
   tab.click("Release now")
   expect tab.is_disabled("Release now") and text_of(tab, ".shipped") == "3"
   expect text_of(tab, ".queue .stage") == "0% built | Planned | Planned"
+  expect titles[2] == "Push receipts"
+  expect text_of(tab, ".queue .title") == "Faster app start v2 | Partner API v2 | Offline mode v2"
 }
 
 test "an outage at the ledger freezes the ledger, and costs the teams before it nothing" {

@@ -28,7 +28,8 @@ view TeamCard(service: Service) {
     on.click={session.select(service)}
   >
     <span class="line">
-      <strong class="name" data-tip={service.job}>{service.label}</strong><small class="target">{team.target.label}</small>
+      <strong class="name" data-tip={service.job}>{service.label}</strong>
+      <small class="target">{team.target.label}</small>
     </span>
     <span class="spent"><b>"{spent.with_commas()}%"</b>" spent"</span>
     <span class="gauge">

@@ -26,3 +26,15 @@ test "the first screen has one frozen team, with the day that it thaws" {
     == ["Frozen until 8 Jan"] + List.filled(5, Text("Free to release"))
   expect tab.attribute(css(".service-identity .fill"), "style") == "width: 73%;"
 }
+
+test "a card warns when its allowance is running low, or burning too fast" {
+  tab = open_console()
+  expect tab.count(css(".team-card.low")) == 0 and tab.count(css(".hot")) == 0
+
+  // At 99.85%, the gateway's 3,840 failures are 82% of its allowance.
+  tab.click("99.85%")
+  tab.click("+1 day")
+  tab.click("+1 day")
+  expect text_of(tab, ".team-card.low .name") == "Gateway"
+  expect text_of(tab, ".service-ledger .hot") == "1.6×" and tab.count(css(".hot")) == 1
+}

@@ -1,5 +1,5 @@
 import test_tabs { BrowserTab, css }
-import ../helpers { open_console, quarter_after, text_of }
+import ../helpers { coordinate, is_near, open_console, quarter_after, text_of }
 import ../world/bank { Bank }
 import ../world/calendar { quarter_start }
 
@@ -14,11 +14,6 @@ fn results(bank: Bank) -> (Int, Int) {
 fn after_ten_days(tab: BrowserTab) {
   tab.click("Stop at faults")
   for _ in 0..10 { tab.click("+1 day") }
-}
-
-fn number(tab: BrowserTab, selector: Str, name: Str) -> F64 {
-  text = tab.attribute(css(selector), name) else panic("no such attribute")
-  text.replace("%", "").to_float() else panic("not a number")
 }
 
 test "the table has each bank's own features, failures and frozen days" {
@@ -58,11 +53,31 @@ test "adopting a target from the first hour lands the lead on that rival's point
 
   // The plot is 280 pixels high, and ends 304 from the top.
   (most_features, most_failures) = (last_tick(tab, ".across"), last_tick(tab, ".up"))
-  expect (number(tab, "circle.yours", "cx") - F64(features) * 100.0 / most_features).abs() < 0.01
-  expect (number(tab, "circle.yours", "cy") - 304.0 + F64(failures) * 280.0 / most_failures).abs()
-    < 0.01
-  expect (number(tab, "circle.opening", "cx") - F64(usual_features) * 100.0 / most_features).abs()
-    < 0.01
+  var points: List<(Text, Bank)> = [
+    ("circle.yours", played.rivals[1].bank),
+    ("circle.opening", played.bank),
+  ]
+  for i in 1..=7 {
+    points.push(("circle:nth-child({i} of .rival)", played.rivals[i].bank))
+  }
+
+  for (selector, bank) in points {
+    (x, y) = results(bank)
+    expect is_near(coordinate(tab, selector, "cx"), F64(x) * 100.0 / most_features)
+    expect is_near(coordinate(tab, selector, "cy"), 304.0 - F64(y) * 280.0 / most_failures)
+  }
+}
+
+test "the empty chart offers to skip ahead, and targets that land together share a label" {
+  tab = open_console()
+  tab.click("Stop at faults")
+  tab.click("Features or customers")
+  tab.click("Skip ahead")
+  expect text_of(tab, ".now") == "Mon 11 Jan, 09:00"
+
+  // No team has been frozen at the four loosest targets, so those banks are all alike.
+  expect tab.texts(css(".standings td:nth-child(4)"))[2..6] == ["0", "0", "0", "0"]
+  expect tab.texts(css(".scatter .target"))[..5] == ["99.5–99.85%", "", "", "", "99.9%"]
 }
 
 fn last_tick(tab: BrowserTab, selector: Str) -> F64 {
