@@ -25,7 +25,7 @@ The quarter is saved in the browser. Two tabs play apart, and the last one to mo
 
 These are proved for every input, in site/src/rules. A proof says nothing about a call that panics, as one would if a count overflowed.
 
-1. **A failed journey is charged once, to the service where it first failed.** A service is asked only for the journeys on its route that haven't failed yet, and every journey either completes or is charged to one service. A service that fails nothing is charged nothing. In every hour, the teams' charges add up to the failures that customers had. The routes themselves are only tested.
+1. **A failed journey is charged once, to the service where it first failed.** A service is asked only for the journeys on its route that haven't failed yet, and every journey either completes or is charged to one service. A service that's working is never charged for another's failure. In every hour, the teams' charges add up to the failures that customers had. The routes themselves are only tested.
 2. **Allowances come from request counts.** A team's month is the plain sum of its last 720 hours, and its allowance is the target's share of those requests, rounded down. More successes, or a looser target, never put it over. That each target's share matches its label is only tested.
 3. **A team over its allowance can release only repairs.** A release is refused exactly when it's a feature and the team is over, and a refusal changes nothing. No other operation on a frozen team adds a feature to its releases.
 4. **The forecast is exact for the hours that it's given.** It names the first hour in which the freeze would end, or begin, and a month with no failures always ends one. Guessing those hours is only tested.
