@@ -3,7 +3,7 @@ import ./account { Account }
 import ./allowance { Tally, Target }
 import ./crossing { Crossing }
 import ./services { Service }
-import ./team { Kind, Team }
+import ./team { Kind, Release, Team }
 
 // `teams` is in Service's order, and `customers` counts whole journeys.
 pub type Books { pub readonly teams: List<Team>, pub readonly customers: Account = Account() }
@@ -14,8 +14,27 @@ pub type Books { pub readonly teams: List<Team>, pub readonly customers: Account
     seen.failures == @teams.sum(team => team.account.hours[hour].failures)
   }
 
+  // No operation rewrites a team's past, or books a feature for one that's over its allowance.
+  claim every method {
+    every i, team in @teams {
+      was = old @teams[i]
+      keeps_history(was, team)
+        and if was.is_frozen() or team.is_frozen() {
+          team.count_of(:feature) == was.count_of(:feature)
+        }
+    }
+  }
+
+spec fn keeps_history(was: Team, now: Team) -> Bool {
+  now.account.hours.starts_with(was.account.hours)
+    and now.releases.starts_with(was.releases)
+    and now.was_frozen.starts_with(was.was_frozen)
+}
+
 pub fn Books.new(targets: [Target]) -> Books {
   require targets.size == Service.all.size
+  claim result.now() == 0
+  claim every i, team in result.teams { team.target == targets[i] and team.releases.is_empty() }
 
   Books { teams: targets.map(target => Team(target)) }
 }
@@ -25,13 +44,42 @@ pub fn Books.team(self, service: Service) -> read Team { @teams[Int(service)] }
 // The time, as the number of hours that have been recorded.
 pub fn Books.now(self) -> Size { @customers.hours.size }
 
+// Whether this is what the customers saw of these journeys.
+pub spec fn is_seen(seen: Tally, crossings: [Crossing]) -> Bool {
+  seen.requests == crossings.sum(crossing => crossing.started)
+    and seen.failures == crossings.sum(crossing => crossing.started - crossing.completed)
+}
+
+// Whether this is what the service at `position` was asked for in these journeys, and failed.
+pub spec fn is_charge(charge: Tally, crossings: [Crossing], position: Int) -> Bool {
+  require 0 <= position < Service.all.size
+
+  charge.requests == crossings.sum(crossing => crossing.stops[position].requests)
+    and charge.failures == crossings.sum(crossing => crossing.stops[position].failures)
+}
+
+// Whether a team has had one more hour recorded, and nothing else has happened to it.
+spec fn is_an_hour_on(was: Team, now: Team) -> Bool {
+  now.target == was.target
+    and now.releases == was.releases
+    and now.was_frozen == was.was_frozen + [was.is_frozen()]
+}
+
+// Whether nothing has changed, apart from this service's target and releases.
+pub spec fn keeps_the_rest(was: Books, now: Books, service: Service) -> Bool {
+  identical(now.customers, was.customers)
+    and identical(now.team(service).account, was.team(service).account)
+    and now.team(service).was_frozen == was.team(service).was_frozen
+    and every i, team in now.teams { i == Int(service) or identical(team, was.teams[i]) }
+}
+
 // Records an hour in which these journeys were made.
 pub fn Books.record(edit self, crossings: [Crossing]) {
-  claim every i, team in @teams {
-    team.account.hours == old @teams[i].account.hours + [add_up(crossings).charges[i]]
-  }
-
-  claim @customers.hours == old @customers.hours + [add_up(crossings).seen]
+  spec hour_number = (old self).now()
+  claim @now() == hour_number + 1 and @customers.hours[..hour_number] == old @customers.hours
+  claim is_seen(@customers.hours[hour_number], crossings)
+  claim every i, team in @teams { is_charge(team.account.hours[hour_number], crossings, i) }
+  claim every i, team in @teams { is_an_hour_on(old @teams[i], team) }
 
   hour = add_up(crossings)
   spec before = @teams
@@ -39,6 +87,7 @@ pub fn Books.record(edit self, crossings: [Crossing]) {
   for i in 0..@teams.size {
     invariant every j in 0..i {
       @teams[j].account.hours == before[j].account.hours + [hour.charges[j]]
+        and is_an_hour_on(before[j], @teams[j])
     }
 
     @teams[i].record(hour.charges[i])
@@ -46,12 +95,25 @@ pub fn Books.record(edit self, crossings: [Crossing]) {
 }
 
 pub fn Books.set_target(edit self, service: Service, target: Target) {
+  claim @team(service).target == target
+  claim @team(service).releases == (old self).team(service).releases
+  claim keeps_the_rest(old self, self, service)
+
   @teams[Int(service)].set_target(target)
 }
 
 // Returns false if the release is refused.
 pub fn Books.release(edit self, service: Service, kind: Kind, title: Str) -> Bool {
-  claim result == (kind != :feature or not (old self).team(service).is_frozen())
+  spec was = (old self).team(service)
+  claim result == (kind != :feature or not was.is_frozen())
+  claim if result {
+    @team(service).releases == was.releases + [Release { hour: @now(), kind, title }]
+  } else {
+    identical(self, old self)
+  }
+
+  claim @team(service).target == was.target
+  claim keeps_the_rest(old self, self, service)
 
   @teams[Int(service)].release(kind, title)
 }
@@ -61,13 +123,8 @@ data Hour { seen: Tally, charges: List<Tally> }
 
 fn add_up(crossings: [Crossing]) -> Hour {
   claim result.charges.size == Service.all.size
-  claim every i, charge in result.charges {
-    charge.requests == crossings.sum(crossing => crossing.stops[i].requests)
-      and charge.failures == crossings.sum(crossing => crossing.stops[i].failures)
-  }
-
-  claim result.seen.requests == crossings.sum(crossing => crossing.started)
-  claim result.seen.failures == crossings.sum(crossing => crossing.started - crossing.completed)
+  claim every i, charge in result.charges { is_charge(charge, crossings, i) }
+  claim is_seen(result.seen, crossings)
   claim result.seen.failures == result.charges.sum(charge => charge.failures)
 
   var seen = Tally {}, charges = List.filled(Service.all.size, Tally {})

@@ -1,5 +1,5 @@
 // A team's standing: its account, its target, and the one gate that its releases go through.
-import ./account { Account }
+import ./account { Account, failures_in, requests_in }
 import ./allowance { Tally, Target }
 
 // A feature is the risky kind of release. The others are all repairs.
@@ -21,9 +21,12 @@ pub type Team {
   pub readonly was_frozen: List<Bool> = [],
 }
   claim @was_frozen.size == @account.hours.size
-  // Whatever is done to a team that's over its allowance, it releases no feature.
+  // Whatever is done to a team that's over its allowance, it releases no feature. Nor can one slip
+  // out in the same step as the failures that freeze it.
   claim every method {
-    if (old self).is_frozen() { @count_of(:feature) == (old self).count_of(:feature) }
+    if (old self).is_frozen() or @is_frozen() {
+      @count_of(:feature) == (old self).count_of(:feature)
+    }
   }
 
 pub fn Team.new(target: Target) -> Team {
@@ -33,7 +36,12 @@ pub fn Team.new(target: Target) -> Team {
 }
 
 // A freeze is never stored, so it can't fall out of step with the account or the target.
-pub fn Team.is_frozen(self) -> Bool { @account.month().is_over(@target) }
+pub fn Team.is_frozen(self) -> Bool {
+  spec month = @account.hours[max(0, @account.hours.size - 720)..]
+  claim result == (failures_in(month) * 10_000 > requests_in(month) * @target.failures_per_10k)
+
+  @account.month().is_over(@target)
+}
 
 pub fn Team.count_of(self, kind: Kind) -> Size { @releases.count(release => release.kind == kind) }
 
@@ -65,7 +73,7 @@ pub fn Team.release(edit self, kind: Kind, title: Str) -> Bool {
     identical(self, old self)
   }
 
-  claim identical(@account, old @account) and @target == old @target
+  claim identical(self, Team { ..old self, releases: @releases })
 
   if kind == :feature and @is_frozen() { return false }
   @releases.push(Release { hour: @account.hours.size, kind, title })
