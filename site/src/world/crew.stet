@@ -1,7 +1,8 @@
 // The people behind a service: what they're building, and what's wrong with it. They can release
 // only by asking the books, and a release that's refused has no effect.
-import ../rules/books { Books }
+import ../rules/books { Books, keeps_the_rest }
 import ../rules/services { Service }
+import ../rules/team { Release }
 import ./calendar
 import ./roadmap { Feature }
 
@@ -27,8 +28,8 @@ pub data Fault { feature: Feature?, per_million: Int, began: Int, fixed_at: Int 
 pub fn Fault.is_known(self, now: Int) -> Bool { @began < now }
 
 pub type Crew {
-  seed: Int,
-  service: Service,
+  pub readonly seed: Int,
+  pub readonly service: Service,
   pub readonly faults: List<Fault> = [],
   // The features that are built and not yet released, oldest first.
   pub readonly waiting: List<Feature> = [],
@@ -37,8 +38,44 @@ pub type Crew {
   feature_hours: Int = 0,
   hardening_hours: Int = 0,
 }
+  claim @everyday_rate >= best_everyday_rate
+  claim @waiting.size <= most_waiting and @waiting.size <= @features_built
+  // The queue is the next stretch of the roadmap, so no feature is skipped or comes back.
+  claim every place, feature in @waiting {
+    feature == roadmap.feature(@seed, @service, @features_built - @waiting.size + place)
+  }
 
-pub fn Crew.new(seed: Int, service: Service) -> Crew { Crew { seed, service } }
+  claim every method { @seed == old @seed and @service == old @service }
+  claim every method except [release_feature, work, break_down] { has_only_repairs(old self, self) }
+
+// How many features have left the queue for the service.
+pub spec fn features_out(crew: Crew) -> Int { crew.features_built - crew.waiting.size }
+
+// Whether no feature reached the service: the queue lost nothing, and the service gained no wear
+// and no faulty feature. This looks at the service itself, and not at what a release was called.
+pub spec fn has_only_repairs(was: Crew, now: Crew) -> Bool {
+  features_out(now) == features_out(was)
+    and now.waiting.starts_with(was.waiting)
+    and now.everyday_rate <= was.everyday_rate
+    and every fault in now.faults { fault.feature is none or was.faults.has(fault) }
+}
+
+// Whether the books tell the truth about what a crew did. Each feature that it let out is booked as
+// one, and it changed nothing there but its own team's releases.
+pub spec fn is_booked(was: Crew, now: Crew, old_books: Books, books: Books) -> Bool {
+  (old_team, team) = (old_books.team(was.service), books.team(was.service))
+  features = team.count_of(:feature) - old_team.count_of(:feature)
+  features == features_out(now) - features_out(was)
+    and if features == 0 { has_only_repairs(was, now) } else { not old_team.is_frozen() }
+    and keeps_the_rest(old_books, books, was.service)
+    and team.target == old_team.target
+}
+
+pub fn Crew.new(seed: Int, service: Service) -> Crew {
+  claim result.seed == seed and result.service == service and features_out(result) == 0
+
+  Crew { seed, service }
+}
 
 // The failures per million requests that the service has now.
 pub fn Crew.failure_rate(self) -> Int { @everyday_rate + @faults.sum(fault => fault.per_million) }
@@ -55,6 +92,15 @@ pub fn Crew.has_outage(self) -> Bool { @faults.any(fault => fault.feature is non
 // An hour's work. A fault stops everything else. A frozen team hardens its service, and has half
 // of its time left for features.
 pub fn Crew.work(edit self, edit books: Books) {
+  claim is_booked(old self, self, old books, books)
+
+  // A freeze never holds up a fix, and a fault doesn't end before its fix is due.
+  claim every fault in @faults { fault.fixed_at > books.now() }
+  claim every fault in old @faults { fault.fixed_at <= books.now() or @faults.has(fault) }
+
+  // Only the lead rolls back.
+  claim books.team(@service).count_of(:rollback) == (old books).team(@service).count_of(:rollback)
+
   @release_fixes(edit books)
   if not @faults.is_empty() { return }
 
@@ -102,8 +148,19 @@ fn Crew.build(edit self) {
 
 // Releases the feature that has waited longest. Returns false if there's none, or if it's refused.
 pub fn Crew.release_feature(edit self, edit books: Books) -> Bool {
+  claim is_booked(old self, self, old books, books)
+
   // A frozen team's service doesn't get the feature behind the books' back.
   claim if (old books).team(old @service).is_frozen() { not result and identical(self, old self) }
+  claim result == not ((old books).team(@service).is_frozen() or (old @waiting).is_empty())
+  claim if result {
+    @waiting == old @waiting[1..]
+      and books.team(@service).releases
+        == (old books).team(@service).releases
+          + [Release { hour: books.now(), kind: :feature, title: old @waiting[0].title }]
+  } else {
+    identical(self, old self) and identical(books, old books)
+  }
 
   if @waiting.is_empty() or not books.release(@service, :feature, @waiting[0].title) {
     return false
@@ -120,6 +177,16 @@ pub fn Crew.release_feature(edit self, edit books: Books) -> Bool {
 
 // Withdraws for good the newest feature that's known to be faulty. Returns false if there's none.
 pub fn Crew.roll_back(edit self, edit books: Books) -> Bool {
+  claim is_booked(old self, self, old books, books)
+
+  // A freeze never holds up a rollback.
+  claim result == (old @faults).any(it => it.feature is not none and it.is_known(books.now()))
+  claim if result {
+    identical(self, Crew { ..old self, faults: @faults }) and @faults.size == old @faults.size - 1
+  } else {
+    identical(self, old self) and identical(books, old books)
+  }
+
   position = @faults.find_last_where(it => it.feature is not none and it.is_known(books.now()))
     else return false
   feature = copy @faults[position].feature else return false
@@ -131,6 +198,9 @@ pub fn Crew.roll_back(edit self, edit books: Books) -> Bool {
 
 // Returns false if the service is already having one.
 pub fn Crew.start_outage(edit self, now: Int) -> Bool {
+  claim result == not (old self).has_outage() and @has_outage()
+  claim result or identical(self, old self)
+
   if @has_outage() { return false }
 
   @break_down(none, outage_rate, now, outage_hours)

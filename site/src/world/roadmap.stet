@@ -10,7 +10,7 @@ pub table Risk | label: Str  | fault_percent: Int {
 }
 
 // What a faulty feature does, and how long its team needs to put it right.
-pub data Flaw { per_million: Int, hours_to_fix: Int }
+pub data Flaw { per_million: Int, hours_to_fix: Int } where hours_to_fix > 0
 
 // `wear` is what the feature adds to its service's everyday failures per million. For a feature
 // that tidies things up, it's negative.
