@@ -1,12 +1,12 @@
 // One simulated bank: its books, its crews, and the news of what has happened to them.
 import ../rules/account { hours_in_month }
 import ../rules/allowance { Target }
-import ../rules/books { Books }
+import ../rules/books { Books, is_charge, is_seen, keeps_the_rest }
 import ../rules/crossing { Crossing, cross }
 import ../rules/services { Journey, Service }
 import ../rules/team { Kind }
 import ./calendar
-import ./crew { Crew, Fault }
+import ./crew { Crew, Fault, features_out, has_only_repairs }
 import ./weather { Weather }
 
 // What the reliability lead can do to a service.
@@ -24,9 +24,22 @@ pub type Bank {
   // The latest hour's journeys, in Journey's order.
   pub readonly crossings: List<Crossing> = [],
   pub readonly news: List<News> = [],
-  crews: List<Crew>,
+  pub readonly crews: List<Crew>,
   reported: List<Reported> = List.filled(Service.all.size, Reported {}),
 }
+  claim @crews.size == Service.all.size
+  claim every i, crew in @crews { crew.service == Service.all[i] }
+  // The features that have reached a service are just the ones that the books let through.
+  claim every i, crew in @crews { features_out(crew) == @books.teams[i].count_of(:feature) }
+  claim every method {
+    every i, crew in @crews { crew.seed == old @crews[i].seed }
+  }
+  // Whatever the hour or the order, a team that ends it frozen has had nothing but repairs.
+  claim every method {
+    every i, team in @books.teams {
+      if team.is_frozen() { has_only_repairs(old @crews[i], @crews[i]) }
+    }
+  }
 
 pub table opening_target(service: Service) -> Target {
   :gateway or :identity or :ledger => :t99_9
@@ -35,6 +48,12 @@ pub table opening_target(service: Service) -> Target {
 
 // A bank at the start of the quarter, with its history behind it.
 pub fn Bank.new(seed: Int) -> Bank {
+  claim result.books.now() == calendar.quarter_start
+  claim every crew in result.crews { crew.seed == seed }
+  claim every i, team in result.books.teams {
+    team.target == opening_target(Service.all[i]) and team.count_of(:rollback) == 0
+  }
+
   var bank = Bank {
     books: Books(Service.all.map(opening_target)),
     crews: Service.all.map(service => Crew(seed, service)),
@@ -61,10 +80,51 @@ fn Bank.new_faults(self, service: Service) -> List<Fault> {
   @crew(service).faults.filter(fault => fault.began == @books.now() - 1)
 }
 
+// Whether an hour has passed in which each journey was made once, each service failed at its own
+// crew's rate, and the books were given just what happened.
+spec fn is_served(was: Bank, now: Bank, weather: Weather) -> Bool {
+  hour = was.books.now()
+  now.books.now() == hour + 1
+    and now.books.customers.hours[..hour] == was.books.customers.hours
+    and is_seen(now.books.customers.hours[hour], now.crossings)
+    and now.crossings.size == Journey.all.size
+    and every i, crossing in now.crossings {
+      crossing.journey == Journey.all[i]
+        and crossing.started == weather.arrivals_of(Journey.all[i])
+        and fails_at_own_rates(crossing, was, weather)
+    }
+    and every i, team in now.books.teams {
+      team.account.hours[..hour] == was.books.teams[i].account.hours
+        and is_charge(team.account.hours[hour], now.crossings, i)
+    }
+}
+
+spec fn fails_at_own_rates(crossing: Crossing, bank: Bank, weather: Weather) -> Bool {
+  every i, stop in crossing.stops {
+    health = weather.health_of(Service.all[i], bank.crews[i].failure_rate())
+    stop.failures == (stop.requests * health.failure_rate + health.luck) / 1_000_000
+  }
+}
+
 // Passes an hour.
 pub fn Bank.advance(edit self, weather: Weather) {
+  claim is_served(old self, self, weather)
+
+  // Only the lead changes a target, or rolls back.
+  claim every i, team in @books.teams {
+    was = old @books.teams[i]
+    team.target == was.target and team.count_of(:rollback) == was.count_of(:rollback)
+  }
+
   @serve_customers(weather)
+  spec served = self
   for service in Service.all {
+    invariant identical(@crossings, served.crossings)
+      and identical(@books.customers, served.books.customers)
+    invariant every i, team in @books.teams {
+      identical(team.account, served.books.teams[i].account)
+    }
+
     for fault in @new_faults(service) { @announce(service, :fault(fault.feature?.title)) }
     @report_standing(service)
     @crews[Int(service)].work(edit @books)
@@ -74,6 +134,21 @@ pub fn Bank.advance(edit self, weather: Weather) {
 
 // Returns false if the order can't be carried out.
 pub fn Bank.obey(edit self, service: Service, order: Order) -> Bool {
+  // Nor does a feature get out with the order that lifts a freeze.
+  claim if (old @books).team(service).is_frozen() {
+    has_only_repairs((old self).crew(service), @crew(service))
+  }
+
+  // An order takes no time, and touches no other team.
+  claim keeps_the_rest(old @books, @books, service) and identical(@crossings, old @crossings)
+  claim every i, crew in @crews { i == Int(service) or identical(crew, old @crews[i]) }
+  claim @books.team(service).target
+    == if order is :set_target(target) { target } else { (old @books).team(service).target }
+  claim @books.team(service).count_of(:rollback)
+    == (old @books).team(service).count_of(:rollback)
+      + if result and order == :roll_back { 1 } else { 0 }
+  claim result or identical(@books, old @books) and identical(@crews, old @crews)
+
   is_done = match order {
     :set_target(target) => @set_target(service, target)
     :release_now => @crews[Int(service)].release_feature(edit @books)
@@ -94,6 +169,8 @@ fn Bank.set_target(edit self, service: Service, target: Target) -> Bool {
 }
 
 fn Bank.serve_customers(edit self, weather: Weather) {
+  claim is_served(old self, self, weather)
+
   health = Service.all.map(service => weather.health_of(service, @crew(service).failure_rate()))
   @crossings = Journey.all.map(journey => cross(journey, weather.arrivals_of(journey), health))
   @books.record(@crossings)
