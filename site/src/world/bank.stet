@@ -34,12 +34,14 @@ pub type Bank {
   claim every method {
     every i, crew in @crews { crew.seed == old @crews[i].seed }
   }
-  // Whatever the hour or the order, a team that ends it frozen has had nothing but repairs.
-  claim every method {
-    every i, team in @books.teams {
-      if team.is_frozen() { has_only_repairs(old @crews[i], @crews[i]) }
-    }
+  claim every method { keeps_freezes(old self, self) }
+
+// Whatever the hour or the order, a team that ends it frozen has had nothing but repairs.
+pub spec fn keeps_freezes(was: Bank, now: Bank) -> Bool {
+  every i, team in now.books.teams {
+    if team.is_frozen() { has_only_repairs(was.crews[i], now.crews[i]) }
   }
+}
 
 pub table opening_target(service: Service) -> Target {
   :gateway or :identity or :ledger => :t99_9

@@ -2,7 +2,7 @@
 import json { Json }
 import ../rules/allowance { Target }
 import ../rules/services { Service }
-import ./bank { Bank, Order }
+import ./bank { Bank, Order, keeps_freezes, opening_target }
 import ./calendar { quarter_end, quarter_start }
 import ./weather { Weather }
 
@@ -22,20 +22,63 @@ pub type Quarter {
   pub readonly bank: Bank,
   pub readonly rivals: List<Rival>,
 }
+  claim @bank.books.now() == @diary.now
+  claim every crew in @bank.crews { crew.seed == @diary.seed }
+  claim @rivals.size == Target.all.size + 1
+  claim every i, rival in @rivals {
+    rival.target == if i == 0 { none } else { some(Target.all[i - 1]) }
+  }
+  claim every rival in @rivals { is_unsteered(rival) and has_same_luck(rival.bank, @bank) }
+  claim every method {
+    keeps_freezes(old @bank, @bank)
+      and every i, rival in @rivals { keeps_freezes(old @rivals[i].bank, rival.bank) }
+  }
+
+// Whether a copy has its own targets, and nothing has ever been rolled back in it.
+spec fn is_unsteered(rival: Rival) -> Bool {
+  every i, team in rival.bank.books.teams {
+    team.target == (rival.target else opening_target(Service.all[i]))
+      and team.count_of(:rollback) == 0
+  }
+}
+
+// Whether two banks have had as many customers in each hour, and have the same roadmaps.
+spec fn has_same_luck(one: Bank, other: Bank) -> Bool {
+  one.books.now() == other.books.now()
+    and every hour, seen in one.books.customers.hours {
+      seen.requests == other.books.customers.hours[hour].requests
+    }
+    and every i, crew in one.crews { crew.seed == other.crews[i].seed }
+}
 
 pub fn Quarter.new(seed: Int) -> Quarter {
+  claim result.diary == Diary { seed }
+
   bank = Bank(seed)
   var rivals: List<Rival> = [Rival { target: none, bank }]
   for target in Target.all {
-    var rival = copy bank
-    for service in Service.all { _ = rival.obey(service, :set_target(target)) }
-    rivals.push(Rival { target, bank: rival })
+    invariant every rival in rivals { is_unsteered(rival) and has_same_luck(rival.bank, bank) }
+
+    rivals.push(Rival { target, bank: with_target(bank, target) })
   }
 
   Quarter { diary: Diary { seed }, bank, rivals }
 }
 
+fn with_target(bank: Bank, target: Target) -> Bank {
+  claim has_same_luck(result, bank)
+  claim every i, team in result.books.teams {
+    team.target == target and team.releases == bank.books.teams[i].releases
+  }
+
+  var rival = copy bank
+  for service in Service.all { _ = rival.obey(service, :set_target(target)) }
+  rival
+}
+
 pub fn replay(diary: Diary) -> Quarter {
+  claim result.diary.seed == diary.seed and result.now() == diary.now
+
   var quarter = Quarter(diary.seed)
   for given in diary.orders.filter(it => it.hour <= diary.now) {
     while quarter.now() < given.hour { quarter.advance() }
@@ -51,16 +94,53 @@ pub fn Quarter.has_ended(self) -> Bool { @diary.now == quarter_end }
 
 // Passes an hour, unless the quarter has ended.
 pub fn Quarter.advance(edit self) {
+  claim if (old self).has_ended() {
+    identical(self, old self)
+  } else {
+    @diary == Diary { ..old @diary, now: old @diary.now + 1 }
+  }
+
+  claim never uses Bank.obey
+
   if @has_ended() { return }
 
   weather = Weather(@diary.seed, @diary.now)
   @bank.advance(weather)
-  for edit rival in @rivals { rival.bank.advance(weather) }
+  for edit rival in @rivals {
+    spec was = rival.bank
+    rival.bank.advance(weather)
+    prove is_unsteered(rival)
+    prove has_same_luck(rival.bank, @bank) by {
+      prove every i, crossing in rival.bank.crossings {
+        crossing.started == @bank.crossings[i].started
+      }
+
+      prove rival.bank.crossings.sum(it => it.started) == @bank.crossings.sum(it => it.started)
+    }
+  }
+
   @diary.now += 1
 }
 
 // Returns false if the order can't be carried out.
 pub fn Quarter.obey(edit self, service: Service, order: Order) -> Bool {
+  // The diary has every order that was carried out, and no other.
+  claim @diary.seed == old @diary.seed and @diary.now == old @diary.now
+  claim @diary.orders
+    == old @diary.orders + if result { [Given { hour: @diary.now, service, order }] } else { [] }
+  claim result
+    or identical(@bank.books, old @bank.books) and identical(@bank.crews, old @bank.crews)
+
+  // An outage is the only order that reaches the copies, and it books nothing there.
+  claim if result and order == :cause_outage {
+    every i, rival in @rivals {
+      rival.bank.crew(service).has_outage()
+        and identical(rival.bank.books, old @rivals[i].bank.books)
+    }
+  } else {
+    identical(@rivals, old @rivals)
+  }
+
   if @has_ended() or not @bank.obey(service, order) { return false }
 
   @diary.orders.push(Given { hour: @diary.now, service, order })

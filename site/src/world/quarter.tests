@@ -37,6 +37,16 @@ test "every rival meets the same customers, and none follows the lead's targets"
   }
 }
 
+test "the lead's rollback and early release reach no rival" {
+  var quarter = Quarter(30)
+  pass(edit quarter, 31)
+  untouched = copy quarter.rivals
+  expect not untouched[0].bank.known_faults(:ledger).is_empty()
+  expect quarter.obey(:ledger, :roll_back)
+  expect quarter.obey(:gateway, :set_target(:t99_5)) and quarter.obey(:gateway, :release_now)
+  expect quarter.rivals == untouched
+}
+
 test "over a quarter, a much stricter target ships less and disappoints fewer" {
   for seed in 1..=5 {
     quarter = replay(Diary { seed, now: quarter_end })
