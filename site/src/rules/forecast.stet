@@ -58,10 +58,26 @@ pub proof fn a_clean_month_ends_a_freeze(account: Account, target: Target, futur
   prove month_after(account.hours, future, 720) == future
 }
 
+// Whether `future` is a month of the past's last week over and over, in which the failures up to
+// any hour are `rate`'s share of the requests up to it, rounded down.
+spec fn is_expected(future: [Tally], past: [Tally], rate: Tally) -> Bool {
+  past.size >= 168
+    and future.size == 720
+    and every ahead, hour in future {
+      hour.requests == past[past.size - 168 + ahead % 168].requests
+    }
+    and every count in 0..=720 { has_share(future[..count], rate) }
+}
+
+spec fn has_share(hours: [Tally], rate: Tally) -> Bool {
+  failures_in(hours) == requests_in(hours) * rate.failures / max(rate.requests, 1)
+}
+
 // The coming month, if each week brings the last one's traffic, and it fails as often as `rate`
 // did.
 pub fn expected_hours(account: Account, rate: Tally) -> List<Tally> {
   require account.hours.size >= hours_in_week
+  claim is_expected(result, account.hours, rate)
 
   last_week = account.hours[account.hours.size - hours_in_week..]
   sample_size = max(rate.requests, 1)
@@ -69,6 +85,10 @@ pub fn expected_hours(account: Account, rate: Tally) -> List<Tally> {
   // Fractions of a failure are carried over, or a low rate would round to none in every hour.
   var hours = List<Tally>(), carried = 0
   for ahead in 0..hours_in_month {
+    invariant 0 <= carried < sample_size
+    invariant failures_in(hours) * sample_size + carried == requests_in(hours) * rate.failures
+    invariant every count in 0..=hours.size { has_share(hours[..count], rate) }
+
     requests = last_week[ahead % hours_in_week].requests
     due = requests * rate.failures + carried
     hours.push(Tally { requests, failures: due / sample_size })
@@ -78,13 +98,82 @@ pub fn expected_hours(account: Account, rate: Tally) -> List<Tally> {
   hours
 }
 
+// The 24 hours that ended this many days ago.
+spec fn day_at(past: [Tally], ago: Int) -> [Tally] {
+  require 0 <= ago and (ago + 1) * 24 <= past.size
+
+  past[past.size - (ago + 1) * 24..past.size - ago * 24]
+}
+
+// Whether `day` is one of the last seven days, with at most three that did better and three that
+// did worse. A day with no requests counts as one with no failures.
+spec fn is_middle_day(day: Tally, past: [Tally]) -> Bool {
+  past.size >= 168
+    and any ago in 0..7 { is_sum(day, day_at(past, ago)) }
+    and range_list(0, 7).count(ago => excess(day_at(past, ago), day) < 0) <= 3
+    and range_list(0, 7).count(ago => excess(day_at(past, ago), day) > 0) <= 3
+}
+
+// This is above 0 if these hours failed more often than `day`, and below it if they failed less.
+spec fn excess(hours: [Tally], day: Tally) -> Int {
+  failures_in(hours) * max(day.requests, 1) - day.failures * max(requests_in(hours), 1)
+}
+
 // The middle one of the last seven days, by the share that failed. One bad day doesn't move it.
 pub fn usual_day(account: Account) -> Tally {
   require account.hours.size >= hours_in_week
+  claim is_middle_day(result, account.hours)
 
   now = account.hours.size
   days = List.filled_by(7, ago => account.between(now - (ago + 1) * 24, now - ago * 24))
-  days.sorted_by(day => day.failures * 1_000_000_000 / max(day.requests, 1))[3]
+  middle = middle_of(days)
+  prove every ago in 0..7 { is_sum(days[ago], day_at(account.hours, ago)) }
+  prove every ago in 0..7 {
+    (excess(day_at(account.hours, ago), middle) < 0) == fails_less(days[ago], middle)
+  }
+
+  prove every ago in 0..7 {
+    (excess(day_at(account.hours, ago), middle) > 0) == fails_less(middle, days[ago])
+  }
+
+  prove days == range_list(0, 7).map(ago => days[ago])
+  prove range_list(0, 7).count(ago => fails_less(days[ago], middle)) <= 3
+  prove range_list(0, 7).count(ago => fails_less(middle, days[ago])) <= 3
+  middle
+}
+
+fn middle_of(days: [Tally]) -> Tally {
+  require days.size == 7
+  claim days.has(result)
+  claim days.count(day => fails_less(day, result)) <= 3
+  claim days.count(day => fails_less(result, day)) <= 3
+
+  var sorted = days.list()
+  prove every a in days {
+    every b in days {
+      every c in days { not fails_less(a, c) or fails_less(a, b) or fails_less(b, c) }
+    }
+  } by {
+    shares_are_ordered(a, b, c)
+  }
+
+  sorted.sort_with((a, b) => fails_less(a, b))
+  spec middle = sorted[3]
+  prove sorted[3..].count(day => fails_less(day, middle)) == 0
+  prove sorted[..4].count(day => fails_less(middle, day)) == 0
+  proof count_join(sorted[..3], sorted[3..], day => fails_less(day, middle))
+  proof count_join(sorted[..4], sorted[4..], day => fails_less(middle, day))
+  prove sorted.count(day => fails_less(day, middle)) <= 3
+  prove sorted.count(day => fails_less(middle, day)) <= 3
+  sorted[3]
+}
+
+fn fails_less(a: Tally, b: Tally) -> Bool {
+  i128(a.failures) * max(b.requests, 1) < i128(b.failures) * max(a.requests, 1)
+}
+
+proof fn shares_are_ordered(a: Tally, b: Tally, c: Tally) {
+  claim not fails_less(a, c) or fails_less(a, b) or fails_less(b, c)
 }
 
 // The coming month, if requests go on failing as often as they did in `rate`.

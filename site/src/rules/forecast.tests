@@ -50,3 +50,14 @@ test "a service with no traffic has a forecast too" {
   for _ in 0..168 { account.record(Tally {}) }
   expect as_usual(account, :t99_99).turns_in is none
 }
+
+test "days that differ by less than a failure in a billion requests are still told apart" {
+  days: [(Size, Size)] = [(100_002, 1), (100_001, 1), (9, 0), (9, 0), (9, 0), (9, 9), (9, 9)]
+  var account = Account()
+  for (requests, failures) in days {
+    account.record(Tally { requests, failures })
+    for _ in 1..24 { account.record(Tally {}) }
+  }
+
+  expect usual_day(account) == Tally { requests: 100_002, failures: 1 }
+}
