@@ -17,22 +17,22 @@ spec fn is_over(month: [Tally], target: Target) -> Bool {
   failures_in(month) * 10_000 > requests_in(month) * target.failures_per_10k
 }
 
+// Whether the forecast's months are the plain sums, its turn is a real one, and none comes sooner.
+spec fn is_exact(forecast: Forecast, past: [Tally], target: Target, future: [Tally]) -> Bool {
+  is_frozen = is_over(month_after(past, future, 0), target)
+  forecast.months.size == future.size + 1
+    and every ahead, month in forecast.months { is_sum(month, month_after(past, future, ahead)) }
+    and if forecast.turns_in is some(turn) {
+      0 < turn <= future.size and is_over(month_after(past, future, turn), target) != is_frozen
+    }
+    and every ahead in 0..(forecast.turns_in else future.size + 1) {
+      is_over(month_after(past, future, ahead), target) == is_frozen
+    }
+}
+
 // What will happen to an account if its next hours are `future`.
 pub fn look_ahead(account: Account, target: Target, future: [Tally]) -> Forecast {
-  claim result.months.size == future.size + 1
-  claim every ahead, month in result.months {
-    is_sum(month, month_after(account.hours, future, ahead))
-  }
-
-  // The turn that's given is a real one, and none comes sooner.
-  spec is_frozen = is_over(month_after(account.hours, future, 0), target)
-  claim if result.turns_in is some(turn) {
-    turn <= future.size and is_over(month_after(account.hours, future, turn), target) != is_frozen
-  }
-
-  claim every ahead in 0..(result.turns_in else future.size + 1) {
-    is_over(month_after(account.hours, future, ahead), target) == is_frozen
-  }
+  claim is_exact(result, account.hours, target, future)
 
   var projected = copy account
   for done, hour in future {
@@ -178,10 +178,66 @@ proof fn shares_are_ordered(a: Tally, b: Tally, c: Tally) {
 
 // The coming month, if requests go on failing as often as they did in `rate`.
 pub fn at_rate(account: Account, target: Target, rate: Tally) -> Forecast {
-  look_ahead(account, target, expected_hours(account, rate))
+  claim is_exact(result, account.hours, target, expected_hours(account, rate))
+
+  // A frozen team whose failures keep within its target is never told that there's no end in sight.
+  claim if account.month().is_over(target) and not rate.is_over(target) {
+    result.turns_in is not none
+  }
+
+  future = expected_hours(account, rate)
+  proof share_keeps_within(future, rate, target)
+  prove future[..720] == future and month_after(account.hours, future, 720) == future
+  prove month_after(account.hours, future, 0) == account.hours[max(0, account.hours.size - 720)..]
+  look_ahead(account, target, future)
 }
 
 // The coming month, if every day is like a usual one.
 pub fn as_usual(account: Account, target: Target) -> Forecast {
+  claim is_exact(result, account.hours, target, expected_hours(account, usual_day(account)))
+
   at_rate(account, target, usual_day(account))
+}
+
+proof fn share_keeps_within(hours: [Tally], rate: Tally, target: Target) {
+  claim if has_share(hours, rate) and not rate.is_over(target) { not is_over(hours, target) }
+}
+
+// Failures never bring a thaw forward, so no date is earlier than that of a month without any.
+pub proof fn failures_never_hasten_a_thaw(account: Account, target: Target, rate: Tally) {
+  require account.hours.size >= hours_in_week and account.month().is_over(target)
+  claim if at_rate(account, target, rate) returns failing
+      and at_rate(account, target, Tally {}) returns clean {
+    if failing.turns_in is some(turn) { clean.turns_in is some(soonest) and soonest <= turn }
+  }
+
+  if at_rate(account, target, rate) returns forecast
+      and at_rate(account, target, Tally {}) returns _ {
+    (past, failing, clean) =
+      (account.hours, expected_hours(account, rate), expected_hours(account, Tally {}))
+    prove month_after(past, failing, 0) == past[max(0, past.size - 720)..]
+    prove month_after(past, clean, 0) == past[max(0, past.size - 720)..]
+    if forecast.turns_in is some(turn) { clean_is_no_worse(past, failing, clean, turn) }
+  }
+}
+
+proof fn clean_is_no_worse(past: [Tally], failing: [Tally], clean: [Tally], ahead: Int) {
+  require 0 <= ahead <= 720 and failing.size == 720 and clean.size == 720
+  require every i, hour in clean { hour.requests == failing[i].requests }
+  require failures_in(clean[..ahead]) == 0
+  claim requests_in(month_after(past, clean, ahead))
+    == requests_in(month_after(past, failing, ahead))
+  claim failures_in(month_after(past, clean, ahead))
+    <= failures_in(month_after(past, failing, ahead))
+
+  kept = past[max(0, past.size + ahead - 720)..]
+  prove month_after(past, failing, ahead) == kept + failing[..ahead]
+  prove month_after(past, clean, ahead) == kept + clean[..ahead]
+  prove failing[..ahead].map(hour => hour.requests) == clean[..ahead].map(hour => hour.requests)
+  prove requests_in(failing[..ahead]) == requests_in(clean[..ahead])
+  prove failures_in(failing[..ahead]) >= 0
+  sum_join(kept, failing[..ahead], hour => hour.requests)
+  sum_join(kept, clean[..ahead], hour => hour.requests)
+  sum_join(kept, failing[..ahead], hour => hour.failures)
+  sum_join(kept, clean[..ahead], hour => hour.failures)
 }
