@@ -1,5 +1,5 @@
 // Every team's standing, beside the record of what the customers saw.
-import ./account { Account }
+import ./account { Account, failures_in }
 import ./allowance { Tally, Target }
 import ./crossing { Crossing }
 import ./services { Service }
@@ -134,4 +134,21 @@ fn add_up(crossings: [Crossing]) -> Hour {
   }
 
   Hour { seen, charges }
+}
+
+// Over any stretch up to now, the teams were charged for just as many failures as the customers
+// had.
+pub proof fn charges_add_up(books: Books, from: Int) {
+  require 0 <= from <= books.now()
+  decreases books.now() - from
+  claim failures_in(books.customers.hours[from..])
+    == books.teams.sum(team => failures_in(team.account.hours[from..]))
+
+  if from < books.now() {
+    charges_add_up(books, from + 1)
+    prove every team in books.teams {
+      failures_in(team.account.hours[from..])
+        == team.account.hours[from].failures + failures_in(team.account.hours[from + 1..])
+    }
+  }
 }

@@ -1,5 +1,6 @@
 // What the quarter has gained and cost so far.
-import ../rules/books { Books }
+import ../rules/account { failures_in }
+import ../rules/books { Books, charges_add_up }
 import ../rules/team { Kind, Team }
 import ./calendar { quarter_start }
 
@@ -15,6 +16,12 @@ pub fn of_team(team: Team) -> Score {
 }
 
 pub fn of_bank(books: Books) -> Score {
+  require books.now() >= quarter_start
+
+  // The teams' shares come to just the failures that the customers had, with none counted twice.
+  claim result.disappointed == failures_in(books.customers.hours[quarter_start..])
+
+  proof charges_add_up(books, quarter_start)
   scores = books.teams.map(of_team)
   Score {
     shipped: scores.sum(score => score.shipped),
