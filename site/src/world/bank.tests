@@ -1,4 +1,6 @@
+import random
 import ../rules/allowance { Tally }
+import ./roadmap
 import ./score
 
 fn pass(edit bank: Bank, seed: Int, hours: Int) {
@@ -84,4 +86,120 @@ test "the score counts only this quarter, and leaves out a feature that was roll
 
   expect Service.all.count(service => bank.obey(service, :roll_back)) == 1
   expect score.of_bank(bank.books).shipped == features - 1
+}
+
+// Generated orders seldom find a fault to roll back or a feature to release, so this lead looks for
+// them. She returns the outages that she caused, as (hour, service).
+fn meddle(edit bank: Bank, seed: Int, hours: Int) -> List<(Int, Service)> {
+  var dice = random.new(seed), outages = List<(Int, Service)>()
+  for _ in 0..hours {
+    for service in Service.all {
+      if dice.below(40) == 0 {
+        _ = bank.obey(service, :set_target(Target.all[dice.below(5)]))
+      }
+
+      while dice.below(4) == 0 { _ = bank.obey(service, :release_now) }
+      if dice.below(6) == 0 { _ = bank.obey(service, :roll_back) }
+
+      // Most of her outages begin in the same hour as a fault.
+      has_new_fault = bank.crew(service).faults.any(fault => fault.began == bank.books.now())
+      if dice.below(if has_new_fault { 2 } else { 1500 }) == 0
+          and bank.obey(service, :cause_outage) {
+        outages.push((bank.books.now(), service))
+      }
+    }
+
+    pass(edit bank, seed, 1)
+  }
+
+  outages
+}
+
+// Each fault that a service has had, as (the hour that it began, its title, its hours to fix). They
+// come from the roadmap, which has to be released in order.
+fn faults_of(
+  bank: Bank,
+  seed: Int,
+  service: Service,
+  outages: [(Int, Service)],
+) -> List<(Int, Text, Int)> {
+  var faults = outages.filter(it => it.1 == service).map(it => (it.0, Text("Outage"), Int(4)))
+  for number, release in bank.books.team(service).releases.filter(it => it.kind == :feature) {
+    feature = roadmap.feature(seed, service, number)
+    expect release.title == feature.title
+    if feature.flaw is some(flaw) {
+      faults.push((release.hour, feature.title, flaw.hours_to_fix))
+    }
+  }
+
+  faults
+}
+
+test "a busy lead's history has every release, fault and freeze, once" (seed: u16) {
+  set_time_limit(120s)
+  var bank = Bank(seed)
+  outages = meddle(edit bank, seed, 1000)
+  now = bank.books.now()
+  for service in Service.all {
+    (team, news) = (bank.books.team(service), bank.news.filter(it => it.service == service))
+    expect news.filter(it => it.event is :released(_, _)).map(it => (it.hour, it.event))
+      == team.releases.map(it => (Int(it.hour), Event.released(it.kind, it.title)))
+
+    faults = faults_of(bank, seed, service, outages).filter(it => it.0 < now)
+    reported = news.filter_map(it => if it.event is :fault(title) {
+      some((it.hour, copy title else "Outage"))
+    } else {
+      none
+    })
+
+    expect reported.sorted() == faults.map(it => (it.0 + 1, it.1)).sorted()
+
+    turns = news.filter(it => it.event is :froze | :thawed)
+    for hour in calendar.quarter_start..now {
+      expect team.was_frozen[hour] == (turns.last_where(it => it.hour <= hour)?.event == :froze)
+    }
+  }
+}
+
+test "under a busy lead, each fault ends once, by its fix or an earlier rollback" (seed: u16) {
+  set_time_limit(120s)
+  var bank = Bank(seed)
+  outages = meddle(edit bank, seed, 1000)
+  for service in Service.all {
+    var endings = bank.books.team(service).releases.filter(it => it.kind is :fix | :rollback)
+    for (began, title, hours) in faults_of(bank, seed, service, outages) {
+      position = endings.find_where(
+        it => it.title == title and began < it.hour <= began + hours
+      ) else {
+        expect began + hours > bank.books.now()
+        continue
+      }
+
+      ending = endings.remove(position)
+      expect (ending.kind == :fix) == (ending.hour == began + hours)
+      expect ending.kind == :fix or title != "Outage"
+    }
+
+    expect endings.is_empty()
+  }
+}
+
+test "a busy lead's score leaves out every rollback, and counts every frozen hour" (seed: u16) {
+  set_time_limit(120s)
+  var bank = Bank(seed)
+  opening_news = bank.news.size
+
+  // A fault from before the quarter could be rolled back, and take a feature off this one's score.
+  expect bank.crews.all(crew => crew.faults.is_empty())
+
+  _ = meddle(edit bank, seed, 1000)
+  news = bank.news[opening_news..]
+  total = score.of_bank(bank.books)
+  expect total.shipped
+    == news.count(it => it.event is :released(:feature, _))
+      - news.count(it => it.event is :released(:rollback, _))
+  expect total.hours_frozen
+    == bank.books.teams
+      .flat_map(team => team.was_frozen[calendar.quarter_start..].list())
+      .count(it => it)
 }

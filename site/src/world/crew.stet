@@ -98,6 +98,10 @@ pub fn Crew.work(edit self, edit books: Books) {
   claim every fault in @faults { fault.fixed_at > books.now() }
   claim every fault in old @faults { fault.fixed_at <= books.now() or @faults.has(fault) }
 
+  // Hardening is what a freeze buys, so a free team does none.
+  claim books.team(@service).is_frozen()
+    or books.team(@service).count_of(:hardening) == (old books).team(@service).count_of(:hardening)
+
   // Only the lead rolls back.
   claim books.team(@service).count_of(:rollback) == (old books).team(@service).count_of(:rollback)
 

@@ -67,3 +67,28 @@ test "a rollback takes the fault that's known, and not one that was released thi
   expect crew.faults.map(it => it.feature?.title else "") == ["Newer"]
   expect not crew.roll_back(edit books)
 }
+
+// With this seed, the first feature adds 29 failures per million for good, and 46,862 for 8 hours.
+// The second adds 14, and 14,262 for 9 hours.
+const twice_faulty = 218
+
+test "faults that overlap add up, and each ends under its own name, even in a freeze" {
+  var crew = Crew(twice_faulty, :gateway), books = new_books()
+  work_for(edit crew, edit books, 500, failure_rate: 5000)
+  books.set_target(:gateway, :t99_5)
+  expect crew.release_feature(edit books) and crew.release_feature(edit books)
+  expect crew.start_outage(500)
+  expect crew.failure_rate() == 67 + 29 + 14 + 46_862 + 14_262 + 150_000
+
+  work_for(edit crew, edit books, 1, failure_rate: 200_000)
+  held = copy crew.waiting
+  expect books.team(:gateway).is_frozen() and held.size == 1 and crew.roll_back(edit books)
+  expect crew.waiting == held and crew.failure_rate() == 67 + 29 + 14 + 46_862 + 150_000
+
+  work_for(edit crew, edit books, 9, failure_rate: 200_000)
+  expect books.team(:gateway).releases[8..] == [
+    Release { hour: 501, kind: :rollback, title: "Partner API" },
+    Release { hour: 504, kind: :fix, title: "Outage" },
+    Release { hour: 508, kind: :fix, title: "Faster app start" },
+  ]
+}

@@ -1,3 +1,4 @@
+import ./crew { Fault }
 import ./score
 
 fn pass(edit quarter: Quarter, hours: Int) {
@@ -45,6 +46,10 @@ test "the lead's rollback and early release reach no rival" {
   expect quarter.obey(:ledger, :roll_back)
   expect quarter.obey(:gateway, :set_target(:t99_5)) and quarter.obey(:gateway, :release_now)
   expect quarter.rivals == untouched
+
+  // Generated orders seldom include a rollback that's carried out, so this diary is replayed too.
+  pass(edit quarter, 5)
+  expect replay(json.decode<Diary>(json.encode(quarter.diary))) == quarter
 }
 
 test "over a quarter, a much stricter target ships less and disappoints fewer" {
@@ -63,4 +68,24 @@ test "nothing happens after the quarter's end" {
   quarter.advance()
   expect not quarter.obey(:cards, :cause_outage)
   expect quarter == before and quarter.bank.books.now() == quarter_end
+}
+
+test "every rival has the lead's outages, hour for hour, and no others" (
+  seed: u8,
+  steps: [Step; 4],
+) {
+  set_time_limit(120s)
+  var quarter = Quarter(seed)
+  for step in steps {
+    _ = quarter.obey(step.service, :cause_outage)
+    _ = quarter.obey(step.service, step.order)
+    for _ in 0..step.hours_after % 7 {
+      quarter.advance()
+      expect quarter.rivals.all(rival => outages(rival.bank) == outages(quarter.bank))
+    }
+  }
+}
+
+fn outages(bank: Bank) -> List<List<Fault>> {
+  bank.crews.map(crew => crew.faults.filter(fault => fault.feature is none))
 }
