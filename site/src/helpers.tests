@@ -1,4 +1,5 @@
 // What the page tests share.
+import json
 import test_tabs { BrowserTab, css, open_tab }
 import ./rules/services { Service }
 import ./world/calendar
@@ -8,6 +9,14 @@ import ./world/quarter { Diary, Quarter }
 pub fn open_console(browser: Str = "") -> BrowserTab {
   tab = open_tab("/", browser: browser)
   tab.set_frame_rate(4)
+  tab
+}
+
+// The console as it opens for someone who has this quarter saved.
+pub fn open_saved(diary: Diary) -> BrowserTab {
+  tab = open_console()
+  tab.store(:local, "quarter", json.encode(diary))
+  tab.reload()
   tab
 }
 

@@ -1,5 +1,8 @@
 import test_tabs { css }
-import ../helpers { latest, open_console, quarter_after, text_of }
+import ../helpers { latest, open_console, open_saved, quarter_after, text_of }
+import ../rules/allowance { Tally }
+import ../world/calendar { quarter_start }
+import ../world/quarter { Diary, Given }
 
 with test_tabs
 
@@ -45,4 +48,58 @@ test "the frozen team thaws in the hour that was forecast" {
 
   tab.click("+1 hour")
   expect text_of(tab, ".headline") == "Gateway is free to release"
+}
+
+// The hours until a team is within its allowance, worked out from README.md and none of the rules'
+// code. It's 0 for a team that's free, and none if a month isn't enough.
+fn plain_thaw(past: [Tally], failures_per_10k: Int) -> Int? {
+  week = past[past.size - 168..]
+  days = week.chunks(24).map(day => (day.sum(it => it.failures), day.sum(it => it.requests)))
+  (usual_failures, usual_requests) = days.sorted_by(day => day.0 * 1_000_000_000_000 / day.1)[3]
+
+  var new_requests = 0
+  for ahead in 0..=720 {
+    kept = past[past.size - 720 + ahead..]
+    failures = kept.sum(it => it.failures) + new_requests * usual_failures / usual_requests
+    if failures * 10_000 <= (kept.sum(it => it.requests) + new_requests) * failures_per_10k {
+      return ahead
+    }
+
+    new_requests += week[ahead % 168].requests
+  }
+
+  none
+}
+
+test "the headline, the card and the chart give the plain model's thaw, for every team and target" {
+  set_time_limit(120s)
+
+  // The outages come at different hours of the last day, which makes that day an unusual one.
+  orders = Service.all.map(service => Given {
+    hour: quarter_start + 3 * Int(service),
+    service,
+    order: :cause_outage,
+  })
+
+  diary = Diary { seed: 30, now: quarter_start + 22, orders }
+  (tab, books) = (open_saved(diary), quarter.replay(diary).bank.books)
+  var thaws = List<Int?>()
+  for service in Service.all {
+    tab.click(css(".service-{service.name}"))
+    for target in Target.all {
+      tab.click(css(".targets button", text: target.label))
+      thaw = plain_thaw(books.team(service).account.hours, target.failures_per_10k)
+      thaws.push(thaw)
+      expect text_of(tab, ".service-{service.name} .verdict, .headline, .turn text") == match thaw {
+        some(0) => "Free to release | {service.label} is free to release"
+        some(hours) => {
+          (date, moment) = (calendar.date(diary.now + hours), calendar.moment(diary.now + hours))
+          "Frozen until {date} | {service.label} is frozen until {moment} | Thaws {date}"
+        }
+        none => "Frozen indefinitely | {service.label} is frozen, with no end in sight"
+      }
+    }
+  }
+
+  expect thaws.has(0) and thaws.has(none) and Set.of(thaws).size > 10
 }

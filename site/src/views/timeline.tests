@@ -25,3 +25,14 @@ test "the days cover the month, and break at midnight" {
   expect days.filter(day => day.failures > 0)
     == [Day { hours: Span { from: -102, to: -78 }, failures: 1000 }]
 }
+
+test "a free team that's heading for a freeze has it shaded, and no thaw marked" {
+  var team = Team(Target.t99_9)
+  for hour in 0..1440 {
+    team.record(Tally { requests: 1000, failures: if hour < 1272 { 0 } else { 4 } })
+  }
+
+  // It has 48 failures to spare, which last for 12 hours.
+  drawn = Timeline(team, forecast.as_usual(team.account, team.target))
+  expect drawn.freezes == [Span { from: 13, to: 720 }] and drawn.thaws_in is none
+}
