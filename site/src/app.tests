@@ -1,6 +1,7 @@
 import test_tabs { BrowserTab, css, wait }
-import ./helpers { open_console, quarter_after, text_of }
+import ./helpers { open_console, open_saved, quarter_after, text_of }
 import ./world/calendar { quarter_end, quarter_start }
+import ./world/quarter { Diary }
 
 with test_tabs
 
@@ -70,6 +71,16 @@ test "starting over asks first, and stops the clock while it asks" {
   tab.click("Start over")
   tab.click("Start a different quarter")
   expect figures(tab) != first and text_of(tab, ".now") == "Mon 4 Jan, 09:00"
+}
+
+test "restarting brings back the quarter that was being played, and not the first one" {
+  tab = open_saved(Diary { seed: 7 })
+  first = figures(tab)
+  tab.click("+1 day")
+  tab.click("Start over")
+  tab.click("Restart this quarter")
+  tab.click("Discard this quarter")
+  expect figures(tab) == first and first != figures(open_console(browser: "other"))
 }
 
 test "the quarter ends on its last hour, with the comparison and a way to play again" {

@@ -68,3 +68,25 @@ test "a fault that stops the clock brings the pager into view" {
   wait(1s)
   expect tab.bounding_box(css(".pager")).y >= 0.0
 }
+
+test "with three faults at once, a rollback takes the feature that it names, and is saved" {
+  tab = open_console()
+  tab.click("+1 day")
+  for _ in 0..6 { tab.click("+1 hour") }
+  for name in ["ledger", "cards"] {
+    tab.click(css(".service-{name}"))
+    tab.click("Cause an outage")
+  }
+
+  tab.click("+1 hour")
+  expect text_of(tab, ".headline") == "Cards is free to release"
+  expect text_of(tab, ".outlook").starts_with("If the fault goes on")
+  [cards, ledger] = tab.texts(css(".incident strong")) else panic("two teams have faults")
+  expect cards.starts_with("Cards") and cards.contains("in an outage")
+  expect ledger.starts_with("Ledger") and ledger.contains("since releasing “Early payday v2”")
+
+  tab.click("Roll back Early payday v2")
+  tab.reload()
+  expect text_of(tab, ".shipped") == "9" and tab.count(css(".incident button")) == 0
+  expect tab.count(css(".incident")) == 2
+}

@@ -1,5 +1,7 @@
 import test_tabs { css }
-import ../helpers { open_console, text_of }
+import ../helpers { open_console, open_saved, text_of }
+import ../world/calendar { quarter_start }
+import ../world/quarter { Diary, Given }
 
 with test_tabs
 
@@ -40,4 +42,26 @@ test "an outage at the ledger freezes the ledger, and costs the teams before it 
   expect text_of(tab, ".team-card.frozen .name") == "Gateway | Ledger"
   expect tab.texts(css(".spent"))[..5] == calm.texts(css(".spent"))[..5]
   expect not tab.is_disabled("Cause an outage")
+}
+
+test "each team's queue and controls follow its own freeze, and act on that team alone" {
+  orders =
+    Service.all.map(service => Given { hour: quarter_start, service, order: :set_target(:t99_99) })
+  tab = open_saved(Diary { seed: 30, now: quarter_start + 5 * 24, orders })
+  for done, service in Service.all {
+    tab.click(css(".service-{service.name}"))
+    title = tab.texts(css(".queue .title"))[0]
+    tab.click("Release now")
+    expect tab.texts(css(".queue .stage"))[0] == "Held" and text_of(tab, ".shipped") == "{done}"
+
+    tab.click(css(".targets button", text: "99.5%"))
+    expect tab.texts(css(".team-card.frozen .name"))
+      == Service.all[done + 1..].map(it => Text(it.label))
+    expect tab.texts(css(".queue .stage"))[0] == "Ready"
+
+    tab.click("Release now")
+    expect tab.is_visible("{service.label} released “{title}”.")
+    expect not tab.texts(css(".queue .title")).has(title)
+      and text_of(tab, ".shipped") == "{done + 1}"
+  }
 }

@@ -89,3 +89,11 @@ test "every rival has the lead's outages, hour for hour, and no others" (
 fn outages(bank: Bank) -> List<List<Fault>> {
   bank.crews.map(crew => crew.faults.filter(fault => fault.feature is none))
 }
+
+test "any diary that can be read is played to its hour, however odd its seed and its orders" (
+  diary: Diary,
+) {
+  set_time_limit(120s)
+  quarter = replay(diary)
+  expect quarter.bank.books.now() == diary.now and replay(quarter.diary) == quarter
+}
