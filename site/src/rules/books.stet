@@ -144,11 +144,5 @@ pub proof fn charges_add_up(books: Books, from: Int) {
   claim failures_in(books.customers.hours[from..])
     == books.teams.sum(team => failures_in(team.account.hours[from..]))
 
-  if from < books.now() {
-    charges_add_up(books, from + 1)
-    prove every team in books.teams {
-      failures_in(team.account.hours[from..])
-        == team.account.hours[from].failures + failures_in(team.account.hours[from + 1..])
-    }
-  }
+  if from < books.now() { charges_add_up(books, from + 1) }
 }

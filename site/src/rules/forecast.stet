@@ -54,7 +54,6 @@ pub proof fn a_clean_month_ends_a_freeze(account: Account, target: Target, futur
     if account.month().is_over(target) { forecast.turns_in is not none }
   }
 
-  prove month_after(account.hours, future, 0) == account.hours[max(0, account.hours.size - 720)..]
   prove month_after(account.hours, future, 720) == future
 }
 
@@ -127,7 +126,8 @@ pub fn usual_day(account: Account) -> Tally {
   now = account.hours.size
   days = List.filled_by(7, ago => account.between(now - (ago + 1) * 24, now - ago * 24))
   middle = middle_of(days)
-  prove every ago in 0..7 { is_sum(days[ago], day_at(account.hours, ago)) }
+
+  // The running totals rank each day as the plain sums of its hours do.
   prove every ago in 0..7 {
     (excess(day_at(account.hours, ago), middle) < 0) == fails_less(days[ago], middle)
   }
@@ -137,8 +137,6 @@ pub fn usual_day(account: Account) -> Tally {
   }
 
   prove days == range_list(0, 7).map(ago => days[ago])
-  prove range_list(0, 7).count(ago => fails_less(days[ago], middle)) <= 3
-  prove range_list(0, 7).count(ago => fails_less(middle, days[ago])) <= 3
   middle
 }
 
@@ -149,31 +147,20 @@ fn middle_of(days: [Tally]) -> Tally {
   claim days.count(day => fails_less(result, day)) <= 3
 
   var sorted = days.list()
-  prove every a in days {
-    every b in days {
-      every c in days { not fails_less(a, c) or fails_less(a, b) or fails_less(b, c) }
-    }
-  } by {
-    shares_are_ordered(a, b, c)
-  }
-
   sorted.sort_with((a, b) => fails_less(a, b))
+
+  // Only the three before the middle can be better, and only the three after it worse.
   spec middle = sorted[3]
   prove sorted[3..].count(day => fails_less(day, middle)) == 0
   prove sorted[..4].count(day => fails_less(middle, day)) == 0
-  proof count_join(sorted[..3], sorted[3..], day => fails_less(day, middle))
-  proof count_join(sorted[..4], sorted[4..], day => fails_less(middle, day))
   prove sorted.count(day => fails_less(day, middle)) <= 3
   prove sorted.count(day => fails_less(middle, day)) <= 3
   sorted[3]
 }
 
+// The shares are compared exactly, since rounding could swap two days that are close.
 fn fails_less(a: Tally, b: Tally) -> Bool {
   i128(a.failures) * max(b.requests, 1) < i128(b.failures) * max(a.requests, 1)
-}
-
-proof fn shares_are_ordered(a: Tally, b: Tally, c: Tally) {
-  claim not fails_less(a, c) or fails_less(a, b) or fails_less(b, c)
 }
 
 // The coming month, if requests go on failing as often as they did in `rate`.
@@ -186,9 +173,10 @@ pub fn at_rate(account: Account, target: Target, rate: Tally) -> Forecast {
   }
 
   future = expected_hours(account, rate)
+
+  // After 720 hours, the rolling month has nothing in it but the expected ones.
   proof share_keeps_within(future, rate, target)
   prove future[..720] == future and month_after(account.hours, future, 720) == future
-  prove month_after(account.hours, future, 0) == account.hours[max(0, account.hours.size - 720)..]
   look_ahead(account, target, future)
 }
 
@@ -215,8 +203,6 @@ pub proof fn failures_never_hasten_a_thaw(account: Account, target: Target, rate
       and at_rate(account, target, Tally {}) returns _ {
     (past, failing, clean) =
       (account.hours, expected_hours(account, rate), expected_hours(account, Tally {}))
-    prove month_after(past, failing, 0) == past[max(0, past.size - 720)..]
-    prove month_after(past, clean, 0) == past[max(0, past.size - 720)..]
     if forecast.turns_in is some(turn) { clean_is_no_worse(past, failing, clean, turn) }
   }
 }
@@ -229,15 +215,4 @@ proof fn clean_is_no_worse(past: [Tally], failing: [Tally], clean: [Tally], ahea
     == requests_in(month_after(past, failing, ahead))
   claim failures_in(month_after(past, clean, ahead))
     <= failures_in(month_after(past, failing, ahead))
-
-  kept = past[max(0, past.size + ahead - 720)..]
-  prove month_after(past, failing, ahead) == kept + failing[..ahead]
-  prove month_after(past, clean, ahead) == kept + clean[..ahead]
-  prove failing[..ahead].map(hour => hour.requests) == clean[..ahead].map(hour => hour.requests)
-  prove requests_in(failing[..ahead]) == requests_in(clean[..ahead])
-  prove failures_in(failing[..ahead]) >= 0
-  sum_join(kept, failing[..ahead], hour => hour.requests)
-  sum_join(kept, clean[..ahead], hour => hour.requests)
-  sum_join(kept, failing[..ahead], hour => hour.failures)
-  sum_join(kept, clean[..ahead], hour => hour.failures)
 }
