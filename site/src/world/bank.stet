@@ -136,9 +136,20 @@ pub fn Bank.advance(edit self, weather: Weather) {
 
 // Returns false if the order can't be carried out.
 pub fn Bank.obey(edit self, service: Service, order: Order) -> Bool {
-  // Nor does a feature get out with the order that lifts a freeze.
-  claim if (old @books).team(service).is_frozen() {
-    has_only_repairs((old self).crew(service), @crew(service))
+  spec was_frozen = (old @books).team(service).is_frozen()
+  spec old_crew = (old self).crew(service)
+
+  // A feature gets out just when that's the order, one is waiting, and the team isn't frozen.
+  spec is_let_out = order == :release_now and not old_crew.waiting.is_empty() and not was_frozen
+  claim if is_let_out {
+    result and @crew(service).waiting == old_crew.waiting[1..]
+  } else {
+    has_only_repairs(old_crew, @crew(service)) and not (result and order == :release_now)
+  }
+
+  // A freeze never holds up a rollback.
+  claim if order == :roll_back {
+    result == old_crew.faults.any(fault => fault.feature is not none and fault.began < @books.now())
   }
 
   // An order takes no time, and touches no other team.

@@ -107,8 +107,9 @@ pub fn Quarter.advance(edit self) {
   weather = Weather(@diary.seed, @diary.now)
   @bank.advance(weather)
   for edit rival in @rivals {
-    spec was = rival.bank
     rival.bank.advance(weather)
+
+    // Both banks were given this hour's weather, so the same journeys started in each.
     prove is_unsteered(rival)
     prove has_same_luck(rival.bank, @bank) by {
       prove every i, crossing in rival.bank.crossings {
