@@ -1,5 +1,6 @@
 import test_tabs { css }
 import ../helpers { latest, open_console, quarter_after, text_of }
+import ../rules/allowance { Tally }
 
 with test_tabs
 
@@ -37,4 +38,18 @@ test "a card warns when its allowance is running low, or burning too fast" {
   tab.click("+1 day")
   expect text_of(tab, ".team-card.low .name") == "Gateway"
   expect text_of(tab, ".service-ledger .hot") == "1.6×" and tab.count(css(".hot")) == 1
+}
+
+test "a thaw at midnight is dated the day that begins then" {
+  // The month runs from 2 Nov to midnight on 2 Dec, and its first day ages out on 2 Dec.
+  dates = [22, 23].map(bad_hour => {
+    var team = Team(:t99_9)
+    for hour in 0..720 {
+      team.record(Tally { requests: 1000, failures: if hour == bad_hour { 1000 } else { 0 } })
+    }
+
+    thaw(team)
+  })
+
+  expect dates == ["Frozen until 2 Dec", "Frozen until 3 Dec"]
 }
