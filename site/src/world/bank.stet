@@ -112,6 +112,11 @@ spec fn fails_at_own_rates(crossing: Crossing, bank: Bank, weather: Weather) -> 
 pub fn Bank.advance(edit self, weather: Weather) {
   claim is_served(old self, self, weather)
 
+  // No fix is overdue, even in a freeze.
+  claim every crew in @crews {
+    every fault in crew.faults { fault.fixed_at > @books.now() }
+  }
+
   // Only the lead changes a target, or rolls back.
   claim every i, team in @books.teams {
     was = old @books.teams[i]
