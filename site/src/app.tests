@@ -141,13 +141,19 @@ test "every screen fits a phone" {
   expect tab.bounding_box("Play").x >= 0.0 and last_button.x + last_button.width <= 360.0
 }
 
-test "two tabs play apart, and the last one to move is the one that's kept" {
-  (first, second) = (open_console(), open_console())
-  first.click("+1 day")
-  second.click("99.8%")
-  second.click("+1 hour")
-  expect text_of(first, ".now, .service-gateway .target") == "Tue 5 Jan, 09:00 | 99.9%"
+test "a move in a tab that was left open doesn't undo what was played in another" {
+  (played, left_open) = (open_console(), open_console())
+  played.click("99.8%")
+  played.click("+1 day")
+  left_open.click("+1 hour")
+  played.reload()
+  expect text_of(played, ".now, .service-gateway .target") == "Tue 5 Jan, 10:00 | 99.8%"
+}
 
-  first.reload()
-  expect figures(first) == figures(second)
+test "a tab that was left open asks before it discards what was played in another" {
+  (played, left_open) = (open_console(), open_console())
+  played.click("+1 day")
+  left_open.click("Start over")
+  left_open.click("Restart this quarter")
+  expect left_open.is_visible("Discard this quarter")
 }
