@@ -1,5 +1,8 @@
+import json
+import random
 import test_tabs { BrowserTab, css, wait }
 import ./helpers { open_console, open_saved, quarter_after, text_of }
+import ./rules/services { Service }
 import ./world/calendar { quarter_end, quarter_start }
 import ./world/quarter { Diary }
 
@@ -156,4 +159,57 @@ test "a tab that was left open asks before it discards what was played in anothe
   left_open.click("Start over")
   left_open.click("Restart this quarter")
   expect left_open.is_visible("Discard this quarter")
+}
+
+type Move = hour | day | loosen | adopt | outage | start_over | reload
+
+fn make_move(tab: BrowserTab, service: Service, move: Move, discards: Bool = true) {
+  tab.click(css(".service-{service.name}"))
+  match move {
+    :hour => tab.click("+1 hour")
+    :day => tab.click("+1 day")
+    :loosen => tab.click("99.5%")
+    :adopt => {
+      tab.click("Features or customers")
+      tab.click("Adopt 99.99%")
+    }
+    :outage => if not tab.is_disabled("Cause an outage") { tab.click("Cause an outage") }
+    :start_over => {
+      tab.click("Start over")
+      tab.click("Restart this quarter")
+      if tab.is_visible("Discard this quarter") {
+        tab.click(if discards { "Discard this quarter" } else { "Cancel" })
+      }
+    }
+    :reload => tab.reload()
+  }
+}
+
+test "moves that are shared between two tabs play the quarter that one tab would" {
+  set_time_limit(120s)
+  (first, second, alone) = (open_console(), open_console(), open_console(browser: "other"))
+
+  // Each tab makes every kind of move, in a shuffled order.
+  var turns = Move.all.flat_map(move => [(move, true), (move, false)]), dice = random.new(1)
+  dice.shuffle(edit turns)
+  for number, (move, is_first) in turns {
+    service = Service.all[number % Service.all.size]
+    make_move(if is_first { first } else { second }, service, move)
+    make_move(alone, service, move)
+    expect figures(first) == figures(alone) and figures(second) == figures(alone)
+    expect first.stored(:local, "quarter") == alone.stored(:local, "quarter")
+  }
+}
+
+// A tab that's frozen, or in the browser's back/forward cache, hears of no other tab's saves.
+test "no move saves over a quarter that the tab hasn't heard of" {
+  tab = open_console()
+  var diary = Diary { seed: 7 }
+  for move in Move.all {
+    diary.now += 1
+    tab.store(:local, "quarter", json.encode(diary), is_heard: false)
+    make_move(tab, :gateway, move, discards: false)
+    expect tab.stored(:local, "quarter") == json.encode(diary)
+    expect text_of(tab, ".now") == calendar.moment(diary.now)
+  }
 }
