@@ -19,7 +19,7 @@ You're the reliability lead for one quarter. Press **Play**, or **?** for help a
 - **Features or customers** plots your quarter against eight copies of the bank that keep other targets.
 - **History** lists every release, fault and freeze.
 
-The quarter is saved in the browser. Two tabs play apart, and the last one to move is the one that's kept.
+The quarter is saved in the browser, and every tab shows the same one. A move in one tab stops the clock in the others. A browser has no lock on its storage, so if two tabs move within a few milliseconds, one of the moves may be lost.
 
 ## The rules, and what's proved
 
@@ -35,7 +35,7 @@ The rest is only tested:
 
 - The simulation that feeds the rules: how much traffic comes, what the features are, and what faults and repairs do to a service.
 - The history. Under random orders, every freeze, thaw and feature in it is checked against a fresh sum of the hours. Under a lead who meddles every hour, it has to list each release and fault once, and each fault has to end once.
-- The burn rates, the features shipped and the days frozen, and that a saved quarter replays exactly.
+- The burn rates, the features shipped and the days frozen, that a saved quarter replays exactly, and that moves in two tabs play the quarter that one tab would.
 - What the page shows. Page tests read back its figures, tables, lines, bars and points, and compare its thaw dates with a plain model for every team and target.
 
 These are checked at run time, where a failure would be a bug and ends that event: counts don't overflow, indexes are in range, and each `require` and `where` that wasn't proved holds. A saved quarter is checked as it's read, and one that can't be read gives way to the first quarter.

@@ -213,3 +213,34 @@ test "no move saves over a quarter that the tab hasn't heard of" {
     expect text_of(tab, ".now") == calendar.moment(diary.now)
   }
 }
+
+test "the clock runs in one tab at a time, and the other keeps up" {
+  (first, second) = (open_console(), open_console())
+  second.click("History")
+  first.click("Play")
+  wait(1s)
+  expect figures(second) == figures(first) and text_of(first, ".now") != "Mon 4 Jan, 09:00"
+
+  second.click("Play")
+  wait(1s)
+  expect [first, second].count(tab => tab.is_visible("Pause")) == 1
+  expect figures(second) == figures(first)
+
+  // The history that the second tab is showing gets shorter.
+  first.click("+1 day")
+  make_move(first, :gateway, :start_over)
+  expect second.texts(css(".history td:nth-child(1)"))[0] == "Sun 3 Jan, 15:00"
+}
+
+test "a tab keeps its quarter if the save is erased, or can't be written" {
+  tab = open_console()
+  tab.click("+1 hour")
+  tab.store(:local, "quarter", none)
+  tab.click("+1 hour")
+  tab.set_storage_full(true)
+  for _ in 0..2 { tab.click("+1 hour") }
+  tab.set_storage_full(false)
+  tab.click("+1 hour")
+  tab.reload()
+  expect text_of(tab, ".now") == "Mon 4 Jan, 14:00"
+}

@@ -1,10 +1,12 @@
 // The quarter that's on the screen, and the clock that moves it.
 import storage
 import widgets/dialog
+import widgets/toasts
+import ./rules/allowance { Target }
 import ./rules/services { Service }
 import ./world/bank { Order }
 import ./world/calendar
-import ./world/quarter { Diary, Quarter, replay }
+import ./world/quarter { Diary, Quarter, catch_up, replay }
 
 // This seed's quarter opens with one team frozen, so there's something to look into at once.
 const first_seed = 30
@@ -21,8 +23,8 @@ pub table Screen | label: Str {
   history        | "History"
 }
 
-// Only the diary is saved. Each tab plays its own quarter, and the last one to move is kept.
-live saved = storage.slot("quarter", Diary { seed: first_seed })
+// Only the diary is saved, and every tab shows the quarter that it tells of.
+live saved = storage.slot("quarter", Diary { seed: first_seed }, on.outside_change: follow_save())
 
 pub var quarter = replay(@saved.value)
 pub var is_playing = false
@@ -58,13 +60,25 @@ pub fn select(service: Service) {
 
 // Returns false if the order is refused, or no longer applies.
 pub fn give(service: Service, order: Order) -> ignorable Bool {
+  if not was_up_to_date() { return false }
+
   is_done = @quarter.obey(service, order)
   if is_done { save() }
   is_done
 }
 
+// Gives every team this target. Returns false if the order no longer applies.
+pub fn adopt(target: Target) -> Bool {
+  if not was_up_to_date() { return false }
+
+  for service in Service.all { give(service, :set_target(target)) }
+  true
+}
+
 // Passes this many hours, unless a fault stops the clock sooner.
 pub fn pass(hours: Int) {
+  if not was_up_to_date() { return }
+
   for _ in 0..hours {
     @quarter.advance()
     if @stops_at_faults and @quarter.bank.newly_faulty() is some(service) {
@@ -92,6 +106,8 @@ action start_over(seed: Int) {
   skip if running
 
   @is_playing = false
+  if not was_up_to_date() { return }
+
   has_begun = @quarter.now() > calendar.quarter_start or not @quarter.diary.orders.is_empty()
   if has_begun and not @quarter.has_ended() {
     detail = "The quarter that you're playing will be lost."
@@ -111,6 +127,25 @@ action start_over(seed: Int) {
 }
 
 fn save() { @saved.set(@quarter.diary) }
+
+// Another tab has moved, so the clock is that tab's now. If the save has been erased or damaged,
+// this tab keeps its quarter, and saves it at its next move.
+fn follow_save() {
+  diary = @saved.found else return
+  @is_playing = false
+  catch_up(edit @quarter, diary)
+}
+
+// A tab that was asleep may have missed a save. It catches up here, and drops the move, which was
+// chosen from a screen that was out of date.
+fn was_up_to_date() -> Bool {
+  shown = copy @quarter.diary
+  @saved.read_again()
+  if @quarter.diary == shown { return true }
+
+  toasts.show("The quarter has moved on in another tab. Have a look, and try again.")
+  false
+}
 
 task run_clock {
   run while @is_playing

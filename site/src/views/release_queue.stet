@@ -60,7 +60,7 @@ fn release_now(service: Service) {
   title = copy session.quarter.bank.crew(service).waiting.first()?.title else return
   if session.give(service, :release_now) {
     toasts.show("{service.label} released “{title}”.", kind: :success)
-  } else {
+  } else if session.quarter.bank.books.team(service).is_frozen() {
     toasts.show(
       "{service.label} is over its allowance, so it can release only repairs.",
       kind: :warning,

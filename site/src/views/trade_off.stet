@@ -3,7 +3,6 @@ import fields
 import extra/data_table
 import widgets/toasts
 import ../rules/allowance { Target }
-import ../rules/services { Service }
 import ../session
 import ./scatter { Scatter }
 import ./standings { Standing }
@@ -85,6 +84,5 @@ view StandingsTable(all: List<Standing>) {
 }
 
 fn adopt(target: Target) {
-  for service in Service.all { session.give(service, :set_target(target)) }
-  toasts.show("Every team's target is now {target.label}.")
+  if session.adopt(target) { toasts.show("Every team's target is now {target.label}.") }
 }

@@ -80,13 +80,38 @@ pub fn replay(diary: Diary) -> Quarter {
   claim result.diary.seed == diary.seed and result.now() == diary.now
 
   var quarter = Quarter(diary.seed)
-  for given in diary.orders.filter(it => it.hour <= diary.now) {
+  play_on(edit quarter, diary.orders, diary.now)
+  quarter
+}
+
+// Makes this the quarter that `replay` gives. Another tab's diary usually just goes on from this
+// one's, many times a second, so only the new part is played then.
+pub fn catch_up(edit quarter: Quarter, diary: Diary) {
+  claim quarter.diary.seed == diary.seed and quarter.now() == diary.now
+
+  if orders_since(quarter.diary, diary) is some(orders) {
+    play_on(edit quarter, orders, diary.now)
+  } else {
+    quarter = replay(diary)
+  }
+}
+
+// The orders that `later` adds, or none if it doesn't go on from where `earlier` stops.
+fn orders_since(earlier: Diary, later: Diary) -> List<Given>? {
+  if later.seed != earlier.seed or later.now < earlier.now { return none }
+  if not later.orders.starts_with(earlier.orders) { return none }
+
+  added = later.orders[earlier.orders.size..]
+  if added.all(given => given.hour >= earlier.now) { added.list() } else { none }
+}
+
+fn play_on(edit quarter: Quarter, orders: [Given], end: Hour) {
+  for given in orders.filter(it => it.hour <= end) {
     while quarter.now() < given.hour { quarter.advance() }
     _ = quarter.obey(given.service, given.order)
   }
 
-  while quarter.now() < diary.now { quarter.advance() }
-  quarter
+  while quarter.now() < end { quarter.advance() }
 }
 
 pub fn Quarter.now(self) -> Hour { @diary.now }

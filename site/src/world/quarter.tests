@@ -97,3 +97,26 @@ test "any diary that can be read is played to its hour, however odd its seed and
   quarter = replay(diary)
   expect quarter.bank.books.now() == diary.now and replay(quarter.diary) == quarter
 }
+
+test "catching up with a diary gives its replay, whether it's ahead, behind or went another way" (
+  steps: [Step; 3],
+) {
+  set_time_limit(120s)
+  var quarter = Quarter(30)
+  var stages: List<Quarter> = [quarter]
+  for step in steps {
+    _ = quarter.obey(step.service, step.order)
+    pass(edit quarter, step.hours_after % 3)
+    stages.push(quarter)
+  }
+
+  // This one has none of the orders, so those that it lacks are in its past.
+  stages.push(replay(Diary { seed: 30, now: quarter.now() }))
+  for from in stages {
+    for to in stages {
+      var follower = copy from
+      catch_up(edit follower, to.diary)
+      expect follower == to
+    }
+  }
+}
