@@ -1,5 +1,7 @@
 import test_tabs { BrowserTab, css, wait }
-import ../helpers { latest, open_console, quarter_after, text_of }
+import ../helpers { latest, open_console, open_saved, quarter_after, text_of }
+import ../world/calendar { quarter_start }
+import ../world/quarter { Diary, Given }
 
 with test_tabs
 
@@ -89,4 +91,28 @@ test "with three faults at once, a rollback takes the feature that it names, and
   tab.reload()
   expect text_of(tab, ".shipped") == "9" and tab.count(css(".incident button")) == 0
   expect tab.count(css(".incident")) == 2
+}
+
+// “Early payday v2” fails 1.5% of the ledger's requests, from 30 hours into the quarter until 35.
+fn ledger_with_outage(began: Int, now: Int) -> BrowserTab {
+  outage = Given { hour: quarter_start + began, service: :ledger, order: :cause_outage }
+  open_saved(Diary { seed: 30, now: quarter_start + now, orders: [outage] })
+}
+
+test "a feature isn't blamed for an outage that its rollback wouldn't end" {
+  expect ledger_with_outage(31, 32).texts(css(".incident strong")) == [
+    "Ledger is failing about 1.5% of its requests since releasing “Early payday v2”.",
+    "Ledger is failing about 15.0% of its requests in an outage.",
+  ]
+}
+
+test "a fault that's first seen in a quiet hour isn't called harmless" {
+  release = Given { hour: quarter_start + 66, service: :ledger, order: :release_now }
+  diary = Diary { seed: 22, now: quarter_start + 67, orders: [release] }
+  expect latest(quarter.replay(diary), :ledger, 1) == (84, 0)
+
+  tab = open_saved(diary)
+  tab.click(css(".service-ledger"))
+  expect text_of(tab, ".incident").starts_with("Ledger is failing about 1.0% of its requests")
+  expect text_of(tab, ".outlook").starts_with("If the fault goes on, the allowance runs out in")
 }
