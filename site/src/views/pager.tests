@@ -1,7 +1,9 @@
+import random
 import test_tabs { BrowserTab, css, wait }
 import ../helpers { latest, open_console, open_saved, quarter_after, text_of }
+import ../rules/team { Team }
 import ../world/calendar { quarter_start }
-import ../world/quarter { Diary, Given }
+import ../world/quarter { Diary, Given, Quarter }
 
 with test_tabs
 
@@ -115,4 +117,93 @@ test "a fault that's first seen in a quiet hour isn't called harmless" {
   tab.click(css(".service-ledger"))
   expect text_of(tab, ".incident").starts_with("Ledger is failing about 1.0% of its requests")
   expect text_of(tab, ".outlook").starts_with("If the fault goes on, the allowance runs out in")
+}
+
+// A quarter in which a team has just released several faulty features at once, with a target so
+// loose that it's free. A freeze fills its queue first.
+fn pile_up_faults(edit dice: random.Rng, hour_of_day: Int) -> (Quarter, Service) {
+  loop {
+    var played = Quarter(dice.below(1_000_000))
+    for service in Service.all { _ = played.obey(service, :set_target(:t99_99)) }
+    while played.now() < quarter_start + 240 or played.now() % 24 != hour_of_day {
+      played.advance()
+    }
+
+    service = Service.all.first_where(
+      it => played.bank.crew(it).waiting.count(feature => feature.flaw is not none) > 1
+    ) else continue
+    expect played.obey(service, :set_target(:t99_5))
+    while played.obey(service, :release_now) { continue }
+    return (played, service)
+  }
+}
+
+// The hours until a free team is over its allowance, from README.md and none of the rules' code.
+fn plain_hours_left(team: Team, per_million: Int) -> Int {
+  past = team.account.hours
+  var new_requests = 0
+  for ahead in 1..=720 {
+    new_requests += past[past.size - 168 + (ahead - 1) % 168].requests
+    kept = past[past.size - 720 + ahead..]
+    failures = kept.sum(it => it.failures) + new_requests * per_million / 1_000_000
+    requests = kept.sum(it => it.requests) + new_requests
+    if failures * 10_000 > requests * team.target.failures_per_10k { return ahead }
+  }
+
+  panic("every fault fails more than a target allows")
+}
+
+// Every fault that has come to light has to have a line of its own, and all of that has to be true.
+fn check_pager(tab: BrowserTab, played: Quarter, service: Service) {
+  (crew, team) = (played.bank.crew(service), played.bank.books.team(service))
+  (known, hidden) = (
+    crew.faults.filter(fault => fault.began < played.now()),
+    crew.faults.filter(fault => fault.began == played.now()),
+  )
+
+  lines = tab.texts(css(".incident")).filter(line => line.starts_with(service.label))
+  expect lines.size == known.size
+  for i, fault in known {
+    expect lines[i].contains(fault.feature?.title else "outage")
+    expect lines[i].contains(" {(F64(fault.per_million) / 10_000.0).to_fixed(1)}% ")
+    expect lines[i].contains("due in {calendar.span(fault.fixed_at - played.now())}.")
+
+    var rolled_back = copy played.bank
+    is_ended =
+      rolled_back.obey(service, :roll_back) and not rolled_back.crew(service).faults.has(fault)
+    expect lines[i].contains("A rollback ends it now") == is_ended
+    expect lines[i].ends_with("Roll back") == is_ended
+
+    if team.is_frozen() {
+      expect lines[i].contains("already over its allowance")
+    } else {
+      rate = crew.failure_rate() - hidden.sum(it => it.per_million)
+      warning = "the allowance runs out in {calendar.span(plain_hours_left(team, rate))}."
+      expect lines[i].contains(warning) and text_of(tab, ".outlook").ends_with(warning)
+    }
+  }
+}
+
+test "the pager is right about each fault, however they overlap and whatever the hour" {
+  set_time_limit(120s)
+  var dice = random.new(1)
+  for hour_of_day in [1, 7, 13, 20] {
+    var (played, service) = pile_up_faults(edit dice, hour_of_day)
+    (outage_at, rollback_at) = (dice.below(4), 1 + dice.below(3))
+    tab = open_saved(played.diary)
+    tab.click(css(".service-{service.name}"))
+    for hour in 0..9 {
+      if hour == outage_at and played.obey(service, :cause_outage) { tab.click("Cause an outage") }
+      if hour == rollback_at and played.obey(service, :roll_back) {
+        tab.click("Roll back {played.bank.books.team(service).releases.last()?.title else ""}")
+      }
+
+      check_pager(tab, played, service)
+      tab.click("+1 hour")
+      played.advance()
+      check_pager(tab, played, service)
+    }
+
+    tab.close()
+  }
 }
