@@ -14,7 +14,7 @@ It's a web page with no server, written in Stet. Stet's pages are experimental, 
 You're the reliability lead for one quarter. Press **Play**, or **?** for help and the shortcuts.
 
 - **The map** shows the latest hour's journeys. A failed one drops into the card of the team that pays for it.
-- **The pager** stops the clock at each fault. Roll the feature back and lose it, or wait for the fix.
+- **The pager** stops the clock at each fault. Roll the feature back and lose it, or wait for the fix. Each fault has its own line, and a team's newest faulty feature is rolled back first.
 - **Team forecast** has a team's burn rates, its month against its allowance, and when its failures will age out. Change its target there, release a feature early, or cause an outage.
 - **Features or customers** plots your quarter against eight copies of the bank that keep other targets.
 - **History** lists every release, fault and freeze.
@@ -48,6 +48,7 @@ These are checked at run time, where a failure would be a bug and ends that even
 - A new target applies to the whole month at once, so loosening it can lift a freeze. The history records that.
 - Each failed journey is one disappointed customer. A feature that's rolled back doesn't count as shipped, and doesn't come back.
 - The forecast repeats last week's traffic, failing at the rate of that week's median day. It can't foresee a fault, or the gain from hardening.
+- The pager gives each fault's average rate in the simulation, since one hour can be too quiet to measure it. It says when the allowance would run out if none of the team's known faults were put right.
 - The copies of the bank get the same customers, the same features in the same order, and your outages. Nobody rolls anything back in them.
 
 ## The code

@@ -3,6 +3,7 @@ import ../rules/allowance { Tally }
 import ../rules/forecast { Forecast }
 import ../rules/services { Service }
 import ../rules/team { Team }
+import ../world/bank { Trouble }
 import ../world/calendar
 
 pub fn headline(service: Service, team: Team, usual: Forecast) -> Text {
@@ -12,11 +13,11 @@ pub fn headline(service: Service, team: Team, usual: Forecast) -> Text {
   "{service.label} is frozen until {moment_in(team, hours)}"
 }
 
-pub fn detail(team: Team, usual: Forecast, has_fault: Bool) -> Text {
+pub fn detail(team: Team, usual: Forecast, trouble: Trouble?) -> Text {
   if team.is_frozen() {
-    while_frozen(team, usual, has_fault)
-  } else if has_fault {
-    during_fault(team)
+    while_frozen(team, usual, trouble is not none)
+  } else if trouble is some(known) {
+    during_fault(team, known)
   } else if usual.turns_in is some(hours) {
     "At its usual failure rate, it will be over its allowance by {moment_in(team, hours)}."
   } else {
@@ -41,12 +42,13 @@ fn while_frozen(team: Team, usual: Forecast, has_fault: Bool) -> Text {
   text
 }
 
-// What happens to a team if its requests keep failing as they did in the last hour.
-pub fn during_fault(team: Team) -> Text {
+// What happens to a team if nothing is put right.
+pub fn during_fault(team: Team, trouble: Trouble) -> Text {
   if team.is_frozen() { return "It's already over its allowance." }
 
-  match forecast.at_rate(team.account, team.target, team.account.latest(1)).turns_in {
-    some(hours) => "If the fault goes on, the allowance runs out in {calendar.span(hours)}."
+  going_on = if trouble.faults == 1 { "the fault goes on" } else { "its faults all go on" }
+  match forecast.at_rate(team.account, team.target, trouble.rate).turns_in {
+    some(hours) => "If {going_on}, the allowance runs out in {calendar.span(hours)}."
     none => "The allowance can absorb this fault."
   }
 }

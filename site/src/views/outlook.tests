@@ -13,9 +13,15 @@ fn team_with(usual_failures: Size, bad_hour: Int, bad_failures: Size) -> Team {
   team
 }
 
+// One fault, which goes on failing requests as it did in the team's last hour.
+fn trouble_of(team: Team) -> Trouble { Trouble { faults: 1, rate: team.account.latest(1) } }
+
 fn words(team: Team, has_fault: Bool = false) -> [Text; 2] {
   usual = forecast.as_usual(team.account, team.target)
-  [headline(:cards, team, usual), detail(team, usual, has_fault)]
+  [
+    headline(:cards, team, usual),
+    detail(team, usual, if has_fault { trouble_of(team) } else { none }),
+  ]
 }
 
 test "a frozen team is told when its bad hour ages out, and what a clean run would gain" {
@@ -39,8 +45,14 @@ test "a free team is told how long a fault would take to use up its allowance" {
   // It has 2,605 to spare, and each hour adds 1,000 as 5 age out.
   expect words(team_with(5, 719, 1000), has_fault: true)
     == ["Cards is free to release", "If the fault goes on, the allowance runs out in 3 hours."]
-  expect during_fault(team_with(5, 719, 9)) == "The allowance can absorb this fault."
+  expect words(team_with(5, 719, 9), has_fault: true)[1] == "The allowance can absorb this fault."
   expect words(team_with(5, 719, 1000))[1].ends_with("within its allowance for the next 30 days.")
+}
+
+test "a warning about several faults says that it's for all of them" {
+  team = team_with(5, 719, 1000)
+  expect during_fault(team, Trouble { ..trouble_of(team), faults: 2 })
+    == "If its faults all go on, the allowance runs out in 3 hours."
 }
 
 test "a free team is warned when its usual rate has become too high" {

@@ -28,7 +28,7 @@ pub view Pager() {
       if session.has_ended {
         <Closing/>
       } else if not @faulty.is_empty() {
-        for service in @faulty { <Incident service={service}/> }
+        for service in @faulty { <Incidents service={service}/> }
       } else if session.now == calendar.quarter_start {
         <Welcome/>
       } else {
@@ -67,32 +67,40 @@ view AllClear() {
   </p>
 }
 
-view Incident(service: Service) {
-  team = session.quarter.bank.books.team(service)
-  faults = session.quarter.bank.known_faults(service)
+view Incidents(service: Service) {
+  bank = session.quarter.bank
+  trouble = bank.trouble(service) else return
+  warning = outlook.during_fault(bank.books.team(service), trouble)
+  faults = bank.known_faults(service)
 
-  // A rollback takes the newest faulty feature, so that's the one to name.
-  fault = faults.last_where(it => it.feature is not none) else faults.last() else return
+  // A rollback takes the newest faulty feature.
+  newest = faults.find_last_where(fault => fault.feature is not none)
 
-  <p class="incident">
-    <Icon name={icons.siren}/>
-    <span>
-      <strong>
-        "{service.label} is failing {wording.failed_share(team.account.latest(1))} of its requests {cause(fault)}. "
-      </strong>
-      "{outlook.during_fault(team)} A fix is due in {calendar.span(fault.fixed_at - session.now)}."
-      if fault.feature is not none { " A rollback ends it now, but loses the feature." }
-    </span>
-    if fault.feature is some(feature) {
-      <button
-        class="danger small"
-        aria-label="Roll back {feature.title}"
-        on.click={session.give(service, :roll_back)}
-      >
-        "Roll back"
-      </button>
-    }
-  </p>
+  for i, fault in faults key cause(fault) {
+    <p class="incident">
+      <Icon name={icons.siren}/>
+      <span>
+        <strong>
+          "{service.label} is failing about {wording.failed_share(fault.per_million)} of its requests {cause(fault)}. "
+        </strong>
+        "{warning} A fix is due in {calendar.span(fault.fixed_at - session.now)}."
+        if newest == i {
+          " A rollback ends it now, but loses the feature."
+        } else if fault.feature is not none {
+          " It can't be rolled back before the newer one."
+        }
+      </span>
+      if newest == i and fault.feature is some(feature) {
+        <button
+          class="danger small"
+          aria-label="Roll back {feature.title}"
+          on.click={session.give(service, :roll_back)}
+        >
+          "Roll back"
+        </button>
+      }
+    </p>
+  }
 }
 
 fn cause(fault: Fault) -> Text {

@@ -21,11 +21,10 @@ test "the clock stops at a fault, and the pager says what it's costing" {
   expect text_of(tab, ".now") == "Tue 5 Jan, 16:00" and tab.is_visible("Play")
   expect text_of(tab, ".headline") == "Ledger is free to release"
 
-  // The ledger has 571 failures to spare. At this rate the evening takes some 420 and the
-  // night 140.
-  expect latest(quarter_after(31), :ledger, 1) == (3504, 67)
+  // The ledger has 571 failures to spare. At this rate, some 460 go by 10:00, and the rest by noon.
+  expect quarter_after(31).bank.crew(:ledger).faults.map(it => it.per_million) == [15_477]
   expect text_of(tab, ".incident span")
-    == "Ledger is failing 1.9% of its requests since releasing “Early payday v2”. If the fault goes on, the allowance runs out in 18 hours. A fix is due in 4 hours. A rollback ends it now, but loses the feature."
+    == "Ledger is failing about 1.5% of its requests since releasing “Early payday v2”. If the fault goes on, the allowance runs out in 20 hours. A fix is due in 4 hours. A rollback ends it now, but loses the feature."
 }
 
 test "a rollback ends the fault, takes the feature off the score and spares customers" {
@@ -85,7 +84,8 @@ test "with three faults at once, a rollback takes the feature that it names, and
   tab.click("+1 hour")
   expect text_of(tab, ".headline") == "Cards is free to release"
   expect text_of(tab, ".outlook").starts_with("If the fault goes on")
-  [cards, ledger] = tab.texts(css(".incident strong")) else panic("two teams have faults")
+  [cards, ledger, outage] = tab.texts(css(".incident strong")) else panic("there are three faults")
+  expect outage.starts_with("Ledger") and outage.contains("in an outage")
   expect cards.starts_with("Cards") and cards.contains("in an outage")
   expect ledger.starts_with("Ledger") and ledger.contains("since releasing “Early payday v2”")
 

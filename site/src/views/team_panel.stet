@@ -14,13 +14,13 @@ import ./wording
 pub view TeamPanel(service: Service) {
   live team = session.quarter.bank.books.team(service)
   live usual = forecast.as_usual(@team.account, @team.target)
-  live has_fault = not session.quarter.bank.known_faults(service).is_empty()
+  live trouble = session.quarter.bank.trouble(service)
 
   <section class="panel team" aria-label="{service.label} team">
     <div class="month">
       <hgroup class.frozen={@team.is_frozen()}>
         <h2 class="headline">{outlook.headline(service, @team, @usual)}</h2>
-        <p class="outlook">{outlook.detail(@team, @usual, @has_fault)}</p>
+        <p class="outlook">{outlook.detail(@team, @usual, @trouble)}</p>
       </hgroup>
       <Figures team={@team}/>
       <MonthChart timeline={Timeline(@team, @usual)}/>

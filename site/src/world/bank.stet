@@ -1,8 +1,8 @@
 // One simulated bank: its books, its crews, and the news of what has happened to them.
 import ../rules/account { hours_in_month }
-import ../rules/allowance { Target }
+import ../rules/allowance { Tally, Target }
 import ../rules/books { Books, is_charge, is_seen, keeps_the_rest }
-import ../rules/crossing { Crossing, cross }
+import ../rules/crossing { Crossing, cross, million }
 import ../rules/services { Journey, Service }
 import ../rules/team { Kind }
 import ./calendar
@@ -15,6 +15,9 @@ pub type Order = set_target(Target) | release_now | roll_back | cause_outage
 // A fault names the feature that caused it, unless it's an outage.
 pub type Event = released(Kind, Text) | fault(Text?) | froze | thawed | new_target(Target)
 pub data News { hour: Int, service: Service, event: Event }
+
+// How many known faults a service has, and how often it fails while they all last.
+pub data Trouble { faults: Size, rate: Tally }
 
 // How much of a team's standing is in the news already.
 data Reported { releases: Size = 0, is_frozen: Bool = false }
@@ -71,6 +74,16 @@ pub fn Bank.crew(self, service: Service) -> read Crew { @crews[Int(service)] }
 
 pub fn Bank.known_faults(self, service: Service) -> List<Fault> {
   @crew(service).faults.filter(fault => fault.is_known(@books.now()))
+}
+
+// The rate isn't taken from the last hour, which may have been too quiet for a fault to show in, or
+// had a fault that has since ended.
+pub fn Bank.trouble(self, service: Service) -> Trouble? {
+  faults = @known_faults(service).size
+  if faults == 0 { return none }
+
+  failures = Size(@crew(service).known_failure_rate(@books.now()))
+  Trouble { faults, rate: Tally { requests: million, failures } }
 }
 
 // The first service whose fault came to light in the latest hour.

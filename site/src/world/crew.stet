@@ -80,6 +80,11 @@ pub fn Crew.new(seed: Int, service: Service) -> Crew {
 // The failures per million requests that the service has now.
 pub fn Crew.failure_rate(self) -> Int { @everyday_rate + @faults.sum(fault => fault.per_million) }
 
+// The same, without any fault that hasn't come to light.
+pub fn Crew.known_failure_rate(self, now: Int) -> Int {
+  @everyday_rate + @faults.filter(fault => fault.is_known(now)).sum(fault => fault.per_million)
+}
+
 // A feature that isn't built yet. The one in progress is 0 ahead.
 pub fn Crew.planned(self, ahead: Int) -> Feature {
   roadmap.feature(@seed, @service, @features_built + ahead)
