@@ -87,3 +87,17 @@ test "pointing at the chart reads out that hour" {
   tab.hover("Play")
   expect tab.is_visible("Allowance at today's target")
 }
+
+test "Tab reaches the chart, and an arrow key reads out an hour" {
+  tab = open_console()
+  (requests, failures) = latest(quarter_after(1), :gateway, 720)
+  for _ in 0..2 { tab.click("+1 hour") }
+  tab.focus("Team forecast")
+  for _ in 0..2 {
+    if not tab.is_focused(css(".month-chart")) { tab.press("tab") }
+  }
+
+  tab.press("left")
+  expect text_of(tab, ".readout")
+    == "Mon 4 Jan, 10:00: {failures.with_commas()} failures, {(requests / 1000).with_commas()} allowed"
+}

@@ -53,3 +53,12 @@ test "a thaw at midnight is dated the day that begins then" {
 
   expect dates == ["Frozen until 2 Dec", "Frozen until 3 Dec"]
 }
+
+test "a card that has the focus says what its service does, and what its flame means" {
+  tab = open_console()
+  tab.focus(css(".service-payments"))
+  tab.press("tab")
+  test_tabs.wait(1s)
+  expect text_of(tab, "[role=tooltip]")
+    == "Issues and controls cards. The flame is the last day's burn rate."
+}
