@@ -244,3 +244,13 @@ test "a tab keeps its quarter if the save is erased, or can't be written" {
   tab.reload()
   expect text_of(tab, ".now") == "Mon 4 Jan, 14:00"
 }
+
+test "every tip, on every screen, is on something that the keyboard can reach" {
+  tab = open_console()
+  for _ in 0..2 { tab.click("+1 day") }
+  for screen in session.Screen.all {
+    tab.click(screen.label)
+    expect tab.count(css("[data-tip]")) > 0
+    expect tab.texts(css("[data-tip]:not(button, a, input, select, [tabindex='0'])")) == []
+  }
+}

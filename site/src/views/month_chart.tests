@@ -1,3 +1,4 @@
+import random
 import test_tabs { BrowserTab, css }
 import ../helpers { coordinate, is_near, latest, open_console, quarter_after, text_of }
 
@@ -100,4 +101,42 @@ test "Tab reaches the chart, and an arrow key reads out an hour" {
   tab.press("left")
   expect text_of(tab, ".readout")
     == "Mon 4 Jan, 10:00: {failures.with_commas()} failures, {(requests / 1000).with_commas()} allowed"
+}
+
+test "the keyboard reads whatever the pointer does, out to both ends of the chart" {
+  set_time_limit(120s)
+  tab = open_console()
+  chart = css(".month-chart")
+  width = tab.bounding_box(chart).width
+  var dice = random.new(1)
+  for offset in [-720, 720] + List.filled_by(4, _ => dice.between(-100, 100)) {
+    tab.point_at(chart, (F64(offset + 720) / 1440.0 * width).clamp(0.0, width - 0.1), 100.0)
+    pointed = text_of(tab, ".readout")
+    tab.hover("Play")
+
+    // A pixel is wider than an hour, so the pointer may be an hour out.
+    hour = [offset - 1, offset, offset + 1].first_where(
+      it => pointed.starts_with(calendar.moment(calendar.quarter_start + it))
+    ) else panic("the pointer read another hour")
+
+    tab.focus(chart)
+    start = if hour < -700 { -720 } else if hour > 700 { 720 } else { 0 }
+    if start != 0 {
+      tab.press(if start < 0 { "home" } else { "end" })
+    }
+
+    hours = hour - start
+    for _ in 0..hours.abs() / 24 {
+      tab.press(if hours < 0 { "pagedown" } else { "pageup" })
+    }
+
+    for _ in 0..hours.abs() % 24 {
+      tab.press(if hours < 0 { "left" } else { "right" })
+    }
+
+    expect text_of(tab, ".readout") == pointed
+
+    tab.focus("Play")
+    expect tab.count(css(".readout")) == 0
+  }
 }
