@@ -15,7 +15,7 @@ You're the reliability lead for one quarter. Press **Play**, or **?** for help a
 
 - **The map** shows the latest hour's journeys. A failed one drops into the card of the team that pays for it.
 - **The pager** stops the clock at each fault. Roll the feature back and lose it, or wait for the fix. Each fault has its own line, and a team's newest faulty feature is rolled back first.
-- **Team forecast** has a team's burn rates, its month against its allowance, and when its failures will age out. Change its target there, release a feature early, or cause an outage.
+- **Team forecast** has a team's burn rates, its month against its allowance, and when its failures will age out. Point at the chart, or use the arrow keys on it, to read any hour. Change the team's target there, release a feature early, or cause an outage.
 - **Features or customers** plots your quarter against eight copies of the bank that keep other targets.
 - **History** lists every release, fault and freeze.
 

@@ -12,6 +12,8 @@ figcaption {
 }
 
 .readout { color: var(--foreground); font-weight: 600 }
+.keys { display: none }
+figure:has(.month-chart:focus-visible) .keys { display: inline }
 .swatch::before { content: ""; display: inline-block; width: 14px; height: 3px; margin-inline-end: 5px; vertical-align: middle }
 .swatch.failures::before { background: var(--failure) }
 .swatch.allowance::before { background: var(--foreground) }

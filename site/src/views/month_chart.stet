@@ -13,12 +13,20 @@ const bars_bottom = plot_bottom + 20.0 + bars_height
 const height = bars_bottom + 20.0
 
 pub view MonthChart(timeline: Timeline) {
-  // The hour that the pointer is over.
+  // The hour that the pointer is over, or that the keys have moved to.
   var pointed: Int? = none
 
   fn point(event: PointerEvent) {
     hours = (event.x / event.width * 2.0 - 1.0) * F64(hours_in_month)
     @pointed = hours.round().to_int_clamped(-hours_in_month, hours_in_month)
+  }
+
+  fn step(event: KeyEvent) {
+    if event.ctrl or event.alt or event.meta { return }
+
+    hours = hours_moved_by(event.key) else return
+    event.prevent_default()
+    @pointed = ((@pointed else 0) + hours).clamp(-hours_in_month, hours_in_month)
   }
 
   <figure>
@@ -31,13 +39,21 @@ pub view MonthChart(timeline: Timeline) {
         <span class="swatch freeze">"Frozen"</span>
         <span class="swatch daily">"Each day's failures, and when they age out"</span>
       }
+      <span class="keys">"Arrows move an hour, and Page Up and Page Down a day."</span>
     </figcaption>
     <div class="frame">
       <svg
         class="month-chart"
         height={height}
-        role="img"
+        role="slider"
+        tabindex="0"
         aria-label="Failures against the allowance, over the last month and the next"
+        aria-valuemin={-hours_in_month}
+        aria-valuemax={hours_in_month}
+        aria-valuenow={@pointed else 0}
+        aria-valuetext={readout(timeline, @pointed else 0)}
+        on.keydown={step(event)}
+        on.blur={@pointed = none}
         on.pointermove={point(event)}
         on.pointerleave={@pointed = none}
       >
@@ -66,6 +82,19 @@ pub view MonthChart(timeline: Timeline) {
       </svg>
     </div>
   </figure>
+}
+
+// These are a slider's usual keys.
+fn hours_moved_by(key: Str) -> Int? {
+  match key {
+    "ArrowLeft" | "ArrowDown" => -1
+    "ArrowRight" | "ArrowUp" => 1
+    "PageDown" => -24
+    "PageUp" => 24
+    "Home" => -2 * hours_in_month
+    "End" => 2 * hours_in_month
+    else => none
+  }
 }
 
 fn x_of(offset: Int) -> F64 { F64(offset + hours_in_month) * 50.0 / F64(hours_in_month) }

@@ -25,16 +25,17 @@ view TeamCard(service: Service) {
     class.frozen={team.is_frozen()}
     class.low={running_low_percent <= spent <= 100}
     aria-pressed={service == session.selected}
+    data-tip="{service.job}. The flame is the last day's burn rate."
     on.click={session.select(service)}
   >
     <span class="line">
-      <strong class="name" data-tip={service.job}>{service.label}</strong>
+      <strong class="name">{service.label}</strong>
       <small class="target">{team.target.label}</small>
     </span>
     <span class="spent"><b>"{spent.with_commas()}%"</b>" spent"</span>
     <span class="gauge">
       <span class="meter"><span class="fill" style.width="{min(spent, 100)}%"></span></span>
-      <small class="burn" class.hot={burn_rate > 1.0} data-tip="The last day's burn rate">
+      <small class="burn" class.hot={burn_rate > 1.0}>
         <Icon name={icons.flame}/>{wording.times(burn_rate)}
       </small>
     </span>
