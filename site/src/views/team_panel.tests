@@ -103,3 +103,15 @@ test "the headline, the card and the chart give the plain model's thaw, for ever
 
   expect thaws.has(0) and thaws.has(none) and Set.of(thaws).size > 10
 }
+
+test "a team that hardening will thaw isn't told that its freeze has no end" {
+  order = Given { hour: quarter_start, service: :fraud, order: :set_target(:t99_95) }
+  later = quarter.replay(Diary { seed: 30, now: quarter_start + 398, orders: [order] })
+  expect not later.bank.books.team(:fraud).is_frozen()
+
+  tab = open_saved(Diary { seed: 30, orders: [order] })
+  tab.click(css(".service-fraud"))
+  expect text_of(tab, ".service-fraud .verdict, .headline")
+    == "Frozen, no date yet | Fraud is frozen, with no date yet"
+  expect text_of(tab, ".outlook").contains("hardening")
+}
