@@ -1,4 +1,6 @@
 import ../rules/allowance { Target }
+import ../world/bank { Bank }
+import ../world/weather { Weather }
 
 // A month to midnight on Wed 2 Dec, with 10,000 requests an hour. So 99.9% allows 7,200 failures.
 fn team_with(usual_failures: Size, bad_hour: Int, bad_failures: Size) -> Team {
@@ -62,4 +64,33 @@ test "a free team is warned when its usual rate has become too high" {
   // It has 480 to spare at midnight on Wed 9 Dec, which lasts for 12 hours.
   expect words(team)[1]
     == "At its usual failure rate, it will be over its allowance by Wed 9 Dec, 13:00."
+}
+
+test "a frozen team with no date is told that hardening may bring one, and it does" (
+  seed: u8,
+  is_strictest: Bool,
+) {
+  set_time_limit(120s)
+  var bank = Bank(seed)
+  for service in Service.all {
+    _ = bank.obey(service, :set_target(if is_strictest { :t99_99 } else { :t99_95 }))
+  }
+
+  undated = Service.all.filter(service => has_no_date(bank.books.team(service)))
+  for service in undated {
+    [said, explained] = words(bank.books.team(service)) else panic("two sentences")
+    expect said.ends_with("no date yet") and explained.contains("hardening")
+  }
+
+  var waiting = copy undated
+  for _ in 0..60 {
+    for _ in 0..24 { bank.advance(Weather(seed, bank.books.now())) }
+    waiting.retain(service => has_no_date(bank.books.team(service)))
+  }
+
+  expect waiting.is_empty()
+}
+
+fn has_no_date(team: Team) -> Bool {
+  team.is_frozen() and forecast.as_usual(team.account, team.target).turns_in is none
 }
