@@ -167,7 +167,7 @@ fn fails_less(a: Tally, b: Tally) -> Bool {
 pub fn at_rate(account: Account, target: Target, rate: Tally) -> Forecast {
   claim is_exact(result, account.hours, target, expected_hours(account, rate))
 
-  // A frozen team whose failures keep within its target is never told that there's no end in sight.
+  // A frozen team whose failures keep within its target always gets a date.
   claim if account.month().is_over(target) and not rate.is_over(target) {
     result.turns_in is not none
   }

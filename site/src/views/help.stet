@@ -21,7 +21,7 @@ pub view Help() {
       </dd>
       <dt>"The forecast"</dt>
       <dd>
-        "It supposes that last week's traffic repeats, and fails as often as on that week's middling day. It can't foresee a fault."
+        "It supposes that last week's traffic repeats, and fails as often as on that week's middling day. It leaves out faults, even one that's under way, which can put a thaw back. It also leaves out hardening, which can bring one forward."
       </dd>
       <dt>"Your job"</dt>
       <dd>

@@ -9,7 +9,7 @@ import ../world/calendar
 pub fn headline(service: Service, team: Team, usual: Forecast) -> Text {
   if not team.is_frozen() { return "{service.label} is free to release" }
 
-  hours = usual.turns_in else return "{service.label} is frozen, with no end in sight"
+  hours = usual.turns_in else return "{service.label} is frozen, with no date yet"
   "{service.label} is frozen until {moment_in(team, hours)}"
 }
 
@@ -29,7 +29,7 @@ fn while_frozen(team: Team, usual: Forecast, has_fault: Bool) -> Text {
   var text = match usual.turns_in {
     some(hours) =>
       "It can release only repairs for {calendar.span(hours)}, at its usual failure rate."
-    none => "It can release only repairs, and even its usual failure rate won't bring it back."
+    none => "It can release only repairs, and needs hardening to lower its usual failure rate."
   }
 
   clean = forecast.at_rate(team.account, team.target, Tally {})

@@ -38,8 +38,8 @@ test "a frozen team is told when its bad hour ages out, and what a clean run wou
 
 test "a team whose everyday failures are too many gets no date" {
   expect words(team_with(20, 0, 20)) == [
-    "Cards is frozen, with no end in sight",
-    "It can release only repairs, and even its usual failure rate won't bring it back. With no more failures, it would thaw on Thu 17 Dec, 00:00.",
+    "Cards is frozen, with no date yet",
+    "It can release only repairs, and needs hardening to lower its usual failure rate. With no more failures, it would thaw on Thu 17 Dec, 00:00.",
   ]
 }
 

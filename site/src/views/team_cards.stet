@@ -50,6 +50,6 @@ view TeamCard(service: Service) {
 }
 
 fn thaw(team: Team) -> Text {
-  hours = forecast.as_usual(team.account, team.target).turns_in else return "Frozen indefinitely"
+  hours = forecast.as_usual(team.account, team.target).turns_in else return "Frozen, no date yet"
   "Frozen until {calendar.date(team.account.hours.size + hours)}"
 }

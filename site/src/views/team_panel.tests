@@ -96,7 +96,7 @@ test "the headline, the card and the chart give the plain model's thaw, for ever
           (date, moment) = (calendar.date(diary.now + hours), calendar.moment(diary.now + hours))
           "Frozen until {date} | {service.label} is frozen until {moment} | Thaws {date}"
         }
-        none => "Frozen indefinitely | {service.label} is frozen, with no end in sight"
+        none => "Frozen, no date yet | {service.label} is frozen, with no date yet"
       }
     }
   }
