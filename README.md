@@ -23,17 +23,17 @@ The quarter is saved in the browser, and every tab shows the same one. A move in
 
 ## The rules, and what's proved
 
-These are proved for every input, in site/src/rules and site/src/world. A proof says nothing about a call that panics, as one would if a count overflowed. A few claims also suppose that the roadmap, the weather, a crew's failure rate or the usual day can be worked out without one. Rules 1 to 3 are proved of any bank, yours or a copy. That the page passes your orders on to it, and draws what it holds, is only tested.
+These are proved for every input, in site/src/rules and site/src/world. A proof says nothing about a call that panics, as one would if a count overflowed. A few claims also suppose that the roadmap, the weather, a crew's failure rate or the usual day can be worked out without one. Rules 1 to 3 are proved of any bank, yours or a copy. Until the quarter ends, every order of yours that can be carried out is, on the team that it names. That the page passes your orders on, and draws what the bank holds, is only tested.
 
 1. **A failed journey is charged once, to the service where it first failed.** A service is asked only for the journeys on its route that haven't failed yet, and every journey either completes or is charged to one service. A service that's working is never charged for another's failure. Each hour of a bank records each kind of journey once, with each service failing at its own crew's rate. The teams' charges add up to the failures that customers had, in every hour and in the score. The routes, and how faults and luck make up that rate, are only tested.
 2. **Allowances come from request counts.** A team's month is the plain sum of its last 720 hours, and its allowance is the target's share of those requests, rounded down. More successes, or a looser target, never put it over. No operation on the books rewrites a past hour or release, and an order for one team changes no other team. That each target's share matches its label is only tested.
-3. **A team over its allowance can release only repairs.** The books refuse a release exactly when it's a feature and the team is over. Whatever the hour or the order, and whatever a release is called, a frozen team loses no feature from its queue, and its service gains no wear and no faulty feature. An hour is judged once its own failures are in. A freeze never holds up a fix or a rollback, and a free team's waiting feature goes out when you release it. Features leave the queue in the roadmap's order, so one that's rolled back doesn't come back. That a free team releases in its own slot, and that a frozen one hardens, are only tested.
+3. **A team over its allowance can release only repairs.** The books refuse a release exactly when it's a feature and the team is over. Whatever the hour or the order, and whatever a release is called, a frozen team loses no feature from its queue, and its service gains no wear and no faulty feature. An hour is judged once its own failures are in. A freeze never holds up a fix or a rollback. A rollback ends the newest fault that a feature is known to have caused, and no other. A free team's waiting feature goes out when you release it. Features leave the queue in the roadmap's order, so one that's rolled back doesn't come back. That a free team releases in its own slot, and that a frozen one hardens, are only tested.
 4. **The forecast is exact for the future that it supposes.** That future is last week's traffic over and over, failing as often as the middle one of the last seven days. The forecast names the first hour of the next 720 in which the freeze would end, or begin. A frozen team whose usual day meets its target always gets a date, and no date is earlier than it would be with no failures at all. Nothing says that the real future will match. Turning the hour into a date on the page is only tested.
 5. **Nobody steers the copies of the bank.** Each keeps its own targets, never rolls anything back, and has your bank's roadmaps and as many customers in every hour. An outage is the only order of yours that reaches them. That their outages begin and end with yours is only tested.
 
 The rest is only tested:
 
-- The simulation that feeds the rules: how much traffic comes, what the features are, and what faults and repairs do to a service.
+- The simulation that feeds the rules: how much traffic comes, what the features are, and how much faults and repairs change a service's failure rate.
 - The history. Under random orders, every freeze, thaw and feature in it is checked against a fresh sum of the hours. Under a lead who meddles every hour, it has to list each release and fault once, and each fault has to end once.
 - The burn rates, the features shipped and the days frozen, that a saved quarter replays exactly, and that moves in two tabs play the quarter that one tab would.
 - What the page shows. Page tests read back its figures, tables, lines, bars and points, and compare its thaw dates with a plain model for every team and target.

@@ -152,23 +152,37 @@ pub fn Bank.advance(edit self, weather: Weather) {
   }
 }
 
+// Whether an order can be carried out. A freeze never holds up a rollback.
+pub spec fn can_obey(bank: Bank, service: Service, order: Order) -> Bool {
+  (team, crew) = (bank.books.team(service), bank.crew(service))
+  match order {
+    :set_target(target) => target != team.target
+    :release_now => not crew.waiting.is_empty() and not team.is_frozen()
+    :roll_back =>
+      crew.faults.any(fault => fault.feature is not none and fault.began < bank.books.now())
+    :cause_outage => not crew.has_outage()
+  }
+}
+
+// Whether this order has been carried out, on this service.
+pub spec fn is_carried_out(was: Bank, now: Bank, service: Service, order: Order) -> Bool {
+  match order {
+    :set_target(target) => now.books.team(service).target == target
+    :release_now => not was.crew(service).waiting.is_empty()
+      and now.crew(service).waiting == was.crew(service).waiting[1..]
+    :roll_back => now.crew(service).faults.size == was.crew(service).faults.size - 1
+    :cause_outage => now.crew(service).has_outage()
+  }
+}
+
 // Returns false if the order can't be carried out.
 pub fn Bank.obey(edit self, service: Service, order: Order) -> Bool {
-  spec was_frozen = (old @books).team(service).is_frozen()
-  spec old_crew = (old self).crew(service)
+  claim result == can_obey(old self, service, order)
+  claim if result { is_carried_out(old self, self, service, order) }
 
-  // A feature gets out just when that's the order, one is waiting, and the team isn't frozen.
-  spec is_let_out = order == :release_now and not old_crew.waiting.is_empty() and not was_frozen
-  claim if is_let_out {
-    result and @crew(service).waiting == old_crew.waiting[1..]
-  } else {
-    has_only_repairs(old_crew, @crew(service)) and not (result and order == :release_now)
-  }
-
-  // A freeze never holds up a rollback.
-  claim if order == :roll_back {
-    result == old_crew.faults.any(fault => fault.feature is not none and fault.began < @books.now())
-  }
+  // No other order lets a feature out.
+  claim result and order == :release_now
+    or has_only_repairs((old self).crew(service), @crew(service))
 
   // An order takes no time, and touches no other team.
   claim keeps_the_rest(old @books, @books, service) and identical(@crossings, old @crossings)

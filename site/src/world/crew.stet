@@ -184,6 +184,13 @@ pub fn Crew.release_feature(edit self, edit books: Books) -> Bool {
   true
 }
 
+// Whether the fault at `place` is a feature's and has come to light, and no later one is so too.
+spec fn is_next_to_roll_back(faults: [Fault], place: Int, now: Int) -> Bool {
+  0 <= place < faults.size and every i in place..faults.size {
+    (faults[i].feature is not none and faults[i].began < now) == (i == place)
+  }
+}
+
 // Withdraws for good the newest feature that's known to be faulty. Returns false if there's none.
 pub fn Crew.roll_back(edit self, edit books: Books) -> Bool {
   claim is_booked(old self, self, old books, books)
@@ -191,7 +198,10 @@ pub fn Crew.roll_back(edit self, edit books: Books) -> Bool {
   // A freeze never holds up a rollback.
   claim result == (old @faults).any(it => it.feature is not none and it.is_known(books.now()))
   claim if result {
-    identical(self, Crew { ..old self, faults: @faults }) and @faults.size == old @faults.size - 1
+    identical(self, Crew { ..old self, faults: @faults }) and any place in 0..old @faults.size {
+      is_next_to_roll_back(old @faults, place, books.now())
+        and @faults == old @faults[..place] + old @faults[place + 1..]
+    }
   } else {
     identical(self, old self) and identical(books, old books)
   }

@@ -2,7 +2,7 @@
 import json { Json }
 import ../rules/allowance { Target }
 import ../rules/services { Service }
-import ./bank { Bank, Order, keeps_freezes, opening_target }
+import ./bank { Bank, Order, can_obey, is_carried_out, keeps_freezes, opening_target }
 import ./calendar { quarter_end, quarter_start }
 import ./weather { Weather }
 
@@ -150,6 +150,10 @@ pub fn Quarter.advance(edit self) {
 
 // Returns false if the order can't be carried out.
 pub fn Quarter.obey(edit self, service: Service, order: Order) -> Bool {
+  // Until the quarter ends, the lead's bank carries out every order that it can.
+  claim result == (not (old self).has_ended() and can_obey(old @bank, service, order))
+  claim if result { is_carried_out(old @bank, @bank, service, order) }
+
   // The diary has every order that was carried out, and no other.
   claim @diary.seed == old @diary.seed and @diary.now == old @diary.now
   claim @diary.orders
