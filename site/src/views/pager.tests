@@ -2,6 +2,7 @@ import random
 import test_tabs { BrowserTab, css, wait }
 import ../helpers { latest, open_console, open_saved, quarter_after, text_of }
 import ../rules/team { Team }
+import ../world/bank { Order }
 import ../world/calendar { quarter_start }
 import ../world/quarter { Diary, Given, Quarter }
 
@@ -206,4 +207,21 @@ test "the pager is right about each fault, however they overlap and whatever the
 
     tab.close()
   }
+}
+
+test "a quarter that shipped one feature says so in the singular" {
+  set_time_limit(120s)
+  given: List<Order> = [:set_target(:t99_5), :release_now]
+  var orders = given.map(order => Given { hour: quarter_start, service: :gateway, order })
+
+  // An outage every fortnight keeps every team frozen from then on.
+  for hour in quarter_start..calendar.quarter_end by 14 * 24 {
+    for service in Service.all {
+      orders.push(Given { hour, service, order: :set_target(:t99_99) })
+      orders.push(Given { hour, service, order: :cause_outage })
+    }
+  }
+
+  tab = open_saved(Diary { seed: 30, now: calendar.quarter_end, orders })
+  expect text_of(tab, ".pager p span").contains("Your teams shipped 1 feature, and ")
 }
