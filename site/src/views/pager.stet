@@ -115,7 +115,7 @@ view Closing() {
     <Icon name={icons.flag}/>
     <span>
       <strong>"The quarter is over. "</strong>
-      "Your teams shipped {total.shipped} features, and {total.disappointed.with_commas()} customers were disappointed."
+      "Your teams shipped {total.shipped.with_noun("feature", "features")}, and {total.disappointed.with_commas()} customers were disappointed."
     </span>
     <button class="small" on.click={session.play_again()}>"Play it again"</button>
     <button class="small primary" on.click={session.start_new_quarter()}>"New quarter"</button>
