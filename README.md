@@ -9,6 +9,16 @@ It's a web page with no server, written in Stet. Stet's pages are experimental, 
     stet test           # runs the tests, a few of them in Chromium
     stet release        # writes the site to site/dist
 
+## Open questions for the owner
+
+The brief doesn't settle these. The figures are from twelve quarters at 99.9%, left alone.
+
+1. **Should the forecast count hardening, and the rest of a fault that's under way?** It counts neither. Outside faults, about 4 dates in 5 are within a day of the real thaw, and nearly all the others are too late, by up to 23 days. During a fault, 1 in 4 is more than a day too early, by up to 30 days. Counting them would give better dates, but ones that rest on the crews' plans and on your not rolling back.
+2. **May a looser target lift a freeze at once?** It does. So you can loosen a frozen team's target, release its whole queue and tighten it again, all in one hour, and only the history shows it. The alternative is for a looser target to wait, say for a day.
+3. **Should a rollback undo all that a feature did?** It ends the fault, but the feature's small change to the everyday failure rate stays, for better or worse. That's up to 50 failures in a million, which is half the allowance at 99.99%. Undoing it would change how saved quarters replay.
+4. **Is a thaw that lasts a few hours worth announcing?** The date is the first hour in which the team may release. About 1 forecast in 50 has it frozen again within a day, which only the chart shows. The alternative is the first thaw that lasts until the team's release slot.
+5. **Should a finished quarter be kept?** Starting another discards it without asking, and an unreadable save gives way to the first quarter without a notice.
+
 ## Using it
 
 You're the reliability lead for one quarter. Press **Play**, or **?** for help and the shortcuts.
@@ -36,7 +46,7 @@ The rest is only tested:
 - The simulation that feeds the rules: how much traffic comes, what the features are, and how much faults and repairs change a service's failure rate.
 - The history. Under random orders, every freeze, thaw and feature in it is checked against a fresh sum of the hours. Under a lead who meddles every hour, it has to list each release and fault once, and each fault has to end once.
 - The burn rates, the features shipped and the days frozen, that a saved quarter replays exactly, and that moves in two tabs play the quarter that one tab would.
-- What the page shows. Page tests read back its figures, tables, lines, bars and points, and compare its thaw dates with a plain model for every team and target.
+- What the page shows. Page tests read back its figures, tables, lines, bars and points. They compare its thaw dates with a plain model for every team and target, and the pager's lines with the faults themselves when several overlap.
 
 These are checked at run time, where a failure would be a bug and ends that event: counts don't overflow, indexes are in range, and each `require` and `where` that wasn't proved holds. A saved quarter is checked as it's read, and one that can't be read gives way to the first quarter.
 
@@ -46,6 +56,7 @@ These are checked at run time, where a failure would be a bug and ends that even
 - Spending the allowance exactly isn't being over it.
 - Every feature counts as risky. Fixes, rollbacks and hardening are the repairs. A frozen team hardens its service, which is why strict targets disappoint fewer customers.
 - A new target applies to the whole month at once, so loosening it can lift a freeze. The history records that.
+- Team-days frozen are the teams' frozen hours added up, and rounded up to whole days.
 - Each failed journey is one disappointed customer. A feature that's rolled back doesn't count as shipped, and doesn't come back.
 - The forecast repeats last week's traffic, failing at the rate of that week's median day. It leaves out faults, even the rest of one that's under way, and the gain from hardening. So a team with no date gets one later, once hardening has lowered its rate.
 - The pager gives each fault's average rate in the simulation, since one hour can be too quiet to measure it. It says when the allowance would run out if none of the team's known faults were put right.
