@@ -214,6 +214,17 @@ test "no move saves over a quarter that the tab hasn't heard of" {
   }
 }
 
+test "agreeing to start over doesn't discard a quarter that the tab hasn't heard of" {
+  tab = open_console()
+  tab.click("+1 hour")
+  tab.click("Start over")
+  tab.click("Restart this quarter")
+  other = json.encode(Diary { seed: 7, now: quarter_start + 5 })
+  tab.store(:local, "quarter", other, is_heard: false)
+  tab.click("Discard this quarter")
+  expect tab.stored(:local, "quarter") == other
+}
+
 test "the clock runs in one tab at a time, and the other keeps up" {
   (first, second) = (open_console(), open_console())
   second.click("History")
