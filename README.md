@@ -58,7 +58,7 @@ These are checked at run time, where a failure would be a bug and ends that even
 - A new target applies to the whole month at once, so loosening it can lift a freeze. The history records that.
 - Team-days frozen are the teams' frozen hours added up, and rounded up to whole days.
 - Each failed journey is one disappointed customer. A feature that's rolled back doesn't count as shipped, and doesn't come back.
-- The forecast repeats last week's traffic, failing at the rate of that week's median day. It leaves out faults, even the rest of one that's under way, and the gain from hardening. So a team with no date gets one later, once hardening has lowered its rate.
+- The forecast repeats last week's traffic, failing at the rate of that week's median day. It leaves out faults, even the rest of one that's under way, and the gain from hardening. So a team may have no date until hardening has lowered its rate.
 - The pager gives each fault's average rate in the simulation, since one hour can be too quiet to measure it. It says when the allowance would run out if none of the team's known faults were put right.
 - The copies of the bank get the same customers, the same features in the same order, and your outages. Nobody rolls anything back in them.
 

@@ -119,6 +119,8 @@ action start_over(seed: Int) {
     ) {
       return
     }
+
+    if not was_up_to_date() { return }
   }
 
   @quarter = Quarter(seed)
