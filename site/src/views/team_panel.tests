@@ -38,6 +38,7 @@ test "the targets in blue are the ones that freeze the team, and no other team i
 }
 
 test "the frozen team thaws in the hour that was forecast" {
+  set_time_limit(120s)
   tab = open_console()
   expect text_of(tab, ".headline") == "Gateway is frozen until Fri 8 Jan, 12:00"
   tab.click("Stop at faults")
