@@ -9,15 +9,20 @@ It's a web page with no server, written in Stet. Stet's pages are experimental, 
     stet test           # runs the tests, a few of them in Chromium
     stet release        # writes the site to site/dist
 
-## Open questions for the owner
+## What the owner has settled
 
-The brief doesn't settle these. The figures are from twelve quarters at 99.9%, left alone.
+1. **The forecast counts known faults and hardening.** It repeats last week's traffic, failing at the usual rate, which is that of the week's median day.
+   - Each known fault adds the rate that the pager gives it, in every hour until its fix is due. The forecast supposes no rollback, and counts no fault that hasn't come to light.
+   - For a frozen team, each hardening job counts from the hour in which the crew would release it, allowing for the work already done and for the pause during faults. Each takes a fifth off the usual rate, down to 40 failures in a million, and never raises it. None counts after the thaw, or for a team that's free now.
+   - The date is the first hour in which the team would be free, sought until 30 days after the last fix is due. The card, the headline and the chart show this one forecast. The pager's "If the fault goes on" supposes no fix.
+2. **A looser target lifts a freeze at once, but using it binds the lead.** When a feature goes out, in its slot or by hand, and any of the last 168 hours passed under a stricter target, the team is bound. It can't be given a target stricter than the one that the feature went out under, until 168 hours after the last such hour ended.
+   - A target that's only tried and changed within an hour doesn't count as a stricter one. Repairs bind nothing. Loosening is always allowed, and a bound team freezes as any other does.
+   - The target picker says until when the team is bound, and why. A refused target changes nothing. Adopt changes the teams that it can, and names the rest.
+3. **A rollback takes off its feature's wear,** though the everyday rate never goes below 40 failures in a million. If the feature had lowered that rate, the gain stays, so a rollback never makes a service fail more. A fix leaves the wear.
+4. **A brief thaw is announced,** since the lead can use it with Release now.
+5. **A finished quarter isn't kept.** When the page opens on a save that can't be read, a notice says so, and that the first quarter has begun in its place. A first visit has no notice.
 
-1. **Should the forecast count hardening, and the rest of a fault that's under way?** It counts neither. Outside faults, about 4 dates in 5 are within a day of the real thaw, and nearly all the others are too late, by up to 23 days. During a fault, 1 in 4 is more than a day too early, by up to 30 days. Counting them would give better dates, but ones that rest on the crews' plans and on your not rolling back.
-2. **May a looser target lift a freeze at once?** It does. So you can loosen a frozen team's target, release its whole queue and tighten it again, all in one hour, and only the history shows it. The alternative is for a looser target to wait, say for a day.
-3. **Should a rollback undo all that a feature did?** It ends the fault, but the feature's small change to the everyday failure rate stays, for better or worse. That's up to 50 failures in a million, which is half the allowance at 99.99%. Undoing it would change how saved quarters replay.
-4. **Is a thaw that lasts a few hours worth announcing?** The date is the first hour in which the team may release. About 1 forecast in 50 has it frozen again within a day, which only the chart shows. The alternative is the first thaw that lasts until the team's release slot.
-5. **Should a finished quarter be kept?** Starting another discards it without asking, and an unreadable save gives way to the first quarter without a notice.
+A save from before these rules still opens. It replays under them, skipping any order that's now refused, so its figures may change.
 
 ## Using it
 
@@ -58,7 +63,6 @@ These are checked at run time, where a failure would be a bug and ends that even
 - A new target applies to the whole month at once, so loosening it can lift a freeze. The history records that.
 - Team-days frozen are the teams' frozen hours added up, and rounded up to whole days.
 - Each failed journey is one disappointed customer. A feature that's rolled back doesn't count as shipped, and doesn't come back.
-- The forecast repeats last week's traffic, failing at the rate of that week's median day. It leaves out faults, even the rest of one that's under way, and the gain from hardening. So a team may have no date until hardening has lowered its rate.
 - The pager gives each fault's average rate in the simulation, since one hour can be too quiet to measure it. It says when the allowance would run out if none of the team's known faults were put right.
 - The copies of the bank get the same customers, the same features in the same order, and your outages. Nobody rolls anything back in them.
 
