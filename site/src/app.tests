@@ -43,14 +43,31 @@ test "a reload brings back the same quarter, with the lead's orders in it" {
   expect figures(tab) == before and text_of(tab, ".now") == "Tue 5 Jan, 10:00"
 }
 
-test "a damaged save gives the first quarter" {
+const unreadable_notice =
+  "Your saved quarter couldn't be read, so the first quarter has begun in its place."
+
+test "a damaged save gives the first quarter, with a notice that stays" {
   tab = open_console()
   first = figures(tab)
-  for text in ["nonsense", `{"seed":1,"now":99999999,"orders":[]}`] {
+  for text in ["oops", "nonsense", "", `{"seed":1,"now":99999999,"orders":[]}`] {
     tab.store(:local, "quarter", text)
     tab.reload()
-    expect figures(tab) == first
+    wait(20s)
+    expect figures(tab) == first and tab.is_visible(unreadable_notice)
   }
+}
+
+test "there's no notice on a first visit, or for a save that's damaged later and replaced" {
+  tab = open_console()
+  expect tab.count(css(".toast")) == 0
+
+  tab.click("+1 hour")
+  tab.store(:local, "quarter", "oops")
+  tab.click("+1 hour")
+  expect tab.count(css(".toast")) == 0
+
+  tab.reload()
+  expect tab.count(css(".toast")) == 0 and text_of(tab, ".now") == "Mon 4 Jan, 11:00"
 }
 
 test "starting over asks first, and stops the clock while it asks" {

@@ -149,6 +149,17 @@ fn was_up_to_date() -> Bool {
   false
 }
 
+// This runs once, as the page opens. The notice stays until it's dismissed.
+task report_unreadable_save {
+  if @saved.is_unreadable {
+    toasts.show(
+      "Your saved quarter couldn't be read, so the first quarter has begun in its place.",
+      kind: :warning,
+      duration: 0s,
+    )
+  }
+}
+
 task run_clock {
   run while @is_playing
 
