@@ -203,3 +203,22 @@ test "a busy lead's score leaves out every rollback, and counts every frozen hou
       .flat_map(team => team.was_frozen[calendar.quarter_start..].list())
       .count(it => it)
 }
+
+// The first quarter's everyday rates for a service: before the feature that's faulty after this
+// many hours, with it, and once it's rolled back.
+fn rates_around_rollback(service: Service, hours: Int, title: Str) -> List<Int> {
+  var bank = Bank(30)
+  pass(edit bank, 30, hours - 2)
+  before = bank.crew(service).failure_rate()
+  pass(edit bank, 30, 2)
+  [fault] = copy bank.crew(service).faults else panic("there's one fault")
+  with_it = bank.crew(service).failure_rate() - fault.per_million
+  expect fault.feature?.title == title and bank.obey(service, :roll_back)
+  [before, with_it, bank.crew(service).failure_rate()]
+}
+
+test "a rollback takes off its feature's wear, and keeps its gain" {
+  // These are Thu 7 Jan, 14:00 and Tue 5 Jan, 16:00.
+  expect rates_around_rollback(:cards, 77, "One-use numbers v2") == [469, 501, 469]
+  expect rates_around_rollback(:ledger, 31, "Early payday v2") == [386, 381, 381]
+}

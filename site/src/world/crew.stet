@@ -22,7 +22,7 @@ const hardening_jobs: List<Text> = [
 ]
 
 // `feature` is the release that caused it. An outage has none, and can't be rolled back.
-pub data Fault { feature: Feature?, per_million: Int, began: Int, fixed_at: Int }
+pub data Fault { feature: Feature?, per_million: Size, began: Int, fixed_at: Int }
 
 // Nobody knows of a fault until it has been failing requests for an hour.
 pub fn Fault.is_known(self, now: Int) -> Bool { @began < now }
@@ -191,20 +191,32 @@ spec fn is_next_to_roll_back(faults: [Fault], place: Int, now: Int) -> Bool {
   }
 }
 
-// Withdraws for good the newest feature that's known to be faulty. Returns false if there's none.
+// The everyday rate once this feature is withdrawn. Its wear goes, and any gain stays.
+spec fn without_wear(rate: Int, feature: Feature) -> Int {
+  if feature.wear <= 0 { rate } else if rate - feature.wear < 40 { 40 } else { rate - feature.wear }
+}
+
+// Withdraws for good the newest feature that's known to be faulty, and takes off its wear. Returns
+// false if there's none.
 pub fn Crew.roll_back(edit self, edit books: Books) -> Bool {
   claim is_booked(old self, self, old books, books)
 
   // A freeze never holds up a rollback.
   claim result == (old @faults).any(it => it.feature is not none and it.is_known(books.now()))
   claim if result {
-    identical(self, Crew { ..old self, faults: @faults }) and any place in 0..old @faults.size {
-      is_next_to_roll_back(old @faults, place, books.now())
-        and @faults == old @faults[..place] + old @faults[place + 1..]
-    }
+    identical(self, Crew { ..old self, faults: @faults, everyday_rate: @everyday_rate })
+      and any place in 0..old @faults.size {
+        is_next_to_roll_back(old @faults, place, books.now())
+          and @faults == old @faults[..place] + old @faults[place + 1..]
+          and old @faults[place].feature is some(withdrawn)
+          and @everyday_rate == without_wear(old @everyday_rate, withdrawn)
+      }
   } else {
     identical(self, old self) and identical(books, old books)
   }
+
+  // A rollback never makes a service fail more.
+  claim @failure_rate() <= (old self).failure_rate()
 
   position = @faults.find_last_where(it => it.feature is not none and it.is_known(books.now()))
     else return false
@@ -212,6 +224,7 @@ pub fn Crew.roll_back(edit self, edit books: Books) -> Bool {
   if not books.release(@service, :rollback, feature.title) { return false }
 
   _ = @faults.remove(position)
+  @everyday_rate = max(@everyday_rate - max(feature.wear, 0), best_everyday_rate)
   true
 }
 
@@ -226,6 +239,6 @@ pub fn Crew.start_outage(edit self, now: Int) -> Bool {
   true
 }
 
-fn Crew.break_down(edit self, take feature: Feature?, per_million: Int, now: Int, hours: Int) {
+fn Crew.break_down(edit self, take feature: Feature?, per_million: Size, now: Int, hours: Int) {
   @faults.push(Fault { feature, per_million, began: now, fixed_at: now + hours })
 }

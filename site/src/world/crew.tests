@@ -68,7 +68,7 @@ test "a rollback takes the fault that's known, and not one that was released thi
   expect not crew.roll_back(edit books)
 }
 
-// With this seed, the first feature adds 29 failures per million for good, and 46,862 for 8 hours.
+// With this seed, the first feature adds 29 failures per million of wear, and 46,862 for 8 hours.
 // The second adds 14, and 14,262 for 9 hours.
 const twice_faulty = 218
 
@@ -83,7 +83,7 @@ test "faults that overlap add up, and each ends under its own name, even in a fr
   work_for(edit crew, edit books, 1, failure_rate: 200_000)
   held = copy crew.waiting
   expect books.team(:gateway).is_frozen() and held.size == 1 and crew.roll_back(edit books)
-  expect crew.waiting == held and crew.failure_rate() == 67 + 29 + 14 + 46_862 + 150_000
+  expect crew.waiting == held and crew.failure_rate() == 67 + 29 + 46_862 + 150_000
 
   work_for(edit crew, edit books, 9, failure_rate: 200_000)
   expect books.team(:gateway).releases[8..] == [
@@ -91,4 +91,16 @@ test "faults that overlap add up, and each ends under its own name, even in a fr
     Release { hour: 504, kind: :fix, title: "Outage" },
     Release { hour: 508, kind: :fix, title: "Faster app start" },
   ]
+
+  // The fix has left the first feature's wear.
+  expect crew.failure_rate() == 67 + 29
+}
+
+test "a rollback never takes the everyday rate below its floor" {
+  var crew = Crew(twice_faulty, :gateway), books = new_books()
+  work_for(edit crew, edit books, 59)
+
+  // A later feature that tidies up could have left the rate here, with 29 of wear to take off.
+  crew.everyday_rate = 50
+  expect crew.roll_back(edit books) and crew.failure_rate() == 40
 }

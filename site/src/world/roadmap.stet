@@ -10,7 +10,7 @@ pub table Risk | label: Str  | fault_percent: Int {
 }
 
 // What a faulty feature does, and how long its team needs to put it right.
-pub data Flaw { per_million: Int, hours_to_fix: Int } where hours_to_fix > 0
+pub data Flaw { per_million: Size, hours_to_fix: Int } where hours_to_fix > 0
 
 // `wear` is what the feature adds to its service's everyday failures per million. For a feature
 // that tidies things up, it's negative.
@@ -31,7 +31,7 @@ pub fn feature(seed: Int, service: Service, number: Int) -> Feature {
   var dice = random.stream(seed, (Int(service) + 1) * 1_000_000 + number)
   risk = Risk.all[dice.below(Risk.all.size)]
   wear = dice.between(-20, 50)
-  flaw = Flaw { per_million: dice.between(10_000, 55_000), hours_to_fix: dice.between(4, 12) }
+  flaw = Flaw { per_million: Size(dice.between(10_000, 55_000)), hours_to_fix: dice.between(4, 12) }
   is_faulty = dice.below(100) < risk.fault_percent
   Feature { title: title(service, number), risk, wear, flaw: if is_faulty { flaw } else { none } }
 }
