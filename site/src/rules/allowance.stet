@@ -15,6 +15,12 @@ pub table Target | label: Str | failures_per_10k: Int {
   t99_99         | "99.99%"   | 1
 }
 
+pub fn Target.is_stricter_than(self, other: Target) -> Bool {
+  claim result == (Int(self) > Int(other))
+
+  @failures_per_10k < other.failures_per_10k
+}
+
 pub fn Tally.plus(self, other: Tally) -> Tally {
   Tally { requests: @requests + other.requests, failures: @failures + other.failures }
 }

@@ -3,7 +3,7 @@ import ./account { Account, failures_in }
 import ./allowance { Tally, Target }
 import ./crossing { Crossing }
 import ./services { Service }
-import ./team { Kind, Release, Team }
+import ./team { Kind, Release, Team, is_barred }
 
 // `teams` is in Service's order, and `customers` counts whole journeys.
 pub type Books { pub readonly teams: List<Team>, pub readonly customers: Account = Account() }
@@ -29,6 +29,7 @@ spec fn keeps_history(was: Team, now: Team) -> Bool {
   now.account.hours.starts_with(was.account.hours)
     and now.releases.starts_with(was.releases)
     and now.was_frozen.starts_with(was.was_frozen)
+    and now.past_targets.starts_with(was.past_targets)
 }
 
 pub fn Books.new(targets: [Target]) -> Books {
@@ -63,6 +64,7 @@ spec fn is_an_hour_on(was: Team, now: Team) -> Bool {
   now.target == was.target
     and now.releases == was.releases
     and now.was_frozen == was.was_frozen + [was.is_frozen()]
+    and now.past_targets == was.past_targets + [was.target]
 }
 
 // Whether nothing has changed, apart from this service's target and releases.
@@ -70,6 +72,7 @@ pub spec fn keeps_the_rest(was: Books, now: Books, service: Service) -> Bool {
   identical(now.customers, was.customers)
     and identical(now.team(service).account, was.team(service).account)
     and now.team(service).was_frozen == was.team(service).was_frozen
+    and now.team(service).past_targets == was.team(service).past_targets
     and every i, team in now.teams { i == Int(service) or identical(team, was.teams[i]) }
 }
 
@@ -94,8 +97,10 @@ pub fn Books.record(edit self, crossings: [Crossing]) {
   }
 }
 
-pub fn Books.set_target(edit self, service: Service, target: Target) {
-  claim @team(service).target == target
+// Returns false if the target is refused.
+pub fn Books.set_target(edit self, service: Service, target: Target) -> Bool {
+  claim result == not is_barred((old self).team(service), target)
+  claim if result { @team(service).target == target } else { identical(self, old self) }
   claim @team(service).releases == (old self).team(service).releases
   claim keeps_the_rest(old self, self, service)
 
@@ -107,7 +112,8 @@ pub fn Books.release(edit self, service: Service, kind: Kind, title: Str) -> Boo
   spec was = (old self).team(service)
   claim result == (kind != :feature or not was.is_frozen())
   claim if result {
-    @team(service).releases == was.releases + [Release { hour: @now(), kind, title }]
+    @team(service).releases
+      == was.releases + [Release { hour: @now(), kind, title, target: was.target }]
   } else {
     identical(self, old self)
   }

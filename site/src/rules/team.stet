@@ -10,8 +10,14 @@ pub table Kind | label: Str {
   rollback     | "Rollback"
 }
 
-// `hour` is how many hours the team's account held when the release went out.
-pub data Release { hour: Size, kind: Kind, title: Text }
+// `hour` is how many hours the team's account held when the release went out, and `target` is the
+// one that it went out under.
+pub data Release { hour: Size, kind: Kind, title: Text, target: Target }
+
+const hours_bound = 7 * 24
+
+// Because of this feature, a team can't have a target stricter than `target` before `until`.
+pub data Bond { feature: Text, target: Target, until: Int }
 
 pub type Team {
   pub readonly target: Target,
@@ -19,8 +25,22 @@ pub type Team {
   pub readonly releases: List<Release> = [],
   // For each hour in the account, whether the team was frozen during it.
   pub readonly was_frozen: List<Bool> = [],
+  // For each hour in the account, the target that it passed under.
+  pub readonly past_targets: List<Target> = [],
 }
-  claim @was_frozen.size == @account.hours.size
+  claim @was_frozen.size == @account.hours.size and @past_targets.size == @account.hours.size
+  claim every release in @releases { release.hour <= @account.hours.size }
+  // Nothing lets a team spend an hour under one target, release a feature under a looser one, and
+  // come back from that within seven days of the hour.
+  claim not is_barred(self, @target)
+  // The latest feature binds at least as tightly as any before it, and for as long.
+  claim every later, newer in @releases {
+    every earlier in 0..later {
+      older = @releases[earlier]
+      older.hour <= newer.hour
+        and if binds(self, older) { not newer.target.is_stricter_than(older.target) }
+    }
+  }
   // Whatever is done to a team that's over its allowance, it releases no feature. Nor can one slip
   // out in the same step as the failures that freeze it.
   claim every method {
@@ -28,6 +48,21 @@ pub type Team {
       @count_of(:feature) == (old self).count_of(:feature)
     }
   }
+
+// Whether this is a feature that went out after one of the last 168 hours, which passed under a
+// stricter target.
+spec fn binds(team: Team, release: Release) -> Bool {
+  release.kind == :feature and any hour, target in team.past_targets {
+    team.past_targets.size - 168 <= hour < release.hour and target.is_stricter_than(release.target)
+  }
+}
+
+// Whether this target is stricter than that of any feature that binds the team.
+pub spec fn is_barred(team: Team, target: Target) -> Bool {
+  any release in team.releases {
+    binds(team, release) and target.is_stricter_than(release.target)
+  }
+}
 
 pub fn Team.new(target: Target) -> Team {
   claim result.target == target and result.account.hours.is_empty() and result.releases.is_empty()
@@ -43,22 +78,70 @@ pub fn Team.is_frozen(self) -> Bool {
   @account.month().is_over(@target)
 }
 
+// Like a freeze, a bond is never stored. It's worked out from what happened.
+pub fn Team.bond(self) -> Bond? {
+  claim every target: Target {
+    is_barred(self, target) == (result is some(bond) and target.is_stricter_than(bond.target))
+  }
+
+  // It ends 168 hours after the last stricter hour did.
+  claim if result is some(bond) {
+    any release in @releases {
+      release.kind == :feature
+        and (release.title, release.target) == (bond.feature, bond.target)
+        and 0 <= bond.until - 169 < release.hour
+        and every hour in bond.until - 169..release.hour {
+          @past_targets[hour].is_stricter_than(bond.target) == (hour == bond.until - 169)
+        }
+    }
+  }
+
+  feature = try @releases.last_where(release => release.kind == :feature)
+  for hour in reverse max(0, @past_targets.size - hours_bound)..feature.hour {
+    if @past_targets[hour].is_stricter_than(feature.target) {
+      return Bond { feature: feature.title, target: feature.target, until: hour + 1 + hours_bound }
+    }
+  }
+
+  none
+}
+
+pub fn Team.may_have(self, target: Target) -> Bool {
+  claim result == not is_barred(self, target)
+
+  // Loosening is always allowed.
+  claim result or target.is_stricter_than(@target)
+
+  bond = @bond() else return true
+  not target.is_stricter_than(bond.target)
+}
+
 pub fn Team.count_of(self, kind: Kind) -> Size { @releases.count(release => release.kind == kind) }
 
 pub fn Team.record(edit self, hour: Tally) {
   claim @account.hours == old @account.hours + [hour]
   claim @was_frozen == old @was_frozen + [(old self).is_frozen()]
+  claim @past_targets == old @past_targets + [@target]
   claim @target == old @target and @releases == old @releases
 
   @was_frozen.push(@is_frozen())
+  @past_targets.push(@target)
   @account.record(hour)
 }
 
-// The new target is applied to the whole rolling month at once.
-pub fn Team.set_target(edit self, target: Target) {
-  claim identical(self, Team { ..old self, target })
+// The new target is applied to the whole rolling month at once. Returns false, and changes
+// nothing, if the team is bound to a looser one.
+pub fn Team.set_target(edit self, target: Target) -> Bool {
+  claim result == not is_barred(old self, target)
+  claim if result {
+    identical(self, Team { ..old self, target })
+  } else {
+    identical(self, old self)
+  }
 
+  if not @may_have(target) { return false }
   @target = target
+  true
 }
 
 // Returns false, and changes nothing, if the release is refused.
@@ -68,7 +151,8 @@ pub fn Team.release(edit self, kind: Kind, title: Str) -> Bool {
     > month.sum(hour => hour.requests) * old @target.failures_per_10k
   claim result == (kind != :feature or not is_over)
   claim if result {
-    @releases == old @releases + [Release { hour: @account.hours.size, kind, title }]
+    @releases
+      == old @releases + [Release { hour: @account.hours.size, kind, title, target: @target }]
   } else {
     identical(self, old self)
   }
@@ -76,6 +160,6 @@ pub fn Team.release(edit self, kind: Kind, title: Str) -> Bool {
   claim identical(self, Team { ..old self, releases: @releases })
 
   if kind == :feature and @is_frozen() { return false }
-  @releases.push(Release { hour: @account.hours.size, kind, title })
+  @releases.push(Release { hour: @account.hours.size, kind, title, target: @target })
   true
 }

@@ -14,15 +14,14 @@ test "a team that has spent its allowance exactly may still release a feature" {
   var team = Team(:t99_9)
   team.record(Tally { requests: 10_000, failures: 10 })
   expect team.release(:feature, "Pots")
-  expect team.releases == [Release { hour: 1, kind: :feature, title: "Pots" }]
+  expect team.releases == [Release { hour: 1, kind: :feature, title: "Pots", target: :t99_9 }]
 }
 
 test "a new target lifts or starts a freeze at once" {
   var team = frozen_team()
-  team.set_target(:t99_8)
-  expect team.release(:feature, "Pots")
-  team.set_target(:t99_95)
-  expect not team.release(:feature, "Round-ups")
+  expect team.set_target(:t99_8) and not team.is_frozen()
+  expect team.set_target(:t99_95) and not team.release(:feature, "Round-ups")
+  expect team.set_target(:t99_8) and team.release(:feature, "Pots")
 }
 
 test "successful requests earn a frozen team its way back" {
@@ -32,4 +31,70 @@ test "successful requests earn a frozen team its way back" {
   team.record(Tally { requests: 1 })
   expect not team.is_frozen()
   expect team.was_frozen == [false, true, true]
+}
+
+fn pass(edit team: Team, hours: Int) {
+  for _ in 0..hours { team.record(Tally {}) }
+}
+
+test "a feature binds until 168 hours after the last stricter hour, and no longer" {
+  for (waited, until) in [(0, some(169)), (167, some(169)), (168, none)] {
+    var team = frozen_team()
+    expect team.set_target(:t99_8)
+    pass(edit team, waited)
+    expect team.release(:feature, "Pots") and team.bond()?.until == until
+
+    pass(edit team, 167 - waited)
+    expect team.may_have(:t99_85) == (until is none)
+    pass(edit team, 1)
+    expect team.set_target(:t99_99)
+  }
+}
+
+test "repairs bind nothing, and a bound team freezes as any other does" {
+  var team = frozen_team()
+  expect team.set_target(:t99_8)
+  expect [Kind.fix, Kind.hardening, Kind.rollback].all(kind => team.release(kind, "Something"))
+  expect team.bond() is none and team.release(:feature, "Pots")
+
+  team.record(Tally { requests: 100, failures: 100 })
+  expect not team.release(:feature, "Round-ups") and team.release(:fix, "Pots")
+  expect team.bond() == Bond { feature: "Pots", target: :t99_8, until: 169 }
+}
+
+test "a feature under a still looser target binds more tightly, and for longer" {
+  var team = frozen_team()
+  expect team.set_target(:t99_8) and team.release(:feature, "Pots")
+  pass(edit team, 24)
+  expect team.set_target(:t99_5) and team.release(:feature, "Round-ups")
+  expect team.bond() == Bond { feature: "Round-ups", target: :t99_5, until: 193 }
+}
+
+data Step { target: Target, kind: Kind?, hours_after: u8 }
+
+// This keeps every bond as the ticket words it, where the team works out just one.
+test "the targets that are refused are those of a plain model" (steps: [Step; 12]) {
+  var team = Team(:t99_9), hours = List<Int>(), target = Int(Target.t99_9)
+  var bonds = List<(Int, Int)>()
+  for step in steps {
+    is_allowed =
+      bonds.all(((strictest, until)) => Int(step.target) <= strictest or hours.size >= until)
+    expect team.set_target(step.target) == is_allowed
+    if is_allowed { target = Int(step.target) }
+
+    if step.kind is some(kind) and team.release(kind, "Something") and kind == :feature {
+      for hour in max(0, hours.size - 168)..hours.size {
+        if hours[hour] > target { bonds.push((target, hour + 1 + 168)) }
+      }
+    }
+
+    // Round numbers of hours often add up to just a week.
+    for _ in 0..[0, 0, 1, 83, 84, 167][step.hours_after % 6] {
+      team.record(Tally {})
+      hours.push(target)
+    }
+
+    expect Int(team.target) == target
+    expect team.bond()?.until == bonds.map(it => it.1).filter(until => until > hours.size).max()
+  }
 }

@@ -7,20 +7,26 @@ test "the history lists what the lead did and what came of it, newest first" {
   tab = open_console()
   tab.click("99.8%")
   tab.click("99.8%")
+  tab.click("99.9%")
+  tab.click("99.8%")
   title = tab.texts(css(".queue .title"))[0]
   tab.click("Release now")
+
+  // The release has bound the team, so this is refused, and isn't listed.
   tab.click("99.9%")
   tab.click("History")
-  expect tab.texts(css(".history td:nth-child(4)"))[..5] == [
-    "Gateway went over its allowance, and was frozen.",
-    "You set the Gateway target to 99.9%.",
+  expect tab.texts(css(".history td:nth-child(4)"))[..7] == [
     "Gateway released “{title}”.",
     "Gateway came back within its allowance, and may release again.",
     "You set the Gateway target to 99.8%.",
+    "Gateway went over its allowance, and was frozen.",
+    "You set the Gateway target to 99.9%.",
+    "Gateway came back within its allowance, and may release again.",
+    "You set the Gateway target to 99.8%.",
   ]
-  expect tab.texts(css(".history .badge"))[..5] == ["Freeze", "Target", "Feature", "Thaw", "Target"]
-  expect tab.texts(css(".history td:nth-child(1)"))[4] == "Mon 4 Jan, 09:00"
-  expect tab.texts(css(".history td:nth-child(1)"))[5] != "Mon 4 Jan, 09:00"
+  expect tab.texts(css(".history .badge"))[..5] == ["Feature", "Thaw", "Target", "Freeze", "Target"]
+  expect tab.texts(css(".history td:nth-child(1)"))[6] == "Mon 4 Jan, 09:00"
+  expect tab.texts(css(".history td:nth-child(1)"))[7] != "Mon 4 Jan, 09:00"
 }
 
 test "a search finds one feature's story, and the pager repeats the latest news" {

@@ -2,7 +2,6 @@ import random
 import test_tabs { BrowserTab, css, wait }
 import ../helpers { latest, open_console, open_saved, quarter_after, text_of }
 import ../rules/team { Team }
-import ../world/bank { Order }
 import ../world/calendar { quarter_start }
 import ../world/quarter { Diary, Given, Quarter }
 
@@ -211,8 +210,7 @@ test "the pager is right about each fault, however they overlap and whatever the
 
 test "a quarter that shipped one feature says so in the singular" {
   set_time_limit(120s)
-  given: List<Order> = [:set_target(:t99_5), :release_now]
-  var orders = given.map(order => Given { hour: quarter_start, service: :gateway, order })
+  var orders: List<Given> = [Given { hour: quarter_start, service: :ledger, order: :release_now }]
 
   // An outage every fortnight keeps every team frozen from then on.
   for hour in quarter_start..calendar.quarter_end by 14 * 24 {

@@ -4,7 +4,7 @@ import ../rules/allowance { Tally, Target }
 import ../rules/books { Books, is_charge, is_seen, keeps_the_rest }
 import ../rules/crossing { Crossing, cross, million }
 import ../rules/services { Journey, Service }
-import ../rules/team { Kind }
+import ../rules/team { Kind, is_barred }
 import ./calendar
 import ./crew { Crew, Fault, features_out, has_only_repairs }
 import ./weather { Weather }
@@ -156,7 +156,7 @@ pub fn Bank.advance(edit self, weather: Weather) {
 pub spec fn can_obey(bank: Bank, service: Service, order: Order) -> Bool {
   (team, crew) = (bank.books.team(service), bank.crew(service))
   match order {
-    :set_target(target) => target != team.target
+    :set_target(target) => target != team.target and not is_barred(team, target)
     :release_now => not crew.waiting.is_empty() and not team.is_frozen()
     :roll_back =>
       crew.faults.any(fault => fault.feature is not none and fault.began < bank.books.now())
@@ -188,7 +188,12 @@ pub fn Bank.obey(edit self, service: Service, order: Order) -> Bool {
   claim keeps_the_rest(old @books, @books, service) and identical(@crossings, old @crossings)
   claim every i, crew in @crews { i == Int(service) or identical(crew, old @crews[i]) }
   claim @books.team(service).target
-    == if order is :set_target(target) { target } else { (old @books).team(service).target }
+    == if result and order is :set_target(target) {
+      target
+    } else {
+      (old @books).team(service).target
+    }
+
   claim @books.team(service).count_of(:rollback)
     == (old @books).team(service).count_of(:rollback)
       + if result and order == :roll_back { 1 } else { 0 }
@@ -206,9 +211,10 @@ pub fn Bank.obey(edit self, service: Service, order: Order) -> Bool {
 }
 
 fn Bank.set_target(edit self, service: Service, target: Target) -> Bool {
-  if @books.team(service).target == target { return false }
+  if @books.team(service).target == target or not @books.set_target(service, target) {
+    return false
+  }
 
-  @books.set_target(service, target)
   @announce(service, :new_target(target))
   true
 }

@@ -165,8 +165,14 @@ pub fn Crew.release_feature(edit self, edit books: Books) -> Bool {
   claim if result {
     @waiting == old @waiting[1..]
       and books.team(@service).releases
-        == (old books).team(@service).releases
-          + [Release { hour: books.now(), kind: :feature, title: old @waiting[0].title }]
+        == (old books).team(@service).releases + [
+          Release {
+            hour: books.now(),
+            kind: :feature,
+            title: old @waiting[0].title,
+            target: books.team(@service).target,
+          },
+        ]
   } else {
     identical(self, old self) and identical(books, old books)
   }

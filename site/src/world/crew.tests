@@ -75,7 +75,7 @@ const twice_faulty = 218
 test "faults that overlap add up, and each ends under its own name, even in a freeze" {
   var crew = Crew(twice_faulty, :gateway), books = new_books()
   work_for(edit crew, edit books, 500, failure_rate: 5000)
-  books.set_target(:gateway, :t99_5)
+  expect books.set_target(:gateway, :t99_5)
   expect crew.release_feature(edit books) and crew.release_feature(edit books)
   expect crew.start_outage(500)
   expect crew.failure_rate() == 67 + 29 + 14 + 46_862 + 14_262 + 150_000
@@ -87,9 +87,9 @@ test "faults that overlap add up, and each ends under its own name, even in a fr
 
   work_for(edit crew, edit books, 9, failure_rate: 200_000)
   expect books.team(:gateway).releases[8..] == [
-    Release { hour: 501, kind: :rollback, title: "Partner API" },
-    Release { hour: 504, kind: :fix, title: "Outage" },
-    Release { hour: 508, kind: :fix, title: "Faster app start" },
+    Release { hour: 501, kind: :rollback, title: "Partner API", target: :t99_5 },
+    Release { hour: 504, kind: :fix, title: "Outage", target: :t99_5 },
+    Release { hour: 508, kind: :fix, title: "Faster app start", target: :t99_5 },
   ]
 
   // The fix has left the first feature's wear.

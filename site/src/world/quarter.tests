@@ -120,3 +120,17 @@ test "catching up with a diary gives its replay, whether it's ahead, behind or w
     }
   }
 }
+
+test "an older diary is replayed without the orders that are now refused" {
+  given: List<Order> = [:set_target(:t99_5), :release_now, :set_target(:t99_9), :cause_outage]
+  orders = given.map(order => Given { hour: quarter_start, service: :gateway, order })
+  older = Diary { seed: 30, now: quarter_start + 2, orders }
+  var quarter = replay(older)
+  expect quarter.diary.orders == [orders[0], orders[1], orders[3]]
+  expect quarter.bank.books.team(:gateway).target == :t99_5
+
+  // A tab that has skipped an order can still follow the save that has it.
+  later = Diary { ..older, now: quarter_start + 3 }
+  catch_up(edit quarter, later)
+  expect quarter == replay(later)
+}
