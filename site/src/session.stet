@@ -67,7 +67,7 @@ pub fn give(service: Service, order: Order) -> ignorable Bool {
   is_done
 }
 
-// Gives every team this target. Returns false if the order no longer applies.
+// Gives this target to every team that may have it. Returns false if the order no longer applies.
 pub fn adopt(target: Target) -> Bool {
   if not was_up_to_date() { return false }
 

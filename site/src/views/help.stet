@@ -19,6 +19,14 @@ pub view Help() {
       <dd>
         "A team over its allowance can release only repairs: fixes, rollbacks, and hardening that makes its service fail less. The freeze ends once it's back within its allowance, usually because old failures have aged out."
       </dd>
+      <dt>"Loosening a target"</dt>
+      <dd>
+        "A looser target can lift a freeze at once, but using it binds you. If a feature goes out within 7 days of an hour under a stricter target, the team can't have a stricter one than the feature did until those 7 days are up."
+      </dd>
+      <dt>"Rolling back"</dt>
+      <dd>
+        "A rollback loses the feature. It ends the fault, and takes off whatever the feature added to the everyday failure rate. A fix ends only the fault."
+      </dd>
       <dt>"The forecast"</dt>
       <dd>
         "It supposes that last week's traffic repeats, and fails as often as on that week's middling day. It leaves out faults, even one that's under way, which can put a thaw back. It also leaves out hardening, which can bring one forward."

@@ -32,9 +32,12 @@ dd { margin: 0; font-size: 1.15rem; font-weight: 600 }
 
 .targets button:hover { background: var(--accent) }
 .targets .would-freeze { background: var(--ice-soft); color: var(--ice) }
+.targets .barred { text-decoration: line-through; cursor: not-allowed }
 .targets [aria-pressed="true"] { box-shadow: inset 0 0 0 2px var(--foreground) }
 
 .hint { display: flex; align-items: center; gap: 4px; margin-top: 4px; color: var(--muted-foreground); font-size: 0.75rem }
+.bond { align-items: start; color: var(--foreground) }
+.bond :global(svg) { flex: none; margin-top: 2px }
 
 @media (max-width: 900px) {
   .team { grid-template-columns: minmax(0, 1fr) }

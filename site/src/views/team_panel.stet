@@ -1,10 +1,12 @@
 // The selected team in full: when it may release, its month's figures, and its target.
 import icons { Icon }
+import widgets/toasts
 import ../rules/allowance { Target }
 import ../rules/forecast
 import ../rules/services { Service }
 import ../rules/team { Team }
 import ../session
+import ../world/calendar
 import ./month_chart { MonthChart }
 import ./outlook
 import ./release_queue { ReleaseQueue }
@@ -26,7 +28,7 @@ pub view TeamPanel(service: Service) {
       <MonthChart timeline={Timeline(@team, @usual)}/>
     </div>
     <div class="levers">
-      <TargetPicker team={@team} on.choose={session.give(service, :set_target(value))}/>
+      <TargetPicker team={@team} on.choose={choose_target(service, value)}/>
       <BurnRates team={@team}/>
       <ReleaseQueue service={service}/>
     </div>
@@ -59,6 +61,7 @@ view TargetPicker(team: Team, on.choose: Target) {
         <button
           class="plain"
           class.would-freeze={would_freeze}
+          class.barred={not team.may_have(target)}
           aria-pressed={target == team.target}
           disabled={session.has_ended}
           on.click={on.choose(target)}
@@ -70,7 +73,26 @@ view TargetPicker(team: Team, on.choose: Target) {
     <small class="hint">
       <Icon name={icons.snowflake}/>"The team is over its allowance at the blue targets."
     </small>
+    if team.bond() is some(bond) {
+      <small class="hint bond">
+        <Icon name={icons.lock}/>
+        "Bound to {bond.target.label} or looser until {calendar.moment(bond.until)}, because “{bond.feature}” went out under that target within 7 days of a stricter one."
+      </small>
+    }
   </div>
+}
+
+// A barred target's button stays enabled, so that the refusal can say why.
+fn choose_target(service: Service, target: Target) {
+  if session.give(service, :set_target(target)) { return }
+
+  team = session.quarter.bank.books.team(service)
+  if not team.may_have(target) and team.bond() is some(bond) {
+    toasts.show(
+      "{service.label} is bound, so it can't have {target.label} until {calendar.moment(bond.until)}.",
+      kind: :warning,
+    )
+  }
 }
 
 table Period | label: Str  | hours: Size {

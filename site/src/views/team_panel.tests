@@ -1,4 +1,4 @@
-import test_tabs { css }
+import test_tabs { BrowserTab, css }
 import ../helpers { latest, open_console, open_saved, quarter_after, text_of }
 import ../rules/allowance { Tally }
 import ../world/calendar { quarter_start }
@@ -115,4 +115,62 @@ test "a team that hardening will thaw isn't told that its freeze has no end" {
   expect text_of(tab, ".service-fraud .verdict, .headline")
     == "Frozen, no date yet | Fraud is frozen, with no date yet"
   expect text_of(tab, ".outlook").contains("hardening")
+}
+
+// Clicks a target, and returns whether the team then has it.
+fn takes(tab: BrowserTab, label: Str) -> Bool {
+  tab.click(css(".targets button", text: label))
+  text_of(tab, ".targets [aria-pressed=true]") == label
+}
+
+test "a release under a looser target binds the team for a week, through Adopt and a reload" {
+  set_time_limit(120s)
+  tab = open_console()
+  expect takes(tab, "99.5%") and tab.count(css(".bond, .barred")) == 0
+  tab.click("Release now")
+  saved = tab.stored(:local, "quarter")
+  stricter = Target.all[1..].map(it => Text(it.label))
+  expect stricter.all(label => not takes(tab, label)) and tab.stored(:local, "quarter") == saved
+  expect tab.texts(css(".barred")) == stricter
+  expect tab.is_visible("Gateway is bound, so it can't have 99.99% until Mon 11 Jan, 09:00.")
+  why = "Bound to 99.5% or looser until Mon 11 Jan, 09:00, because “Open banking links” went out under that target within 7 days of a stricter one."
+  expect text_of(tab, ".bond") == why
+
+  tab.click("Features or customers")
+  tab.click("Adopt 99.95%")
+  expect tab.texts(css(".team-card .target")) == [Text("99.5%")] + List.filled(5, Text("99.95%"))
+  expect tab.is_visible("Gateway is bound, and can't have 99.95% yet. Every other team has it now.")
+
+  tab.reload()
+  expect text_of(tab, ".bond") == why
+
+  tab.click("Stop at faults")
+  for _ in 0..6 { tab.click("+1 day") }
+  for _ in 0..23 { tab.click("+1 hour") }
+  expect text_of(tab, ".now") == "Mon 11 Jan, 08:00" and not takes(tab, "99.9%")
+  expect text_of(tab, ".bond").contains("until Mon 11 Jan, 09:00")
+    and not text_of(tab, ".bond").contains("Open banking links")
+
+  tab.click("+1 hour")
+  expect tab.count(css(".bond, .barred")) == 0 and takes(tab, "99.9%")
+}
+
+test "loosening alone binds nothing, but a feature that goes out in its slot does" {
+  tab = open_console()
+  expect takes(tab, "99.5%") and takes(tab, "99.9%")
+  expect text_of(tab, ".headline").starts_with("Gateway is frozen")
+
+  expect takes(tab, "99.8%")
+  tab.click("+1 hour")
+  expect text_of(tab, ".bond")
+    .starts_with("Bound to 99.8% or looser until Mon 11 Jan, 09:00, because “Open banking links”")
+  expect not takes(tab, "99.85%") and takes(tab, "99.5%") and takes(tab, "99.8%")
+}
+
+test "a stricter target that's only tried within an hour binds nothing" {
+  tab = open_console()
+  tab.click(css(".service-ledger"))
+  expect takes(tab, "99.99%") and takes(tab, "99.9%")
+  tab.click("Release now")
+  expect text_of(tab, ".shipped") == "1" and tab.count(css(".bond")) == 0 and takes(tab, "99.95%")
 }

@@ -3,9 +3,11 @@ import fields
 import extra/data_table
 import widgets/toasts
 import ../rules/allowance { Target }
+import ../rules/services { Service }
 import ../session
 import ./scatter { Scatter }
 import ./standings { Standing }
+import ./wording
 
 pub view TradeOff() {
   live all = standings.standings(session.quarter)
@@ -84,5 +86,19 @@ view StandingsTable(all: List<Standing>) {
 }
 
 fn adopt(target: Target) {
-  if session.adopt(target) { toasts.show("Every team's target is now {target.label}.") }
+  if not session.adopt(target) { return }
+
+  bound = Service.all.filter(service => session.quarter.bank.books.team(service).target != target)
+  if bound.is_empty() {
+    toasts.show("Every team's target is now {target.label}.")
+  } else {
+    toasts.show(partly_adopted(target, bound), kind: :warning)
+  }
+}
+
+fn partly_adopted(target: Target, bound: [Service]) -> Text {
+  names = wording.listed(bound.map(service => Text(service.label)))
+  verb = if bound.size == 1 { "is" } else { "are" }
+  refusal = "{names} {verb} bound, and can't have {target.label} yet."
+  if bound.size == Service.all.size { refusal } else { "{refusal} Every other team has it now." }
 }

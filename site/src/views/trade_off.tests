@@ -83,3 +83,28 @@ test "the empty chart offers to skip ahead, and targets that land together share
 fn last_tick(tab: BrowserTab, selector: Str) -> F64 {
   (tab.texts(css(selector)).last() else "").replace(",", "").to_float() else panic("no ticks")
 }
+
+test "Adopt names the bound teams, and not one that has the target already" {
+  tab = open_console()
+  tab.click("Features or customers")
+  tab.click("Adopt 99.9%")
+  expect tab.is_visible("Every team's target is now 99.9%.")
+
+  tab.click("Adopt 99.5%")
+  for name in ["gateway", "ledger"] {
+    tab.click(css(".service-{name}"))
+    tab.click("Release now")
+  }
+
+  tab.click("Features or customers")
+  tab.click("Adopt 99.7%")
+  expect text_of(tab, ".team-card .target") == "99.5% | 99.7% | 99.7% | 99.7% | 99.7% | 99.5%"
+  expect tab.is_visible(
+    "Gateway and Ledger are bound, and can't have 99.7% yet. Every other team has it now."
+  )
+}
+
+test "Adopt doesn't speak of other teams when all of them are bound" {
+  expect partly_adopted(:t99_9, Service.all)
+    == "Gateway, Identity, Payments, Cards, Fraud and Ledger are bound, and can't have 99.9% yet."
+}
