@@ -1,6 +1,7 @@
 // When a frozen team may release again, and when a burning one will be frozen.
 import ./account { Account, failures_in, hours_in_month, is_sum, requests_in }
 import ./allowance { Tally, Target }
+import ./rates { Plans, Rates, planned, steady }
 
 pub const hours_in_week = 7 * 24
 
@@ -57,41 +58,44 @@ pub proof fn a_clean_month_ends_a_freeze(account: Account, target: Target, futur
   prove month_after(account.hours, future, 720) == future
 }
 
-// Whether `future` is a month of the past's last week over and over, in which the failures up to
-// any hour are `rate`'s share of the requests up to it, rounded down.
-spec fn is_expected(future: [Tally], past: [Tally], rate: Tally) -> Bool {
+// Whether `future` is the past's last week over and over, failing at these rates. Its failures are
+// counted in two stretches: its last 720 hours, and any before them. Up to any hour of a stretch,
+// they're the rates' share of its requests so far, rounded down.
+spec fn is_expected(future: [Tally], past: [Tally], rates: Rates) -> Bool {
+  last_month = rates.parts.size - 720
   past.size >= 168
-    and future.size == 720
+    and future.size == rates.parts.size
     and every ahead, hour in future {
       hour.requests == past[past.size - 168 + ahead % 168].requests
     }
-    and every count in 0..=720 { has_share(future[..count], rate) }
+    and every to in 0..=last_month { has_share(future, rates, 0, to) }
+    and every to in last_month..=future.size { has_share(future, rates, last_month, to) }
 }
 
-spec fn has_share(hours: [Tally], rate: Tally) -> Bool {
-  failures_in(hours) == requests_in(hours) * rate.failures / max(rate.requests, 1)
+spec fn has_share(hours: [Tally], rates: Rates, from: Int, to: Int) -> Bool {
+  require 0 <= from <= to <= min(hours.size, rates.parts.size)
+
+  failures_in(hours[from..to])
+    == range_list(from, to).sum(ahead => hours[ahead].requests * rates.parts[ahead]) / rates.whole
 }
 
-// The coming month, if each week brings the last one's traffic, and it fails as often as `rate`
-// did.
-pub fn expected_hours(account: Account, rate: Tally) -> List<Tally> {
+// The coming hours, if each week brings the last one's traffic, and it fails at these rates.
+pub fn expected_hours(account: Account, rates: Rates) -> List<Tally> {
   require account.hours.size >= hours_in_week
-  claim is_expected(result, account.hours, rate)
+  claim is_expected(result, account.hours, rates)
 
   last_week = account.hours[account.hours.size - hours_in_week..]
-  sample_size = max(rate.requests, 1)
 
   // Fractions of a failure are carried over, or a low rate would round to none in every hour.
   var hours = List<Tally>(), carried = 0
-  for ahead in 0..hours_in_month {
-    invariant 0 <= carried < sample_size
-    invariant failures_in(hours) * sample_size + carried == requests_in(hours) * rate.failures
-    invariant every count in 0..=hours.size { has_share(hours[..count], rate) }
+  for ahead, part in rates.parts {
+    // None is carried into the last month, or it could tip over a team that just meets its target.
+    if ahead == rates.parts.size - hours_in_month { carried = 0 }
 
     requests = last_week[ahead % hours_in_week].requests
-    due = requests * rate.failures + carried
-    hours.push(Tally { requests, failures: due / sample_size })
-    carried = due % sample_size
+    due = requests * part + carried
+    hours.push(Tally { requests, failures: Size(due / rates.whole) })
+    carried = due % rates.whole
   }
 
   hours
@@ -165,50 +169,48 @@ fn fails_less(a: Tally, b: Tally) -> Bool {
 
 // The coming month, if requests go on failing as often as they did in `rate`.
 pub fn at_rate(account: Account, target: Target, rate: Tally) -> Forecast {
-  claim is_exact(result, account.hours, target, expected_hours(account, rate))
+  claim is_exact(result, account.hours, target, expected_hours(account, steady(rate)))
 
-  // A frozen team whose failures keep within its target always gets a date.
-  claim if account.month().is_over(target) and not rate.is_over(target) {
+  look_ahead(account, target, expected_hours(account, steady(rate)))
+}
+
+// The time up to a month after the last fix, if every day is a usual one but for the crew's plans.
+pub fn as_planned(account: Account, target: Target, plans: Plans) -> Forecast {
+  claim is_exact(
+    result,
+    account.hours,
+    target,
+    expected_hours(account, planned(usual_day(account), plans)),
+  )
+
+  // A frozen team whose usual day meets its target always gets a date.
+  claim if account.month().is_over(target) and not usual_day(account).is_over(target) {
     result.turns_in is not none
   }
 
-  future = expected_hours(account, rate)
-
-  // After 720 hours, the rolling month has nothing in it but the expected ones.
-  proof share_keeps_within(future, rate, target)
-  prove future[..720] == future and month_after(account.hours, future, 720) == future
-  look_ahead(account, target, future)
-}
-
-// The coming month, if every day is like a usual one.
-pub fn as_usual(account: Account, target: Target) -> Forecast {
-  claim is_exact(result, account.hours, target, expected_hours(account, usual_day(account)))
-
-  at_rate(account, target, usual_day(account))
-}
-
-proof fn share_keeps_within(hours: [Tally], rate: Tally, target: Target) {
-  claim if has_share(hours, rate) and not rate.is_over(target) { not is_over(hours, target) }
+  look_ahead(account, target, expected_hours(account, planned(usual_day(account), plans)))
 }
 
 // Failures never bring a thaw forward, so no date is earlier than that of a month without any.
-pub proof fn failures_never_hasten_a_thaw(account: Account, target: Target, rate: Tally) {
+pub proof fn failures_never_hasten_a_thaw(account: Account, target: Target, plans: Plans) {
   require account.hours.size >= hours_in_week and account.month().is_over(target)
-  claim if at_rate(account, target, rate) returns failing
+  claim if as_planned(account, target, plans) returns failing
       and at_rate(account, target, Tally {}) returns clean {
     if failing.turns_in is some(turn) { clean.turns_in is some(soonest) and soonest <= turn }
   }
 
-  if at_rate(account, target, rate) returns forecast
+  if as_planned(account, target, plans) returns forecast
       and at_rate(account, target, Tally {}) returns _ {
-    (past, failing, clean) =
-      (account.hours, expected_hours(account, rate), expected_hours(account, Tally {}))
-    if forecast.turns_in is some(turn) { clean_is_no_worse(past, failing, clean, turn) }
+    failing = expected_hours(account, planned(usual_day(account), plans))
+    clean = expected_hours(account, steady(Tally {}))
+    if forecast.turns_in is some(turn) and turn <= 720 {
+      clean_is_no_worse(account.hours, failing, clean, turn)
+    }
   }
 }
 
 proof fn clean_is_no_worse(past: [Tally], failing: [Tally], clean: [Tally], ahead: Int) {
-  require 0 <= ahead <= 720 and failing.size == 720 and clean.size == 720
+  require 0 <= ahead <= 720 and failing.size >= 720 and clean.size == 720
   require every i, hour in clean { hour.requests == failing[i].requests }
   require failures_in(clean[..ahead]) == 0
   claim requests_in(month_after(past, clean, ahead))

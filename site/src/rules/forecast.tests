@@ -1,3 +1,5 @@
+import ./rates { KnownFault }
+
 // A month of 1,000 requests an hour, so 99.9% allows 720 failures.
 fn month_with(failures: [(Int, Size)]) -> Account {
   var account = Account()
@@ -34,7 +36,7 @@ test "a team that isn't frozen is told when its allowance will run out" {
 test "the coming hours repeat last week's traffic, and small rates aren't rounded away" {
   var account = Account()
   for hour in 0..200 { account.record(Tally { requests: hour }) }
-  hours = expected_hours(account, Tally { requests: 1000, failures: 1 })
+  hours = expected_hours(account, steady(Tally { requests: 1000, failures: 1 }))
   expect [0, 1, 167, 168].map(ahead => hours[ahead].requests) == [32, 33, 199, 32]
   expect hours.sum(hour => hour.failures) == hours.sum(hour => hour.requests) / 1000
 }
@@ -48,7 +50,7 @@ test "the usual day is the middle one of the last seven" {
 test "a service with no traffic has a forecast too" {
   var account = Account()
   for _ in 0..168 { account.record(Tally {}) }
-  expect as_usual(account, :t99_99).turns_in is none
+  expect as_planned(account, :t99_99, Plans {}).turns_in is none
 }
 
 test "days that differ by less than a failure in a billion requests are still told apart" {
@@ -60,4 +62,29 @@ test "days that differ by less than a failure in a billion requests are still to
   }
 
   expect usual_day(account) == Tally { requests: 100_002, failures: 1 }
+}
+
+test "each known fault fails requests until its own fix, and the thaw is sought a month past the last" {
+  faults: List<KnownFault> = [
+    KnownFault { per_million: 400_000, fixed_in: 3 },
+    KnownFault { per_million: 100_000, fixed_in: 1 },
+  ]
+
+  // The faults add 500, 400 and 400. Once the first two of those have aged out, it's within 720.
+  forecast = as_planned(month_with([(600, 800)]), :t99_9, Plans { faults })
+  expect forecast.months[..5].map(month => month.failures) == [800, 1300, 1700, 2100, 2100]
+  expect forecast.turns_in == 722 and forecast.months.size == 724
+}
+
+test "a fault's fraction of a failure doesn't cost a team that just meets its target its date" {
+  // Each day has 1,000 requests and 1 failure, but for one quiet day a week.
+  var account = Account()
+  for hour in 0..720 {
+    requests: Size = if hour % 24 != 0 { 0 } else if hour % 168 == 72 { 500 } else { 1000 }
+    account.record(Tally { requests, failures: min(requests, 1) })
+  }
+
+  expect usual_day(account) == Tally { requests: 1000, failures: 1 }
+  plans = Plans { faults: [KnownFault { per_million: 900_900, fixed_in: 1 }] }
+  expect as_planned(account, :t99_9, plans).turns_in is not none
 }

@@ -1,6 +1,7 @@
 import random
 import test_tabs { BrowserTab, css }
-import ../helpers { coordinate, is_near, latest, open_console, quarter_after, text_of }
+import ../helpers { coordinate, is_near, latest, open_console, open_saved, quarter_after, text_of }
+import ../world/quarter { Diary }
 
 with test_tabs
 
@@ -139,4 +140,18 @@ test "the keyboard reads whatever the pointer does, out to both ends of the char
     tab.focus("Play")
     expect tab.count(css(".readout")) == 0
   }
+}
+
+test "a free team's chart shows the freeze that its fault will bring, until it's rolled back" {
+  set_time_limit(120s)
+  tab = open_saved(Diary { seed: 30, now: calendar.quarter_start + 8 * 24 + 7 })
+  tab.click(css(".service-ledger"))
+  expect text_of(tab, ".now, .headline") == "Tue 12 Jan, 16:00 | Ledger is free to release"
+
+  // The only freeze on the chart begins in 3 hours, and its lines have crossed by then.
+  expect is_near(coordinate(tab, "rect.freeze", "x"), 50.0 + 3.0 / 14.4)
+  expect drawn(tab, ".ahead", 5) > drawn(tab, "polyline.allowance", 5)
+
+  tab.click(css(".incident button"))
+  expect tab.count(css("rect.freeze")) == 0
 }

@@ -6,27 +6,27 @@ import ../rules/team { Team }
 import ../world/bank { Trouble }
 import ../world/calendar
 
-pub fn headline(service: Service, team: Team, usual: Forecast) -> Text {
+pub fn headline(service: Service, team: Team, expected: Forecast) -> Text {
   if not team.is_frozen() { return "{service.label} is free to release" }
 
-  hours = usual.turns_in else return "{service.label} is frozen, with no date yet"
+  hours = expected.turns_in else return "{service.label} is frozen, with no date yet"
   "{service.label} is frozen until {moment_in(team, hours)}"
 }
 
-pub fn detail(team: Team, usual: Forecast, trouble: Trouble?) -> Text {
+pub fn detail(team: Team, expected: Forecast, trouble: Trouble?) -> Text {
   if team.is_frozen() {
-    while_frozen(team, usual, trouble is not none)
+    while_frozen(team, expected, trouble is not none)
   } else if trouble is some(known) {
     during_fault(team, known)
-  } else if usual.turns_in is some(hours) {
+  } else if expected.turns_in is some(hours) {
     "At its usual failure rate, it will be over its allowance by {moment_in(team, hours)}."
   } else {
     "At its usual failure rate, it will stay within its allowance for the next 30 days."
   }
 }
 
-fn while_frozen(team: Team, usual: Forecast, has_fault: Bool) -> Text {
-  var text = match usual.turns_in {
+fn while_frozen(team: Team, expected: Forecast, has_fault: Bool) -> Text {
+  var text = match expected.turns_in {
     some(hours) =>
       "It can release only repairs for {calendar.span(hours)}, at its usual failure rate."
     none => "It can release only repairs, and needs hardening to lower its usual failure rate."
@@ -35,7 +35,7 @@ fn while_frozen(team: Team, usual: Forecast, has_fault: Bool) -> Text {
   clean = forecast.at_rate(team.account, team.target, Tally {})
   if has_fault {
     text.add(" A fault is still adding failures.")
-  } else if clean.turns_in is some(hours) and clean.turns_in != usual.turns_in {
+  } else if clean.turns_in is some(hours) and clean.turns_in != expected.turns_in {
     text.add(" With no more failures, it would thaw on {moment_in(team, hours)}.")
   }
 

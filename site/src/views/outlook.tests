@@ -1,4 +1,5 @@
 import ../rules/allowance { Target }
+import ../rules/rates { Plans }
 import ../world/bank { Bank }
 import ../world/weather { Weather }
 
@@ -19,7 +20,7 @@ fn team_with(usual_failures: Size, bad_hour: Int, bad_failures: Size) -> Team {
 fn trouble_of(team: Team) -> Trouble { Trouble { faults: 1, rate: team.account.latest(1) } }
 
 fn words(team: Team, has_fault: Bool = false) -> [Text; 2] {
-  usual = forecast.as_usual(team.account, team.target)
+  usual = forecast.as_planned(team.account, team.target, Plans {})
   [
     headline(:cards, team, usual),
     detail(team, usual, if has_fault { trouble_of(team) } else { none }),
@@ -92,5 +93,5 @@ test "a frozen team with no date is told that hardening may bring one, and it do
 }
 
 fn has_no_date(team: Team) -> Bool {
-  team.is_frozen() and forecast.as_usual(team.account, team.target).turns_in is none
+  team.is_frozen() and forecast.as_planned(team.account, team.target, Plans {}).turns_in is none
 }

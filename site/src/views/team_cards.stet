@@ -1,6 +1,6 @@
 // A card for each team, with how much of its allowance is spent and whether it may release.
 import icons { Icon }
-import ../rules/forecast
+import ../rules/forecast { Forecast }
 import ../rules/services { Service }
 import ../rules/team { Team }
 import ../session
@@ -41,7 +41,7 @@ view TeamCard(service: Service) {
     </span>
     <span class="verdict">
       if team.is_frozen() {
-        <Icon name={icons.snowflake}/>{thaw(team)}
+        <Icon name={icons.snowflake}/>{thaw(team, session.quarter.bank.forecast(service))}
       } else {
         <Icon name={icons.rocket}/>"Free to release"
       }
@@ -49,7 +49,7 @@ view TeamCard(service: Service) {
   </button>
 }
 
-fn thaw(team: Team) -> Text {
-  hours = forecast.as_usual(team.account, team.target).turns_in else return "Frozen, no date yet"
+fn thaw(team: Team, expected: Forecast) -> Text {
+  hours = expected.turns_in else return "Frozen, no date yet"
   "Frozen until {calendar.date(team.account.hours.size + hours)}"
 }

@@ -1,6 +1,7 @@
 import test_tabs { css }
 import ../helpers { latest, open_console, quarter_after, text_of }
 import ../rules/allowance { Tally }
+import ../rules/rates { Plans }
 
 with test_tabs
 
@@ -48,7 +49,7 @@ test "a thaw at midnight is dated the day that begins then" {
       team.record(Tally { requests: 1000, failures: if hour == bad_hour { 1000 } else { 0 } })
     }
 
-    thaw(team)
+    thaw(team, forecast.as_planned(team.account, team.target, Plans {}))
   })
 
   expect dates == ["Frozen until 2 Dec", "Frozen until 3 Dec"]

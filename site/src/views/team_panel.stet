@@ -2,7 +2,6 @@
 import icons { Icon }
 import widgets/toasts
 import ../rules/allowance { Target }
-import ../rules/forecast
 import ../rules/services { Service }
 import ../rules/team { Team }
 import ../session
@@ -15,17 +14,17 @@ import ./wording
 
 pub view TeamPanel(service: Service) {
   live team = session.quarter.bank.books.team(service)
-  live usual = forecast.as_usual(@team.account, @team.target)
+  live expected = session.quarter.bank.forecast(service)
   live trouble = session.quarter.bank.trouble(service)
 
   <section class="panel team" aria-label="{service.label} team">
     <div class="month">
       <hgroup class.frozen={@team.is_frozen()}>
-        <h2 class="headline">{outlook.headline(service, @team, @usual)}</h2>
-        <p class="outlook">{outlook.detail(@team, @usual, @trouble)}</p>
+        <h2 class="headline">{outlook.headline(service, @team, @expected)}</h2>
+        <p class="outlook">{outlook.detail(@team, @expected, @trouble)}</p>
       </hgroup>
       <Figures team={@team}/>
-      <MonthChart timeline={Timeline(@team, @usual)}/>
+      <MonthChart timeline={Timeline(@team, @expected)}/>
     </div>
     <div class="levers">
       <TargetPicker team={@team} on.choose={choose_target(service, value)}/>

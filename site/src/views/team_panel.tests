@@ -1,8 +1,11 @@
 import test_tabs { BrowserTab, css }
 import ../helpers { latest, open_console, open_saved, quarter_after, text_of }
 import ../rules/allowance { Tally }
+import ../world/bank { Bank, Order }
 import ../world/calendar { quarter_start }
+import ../world/crew { Crew }
 import ../world/quarter { Diary, Given }
+import ../world/weather { Weather }
 
 with test_tabs
 
@@ -52,21 +55,32 @@ test "the frozen team thaws in the hour that was forecast" {
 }
 
 // The hours until a team is within its allowance, worked out from README.md and none of the rules'
-// code. It's 0 for a team that's free, and none if a month isn't enough.
-fn plain_thaw(past: [Tally], failures_per_10k: Int) -> Int? {
-  week = past[past.size - 168..]
+// code. It's 0 for a team that's free, and none if a month after the last fix isn't enough.
+fn plain_thaw(past: [Tally], failures_per_10k: Int, crew: Crew) -> Int? {
+  now = past.size
+  week = past[now - 168..]
   days = week.chunks(24).map(day => (day.sum(it => it.failures), day.sum(it => it.requests)))
   (usual_failures, usual_requests) = days.sorted_by(day => day.0 * 1_000_000_000_000 / day.1)[3]
+  known = crew.faults.filter(fault => fault.began < now)
+  last_fix = known.map(fault => fault.fixed_at).max() else now
 
-  var new_requests = 0
-  for ahead in 0..=720 {
-    kept = past[past.size - 720 + ahead..]
-    failures = kept.sum(it => it.failures) + new_requests * usual_failures / usual_requests
-    if failures * 10_000 <= (kept.sum(it => it.requests) + new_requests) * failures_per_10k {
-      return ahead
+  var hours = past.list(), owed = 0.0
+  usual = F64(usual_failures) / F64(usual_requests)
+  for hour in now..=last_fix + 720 {
+    month = hours[hour - 720..]
+    if month.sum(it => it.failures) * 10_000 <= month.sum(it => it.requests) * failures_per_10k {
+      return hour - now
     }
 
-    new_requests += week[ahead % 168].requests
+    if hour == last_fix { owed = 0.0 }
+    added = known.filter(fault => hour < fault.fixed_at).sum(fault => fault.per_million)
+    requests = week[(hour - now) % 168].requests
+    owed += F64(requests) * (usual + F64(added) / 1_000_000.0)
+
+    // A float can fall a hair short of a whole number that the exact sum reaches.
+    failures = (owed + 1e-9).floor()
+    owed -= failures
+    hours.push(Tally { requests, failures: Size(failures.to_int() else -1) })
   }
 
   none
@@ -82,14 +96,24 @@ test "the headline, the card and the chart give the plain model's thaw, for ever
     order: :cause_outage,
   })
 
-  diary = Diary { seed: 30, now: quarter_start + 22, orders }
-  (tab, books) = (open_saved(diary), quarter.replay(diary).bank.books)
+  // After 15 hours one outage is under way and one is yet to come to light. After 22, all are over.
+  thaws =
+    [15, 22].flat_map(hours => check_thaws(Diary { seed: 30, now: quarter_start + hours, orders }))
+  expect thaws.has(0) and thaws.has(none) and Set.of(thaws).size > 10
+}
+
+fn check_thaws(diary: Diary) -> List<Int?> {
+  (tab, bank) = (open_saved(diary), quarter.replay(diary).bank)
   var thaws = List<Int?>()
   for service in Service.all {
     tab.click(css(".service-{service.name}"))
     for target in Target.all {
       tab.click(css(".targets button", text: target.label))
-      thaw = plain_thaw(books.team(service).account.hours, target.failures_per_10k)
+      thaw = plain_thaw(
+        bank.books.team(service).account.hours,
+        target.failures_per_10k,
+        bank.crew(service),
+      )
       thaws.push(thaw)
       expect text_of(tab, ".service-{service.name} .verdict, .headline, .turn text") == match thaw {
         some(0) => "Free to release | {service.label} is free to release"
@@ -102,7 +126,27 @@ test "the headline, the card and the chart give the plain model's thaw, for ever
     }
   }
 
-  expect thaws.has(0) and thaws.has(none) and Set.of(thaws).size > 10
+  tab.close()
+  thaws
+}
+
+test "an outage puts the thaw back once it has come to light, to the hour that it really comes" {
+  tab = open_console()
+  tab.click("Cause an outage")
+  expect text_of(tab, ".headline") == "Gateway is frozen until Fri 8 Jan, 12:00"
+
+  tab.click("+1 hour")
+  expect text_of(tab, ".service-gateway .verdict, .headline, .turn text")
+    == "Frozen until 3 Feb | Gateway is frozen until Wed 3 Feb, 11:00 | Thaws 3 Feb"
+  expect real_thaw(:gateway, :cause_outage) == "Wed 3 Feb, 11:00"
+}
+
+// When a team is first free in the first quarter, after this one order at its start.
+fn real_thaw(service: Service, order: Order) -> Text {
+  var bank = Bank(30)
+  expect bank.obey(service, order)
+  while bank.books.team(service).is_frozen() { bank.advance(Weather(30, bank.books.now())) }
+  calendar.moment(bank.books.now())
 }
 
 test "a team that hardening will thaw isn't told that its freeze has no end" {

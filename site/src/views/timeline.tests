@@ -1,4 +1,5 @@
 import ../rules/forecast
+import ../rules/rates { Plans }
 
 // It's 06:00, and 1,000 requests failed in one hour that ended 100 hours ago.
 fn timeline() -> Timeline {
@@ -7,7 +8,7 @@ fn timeline() -> Timeline {
     team.record(Tally { requests: 1000, failures: if hour == 1345 { 1000 } else { 0 } })
   }
 
-  Timeline(team, forecast.as_usual(team.account, team.target))
+  Timeline(team, forecast.as_planned(team.account, team.target, Plans {}))
 }
 
 test "a bad hour raises the line, and freezes the team, for just a month" {
@@ -33,6 +34,6 @@ test "a free team that's heading for a freeze has it shaded, and no thaw marked"
   }
 
   // It has 48 failures to spare, which last for 12 hours.
-  drawn = Timeline(team, forecast.as_usual(team.account, team.target))
+  drawn = Timeline(team, forecast.as_planned(team.account, team.target, Plans {}))
   expect drawn.freezes == [Span { from: 13, to: 720 }] and drawn.thaws_in is none
 }

@@ -3,6 +3,7 @@ import ../rules/account { hours_in_month }
 import ../rules/allowance { Tally, Target }
 import ../rules/books { Books, is_charge, is_seen, keeps_the_rest }
 import ../rules/crossing { Crossing, cross, million }
+import ../rules/forecast { Forecast, as_planned }
 import ../rules/services { Journey, Service }
 import ../rules/team { Kind, is_barred }
 import ./calendar
@@ -84,6 +85,12 @@ pub fn Bank.trouble(self, service: Service) -> Trouble? {
 
   failures = Size(@crew(service).known_failure_rate(@books.now()))
   Trouble { faults, rate: Tally { requests: million, failures } }
+}
+
+// The one forecast that a team's card, headline and chart all show.
+pub fn Bank.forecast(self, service: Service) -> Forecast {
+  team = @books.team(service)
+  as_planned(team.account, team.target, @crew(service).plans(@books.now()))
 }
 
 // The first service whose fault came to light in the latest hour.

@@ -1,6 +1,7 @@
 // The people behind a service: what they're building, and what's wrong with it. They can release
 // only by asking the books, and a release that's refused has no effect.
 import ../rules/books { Books, keeps_the_rest }
+import ../rules/rates { KnownFault, Plans }
 import ../rules/services { Service }
 import ../rules/team { Release }
 import ./calendar
@@ -83,6 +84,22 @@ pub fn Crew.failure_rate(self) -> Int { @everyday_rate + @faults.sum(fault => fa
 // The same, without any fault that hasn't come to light.
 pub fn Crew.known_failure_rate(self, now: Int) -> Int {
   @everyday_rate + @faults.filter(fault => fault.is_known(now)).sum(fault => fault.per_million)
+}
+
+// What the forecast may know, which is nothing of a fault that hasn't come to light.
+pub fn Crew.plans(self, now: Int) -> Plans {
+  spec known = @faults.filter(fault => fault.began < now)
+  claim result.faults.size == known.size
+  claim every i, fault in result.faults {
+    fault.per_million == known[i].per_million and now + fault.fixed_in == known[i].fixed_at
+  }
+
+  faults = @faults.filter(fault => fault.is_known(now)).map(fault => KnownFault {
+    per_million: fault.per_million,
+    fixed_in: Size(fault.fixed_at - now),
+  })
+
+  Plans { faults }
 }
 
 // A feature that isn't built yet. The one in progress is 0 ahead.
