@@ -176,11 +176,13 @@ pub fn at_rate(account: Account, target: Target, rate: Tally) -> Forecast {
 
 // The time up to a month after the last fix, if every day is a usual one but for the crew's plans.
 pub fn as_planned(account: Account, target: Target, plans: Plans) -> Forecast {
+  // The hardening that's counted stops at the very thaw that's forecast.
+  spec free_in = hours_frozen(result, account, target)
   claim is_exact(
     result,
     account.hours,
     target,
-    expected_hours(account, planned(usual_day(account), plans)),
+    expected_hours(account, planned(usual_day(account), plans, free_in)),
   )
 
   // A frozen team whose usual day meets its target always gets a date.
@@ -188,7 +190,22 @@ pub fn as_planned(account: Account, target: Target, plans: Plans) -> Forecast {
     result.turns_in is not none
   }
 
-  look_ahead(account, target, expected_hours(account, planned(usual_day(account), plans)))
+  // A frozen crew is first supposed to harden throughout. That finds the true thaw, since no job
+  // after it can change what comes before.
+  usual = usual_day(account)
+  is_frozen = account.month().is_over(target)
+  longest = if is_frozen { plans.last_fix() + hours_in_month } else { 0 }
+  forecast = look_ahead(account, target, expected_hours(account, planned(usual, plans, longest)))
+  if is_frozen and forecast.turns_in is some(thaw) {
+    return look_ahead(account, target, expected_hours(account, planned(usual, plans, thaw)))
+  }
+
+  forecast
+}
+
+// For how many of the forecast's hours the freeze that a team is in now goes on.
+spec fn hours_frozen(forecast: Forecast, account: Account, target: Target) -> Int {
+  if account.month().is_over(target) { forecast.turns_in else forecast.months.size - 1 } else { 0 }
 }
 
 // Failures never bring a thaw forward, so no date is earlier than that of a month without any.
@@ -201,7 +218,10 @@ pub proof fn failures_never_hasten_a_thaw(account: Account, target: Target, plan
 
   if as_planned(account, target, plans) returns forecast
       and at_rate(account, target, Tally {}) returns _ {
-    failing = expected_hours(account, planned(usual_day(account), plans))
+    failing = expected_hours(
+      account,
+      planned(usual_day(account), plans, hours_frozen(forecast, account, target)),
+    )
     clean = expected_hours(account, steady(Tally {}))
     if forecast.turns_in is some(turn) and turn <= 720 {
       clean_is_no_worse(account.hours, failing, clean, turn)

@@ -86,5 +86,26 @@ test "a fault's fraction of a failure doesn't cost a team that just meets its ta
 
   expect usual_day(account) == Tally { requests: 1000, failures: 1 }
   plans = Plans { faults: [KnownFault { per_million: 900_900, fixed_in: 1 }] }
-  expect as_planned(account, :t99_9, plans).turns_in is not none
+
+  // The last month has to meet the target without the help of any hardening.
+  hours = expected_hours(account, planned(usual_day(account), plans, 0))[1..]
+  expect hours.sum(it => it.requests) == 27_500 and hours.sum(it => it.failures) == 27
+}
+
+test "hardening counts up to the thaw and no further, and not at all for a free team" {
+  // It usually fails 500 of a million requests an hour, and has had one bad hour.
+  var account = Account()
+  for hour in 0..720 {
+    account.record(Tally { requests: 1_000_000, failures: if hour == 144 { 900_000 } else { 500 } })
+  }
+
+  // Jobs go out in 1 hour and in 73. The next is due in 145, just as the team thaws.
+  plans = Plans { hours_hardened: 71 }
+  frozen = as_planned(account, :t99_9, plans)
+  expect frozen.turns_in == 145 and frozen.months[720].failures == 500 + 72 * 400 + 647 * 320
+  expect as_planned(account, :t99_5, plans).months[720].failures == 720 * 500
+
+  // At 99.99% there's no thaw, so it hardens throughout.
+  undated = as_planned(account, :t99_99, plans)
+  expect undated.turns_in is none and undated.months[720].failures < 720 * 200
 }

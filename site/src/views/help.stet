@@ -29,7 +29,7 @@ pub view Help() {
       </dd>
       <dt>"The forecast"</dt>
       <dd>
-        "It supposes that last week's traffic repeats, and fails as often as on that week's middling day. It leaves out faults, even one that's under way, which can put a thaw back. It also leaves out hardening, which can bring one forward."
+        "It supposes that last week's traffic repeats, and fails as often as on that week's middling day. It adds each known fault until its fix is due, and supposes no rollback and no new fault. For a frozen team, it counts each hardening job up to the thaw. The pager's warning is different, since it supposes no fix."
       </dd>
       <dt>"Your job"</dt>
       <dd>

@@ -28,7 +28,7 @@ pub fn detail(team: Team, expected: Forecast, trouble: Trouble?) -> Text {
 fn while_frozen(team: Team, expected: Forecast, has_fault: Bool) -> Text {
   var text = match expected.turns_in {
     some(hours) =>
-      "It can release only repairs for {calendar.span(hours)}, at its usual failure rate."
+      "It can release only repairs for {calendar.span(hours)}, counting hardening and known faults."
     none => "It can release only repairs, and needs hardening to lower its usual failure rate."
   }
 

@@ -31,16 +31,17 @@ test "a frozen team is told when its bad hour ages out, and what a clean run wou
   // It has 7,595 failures, and with none to replace them, 79 hours take off the 395 too many.
   expect words(team_with(5, 99, 4000)) == [
     "Cards is frozen until Sun 6 Dec, 04:00",
-    "It can release only repairs for 4 days 4 hours, at its usual failure rate. With no more failures, it would thaw on Sat 5 Dec, 07:00.",
+    "It can release only repairs for 4 days 4 hours, counting hardening and known faults. With no more failures, it would thaw on Sat 5 Dec, 07:00.",
   ]
   expect words(team_with(5, 99, 4000), has_fault: true)[1]
-    .ends_with("rate. A fault is still adding failures.")
+    .ends_with("faults. A fault is still adding failures.")
 }
 
-test "a team whose everyday failures are too many gets no date" {
-  expect words(team_with(20, 0, 20)) == [
+test "a team whose everyday failures are too many for a month's hardening gets no date" {
+  // With no failures, it takes 576 hours to lose the 28,800 too many.
+  expect words(team_with(50, 0, 50)) == [
     "Cards is frozen, with no date yet",
-    "It can release only repairs, and needs hardening to lower its usual failure rate. With no more failures, it would thaw on Thu 17 Dec, 00:00.",
+    "It can release only repairs, and needs hardening to lower its usual failure rate. With no more failures, it would thaw on Sat 26 Dec, 00:00.",
   ]
 }
 
@@ -77,21 +78,22 @@ test "a frozen team with no date is told that hardening may bring one, and it do
     _ = bank.obey(service, :set_target(if is_strictest { :t99_99 } else { :t99_95 }))
   }
 
-  undated = Service.all.filter(service => has_no_date(bank.books.team(service)))
+  undated = Service.all.filter(service => has_no_date(bank, service))
   for service in undated {
-    [said, explained] = words(bank.books.team(service)) else panic("two sentences")
-    expect said.ends_with("no date yet") and explained.contains("hardening")
+    (team, expected) = (bank.books.team(service), bank.forecast(service))
+    expect headline(service, team, expected).ends_with("no date yet")
+    expect detail(team, expected, none).contains("hardening")
   }
 
   var waiting = copy undated
   for _ in 0..60 {
     for _ in 0..24 { bank.advance(Weather(seed, bank.books.now())) }
-    waiting.retain(service => has_no_date(bank.books.team(service)))
+    waiting.retain(service => has_no_date(bank, service))
   }
 
   expect waiting.is_empty()
 }
 
-fn has_no_date(team: Team) -> Bool {
-  team.is_frozen() and forecast.as_planned(team.account, team.target, Plans {}).turns_in is none
+fn has_no_date(bank: Bank, service: Service) -> Bool {
+  bank.books.team(service).is_frozen() and bank.forecast(service).turns_in is none
 }

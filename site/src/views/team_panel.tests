@@ -65,11 +65,18 @@ fn plain_thaw(past: [Tally], failures_per_10k: Int, crew: Crew) -> Int? {
   last_fix = known.map(fault => fault.fixed_at).max() else now
 
   var hours = past.list(), owed = 0.0
-  usual = F64(usual_failures) / F64(usual_requests)
+  var usual = F64(usual_failures) / F64(usual_requests), worked = crew.plans(now).hours_hardened
   for hour in now..=last_fix + 720 {
     month = hours[hour - 720..]
     if month.sum(it => it.failures) * 10_000 <= month.sum(it => it.requests) * failures_per_10k {
       return hour - now
+    }
+
+    // The team is still frozen, so its crew hardens unless it has a fault to fix.
+    if hour > now and known.all(fault => fault.fixed_at <= hour) { worked += 1 }
+    if worked == 72 {
+      worked = 0
+      if usual > 0.000_04 { usual = max(usual * 0.8, 0.000_04) }
     }
 
     if hour == last_fix { owed = 0.0 }
@@ -149,16 +156,15 @@ fn real_thaw(service: Service, order: Order) -> Text {
   calendar.moment(bank.books.now())
 }
 
-test "a team that hardening will thaw isn't told that its freeze has no end" {
-  order = Given { hour: quarter_start, service: :fraud, order: :set_target(:t99_95) }
-  later = quarter.replay(Diary { seed: 30, now: quarter_start + 398, orders: [order] })
-  expect not later.bank.books.team(:fraud).is_frozen()
-
-  tab = open_saved(Diary { seed: 30, orders: [order] })
+test "a team that only hardening can thaw gets a date, an hour before it really does" {
+  tab = open_console()
   tab.click(css(".service-fraud"))
-  expect text_of(tab, ".service-fraud .verdict, .headline")
-    == "Frozen, no date yet | Fraud is frozen, with no date yet"
-  expect text_of(tab, ".outlook").contains("hardening")
+  tab.click("99.95%")
+  expect text_of(tab, ".service-fraud .verdict, .headline, .turn text")
+    == "Frozen until 20 Jan | Fraud is frozen until Wed 20 Jan, 22:00 | Thaws 20 Jan"
+  expect text_of(tab, ".outlook")
+    .starts_with("It can release only repairs for 16 days 13 hours, counting hardening")
+  expect real_thaw(:fraud, :set_target(:t99_95)) == "Wed 20 Jan, 23:00"
 }
 
 // Clicks a target, and returns whether the team then has it.

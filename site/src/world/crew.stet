@@ -1,19 +1,17 @@
 // The people behind a service: what they're building, and what's wrong with it. They can release
 // only by asking the books, and a release that's refused has no effect.
 import ../rules/books { Books, keeps_the_rest }
-import ../rules/rates { KnownFault, Plans }
+import ../rules/rates { KnownFault, Plans, best_everyday_rate, hours_per_hardening }
 import ../rules/services { Service }
 import ../rules/team { Release }
 import ./calendar
 import ./roadmap { Feature }
 
 pub const hours_per_feature = 54
-pub const hours_per_hardening = 72
 pub const most_waiting = 3
 
 // These are in failures per million requests.
 const first_everyday_rate = 260
-const best_everyday_rate = 40
 pub const outage_rate = 150_000
 pub const outage_hours = 4
 
@@ -37,7 +35,7 @@ pub type Crew {
   everyday_rate: Int = first_everyday_rate,
   features_built: Int = 0,
   feature_hours: Int = 0,
-  hardening_hours: Int = 0,
+  hardening_hours: Size = 0,
 }
   claim @everyday_rate >= best_everyday_rate
   claim @waiting.size <= most_waiting and @waiting.size <= @features_built
@@ -89,7 +87,7 @@ pub fn Crew.known_failure_rate(self, now: Int) -> Int {
 // What the forecast may know, which is nothing of a fault that hasn't come to light.
 pub fn Crew.plans(self, now: Int) -> Plans {
   spec known = @faults.filter(fault => fault.began < now)
-  claim result.faults.size == known.size
+  claim result.hours_hardened == @hardening_hours and result.faults.size == known.size
   claim every i, fault in result.faults {
     fault.per_million == known[i].per_million and now + fault.fixed_in == known[i].fixed_at
   }
@@ -99,7 +97,7 @@ pub fn Crew.plans(self, now: Int) -> Plans {
     fixed_in: Size(fault.fixed_at - now),
   })
 
-  Plans { faults }
+  Plans { faults, hours_hardened: @hardening_hours }
 }
 
 // A feature that isn't built yet. The one in progress is 0 ahead.

@@ -1,5 +1,6 @@
-import ../rules/allowance { Target }
+import ../rules/allowance { Tally, Target }
 import ../rules/crossing { Health, cross }
+import ../rules/rates
 
 // Passes some hours in which every service fails this many requests in a million.
 fn work_for(edit crew: Crew, edit books: Books, hours: Int, failure_rate: Int = 0) {
@@ -103,4 +104,22 @@ test "a rollback never takes the everyday rate below its floor" {
   // A later feature that tidies up could have left the rate here, with 29 of wear to take off.
   crew.everyday_rate = 50
   expect crew.roll_back(edit books) and crew.failure_rate() == 40
+}
+
+test "the forecast's fixes and hardening come in the hours that a frozen crew releases them" (
+  frozen_for: u8,
+  outage_for: u8,
+) {
+  var crew = Crew(1, :gateway), books = new_books()
+  work_for(edit crew, edit books, 1 + frozen_for, failure_rate: 5000)
+  expect crew.start_outage(books.now()) and crew.plans(books.now()).faults.is_empty()
+  work_for(edit crew, edit books, 1 + outage_for % 5, failure_rate: 5000)
+
+  usual = Tally { requests: 1_000_000, failures: Size(crew.everyday_rate) }
+  parts = rates.planned(usual, crew.plans(books.now()), 1000).parts
+  for ahead in 1..200 {
+    before = crew.failure_rate()
+    work_for(edit crew, edit books, 1, failure_rate: 5000)
+    expect (parts[ahead] < parts[ahead - 1]) == (crew.failure_rate() < before)
+  }
 }
