@@ -16,9 +16,12 @@ pub view MonthChart(timeline: Timeline) {
   // The hour that the pointer is over, or that the keys have moved to.
   var pointed: Int? = none
 
+  // The chart's end can draw back from under it.
+  live shown = @pointed.map(offset => min(offset, timeline.end))
+
   fn point(event: PointerEvent) {
     hours = (event.x / event.width * 2.0 - 1.0) * F64(hours_in_month)
-    @pointed = hours.round().to_int_clamped(-hours_in_month, hours_in_month)
+    @pointed = hours.round().to_int_clamped(-hours_in_month, timeline.end)
   }
 
   fn step(event: KeyEvent) {
@@ -26,12 +29,12 @@ pub view MonthChart(timeline: Timeline) {
 
     hours = hours_moved_by(event.key) else return
     event.prevent_default()
-    @pointed = ((@pointed else 0) + hours).clamp(-hours_in_month, hours_in_month)
+    @pointed = ((@shown else 0) + hours).clamp(-hours_in_month, timeline.end)
   }
 
   <figure>
     <figcaption>
-      if @pointed is some(offset) {
+      if @shown is some(offset) {
         <span class="readout">{readout(timeline, offset)}</span>
       } else {
         <span class="swatch failures">"Failures in the rolling month"</span>
@@ -49,9 +52,9 @@ pub view MonthChart(timeline: Timeline) {
         tabindex="0"
         aria-label="Failures against the allowance, over the last month and the next"
         aria-valuemin={-hours_in_month}
-        aria-valuemax={hours_in_month}
-        aria-valuenow={@pointed else 0}
-        aria-valuetext={readout(timeline, @pointed else 0)}
+        aria-valuemax={timeline.end}
+        aria-valuenow={@shown else 0}
+        aria-valuetext={readout(timeline, @shown else 0)}
         on.keydown={step(event)}
         on.blur={@pointed = none}
         on.pointermove={point(event)}
@@ -70,7 +73,7 @@ pub view MonthChart(timeline: Timeline) {
         <Lines timeline={timeline}/>
         <Thaw timeline={timeline}/>
         <DayBars timeline={timeline}/>
-        if @pointed is some(offset) {
+        if @shown is some(offset) {
           <line
             class="cursor"
             x1="{x_of(offset)}%"
@@ -91,8 +94,8 @@ fn hours_moved_by(key: Str) -> Int? {
     "ArrowRight" | "ArrowUp" => 1
     "PageDown" => -24
     "PageUp" => 24
-    "Home" => -2 * hours_in_month
-    "End" => 2 * hours_in_month
+    "Home" => -3 * hours_in_month
+    "End" => 3 * hours_in_month
     else => none
   }
 }
@@ -136,9 +139,8 @@ view Axes(timeline: Timeline) {
 // The lines are drawn in a box of their own, which is stretched to the chart's width.
 view Lines(timeline: Timeline) {
   past = points(timeline, -hours_in_month, 0, offset => timeline.failures_at(offset))
-  ahead = points(timeline, 0, hours_in_month, offset => timeline.failures_at(offset))
-  allowed =
-    points(timeline, -hours_in_month, hours_in_month, offset => timeline.allowance_at(offset))
+  ahead = points(timeline, 0, timeline.end, offset => timeline.failures_at(offset))
+  allowed = points(timeline, -hours_in_month, timeline.end, offset => timeline.allowance_at(offset))
 
   <svg
     y={plot_top}

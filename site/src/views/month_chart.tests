@@ -155,3 +155,23 @@ test "a free team's chart shows the freeze that its fault will bring, until it's
   tab.click(css(".incident button"))
   expect tab.count(css("rect.freeze")) == 0
 }
+
+test "the chart runs on to a thaw that's more than 30 days away, and draws back as it nears" {
+  tab = open_console()
+  tab.click("Cause an outage")
+  tab.click("+1 hour")
+  expect text_of(tab, ".side") == "Forecast, with known faults and hardening"
+  expect is_near(coordinate(tab, ".turn circle", "cx"), 50.0 + 721.0 / 14.4)
+  expect is_near(
+    coordinate(tab, "rect.freeze", "x") + coordinate(tab, "rect.freeze", "width"),
+    50.0 + 721.0 / 14.4,
+  )
+  expect drawn(tab, ".ahead", 719) > drawn(tab, "polyline.allowance", 719)
+  expect drawn(tab, ".ahead", 721) < drawn(tab, "polyline.allowance", 721)
+
+  tab.focus(css(".month-chart"))
+  tab.press("end")
+  expect text_of(tab, ".readout").starts_with("Wed 3 Feb, 11:00 (forecast)")
+  tab.press("h")
+  expect text_of(tab, ".readout").starts_with("Wed 3 Feb, 11:00 (forecast)")
+}

@@ -10,9 +10,11 @@ pub data Span { from: Int, to: Int }
 // The part of a calendar day that's still in the rolling month.
 pub data Day { hours: Span, failures: Int }
 
-// `months` has the rolling month at each hour, from a month ago to a month ahead.
+// `months` has the rolling month at each hour, from a month ago to `end`. That's a month ahead,
+// unless a fault has put the thaw a few hours beyond it.
 pub type Timeline {
   pub readonly now: Int,
+  pub readonly end: Int,
   pub readonly scale: Scale,
   pub readonly days: List<Day>,
   pub readonly freezes: List<Span>,
@@ -24,18 +26,21 @@ pub type Timeline {
 pub fn Timeline.new(team: Team, forecast: Forecast) -> Timeline {
   (now, target) = (team.account.hours.size, team.target)
   start = now - hours_in_month
-  months = List.filled_by(hours_in_month, i => team.account.month_at(start + i)) + forecast.months
+  thaws_in = if team.is_frozen() { forecast.turns_in } else { none }
+  end = max(hours_in_month, thaws_in else 0)
+  months = List.filled_by(hours_in_month, i => team.account.month_at(start + i))
+    + forecast.months[..end + 1]
   highest = months.map(month => max(month.failures, month.allowance(target))).max() else 0
 
   // Past freezes are the ones that really happened, under the target of their time.
-  is_frozen =
-    team.was_frozen[start..] + forecast.months[..hours_in_month].map(it => it.is_over(target))
+  is_frozen = team.was_frozen[start..] + forecast.months[..end].map(it => it.is_over(target))
   Timeline {
     now,
+    end,
     scale: Scale(highest),
     days: days_of(team),
     freezes: runs(is_frozen),
-    thaws_in: if team.is_frozen() { forecast.turns_in } else { none },
+    thaws_in,
     target,
     months,
   }
