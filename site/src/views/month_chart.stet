@@ -133,7 +133,10 @@ view Axes(timeline: Timeline) {
 
   <line class="today" x1="50%" x2="50%" y1={plot_top - 4.0} y2={bars_bottom}/>
   <text class="today-label" x="50%" y="11">"Now"</text>
-  <text class="side" x="100%" y="11">"Forecast, with known faults and hardening"</text>
+  <text class="side" x="100%" y="11">
+    "Forecast, with known faults"
+    if timeline.is_frozen { " and hardening" }
+  </text>
 }
 
 // The lines are drawn in a box of their own, which is stretched to the chart's width.

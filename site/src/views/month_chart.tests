@@ -147,6 +147,7 @@ test "a free team's chart shows the freeze that its fault will bring, until it's
   tab = open_saved(Diary { seed: 30, now: calendar.quarter_start + 8 * 24 + 7 })
   tab.click(css(".service-ledger"))
   expect text_of(tab, ".now, .headline") == "Tue 12 Jan, 16:00 | Ledger is free to release"
+  expect text_of(tab, ".side") == "Forecast, with known faults"
 
   // The only freeze on the chart begins in 3 hours, and its lines have crossed by then.
   expect is_near(coordinate(tab, "rect.freeze", "x"), 50.0 + 3.0 / 14.4)

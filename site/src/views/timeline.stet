@@ -18,6 +18,7 @@ pub type Timeline {
   pub readonly scale: Scale,
   pub readonly days: List<Day>,
   pub readonly freezes: List<Span>,
+  pub readonly is_frozen: Bool,
   pub readonly thaws_in: Size?,
   target: Target,
   months: List<Tally>,
@@ -33,13 +34,14 @@ pub fn Timeline.new(team: Team, forecast: Forecast) -> Timeline {
   highest = months.map(month => max(month.failures, month.allowance(target))).max() else 0
 
   // Past freezes are the ones that really happened, under the target of their time.
-  is_frozen = team.was_frozen[start..] + forecast.months[..end].map(it => it.is_over(target))
+  frozen_hours = team.was_frozen[start..] + forecast.months[..end].map(it => it.is_over(target))
   Timeline {
     now,
     end,
     scale: Scale(highest),
     days: days_of(team),
-    freezes: runs(is_frozen),
+    freezes: runs(frozen_hours),
+    is_frozen: team.is_frozen(),
     thaws_in,
     target,
     months,
