@@ -62,21 +62,37 @@ pub proof fn a_clean_month_ends_a_freeze(account: Account, target: Target, futur
 // counted in two stretches: its last 720 hours, and any before them. Up to any hour of a stretch,
 // they're the rates' share of its requests so far, rounded down.
 spec fn is_expected(future: [Tally], past: [Tally], rates: Rates) -> Bool {
-  last_month = rates.parts.size - 720
   past.size >= 168
     and future.size == rates.parts.size
-    and every ahead, hour in future {
-      hour.requests == past[past.size - 168 + ahead % 168].requests
-    }
-    and every to in 0..=last_month { has_share(future, rates, 0, to) }
-    and every to in last_month..=future.size { has_share(future, rates, last_month, to) }
+    and every ahead, hour in future { hour.requests == requests_at(past, ahead) }
+    and every to in 1..=future.size { has_share(future, past, rates, to) }
 }
 
-spec fn has_share(hours: [Tally], rates: Rates, from: Int, to: Int) -> Bool {
-  require 0 <= from <= to <= min(hours.size, rates.parts.size)
+spec fn requests_at(past: [Tally], ahead: Int) -> Int {
+  require past.size >= 168 and ahead >= 0
 
-  failures_in(hours[from..to])
-    == range_list(from, to).sum(ahead => hours[ahead].requests * rates.parts[ahead]) / rates.whole
+  past[past.size - 168 + ahead % 168].requests
+}
+
+// Where the stretch begins that has the hour before `to`.
+spec fn stretch_start(rates: Rates, to: Int) -> Int {
+  if to <= rates.parts.size - 720 { 0 } else { rates.parts.size - 720 }
+}
+
+spec fn has_share(future: [Tally], past: [Tally], rates: Rates, to: Int) -> Bool {
+  require past.size >= 168 and 0 <= to <= min(future.size, rates.parts.size)
+
+  from = stretch_start(rates, to)
+  failures_in(future[from..to]) == parts_due(past, rates, from, to) / rates.whole
+}
+
+// The parts of a failure that these hours' requests come to, each at its own hour's rate.
+spec fn parts_due(past: [Tally], rates: Rates, from: Int, to: Int) -> Int {
+  require past.size >= 168 and 0 <= from <= to <= rates.parts.size
+  claim result >= 0
+
+  if to == from { return 0 }
+  parts_due(past, rates, from, to - 1) + requests_at(past, to - 1) * rates.parts[to - 1]
 }
 
 // The coming hours, if each week brings the last one's traffic, and it fails at these rates.
@@ -89,6 +105,13 @@ pub fn expected_hours(account: Account, rates: Rates) -> List<Tally> {
   // Fractions of a failure are carried over, or a low rate would round to none in every hour.
   var hours = List<Tally>(), carried = 0
   for ahead, part in rates.parts {
+    spec from = stretch_start(rates, ahead)
+
+    invariant 0 <= carried < rates.whole
+    invariant failures_in(hours[from..]) * rates.whole + carried
+      == parts_due(account.hours, rates, from, ahead)
+    invariant every to in 1..=ahead { has_share(hours, account.hours, rates, to) }
+
     // None is carried into the last month, or it could tip over a team that just meets its target.
     if ahead == rates.parts.size - hours_in_month { carried = 0 }
 
@@ -96,6 +119,11 @@ pub fn expected_hours(account: Account, rates: Rates) -> List<Tally> {
     due = requests * part + carried
     hours.push(Tally { requests, failures: Size(due / rates.whole) })
     carried = due % rates.whole
+
+    spec start = stretch_start(rates, ahead + 1)
+    prove failures_in(hours[start..]) * rates.whole + carried
+      == parts_due(account.hours, rates, start, ahead + 1)
+    prove has_share(hours, account.hours, rates, ahead + 1)
   }
 
   hours
@@ -194,12 +222,19 @@ pub fn as_planned(account: Account, target: Target, plans: Plans) -> Forecast {
   // after it can change what comes before.
   usual = usual_day(account)
   is_frozen = account.month().is_over(target)
-  longest = if is_frozen { plans.last_fix() + hours_in_month } else { 0 }
-  forecast = look_ahead(account, target, expected_hours(account, planned(usual, plans, longest)))
-  if is_frozen and forecast.turns_in is some(thaw) {
-    return look_ahead(account, target, expected_hours(account, planned(usual, plans, thaw)))
-  }
+  first_rates = planned(usual, plans, if is_frozen { plans.last_fix() + hours_in_month } else { 0 })
+  first_future = expected_hours(account, first_rates)
+  first = look_ahead(account, target, first_future)
+  if not is_frozen { return first }
 
+  proof last_month_keeps_within(first_future, account.hours, first_rates, usual, target)
+  thaw = first.turns_in else return first
+  rates = planned(usual, plans, thaw)
+  future = expected_hours(account, rates)
+  forecast = look_ahead(account, target, future)
+  prove every ahead in 0..thaw { rates.parts[ahead] == first_rates.parts[ahead] }
+  proof same_start(account.hours, first_future, first_rates, future, rates, thaw)
+  proof same_turn(account.hours, target, first_future, first, future, forecast, thaw)
   forecast
 }
 
@@ -208,23 +243,138 @@ spec fn hours_frozen(forecast: Forecast, account: Account, target: Target) -> In
   if account.month().is_over(target) { forecast.turns_in else forecast.months.size - 1 } else { 0 }
 }
 
-// Failures never bring a thaw forward, so no date is earlier than that of a month without any.
-pub proof fn failures_never_hasten_a_thaw(account: Account, target: Target, plans: Plans) {
-  require account.hours.size >= hours_in_week and account.month().is_over(target)
-  claim if as_planned(account, target, plans) returns failing
-      and at_rate(account, target, Tally {}) returns clean {
-    if failing.turns_in is some(turn) { clean.turns_in is some(soonest) and soonest <= turn }
+// If no hour of the last month is worse than a usual day that meets the target, that month does
+// too.
+proof fn last_month_keeps_within(
+  future: [Tally],
+  past: [Tally],
+  rates: Rates,
+  usual: Tally,
+  target: Target,
+) {
+  require is_expected(future, past, rates) and rates.whole == max(usual.requests, 1) * 1_000_000
+  require every part in rates.parts[rates.parts.size - 720..] { part <= usual.failures * 1_000_000 }
+  claim if not usual.is_over(target) { not is_over(month_after(past, future, future.size), target) }
+
+  from = future.size - 720
+  prove month_after(past, future, future.size) == future[from..future.size]
+  prove has_share(future, past, rates, future.size)
+  due_at_most(future, past, rates, usual.failures * 1_000_000, from, future.size)
+  month = future[from..future.size]
+  share_keeps_within(
+    failures_in(month),
+    requests_in(month),
+    parts_due(past, rates, from, future.size),
+    rates.whole,
+    usual.failures * 1_000_000,
+    target.failures_per_10k,
+  )
+}
+
+proof fn due_at_most(future: [Tally], past: [Tally], rates: Rates, most: Int, from: Int, to: Int) {
+  require past.size >= 168 and 0 <= from <= to <= min(future.size, rates.parts.size)
+  require every ahead in from..to {
+    future[ahead].requests == requests_at(past, ahead) and rates.parts[ahead] <= most
   }
 
-  if as_planned(account, target, plans) returns forecast
+  decreases to
+  claim parts_due(past, rates, from, to) <= requests_in(future[from..to]) * most
+
+  if to > from { due_at_most(future, past, rates, most, from, to - 1) }
+}
+
+proof fn share_keeps_within(
+  failures: Int,
+  requests: Int,
+  due: Int,
+  whole: Int,
+  most: Int,
+  per_10k: Int,
+) {
+  require whole > 0 and requests >= 0 and 0 <= due <= requests * most and failures == due / whole
+  claim if most * 10_000 <= whole * per_10k { failures * 10_000 <= requests * per_10k }
+}
+
+// Futures whose rates begin alike begin with the same hours.
+proof fn same_start(
+  past: [Tally],
+  one: [Tally],
+  rates: Rates,
+  other: [Tally],
+  other_rates: Rates,
+  count: Int,
+) {
+  require is_expected(one, past, rates) and is_expected(other, past, other_rates)
+  require rates.whole == other_rates.whole and 0 <= count <= one.size and one.size == other.size
+  require every ahead in 0..count { rates.parts[ahead] == other_rates.parts[ahead] }
+  decreases count
+  claim one[..count] == other[..count]
+
+  if count > 0 {
+    from = stretch_start(rates, count)
+    same_start(past, one, rates, other, other_rates, count - 1)
+    same_due(past, rates, other_rates, from, count)
+    prove has_share(one, past, rates, count) and has_share(other, past, other_rates, count)
+    prove failures_in(one[from..count]) == failures_in(other[from..count])
+    prove one[from..count - 1] == other[from..count - 1]
+    prove one[count - 1] == other[count - 1]
+  }
+}
+
+proof fn same_due(past: [Tally], one: Rates, other: Rates, from: Int, to: Int) {
+  require past.size >= 168 and 0 <= from <= to <= min(one.parts.size, other.parts.size)
+  require every ahead in from..to { one.parts[ahead] == other.parts[ahead] }
+  decreases to
+  claim parts_due(past, one, from, to) == parts_due(past, other, from, to)
+
+  if to > from { same_due(past, one, other, from, to - 1) }
+}
+
+// Nothing that comes after a turn can move it.
+proof fn same_turn(
+  past: [Tally],
+  target: Target,
+  one: [Tally],
+  first: Forecast,
+  other: [Tally],
+  second: Forecast,
+  turn: Int,
+) {
+  require is_exact(first, past, target, one) and is_exact(second, past, target, other)
+  require first.turns_in is some(found) and found == turn
+  require one.size == other.size and one[..turn] == other[..turn]
+  claim second.turns_in == first.turns_in
+
+  prove every ahead in 0..=turn {
+    month_after(past, one, ahead) == month_after(past, other, ahead)
+  }
+}
+
+// Failures never bring a thaw forward. Whatever rates a forecast supposes, its date is no earlier
+// than that of a month without any.
+pub proof fn failures_never_hasten_a_thaw(
+  account: Account,
+  target: Target,
+  rates: Rates,
+  forecast: Forecast,
+) {
+  require account.hours.size >= hours_in_week and account.month().is_over(target)
+  claim if expected_hours(account, rates) returns failing
+      and at_rate(account, target, Tally {}) returns clean {
+    if is_exact(forecast, account.hours, target, failing) and forecast.turns_in is some(turn) {
+      clean.turns_in is some(soonest) and soonest <= turn
+    }
+  }
+
+  if expected_hours(account, rates) returns failing
       and at_rate(account, target, Tally {}) returns _ {
-    failing = expected_hours(
-      account,
-      planned(usual_day(account), plans, hours_frozen(forecast, account, target)),
-    )
     clean = expected_hours(account, steady(Tally {}))
-    if forecast.turns_in is some(turn) and turn <= 720 {
-      clean_is_no_worse(account.hours, failing, clean, turn)
+    if forecast.turns_in is some(turn) and turn > 0 {
+      due_at_most(clean, account.hours, steady(Tally {}), 0, 0, min(turn, 720))
+      prove has_share(clean, account.hours, steady(Tally {}), min(turn, 720))
+      prove failures_in(clean[..min(turn, 720)]) == 0
+      clean_is_no_worse(account.hours, failing, clean, min(turn, 720))
+      prove month_after(account.hours, clean, 720) == clean[..720]
     }
   }
 }

@@ -17,14 +17,14 @@ pub data Plans { faults: List<KnownFault> = [], hours_hardened: Size = 0 }
   where hours_hardened < hours_per_hardening
 
 // In the hour that begins n hours from now, `parts[n]` of every `whole` requests fail.
-pub data Rates { parts: List<Int>, whole: Int } where parts.size >= hours_in_month and whole > 0
+pub data Rates { parts: List<Size>, whole: Int } where parts.size >= hours_in_month and whole > 0
 
 // A month in which requests go on failing as often as they did in `rate`.
 pub fn steady(rate: Tally) -> Rates {
   claim result.whole == max(rate.requests, 1) and result.parts.size == 720
   claim every part in result.parts { part == rate.failures }
 
-  Rates { parts: List.filled(hours_in_month, Int(rate.failures)), whole: max(rate.requests, 1) }
+  Rates { parts: List.filled(hours_in_month, rate.failures), whole: max(rate.requests, 1) }
 }
 
 // The hours until the last fix is due.
@@ -55,23 +55,32 @@ spec fn after_jobs(rate: Int, floor: Int, jobs: Int) -> Int {
   if before <= floor { before } else { max(before * 4 / 5, floor) }
 }
 
+// How often requests fail in the hour that begins this many hours from now, in `planned`'s parts.
+pub spec fn part_in(usual: Tally, plans: Plans, thaw: Int, ahead: Int) -> Int {
+  sample = max(usual.requests, 1)
+  after_jobs(usual.failures * 1_000_000, 40 * sample, jobs_out(plans, thaw, ahead))
+    + added_by(plans.faults, ahead) * sample
+}
+
 // The rates up to a month after the last fix, for a team that's free in `thaw` hours. The parts are
 // so fine that the usual rate and a rate per million are both whole numbers of them.
 pub fn planned(usual: Tally, plans: Plans, thaw: Int) -> Rates {
   spec sample = max(usual.requests, 1)
   claim result.whole == sample * 1_000_000 and result.parts.size == plans.last_fix() + 720
-  claim every ahead, part in result.parts {
-    part
-      == after_jobs(usual.failures * 1_000_000, 40 * sample, jobs_out(plans, thaw, ahead))
-        + added_by(plans.faults, ahead) * sample
-  }
+  claim every ahead, part in result.parts { part == part_in(usual, plans, thaw, ahead) }
 
   // Once the faults are fixed, no hour is worse than a usual one.
   claim every part in result.parts[plans.last_fix()..] { part <= usual.failures * 1_000_000 }
 
   (sample_size, last_fix) = (max(usual.requests, 1), plans.last_fix())
-  var parts = List<Int>(), everyday = usual.failures * million, worked = Int(plans.hours_hardened)
+  var parts = List<Size>(), everyday = usual.failures * million, worked = Int(plans.hours_hardened)
   for ahead in 0..last_fix + hours_in_month {
+    invariant worked == plans.hours_hardened + max(min(ahead, thaw) - max(last_fix, 1), 0)
+    invariant everyday == after_jobs(usual.failures * 1_000_000, 40 * sample, worked / 72)
+    invariant 0 <= everyday <= usual.failures * 1_000_000
+    invariant every hour, part in parts { part == part_in(usual, plans, thaw, hour) }
+    invariant every hour, part in parts { hour < last_fix or part <= usual.failures * 1_000_000 }
+
     if max(last_fix, 1) <= ahead < thaw {
       worked += 1
       if worked % hours_per_hardening == 0 {
@@ -81,7 +90,7 @@ pub fn planned(usual: Tally, plans: Plans, thaw: Int) -> Rates {
 
     added =
       plans.faults.sum(fault => if ahead < fault.fixed_in { Int(fault.per_million) } else { 0 })
-    parts.push(everyday + added * sample_size)
+    parts.push(Size(everyday + added * sample_size))
   }
 
   Rates { parts, whole: sample_size * million }

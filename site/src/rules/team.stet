@@ -64,6 +64,11 @@ pub spec fn is_barred(team: Team, target: Target) -> Bool {
   }
 }
 
+// Whether every hour so far has passed under the target that the team has now.
+pub spec fn has_kept_target(team: Team) -> Bool {
+  every target in team.past_targets { target == team.target }
+}
+
 pub fn Team.new(target: Target) -> Team {
   claim result.target == target and result.account.hours.is_empty() and result.releases.is_empty()
 

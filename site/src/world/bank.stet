@@ -5,7 +5,7 @@ import ../rules/books { Books, is_charge, is_seen, keeps_the_rest }
 import ../rules/crossing { Crossing, cross, million }
 import ../rules/forecast { Forecast, as_planned }
 import ../rules/services { Journey, Service }
-import ../rules/team { Kind, is_barred }
+import ../rules/team { Kind, has_kept_target, is_barred }
 import ./calendar
 import ./crew { Crew, Fault, features_out, has_only_repairs }
 import ./weather { Weather }
@@ -57,7 +57,9 @@ pub fn Bank.new(seed: Int) -> Bank {
   claim result.books.now() == calendar.quarter_start
   claim every crew in result.crews { crew.seed == seed }
   claim every i, team in result.books.teams {
-    team.target == opening_target(Service.all[i]) and team.count_of(:rollback) == 0
+    team.target == opening_target(Service.all[i])
+      and team.count_of(:rollback) == 0
+      and has_kept_target(team)
   }
 
   var bank = Bank {
@@ -117,6 +119,7 @@ spec fn is_served(was: Bank, now: Bank, weather: Weather) -> Bool {
     }
     and every i, team in now.books.teams {
       team.account.hours[..hour] == was.books.teams[i].account.hours
+        and team.past_targets == was.books.teams[i].past_targets + [was.books.teams[i].target]
         and is_charge(team.account.hours[hour], now.crossings, i)
     }
 }
@@ -150,6 +153,7 @@ pub fn Bank.advance(edit self, weather: Weather) {
       and identical(@books.customers, served.books.customers)
     invariant every i, team in @books.teams {
       identical(team.account, served.books.teams[i].account)
+        and team.past_targets == served.books.teams[i].past_targets
     }
 
     for fault in @new_faults(service) { @announce(service, :fault(fault.feature?.title)) }
@@ -186,6 +190,11 @@ pub spec fn is_carried_out(was: Bank, now: Bank, service: Service, order: Order)
 pub fn Bank.obey(edit self, service: Service, order: Order) -> Bool {
   claim result == can_obey(old self, service, order)
   claim if result { is_carried_out(old self, self, service, order) }
+
+  // A new target releases nothing.
+  claim if order is :set_target(_) {
+    @books.team(service).releases == (old @books).team(service).releases
+  }
 
   // No other order lets a feature out.
   claim result and order == :release_now

@@ -2,6 +2,7 @@
 import json { Json }
 import ../rules/allowance { Target }
 import ../rules/services { Service }
+import ../rules/team { has_kept_target }
 import ./bank { Bank, Order, can_obey, is_carried_out, keeps_freezes, opening_target }
 import ./calendar { quarter_end, quarter_start }
 import ./weather { Weather }
@@ -66,13 +67,25 @@ pub fn Quarter.new(seed: Int) -> Quarter {
 }
 
 fn with_target(bank: Bank, target: Target) -> Bank {
+  proved require every team in bank.books.teams { has_kept_target(team) }
   claim has_same_luck(result, bank)
   claim every i, team in result.books.teams {
     team.target == target and team.releases == bank.books.teams[i].releases
   }
 
   var rival = copy bank
-  for service in Service.all { _ = rival.obey(service, :set_target(target)) }
+  for done, service in Service.all {
+    invariant every i, team in rival.books.teams {
+      if i < done {
+        team.target == target and team.releases == bank.books.teams[i].releases
+      } else {
+        identical(team, bank.books.teams[i])
+      }
+    }
+
+    _ = rival.obey(service, :set_target(target))
+  }
+
   rival
 }
 
