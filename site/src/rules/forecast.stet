@@ -110,6 +110,8 @@ pub fn expected_hours(account: Account, rates: Rates) -> List<Tally> {
     invariant 0 <= carried < rates.whole
     invariant failures_in(hours[from..]) * rates.whole + carried
       == parts_due(account.hours, rates, from, ahead)
+
+    // Each hour so far has been given its share.
     invariant every to in 1..=ahead { has_share(hours, account.hours, rates, to) }
 
     // None is carried into the last month, or it could tip over a team that just meets its target.
@@ -232,6 +234,8 @@ pub fn as_planned(account: Account, target: Target, plans: Plans) -> Forecast {
   rates = planned(usual, plans, thaw)
   future = expected_hours(account, rates)
   forecast = look_ahead(account, target, future)
+
+  // The jobs that were dropped all came after the thaw, so it hasn't moved.
   prove every ahead in 0..thaw { rates.parts[ahead] == first_rates.parts[ahead] }
   proof same_start(account.hours, first_future, first_rates, future, rates, thaw)
   proof same_turn(account.hours, target, first_future, first, future, forecast, thaw)
@@ -257,8 +261,6 @@ proof fn last_month_keeps_within(
   claim if not usual.is_over(target) { not is_over(month_after(past, future, future.size), target) }
 
   from = future.size - 720
-  prove month_after(past, future, future.size) == future[from..future.size]
-  prove has_share(future, past, rates, future.size)
   due_at_most(future, past, rates, usual.failures * 1_000_000, from, future.size)
   month = future[from..future.size]
   share_keeps_within(
@@ -314,10 +316,6 @@ proof fn same_start(
     from = stretch_start(rates, count)
     same_start(past, one, rates, other, other_rates, count - 1)
     same_due(past, rates, other_rates, from, count)
-    prove has_share(one, past, rates, count) and has_share(other, past, other_rates, count)
-    prove failures_in(one[from..count]) == failures_in(other[from..count])
-    prove one[from..count - 1] == other[from..count - 1]
-    prove one[count - 1] == other[count - 1]
   }
 }
 
@@ -371,10 +369,8 @@ pub proof fn failures_never_hasten_a_thaw(
     clean = expected_hours(account, steady(Tally {}))
     if forecast.turns_in is some(turn) and turn > 0 {
       due_at_most(clean, account.hours, steady(Tally {}), 0, 0, min(turn, 720))
-      prove has_share(clean, account.hours, steady(Tally {}), min(turn, 720))
       prove failures_in(clean[..min(turn, 720)]) == 0
       clean_is_no_worse(account.hours, failing, clean, min(turn, 720))
-      prove month_after(account.hours, clean, 720) == clean[..720]
     }
   }
 }

@@ -77,9 +77,7 @@ pub fn planned(usual: Tally, plans: Plans, thaw: Int) -> Rates {
   for ahead in 0..last_fix + hours_in_month {
     invariant worked == plans.hours_hardened + max(min(ahead, thaw) - max(last_fix, 1), 0)
     invariant everyday == after_jobs(usual.failures * 1_000_000, 40 * sample, worked / 72)
-    invariant 0 <= everyday <= usual.failures * 1_000_000
     invariant every hour, part in parts { part == part_in(usual, plans, thaw, hour) }
-    invariant every hour, part in parts { hour < last_fix or part <= usual.failures * 1_000_000 }
 
     if max(last_fix, 1) <= ahead < thaw {
       worked += 1
