@@ -38,22 +38,23 @@ The quarter is saved in the browser, and every tab shows the same one. A move in
 
 ## The rules, and what's proved
 
-These are proved for every input, in site/src/rules and site/src/world. A proof says nothing about a call that panics, as one would if a count overflowed. A few claims also suppose that the roadmap, the weather, a crew's failure rate or the usual day can be worked out without one. Rules 1 to 3 are proved of any bank, yours or a copy. Until the quarter ends, every order of yours that can be carried out is, on the team that it names. That the page passes your orders on, and draws what the bank holds, is only tested.
+These are proved for every input, in site/src/rules and site/src/world. A proof says nothing about a call that panics, as one would if a count overflowed. A few claims also suppose that the roadmap, the weather, a crew's failure rate, the usual day or the expected hours can be worked out without one. Rules 1 to 4 are proved of any bank, yours or a copy. Until the quarter ends, every order of yours that can be carried out is, on the team that it names. That the page passes your orders on, and draws what the bank holds, is only tested.
 
 1. **A failed journey is charged once, to the service where it first failed.** A service is asked only for the journeys on its route that haven't failed yet, and every journey either completes or is charged to one service. A service that's working is never charged for another's failure. Each hour of a bank records each kind of journey once, with each service failing at its own crew's rate. The teams' charges add up to the failures that customers had, in every hour and in the score. The routes, and how faults and luck make up that rate, are only tested.
 2. **Allowances come from request counts.** A team's month is the plain sum of its last 720 hours, and its allowance is the target's share of those requests, rounded down. More successes, or a looser target, never put it over. No operation on the books rewrites a past hour or release, and an order for one team changes no other team. That each target's share matches its label is only tested.
-3. **A team over its allowance can release only repairs.** The books refuse a release exactly when it's a feature and the team is over. Whatever the hour or the order, and whatever a release is called, a frozen team loses no feature from its queue, and its service gains no wear and no faulty feature. An hour is judged once its own failures are in. A freeze never holds up a fix or a rollback. A rollback ends the newest fault that a feature is known to have caused, and no other. A free team's waiting feature goes out when you release it. Features leave the queue in the roadmap's order, so one that's rolled back doesn't come back. That a free team releases in its own slot, and that a frozen one hardens, are only tested.
-4. **The forecast is exact for the future that it supposes.** That future is last week's traffic over and over, failing as often as the middle one of the last seven days. The forecast names the first hour of the next 720 in which the freeze would end, or begin. A frozen team whose usual day meets its target always gets a date, and no date is earlier than it would be with no failures at all. Nothing says that the real future will match. Turning the hour into a date on the page is only tested.
-5. **Nobody steers the copies of the bank.** Each keeps its own targets, never rolls anything back, and has your bank's roadmaps and as many customers in every hour. An outage is the only order of yours that reaches them. That their outages begin and end with yours is only tested.
+3. **A team over its allowance can release only repairs.** The books refuse a release exactly when it's a feature and the team is over. Whatever the hour or the order, and whatever a release is called, a frozen team loses no feature from its queue, and its service gains no wear and no faulty feature. An hour is judged once its own failures are in. A freeze never holds up a fix or a rollback. A rollback ends the newest fault that a feature is known to have caused, and no other. It takes off just that feature's wear, down to the floor, and never makes the service fail more. A free team's waiting feature goes out when you release it. Features leave the queue in the roadmap's order, so one that's rolled back doesn't come back. That a free team releases in its own slot, that a frozen one hardens, and that a fix leaves the wear, are only tested.
+4. **Using a looser target binds the team.** No series of orders lets a team spend an hour under one target, release a feature under a looser one, and have a target stricter than the feature's within 168 hours of that hour's end. A new target is refused in just that case, and then changes nothing. So loosening is always allowed. A bond's end is 168 hours after that of the last stricter hour.
+5. **The forecast is exact for the future that it supposes,** which is the one at the top of this page. It names the first hour in which the freeze would end, or begin, up to 720 hours after the last fix. It's given just the faults that have come to light, and the hardening that it counts stops at the very thaw that it names. A frozen team whose usual day meets its target always gets a date, and no date is earlier than it would be with no failures at all. Nothing says that the real future will match. That a crew really releases its fixes and jobs in the hours that were supposed, that each team gets its own crew's forecast, and turning the hour into a date on the page, are only tested.
+6. **Nobody steers the copies of the bank.** Each keeps its own targets, never rolls anything back, and has your bank's roadmaps and as many customers in every hour. An outage is the only order of yours that reaches them. That their outages begin and end with yours is only tested.
 
 The rest is only tested:
 
 - The simulation that feeds the rules: how much traffic comes, what the features are, and how much faults and repairs change a service's failure rate.
 - The history. Under random orders, every freeze, thaw and feature in it is checked against a fresh sum of the hours. Under a lead who meddles every hour, it has to list each release and fault once, and each fault has to end once.
-- The burn rates, the features shipped and the days frozen, that a saved quarter replays exactly, and that moves in two tabs play the quarter that one tab would.
-- What the page shows. Page tests read back its figures, tables, lines, bars and points. They compare its thaw dates with a plain model for every team and target, and the pager's lines with the faults themselves when several overlap.
+- The burn rates, the features shipped and the days frozen, that a saved quarter replays exactly, that an older one skips the orders that are now refused, and that moves in two tabs play the quarter that one tab would.
+- What the page shows. Page tests read back its figures, tables, lines, bars and points. They compare its thaw dates with a plain model for every team and target, and the pager's lines with the faults themselves when several overlap. They also cover the picker's reason, what Adopt does and says, and the notice about an unreadable save.
 
-These are checked at run time, where a failure would be a bug and ends that event: counts don't overflow, indexes are in range, and each `require` and `where` that wasn't proved holds. A saved quarter is checked as it's read, and one that can't be read gives way to the first quarter.
+These are checked at run time, where a failure would be a bug and ends that event: counts don't overflow, indexes are in range, and each `require` and `where` that wasn't proved holds. A saved quarter is checked as it's read, and one that can't be read gives way to the first quarter, with a notice.
 
 ## Where the brief was silent
 
@@ -63,6 +64,10 @@ These are checked at run time, where a failure would be a bug and ends that even
 - A new target applies to the whole month at once, so loosening it can lift a freeze. The history records that.
 - Team-days frozen are the teams' frozen hours added up, and rounded up to whole days.
 - Each failed journey is one disappointed customer. A feature that's rolled back doesn't count as shipped, and doesn't come back.
+- The forecast carries fractions of a failure from hour to hour, but drops the one that's left when the last fix is due. Otherwise rounding could leave a team that just meets its target without a date.
+- A fault can put a thaw a few hours more than 30 days away, and the chart then runs on to it. A team that a month's hardening wouldn't thaw has no date yet.
+- A feature binds its team even if it's rolled back later. The picker names the latest feature that binds it.
+- The notice about an unreadable save stays until it's dismissed. It comes back on a reload, until a move replaces that save.
 - The pager gives each fault's average rate in the simulation, since one hour can be too quiet to measure it. It says when the allowance would run out if none of the team's known faults were put right.
 - The copies of the bank get the same customers, the same features in the same order, and your outages. Nobody rolls anything back in them.
 
@@ -70,7 +75,7 @@ These are checked at run time, where a failure would be a bug and ends that even
 
 | In site/src | |
 |-|-|
-| rules/ | Allowances, charging, the release gate and the forecast, with their claims |
+| rules/ | Allowances, charging, the release gate, the bond and the forecast, with their claims |
 | world/ | The simulated bank, which is decided by a seed and the lead's orders, with its claims |
 | session.stet | The page's state, its clock and its saving |
 | views/ | What's drawn, with a style sheet beside each view |
