@@ -14,15 +14,26 @@ It's a web page with no server, written in Stet. Stet's pages are experimental, 
 1. **The forecast counts known faults and hardening.** It repeats last week's traffic, failing at the usual rate, which is that of the week's median day.
    - Each known fault adds the rate that the pager gives it, in every hour until its fix is due. The forecast supposes no rollback, and counts no fault that hasn't come to light.
    - For a frozen team, each hardening job counts from the hour in which the crew would release it, allowing for the work already done and for the pause during faults. Each takes a fifth off the usual rate, down to 40 failures in a million, and never raises it. None counts after the thaw, or for a team that's free now.
-   - The date is the first hour in which the team would be free, sought until 30 days after the last fix is due. The card, the headline and the chart show this one forecast. The pager's "If the fault goes on" supposes no fix.
+   - The date is the first hour in which the team would be free, sought until 30 days after the last fix is due. The card, the headline, the line under it and the chart show this one forecast, even during a fault.
 2. **A looser target lifts a freeze at once, but using it binds the lead.** When a feature goes out, in its slot or by hand, and any of the last 168 hours passed under a stricter target, the team is bound. It can't be given a target stricter than the one that the feature went out under, until 168 hours after the last such hour ended.
    - A target that's only tried and changed within an hour doesn't count as a stricter one. Repairs bind nothing. Loosening is always allowed, and a bound team freezes as any other does.
    - The target picker says until when the team is bound, and why. A refused target changes nothing. Adopt changes the teams that it can, and names the rest.
 3. **A rollback takes off its feature's wear,** though the everyday rate never goes below 40 failures in a million. If the feature had lowered that rate, the gain stays, so a rollback never makes a service fail more. A fix leaves the wear.
 4. **A brief thaw is announced,** since the lead can use it with Release now.
 5. **A finished quarter isn't kept.** When the page opens on a save that can't be read, a notice says so, and that the first quarter has begun in its place. A first visit has no notice.
+6. **The pager prices each fault.**
+   - Waiting disappoints the fault's rate times the forecast's requests until its fix is due, rounded down.
+   - The team's time frozen is how many of the next 720 hours it would begin over its allowance, in its forecast. Every spell counts.
+   - The fault that can be rolled back also shows the time frozen in a forecast made without it.
+7. **Each team has a standing rule.** Every quarter begins with **Ask me**, which leaves each fault to the lead. **Wait for the fix** never rolls back. **Save frozen time** rolls back when that gives strictly less time frozen than waiting. **Always roll back** withdraws every feature that's known to be faulty.
+   - A rule acts when it's newly chosen, and as each hour ends, after the crews' work. It acts at no other time, and choosing the rule that a team already has does nothing.
+   - It takes the newest faulty feature, prices again after each rollback, and stops at the first that it leaves. It works for frozen and bound teams too, and Roll back works by hand under any rule.
+   - A rule does nothing that the lead couldn't, so it never acts on a fault that hasn't come to light.
+   - "Stop at faults" stops the clock only for an outage, or for a team on Ask me. The history lists every fault and each change of rule, and says which rollbacks a rule made.
+   - Rules are saved with the quarter, and can't be changed once it ends.
+8. **The copies follow her rules.** The seven with a single target take each team's rule from the moment that she chooses it, and each judges its own faults by its own target and forecast. "Left alone" takes no rule, and a rollback by hand reaches no copy.
 
-A save from before these rules still opens. It replays under them, skipping any order that's now refused, so its figures may change.
+A save from before the standing rules opens with the figures that it had, and every team on Ask me. One from before rules 1 to 5 replays under them, skipping any order that's now refused, so its figures may change.
 
 ## Using it
 
@@ -68,8 +79,9 @@ These are checked at run time, where a failure would be a bug and ends that even
 - A fault can put a thaw a few hours more than 30 days away, and the chart then runs on to it. A team that a month's hardening wouldn't thaw has no date yet.
 - A feature binds its team even if it's rolled back later. The picker names the latest feature that binds it.
 - The notice about an unreadable save stays until it's dismissed. It comes back on a reload, until a move replaces that save.
-- The pager gives each fault's average rate in the simulation, since one hour can be too quiet to measure it. It says when the allowance would run out if none of the team's known faults were put right.
-- The copies of the bank get the same customers, the same features in the same order, and your outages. Nobody rolls anything back in them.
+- The pager gives each fault's average rate in the simulation, since one hour can be too quiet to measure it.
+- No rule acts as the quarter's last hour ends, since the lead can't press Roll back by then.
+- The copies of the bank get the same customers, the same features in the same order, and your outages.
 
 ## The code
 
