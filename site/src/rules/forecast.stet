@@ -68,7 +68,7 @@ spec fn is_expected(future: [Tally], past: [Tally], rates: Rates) -> Bool {
     and every to in 1..=future.size { has_share(future, past, rates, to) }
 }
 
-spec fn requests_at(past: [Tally], ahead: Int) -> Int {
+pub spec fn requests_at(past: [Tally], ahead: Int) -> Int {
   require past.size >= 168 and ahead >= 0
 
   past[past.size - 168 + ahead % 168].requests

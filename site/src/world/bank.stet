@@ -4,6 +4,7 @@ import ../rules/allowance { Tally, Target }
 import ../rules/books { Books, is_charge, is_seen, keeps_the_rest }
 import ../rules/crossing { Crossing, cross, million }
 import ../rules/forecast { Forecast, as_planned }
+import ../rules/price
 import ../rules/services { Journey, Service }
 import ../rules/team { Kind, has_kept_target, is_barred }
 import ./calendar
@@ -93,6 +94,29 @@ pub fn Bank.trouble(self, service: Service) -> Trouble? {
 pub fn Bank.forecast(self, service: Service) -> Forecast {
   team = @books.team(service)
   as_planned(team.account, team.target, @crew(service).plans(@books.now()))
+}
+
+// The customers that a known fault would disappoint before its fix.
+pub fn Bank.disappointed_by_waiting(self, service: Service, fault: Fault) -> Int {
+  price.disappointed(@books.team(service).account, fault.as_known(@books.now()))
+}
+
+// The hours of the coming month that a team's forecast has it frozen for.
+pub fn Bank.frozen_by_waiting(self, service: Service) -> Size {
+  claim result
+    == @forecast(service).months[..720].count(month => month.is_over(@books.team(service).target))
+
+  team = @books.team(service)
+  price.hours_frozen(team.account, team.target, @crew(service).plans(@books.now()))
+}
+
+// The same after a rollback, or none if there's nothing to roll back.
+pub fn Bank.frozen_by_rollback(self, service: Service) -> Size? {
+  claim (result is not none) == can_obey(self, service, :roll_back)
+
+  team = @books.team(service)
+  plans = try @crew(service).plans_after_rollback(@books.now())
+  price.hours_frozen(team.account, team.target, plans)
 }
 
 // The first service whose fault came to light in the latest hour.
@@ -190,6 +214,11 @@ pub spec fn is_carried_out(was: Bank, now: Bank, service: Service, order: Order)
 pub fn Bank.obey(edit self, service: Service, order: Order) -> Bool {
   claim result == can_obey(old self, service, order)
   claim if result { is_carried_out(old self, self, service, order) }
+
+  // The time frozen that's quoted for a rollback is what the forecast gives just after it.
+  claim if result and order == :roll_back {
+    (old self).frozen_by_rollback(service) == some(@frozen_by_waiting(service))
+  }
 
   // A new target releases nothing.
   claim if order is :set_target(_) {

@@ -222,3 +222,27 @@ test "a rollback takes off its feature's wear, and keeps its gain" {
   expect rates_around_rollback(:cards, 77, "One-use numbers v2") == [469, 501, 469]
   expect rates_around_rollback(:ledger, 31, "Early payday v2") == [386, 381, 381]
 }
+
+// A team's prices, as (each fault's customers, hours frozen by waiting, and by rolling back).
+fn prices(bank: Bank, service: Service) -> (List<Int>, Size, Size?) {
+  (
+    bank.known_faults(service).map(fault => bank.disappointed_by_waiting(service, fault)),
+    bank.frozen_by_waiting(service),
+    bank.frozen_by_rollback(service),
+  )
+}
+
+test "a fault is priced only once it has come to light, and under the team's target of the moment" {
+  var bank = Bank(30)
+  pass(edit bank, 30, 76)
+  expect bank.crew(:cards).faults.size == 1 and prices(bank, :cards) == ([], 0, none)
+
+  // This is Thu 7 Jan, 14:00.
+  pass(edit bank, 30, 1)
+  expect prices(bank, :cards) == ([150], 0, some(0))
+  expect bank.obey(:cards, :set_target(:t99_9))
+  expect prices(bank, :cards) == ([150], 6 * 24 + 4, some(6 * 24 + 1))
+
+  expect bank.obey(:cards, :roll_back)
+  expect prices(bank, :cards) == ([], 6 * 24 + 1, none)
+}

@@ -26,6 +26,10 @@ pub data Fault { feature: Feature?, per_million: Size, began: Int, fixed_at: Int
 // Nobody knows of a fault until it has been failing requests for an hour.
 pub fn Fault.is_known(self, now: Int) -> Bool { @began < now }
 
+pub fn Fault.as_known(self, now: Int) -> KnownFault {
+  KnownFault { per_million: @per_million, fixed_in: Size(@fixed_at - now) }
+}
+
 pub type Crew {
   pub readonly seed: Int,
   pub readonly service: Service,
@@ -92,12 +96,23 @@ pub fn Crew.plans(self, now: Int) -> Plans {
     fault.per_million == known[i].per_million and now + fault.fixed_in == known[i].fixed_at
   }
 
-  faults = @faults.filter(fault => fault.is_known(now)).map(fault => KnownFault {
-    per_million: fault.per_million,
-    fixed_in: Size(fault.fixed_at - now),
-  })
+  plans_with(@faults, @hardening_hours, now)
+}
 
-  Plans { faults, hours_hardened: @hardening_hours }
+// The same without the fault that a rollback would end, or none if there's nothing to roll back.
+pub fn Crew.plans_after_rollback(self, now: Int) -> Plans? {
+  position = try @next_to_roll_back(now)
+  plans_with(@faults[..position] + @faults[position + 1..], @hardening_hours, now)
+}
+
+fn plans_with(faults: [Fault], hours_hardened: Size, now: Int) -> Plans {
+  known = faults.filter(fault => fault.is_known(now))
+  Plans { faults: known.map(fault => fault.as_known(now)), hours_hardened }
+}
+
+// The position of the newest fault that a feature is known to have caused.
+pub fn Crew.next_to_roll_back(self, now: Int) -> Size? {
+  @faults.find_last_where(fault => fault.feature is not none and fault.is_known(now))
 }
 
 // A feature that isn't built yet. The one in progress is 0 ahead.
@@ -239,8 +254,7 @@ pub fn Crew.roll_back(edit self, edit books: Books) -> Bool {
   // A rollback never makes a service fail more.
   claim @failure_rate() <= (old self).failure_rate()
 
-  position = @faults.find_last_where(it => it.feature is not none and it.is_known(books.now()))
-    else return false
+  position = @next_to_roll_back(books.now()) else return false
   feature = copy @faults[position].feature else return false
   if not books.release(@service, :rollback, feature.title) { return false }
 

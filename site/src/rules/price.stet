@@ -1,0 +1,24 @@
+// What waiting for a fix is forecast to cost, in customers and in time frozen.
+import ./account { Account, hours_in_month }
+import ./allowance { Tally, Target }
+import ./crossing { million }
+import ./forecast { as_planned, expected_hours, hours_in_week, requests_at }
+import ./rates { KnownFault, Plans, steady }
+
+// The customers that a fault would disappoint before its fix.
+pub fn disappointed(account: Account, fault: KnownFault) -> Int {
+  require account.hours.size >= hours_in_week
+  spec requests = range_list(0, fault.fixed_in).sum(ahead => requests_at(account.hours, ahead))
+  claim result * 1_000_000 <= fault.per_million * requests < (result + 1) * 1_000_000
+
+  until_fix = expected_hours(account, steady(Tally {}))[..fault.fixed_in]
+  fault.per_million * until_fix.sum(hour => hour.requests) / million
+}
+
+// How many of the next 720 hours a team would begin over its allowance, in however many spells.
+pub fn hours_frozen(account: Account, target: Target, plans: Plans) -> Size {
+  claim result == as_planned(account, target, plans).months[..720]
+    .count(month => month.failures * 10_000 > month.requests * target.failures_per_10k)
+
+  as_planned(account, target, plans).months[..hours_in_month].count(month => month.is_over(target))
+}

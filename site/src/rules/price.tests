@@ -1,0 +1,39 @@
+// A month of 1,000 requests an hour, so 99.9% allows 720 failures.
+fn month_with(failures: [(Int, Size)]) -> Account {
+  var account = Account()
+  for hour in 0..720 {
+    count = failures.filter(it => it.0 == hour).sum(it => it.1)
+    account.record(Tally { requests: 1000, failures: count })
+  }
+
+  account
+}
+
+test "a fault's customers come from last week's requests in the hours before its fix" {
+  var account = Account()
+  for hour in 0..200 { account.record(Tally { requests: hour }) }
+
+  // The next three hours bring 32, 33 and 34 requests, and the total is rounded down just once.
+  expect [0, 1, 3].map(hours => disappointed(account, KnownFault {
+    per_million: 20_000,
+    fixed_in: Size(hours),
+  })) == [0, 0, 1]
+
+  expect disappointed(account, KnownFault { per_million: million, fixed_in: 3 }) == 99
+}
+
+test "time frozen counts the hour that's beginning, and every spell" {
+  account = month_with([(1, 800), (100, 400)])
+  expect hours_frozen(account, :t99_9, Plans {}) == 2
+
+  // The fault adds 100 an hour, so the team is over again from 4 hours ahead, and until 101.
+  plans = Plans { faults: [KnownFault { per_million: 100_000, fixed_in: 5 }] }
+  expect hours_frozen(account, :t99_9, plans) == 2 + 97
+}
+
+test "time frozen stops at 720 hours, though the freeze may not" {
+  plans = Plans { faults: [KnownFault { per_million: 900_000, fixed_in: 4 }] }
+  expect hours_frozen(month_with([(600, 800)]), :t99_9, plans) == 720
+  expect hours_frozen(month_with([]), :t99_9, plans) == 719
+  expect hours_frozen(month_with([]), :t99_9, Plans {}) == 0
+}
