@@ -28,7 +28,7 @@ test "the clock can be stepped by an hour or a day" {
   expect text_of(tab, ".clock > *:not(progress)") == "Tue 5 Jan, 10:00 | Day 2 of 91"
 }
 
-fn figures(tab: BrowserTab) -> Text { text_of(tab, ".now, .scoreboard dd, .team-card, .pager p") }
+fn figures(tab: BrowserTab) -> Text { text_of(tab, ".now, .scoreboard dd, .team-card, .pager p, .prices") }
 
 test "a reload brings back the same quarter, with the lead's orders in it" {
   tab = open_console()

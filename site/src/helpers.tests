@@ -1,7 +1,9 @@
 // What the page tests share.
 import json
 import test_tabs { BrowserTab, css, open_tab }
+import ./rules/allowance { Tally, Target }
 import ./rules/services { Service }
+import ./world/bank { Bank }
 import ./world/calendar
 import ./world/quarter { Diary, Quarter }
 
@@ -34,6 +36,49 @@ pub fn latest(played: Quarter, service: Service, count: Int) -> (Int, Int) {
     hours[hours.size - count..].sum(it => it.requests),
     hours[hours.size - count..].sum(it => it.failures),
   )
+}
+
+// Whether a team would begin each coming hour over this target's allowance, up to a month after its
+// last fix. It's worked out from README.md and none of the rules' code.
+pub fn plain_overs(bank: Bank, service: Service, target: Target) -> List<Bool> {
+  (past, crew) = (bank.books.team(service).account.hours, bank.crew(service))
+  now = past.size
+  week = past[now - 168..]
+  days = week.chunks(24).map(day => (day.sum(it => it.failures), day.sum(it => it.requests)))
+  (usual_failures, usual_requests) = days.sorted_by(day => day.0 * 1_000_000_000_000 / day.1)[3]
+  known = crew.faults.filter(fault => fault.began < now)
+  last_fix = known.map(fault => fault.fixed_at).max() else now
+
+  var hours = past.list(), owed = 0.0, overs = List<Bool>()
+  var usual = F64(usual_failures) / F64(usual_requests), worked = crew.plans(now).hours_hardened
+  for hour in now..=last_fix + 720 {
+    month = hours[hour - 720..]
+    overs.push(
+      month.sum(it => it.failures) * 10_000 > month.sum(it => it.requests) * target.failures_per_10k
+    )
+
+    // Until its first thaw, the crew hardens unless it has a fault to fix.
+    if not overs.has(false) and hour > now and known.all(fault => fault.fixed_at <= hour) {
+      worked += 1
+    }
+
+    if worked == 72 {
+      worked = 0
+      if usual > 0.000_04 { usual = max(usual * 0.8, 0.000_04) }
+    }
+
+    if hour == last_fix { owed = 0.0 }
+    added = known.filter(fault => hour < fault.fixed_at).sum(fault => fault.per_million)
+    requests = week[(hour - now) % 168].requests
+    owed += F64(requests) * (usual + F64(added) / 1_000_000.0)
+
+    // A float can fall a hair short of a whole number that the exact sum reaches.
+    failures = (owed + 1e-9).floor()
+    owed -= failures
+    hours.push(Tally { requests, failures: Size(failures.to_int() else -1) })
+  }
+
+  overs
 }
 
 // A drawing's coordinate, in pixels or as a percentage.

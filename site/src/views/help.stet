@@ -29,7 +29,11 @@ pub view Help() {
       </dd>
       <dt>"The forecast"</dt>
       <dd>
-        "It supposes that last week's traffic repeats, and fails as often as on that week's middling day. It adds each known fault until its fix is due, and supposes no rollback and no new fault. For a frozen team, it counts each hardening job up to the thaw. The pager's warning is different, since it supposes no fix."
+        "It supposes that last week's traffic repeats, and fails as often as on that week's middling day. It adds each known fault until its fix is due, and supposes no rollback and no new fault. For a frozen team, it counts each hardening job up to the thaw."
+      </dd>
+      <dt>"The pager's prices"</dt>
+      <dd>
+        "Each fault shows the customers that waiting for its fix would disappoint. Time frozen is how much of the next 30 days the team's forecast has it over its allowance, in however many spells. It's given for waiting, and for rolling back the newest faulty feature."
       </dd>
       <dt>"Your job"</dt>
       <dd>

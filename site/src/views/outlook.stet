@@ -3,7 +3,6 @@ import ../rules/allowance { Tally }
 import ../rules/forecast { Forecast }
 import ../rules/services { Service }
 import ../rules/team { Team }
-import ../world/bank { Trouble }
 import ../world/calendar
 
 pub fn headline(service: Service, team: Team, expected: Forecast) -> Text {
@@ -13,15 +12,18 @@ pub fn headline(service: Service, team: Team, expected: Forecast) -> Text {
   "{service.label} is frozen until {moment_in(team, hours)}"
 }
 
-pub fn detail(team: Team, expected: Forecast, trouble: Trouble?) -> Text {
-  if team.is_frozen() {
-    while_frozen(team, expected, trouble is not none)
-  } else if trouble is some(known) {
-    during_fault(team, known)
-  } else if expected.turns_in is some(hours) {
-    "At its usual failure rate, it will be over its allowance by {moment_in(team, hours)}."
+pub fn detail(team: Team, expected: Forecast, has_fault: Bool) -> Text {
+  if team.is_frozen() { return while_frozen(team, expected, has_fault) }
+
+  basis = if has_fault {
+    "Counting known faults until their fixes"
   } else {
-    "At its usual failure rate, it will stay within its allowance for the next 30 days."
+    "At its usual failure rate"
+  }
+
+  match expected.turns_in {
+    some(hours) => "{basis}, it will be over its allowance by {moment_in(team, hours)}."
+    none => "{basis}, it will stay within its allowance for the next 30 days."
   }
 }
 
@@ -40,17 +42,6 @@ fn while_frozen(team: Team, expected: Forecast, has_fault: Bool) -> Text {
   }
 
   text
-}
-
-// What happens to a team if nothing is put right.
-pub fn during_fault(team: Team, trouble: Trouble) -> Text {
-  if team.is_frozen() { return "It's already over its allowance." }
-
-  going_on = if trouble.faults == 1 { "the fault goes on" } else { "its faults all go on" }
-  match forecast.at_rate(team.account, team.target, trouble.rate).turns_in {
-    some(hours) => "If {going_on}, the allowance runs out in {calendar.span(hours)}."
-    none => "The allowance can absorb this fault."
-  }
 }
 
 fn moment_in(team: Team, hours: Int) -> Text { calendar.moment(team.account.hours.size + hours) }

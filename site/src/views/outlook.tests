@@ -1,5 +1,5 @@
 import ../rules/allowance { Target }
-import ../rules/rates { Plans }
+import ../rules/rates { KnownFault, Plans }
 import ../world/bank { Bank }
 import ../world/weather { Weather }
 
@@ -16,15 +16,16 @@ fn team_with(usual_failures: Size, bad_hour: Int, bad_failures: Size) -> Team {
   team
 }
 
-// One fault, which goes on failing requests as it did in the team's last hour.
-fn trouble_of(team: Team) -> Trouble { Trouble { faults: 1, rate: team.account.latest(1) } }
+// `fault` is due to be fixed in three hours, and is in failures per million.
+fn words(team: Team, fault: Size? = none) -> [Text; 2] {
+  faults = if fault is some(per_million) {
+    [KnownFault { per_million, fixed_in: 3 }].list()
+  } else {
+    []
+  }
 
-fn words(team: Team, has_fault: Bool = false) -> [Text; 2] {
-  usual = forecast.as_planned(team.account, team.target, Plans {})
-  [
-    headline(:cards, team, usual),
-    detail(team, usual, if has_fault { trouble_of(team) } else { none }),
-  ]
+  expected = forecast.as_planned(team.account, team.target, Plans { faults })
+  [headline(:cards, team, expected), detail(team, expected, fault is not none)]
 }
 
 test "a frozen team is told when its bad hour ages out, and what a clean run would gain" {
@@ -33,7 +34,7 @@ test "a frozen team is told when its bad hour ages out, and what a clean run wou
     "Cards is frozen until Sun 6 Dec, 04:00",
     "It can release only repairs for 4 days 4 hours, counting hardening and known faults. With no more failures, it would thaw on Sat 5 Dec, 07:00.",
   ]
-  expect words(team_with(5, 99, 4000), has_fault: true)[1]
+  expect words(team_with(5, 99, 4000), fault: 10_000)[1]
     .ends_with("faults. A fault is still adding failures.")
 }
 
@@ -45,18 +46,18 @@ test "a team whose everyday failures are too many for a month's hardening gets n
   ]
 }
 
-test "a free team is told how long a fault would take to use up its allowance" {
-  // It has 2,605 to spare, and each hour adds 1,000 as 5 age out.
-  expect words(team_with(5, 719, 1000), has_fault: true)
-    == ["Cards is free to release", "If the fault goes on, the allowance runs out in 3 hours."]
-  expect words(team_with(5, 719, 9), has_fault: true)[1] == "The allowance can absorb this fault."
-  expect words(team_with(5, 719, 1000))[1].ends_with("within its allowance for the next 30 days.")
-}
+test "a free team's line counts a fault until its fix, and no longer" {
+  // It has 2,605 to spare, and each hour of the fault adds 1,000.
+  expect words(team_with(5, 719, 1000), fault: 100_000) == [
+    "Cards is free to release",
+    "Counting known faults until their fixes, it will be over its allowance by Wed 2 Dec, 03:00.",
+  ]
 
-test "a warning about several faults says that it's for all of them" {
-  team = team_with(5, 719, 1000)
-  expect during_fault(team, Trouble { ..trouble_of(team), faults: 2 })
-    == "If its faults all go on, the allowance runs out in 3 hours."
+  // At 800 an hour, it would take a fourth hour.
+  expect words(team_with(5, 719, 1000), fault: 80_000)[1]
+    == "Counting known faults until their fixes, it will stay within its allowance for the next 30 days."
+  expect words(team_with(5, 719, 1000))[1]
+    == "At its usual failure rate, it will stay within its allowance for the next 30 days."
 }
 
 test "a free team is warned when its usual rate has become too high" {
@@ -82,7 +83,7 @@ test "a frozen team with no date is told that hardening may bring one, and it do
   for service in undated {
     (team, expected) = (bank.books.team(service), bank.forecast(service))
     expect headline(service, team, expected).ends_with("no date yet")
-    expect detail(team, expected, none).contains("hardening")
+    expect detail(team, expected, false).contains("hardening")
   }
 
   var waiting = copy undated

@@ -69,27 +69,46 @@ view AllClear() {
 
 view Incidents(service: Service) {
   bank = session.quarter.bank
-  trouble = bank.trouble(service) else return
-  warning = outlook.during_fault(bank.books.team(service), trouble)
   faults = bank.known_faults(service)
 
-  // A rollback takes the newest faulty feature.
+  // A rollback takes the newest faulty feature. The team's time frozen is given once, on that
+  // fault's line if there's one, so that the two choices stand side by side.
   newest = faults.find_last_where(fault => fault.feature is not none)
 
   for i, fault in faults key cause(fault) {
-    <p class="incident">
-      <Icon name={icons.siren}/>
-      <span>
-        <strong>
-          "{service.label} is failing about {wording.failed_share(fault.per_million)} of its requests {cause(fault)}. "
-        </strong>
-        "{warning} A fix is due in {calendar.span(fault.fixed_at - session.now)}."
-        if newest == i {
-          " A rollback ends it now, but loses the feature."
-        } else if fault.feature is not none {
-          " It can't be rolled back before the newer one."
+    <div class="incident">
+      <p>
+        <Icon name={icons.siren}/>
+        <span>
+          <strong>
+            "{service.label} is failing about {wording.failed_share(fault.per_million)} of its requests {cause(fault)}. "
+          </strong>
+          "A fix is due in {calendar.span(fault.fixed_at - session.now)}."
+          if newest == i {
+            " A rollback ends it now, but loses the feature."
+          } else if fault.feature is not none {
+            " It can't be rolled back before the newer one."
+          }
+        </span>
+      </p>
+      <dl class="prices">
+        <div class="customers">
+          <dt>"Waiting disappoints"</dt>
+          <dd>{wording.customers(bank.disappointed_by_waiting(service, fault))}</dd>
+        </div>
+        if i == (newest else 0) {
+          <div class="by-waiting">
+            <dt>"Frozen by waiting"</dt>
+            <dd>{wording.time_frozen(bank.frozen_by_waiting(service))}</dd>
+          </div>
         }
-      </span>
+        if newest == i and bank.frozen_by_rollback(service) is some(hours) {
+          <div class="by-rollback">
+            <dt>"Frozen by rolling back"</dt>
+            <dd>{wording.time_frozen(hours)}</dd>
+          </div>
+        }
+      </dl>
       if newest == i and fault.feature is some(feature) {
         <button
           class="danger small"
@@ -99,7 +118,7 @@ view Incidents(service: Service) {
           "Roll back"
         </button>
       }
-    </p>
+    </div>
   }
 }
 

@@ -1,7 +1,7 @@
 import random
 import test_tabs { BrowserTab, css, wait }
-import ../helpers { latest, open_console, open_saved, quarter_after, text_of }
-import ../rules/team { Team }
+import ../helpers { latest, open_console, open_saved, plain_overs, quarter_after, text_of }
+import ../world/bank { Bank }
 import ../world/calendar { quarter_start }
 import ../world/quarter { Diary, Given, Quarter }
 
@@ -21,10 +21,31 @@ test "the clock stops at a fault, and the pager says what it's costing" {
   expect text_of(tab, ".now") == "Tue 5 Jan, 16:00" and tab.is_visible("Play")
   expect text_of(tab, ".headline") == "Ledger is free to release"
 
-  // The ledger has 571 failures to spare. At this rate, some 460 go by 10:00, and the rest by noon.
   expect quarter_after(31).bank.crew(:ledger).faults.map(it => it.per_million) == [15_477]
   expect text_of(tab, ".incident span")
-    == "Ledger is failing about 1.5% of its requests since releasing “Early payday v2”. If the fault goes on, the allowance runs out in 20 hours. A fix is due in 4 hours. A rollback ends it now, but loses the feature."
+    == "Ledger is failing about 1.5% of its requests since releasing “Early payday v2”. A fix is due in 4 hours. A rollback ends it now, but loses the feature."
+  expect text_of(tab, ".prices dt")
+    == "Waiting disappoints | Frozen by waiting | Frozen by rolling back"
+}
+
+test "waiting is priced beside rolling back, and the line under the headline agrees" {
+  tab = open_saved(Diary { seed: 30, now: quarter_start + 199 })
+  tab.click(css(".service-ledger"))
+  expect text_of(tab, ".now") == "Tue 12 Jan, 16:00"
+  expect text_of(tab, ".prices dd") == "510 customers | 16 days 1 hour | No time"
+  expect text_of(tab, ".outlook").ends_with("it will be over its allowance by Tue 12 Jan, 19:00.")
+}
+
+test "the prices follow the team's target" {
+  tab = open_saved(Diary { seed: 30, now: quarter_start + 77 })
+  tab.click(css(".service-cards"))
+  expect text_of(tab, ".now") == "Thu 7 Jan, 14:00"
+  expect text_of(tab, ".prices dd") == "150 customers | No time | No time"
+  expect text_of(tab, ".outlook").contains("it will stay within its allowance")
+
+  tab.click("99.9%")
+  expect text_of(tab, ".headline").starts_with("Cards is frozen")
+  expect text_of(tab, ".prices dd") == "150 customers | 6 days 4 hours | 6 days 1 hour"
 }
 
 test "a rollback ends the fault, takes the feature off the score and spares customers" {
@@ -57,8 +78,8 @@ test "an outage pages too, but can't be rolled back" {
   tab.click("Cause an outage")
   tab.click("+1 day")
   expect text_of(tab, ".now") == "Mon 4 Jan, 10:00"
-  expect text_of(tab, ".incident")
-    .ends_with("in an outage. It's already over its allowance. A fix is due in 3 hours.")
+  expect text_of(tab, ".incident span").ends_with("in an outage. A fix is due in 3 hours.")
+  expect text_of(tab, ".prices dt") == "Waiting disappoints | Frozen by waiting"
   expect tab.count(css(".incident button")) == 0
 }
 
@@ -83,7 +104,7 @@ test "with three faults at once, a rollback takes the feature that it names, and
 
   tab.click("+1 hour")
   expect text_of(tab, ".headline") == "Cards is free to release"
-  expect text_of(tab, ".outlook").starts_with("If the fault goes on")
+  expect text_of(tab, ".outlook").starts_with("Counting known faults")
   [cards, ledger, outage] = tab.texts(css(".incident strong")) else panic("there are three faults")
   expect outage.starts_with("Ledger") and outage.contains("in an outage")
   expect cards.starts_with("Cards") and cards.contains("in an outage")
@@ -116,7 +137,9 @@ test "a fault that's first seen in a quiet hour isn't called harmless" {
   tab = open_saved(diary)
   tab.click(css(".service-ledger"))
   expect text_of(tab, ".incident").starts_with("Ledger is failing about 1.0% of its requests")
-  expect text_of(tab, ".outlook").starts_with("If the fault goes on, the allowance runs out in")
+
+  // The four hours to its fix take in the start of the morning's rush.
+  expect text_of(tab, ".customers dd") == "35 customers"
 }
 
 // A quarter in which a team has just released several faulty features at once, with a target so
@@ -138,49 +161,48 @@ fn pile_up_faults(edit dice: random.Rng, hour_of_day: Int) -> (Quarter, Service)
   }
 }
 
-// The hours until a free team is over its allowance, from README.md and none of the rules' code.
-fn plain_hours_left(team: Team, per_million: Int) -> Int {
-  past = team.account.hours
-  var new_requests = 0
-  for ahead in 1..=720 {
-    new_requests += past[past.size - 168 + (ahead - 1) % 168].requests
-    kept = past[past.size - 720 + ahead..]
-    failures = kept.sum(it => it.failures) + new_requests * per_million / 1_000_000
-    requests = kept.sum(it => it.requests) + new_requests
-    if failures * 10_000 > requests * team.target.failures_per_10k { return ahead }
-  }
-
-  panic("every fault fails more than a target allows")
+// The hours of the coming month that the plain model has a team frozen for.
+fn plain_time_frozen(bank: Bank, service: Service) -> Text {
+  hours = plain_overs(bank, service, bank.books.team(service).target)[..720].count(it => it)
+  if hours == 0 { "No time" } else { calendar.span(hours) }
 }
 
 // Every fault that has come to light has to have a line of its own, and all of that has to be true.
 fn check_pager(tab: BrowserTab, played: Quarter, service: Service) {
-  (crew, team) = (played.bank.crew(service), played.bank.books.team(service))
-  (known, hidden) = (
-    crew.faults.filter(fault => fault.began < played.now()),
-    crew.faults.filter(fault => fault.began == played.now()),
-  )
-
+  (crew, team, now) = (played.bank.crew(service), played.bank.books.team(service), played.now())
+  known = crew.faults.filter(fault => fault.began < now)
   lines = tab.texts(css(".incident")).filter(line => line.starts_with(service.label))
   expect lines.size == known.size
+  if known.is_empty() { return }
+
+  var rolled_back = copy played.bank
+  _ = rolled_back.obey(service, :roll_back)
   for i, fault in known {
     expect lines[i].contains(fault.feature?.title else "outage")
     expect lines[i].contains(" {(F64(fault.per_million) / 10_000.0).to_fixed(1)}% ")
-    expect lines[i].contains("due in {calendar.span(fault.fixed_at - played.now())}.")
+    expect lines[i].contains("due in {calendar.span(fault.fixed_at - now)}.")
 
-    var rolled_back = copy played.bank
-    is_ended =
-      rolled_back.obey(service, :roll_back) and not rolled_back.crew(service).faults.has(fault)
+    requests = team.account.hours[now - 168..fault.fixed_at - 168].sum(hour => hour.requests)
+    customers = requests * fault.per_million / 1_000_000
+    expect lines[i].contains("Waiting disappoints {customers.with_commas()} customer")
+
+    is_ended = not rolled_back.crew(service).faults.has(fault)
     expect lines[i].contains("A rollback ends it now") == is_ended
-    expect lines[i].ends_with("Roll back") == is_ended
+    expect lines[i].contains("Frozen by rolling back") == is_ended
+    expect lines[i].ends_with("back {plain_time_frozen(rolled_back, service)} Roll back")
+      == is_ended
+  }
 
-    if team.is_frozen() {
-      expect lines[i].contains("already over its allowance")
-    } else {
-      rate = crew.failure_rate() - hidden.sum(it => it.per_million)
-      warning = "the allowance runs out in {calendar.span(plain_hours_left(team, rate))}."
-      expect lines[i].contains(warning) and text_of(tab, ".outlook").ends_with(warning)
-    }
+  waiting = lines.filter_map(line => line.cut_text("Frozen by waiting").1.map(it => Text(it)))
+  expect waiting.map(it => Text(it.cut_text("Frozen").0.trim()))
+    == [plain_time_frozen(played.bank, service)]
+
+  if not team.is_frozen() {
+    expect text_of(tab, ".outlook")
+      .ends_with(match plain_overs(played.bank, service, team.target).find(true) {
+        some(hours) => "over its allowance by {calendar.moment(now + hours)}."
+        none => "within its allowance for the next 30 days."
+      })
   }
 }
 

@@ -15,13 +15,13 @@ import ./wording
 pub view TeamPanel(service: Service) {
   live team = session.quarter.bank.books.team(service)
   live expected = session.quarter.bank.forecast(service)
-  live trouble = session.quarter.bank.trouble(service)
+  live has_fault = not session.quarter.bank.known_faults(service).is_empty()
 
   <section class="panel team" aria-label="{service.label} team">
     <div class="month">
       <hgroup class.frozen={@team.is_frozen()}>
         <h2 class="headline">{outlook.headline(service, @team, @expected)}</h2>
-        <p class="outlook">{outlook.detail(@team, @expected, @trouble)}</p>
+        <p class="outlook">{outlook.detail(@team, @expected, @has_fault)}</p>
       </hgroup>
       <Figures team={@team}/>
       <MonthChart timeline={Timeline(@team, @expected)}/>

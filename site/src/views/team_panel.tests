@@ -1,9 +1,7 @@
 import test_tabs { BrowserTab, css }
-import ../helpers { latest, open_console, open_saved, quarter_after, text_of }
-import ../rules/allowance { Tally }
+import ../helpers { latest, open_console, open_saved, plain_overs, quarter_after, text_of }
 import ../world/bank { Bank, Order }
 import ../world/calendar { quarter_start }
-import ../world/crew { Crew }
 import ../world/quarter { Diary, Given }
 import ../world/weather { Weather }
 
@@ -54,45 +52,6 @@ test "the frozen team thaws in the hour that was forecast" {
   expect text_of(tab, ".headline") == "Gateway is free to release"
 }
 
-// The hours until a team is within its allowance, worked out from README.md and none of the rules'
-// code. It's 0 for a team that's free, and none if a month after the last fix isn't enough.
-fn plain_thaw(past: [Tally], failures_per_10k: Int, crew: Crew) -> Int? {
-  now = past.size
-  week = past[now - 168..]
-  days = week.chunks(24).map(day => (day.sum(it => it.failures), day.sum(it => it.requests)))
-  (usual_failures, usual_requests) = days.sorted_by(day => day.0 * 1_000_000_000_000 / day.1)[3]
-  known = crew.faults.filter(fault => fault.began < now)
-  last_fix = known.map(fault => fault.fixed_at).max() else now
-
-  var hours = past.list(), owed = 0.0
-  var usual = F64(usual_failures) / F64(usual_requests), worked = crew.plans(now).hours_hardened
-  for hour in now..=last_fix + 720 {
-    month = hours[hour - 720..]
-    if month.sum(it => it.failures) * 10_000 <= month.sum(it => it.requests) * failures_per_10k {
-      return hour - now
-    }
-
-    // The team is still frozen, so its crew hardens unless it has a fault to fix.
-    if hour > now and known.all(fault => fault.fixed_at <= hour) { worked += 1 }
-    if worked == 72 {
-      worked = 0
-      if usual > 0.000_04 { usual = max(usual * 0.8, 0.000_04) }
-    }
-
-    if hour == last_fix { owed = 0.0 }
-    added = known.filter(fault => hour < fault.fixed_at).sum(fault => fault.per_million)
-    requests = week[(hour - now) % 168].requests
-    owed += F64(requests) * (usual + F64(added) / 1_000_000.0)
-
-    // A float can fall a hair short of a whole number that the exact sum reaches.
-    failures = (owed + 1e-9).floor()
-    owed -= failures
-    hours.push(Tally { requests, failures: Size(failures.to_int() else -1) })
-  }
-
-  none
-}
-
 test "the headline, the card and the chart give the plain model's thaw, for every team and target" {
   set_time_limit(120s)
 
@@ -116,11 +75,7 @@ fn check_thaws(diary: Diary) -> List<Int?> {
     tab.click(css(".service-{service.name}"))
     for target in Target.all {
       tab.click(css(".targets button", text: target.label))
-      thaw = plain_thaw(
-        bank.books.team(service).account.hours,
-        target.failures_per_10k,
-        bank.crew(service),
-      )
+      thaw = plain_overs(bank, service, target).find(false).map(hours => Int(hours))
       thaws.push(thaw)
       expect text_of(tab, ".service-{service.name} .verdict, .headline, .turn text") == match thaw {
         some(0) => "Free to release | {service.label} is free to release"

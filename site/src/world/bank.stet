@@ -1,8 +1,8 @@
 // One simulated bank: its books, its crews, and the news of what has happened to them.
 import ../rules/account { hours_in_month }
-import ../rules/allowance { Tally, Target }
+import ../rules/allowance { Target }
 import ../rules/books { Books, is_charge, is_seen, keeps_the_rest }
-import ../rules/crossing { Crossing, cross, million }
+import ../rules/crossing { Crossing, cross }
 import ../rules/forecast { Forecast, as_planned }
 import ../rules/price
 import ../rules/services { Journey, Service }
@@ -17,9 +17,6 @@ pub type Order = set_target(Target) | release_now | roll_back | cause_outage
 // A fault names the feature that caused it, unless it's an outage.
 pub type Event = released(Kind, Text) | fault(Text?) | froze | thawed | new_target(Target)
 pub data News { hour: Int, service: Service, event: Event }
-
-// How many known faults a service has, and how often it fails while they all last.
-pub data Trouble { faults: Size, rate: Tally }
 
 // How much of a team's standing is in the news already.
 data Reported { releases: Size = 0, is_frozen: Bool = false }
@@ -78,16 +75,6 @@ pub fn Bank.crew(self, service: Service) -> read Crew { @crews[Int(service)] }
 
 pub fn Bank.known_faults(self, service: Service) -> List<Fault> {
   @crew(service).faults.filter(fault => fault.is_known(@books.now()))
-}
-
-// The rate isn't taken from the last hour, which may have been too quiet for a fault to show in, or
-// had a fault that has since ended.
-pub fn Bank.trouble(self, service: Service) -> Trouble? {
-  faults = @known_faults(service).size
-  if faults == 0 { return none }
-
-  failures = Size(@crew(service).known_failure_rate(@books.now()))
-  Trouble { faults, rate: Tally { requests: million, failures } }
 }
 
 // The one forecast that a team's card, headline and chart all show.

@@ -83,11 +83,6 @@ pub fn Crew.new(seed: Int, service: Service) -> Crew {
 // The failures per million requests that the service has now.
 pub fn Crew.failure_rate(self) -> Int { @everyday_rate + @faults.sum(fault => fault.per_million) }
 
-// The same, without any fault that hasn't come to light.
-pub fn Crew.known_failure_rate(self, now: Int) -> Int {
-  @everyday_rate + @faults.filter(fault => fault.is_known(now)).sum(fault => fault.per_million)
-}
-
 // What the forecast may know, which is nothing of a fault that hasn't come to light.
 pub fn Crew.plans(self, now: Int) -> Plans {
   spec known = @faults.filter(fault => fault.began < now)
