@@ -28,7 +28,9 @@ test "the clock can be stepped by an hour or a day" {
   expect text_of(tab, ".clock > *:not(progress)") == "Tue 5 Jan, 10:00 | Day 2 of 91"
 }
 
-fn figures(tab: BrowserTab) -> Text { text_of(tab, ".now, .scoreboard dd, .team-card, .pager p, .prices") }
+fn figures(tab: BrowserTab) -> Text {
+  text_of(tab, ".now, .scoreboard dd, .team-card, .pager p, .prices")
+}
 
 test "a reload brings back the same quarter, with the lead's orders in it" {
   tab = open_console()
@@ -281,4 +283,20 @@ test "every tip, on every screen, is on something that the keyboard can reach" {
     expect tab.count(css("[data-tip]")) > 0
     expect tab.texts(css("[data-tip]:not(button, a, input, select, [tabindex='0'])")) == []
   }
+}
+
+test "a save from before the standing rules opens with the figures that it had" {
+  tab = open_console()
+  tab.store(
+    :local,
+    "quarter",
+    `{"seed":30,"now":2500,"orders":[{"hour":1521,"service":"gateway","order":{"set_target":"t99_8"}},{"hour":1521,"service":"gateway","order":"release_now"},{"hour":1552,"service":"ledger","order":"roll_back"},{"hour":1552,"service":"ledger","order":"cause_outage"}]}`,
+  )
+  tab.reload()
+  tab.click("Features or customers")
+  expect text_of(tab, ".standings td:nth-child(2)")
+    == "87 | 81 | 111 | 111 | 92 | 82 | 65 | 40 | 12"
+  expect text_of(tab, ".standings td:nth-child(3)")
+    == "18,912 | 18,687 | 19,993 | 19,993 | 19,177 | 18,689 | 15,619 | 11,080 | 5,177"
+  expect text_of(tab, ".standings td:nth-child(4)") == "65 | 77 | 0 | 0 | 59 | 79 | 119 | 176 | 224"
 }

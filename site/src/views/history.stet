@@ -52,6 +52,7 @@ fn kind_of(event: Event) -> Str {
     :froze => "Freeze"
     :thawed => "Thaw"
     :new_target(_) => "Target"
+    :new_rule(_) => "Rule"
   }
 }
 
@@ -61,7 +62,7 @@ fn tone(event: Event) -> Literal {
     :released(_, _) | :thawed => "success"
     :fault(_) => "danger"
     :froze => "ice"
-    :new_target(_) => ""
+    :new_target(_) | :new_rule(_) => ""
   }
 }
 
@@ -71,11 +72,15 @@ pub fn sentence(news: News) -> Text {
     :released(:feature, title) => "{team} released “{title}”."
     :released(:fix, title) => "{team} released a fix for “{title}”."
     :released(:hardening, title) => "{team} released the repair “{title}”."
-    :released(:rollback, title) => "{team} rolled back “{title}”."
+    :released(:rollback, title) => match news.by_rule {
+      some(rule) => "{team} rolled back “{title}” by its rule, {rule.label}."
+      none => "{team} rolled back “{title}”."
+    }
     :fault(some(title)) => "{team} began failing requests after “{title}”."
     :fault(none) => "{team} had an outage."
     :froze => "{team} went over its allowance, and was frozen."
     :thawed => "{team} came back within its allowance, and may release again."
     :new_target(target) => "You set the {team} target to {target.label}."
+    :new_rule(rule) => "You set the {team} rule to {rule.label}."
   }
 }

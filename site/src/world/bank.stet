@@ -6,17 +6,26 @@ import ../rules/crossing { Crossing, cross }
 import ../rules/forecast { Forecast, as_planned }
 import ../rules/price
 import ../rules/services { Journey, Service }
+import ../rules/standing_rule { Rule }
 import ../rules/team { Kind, has_kept_target, is_barred }
 import ./calendar
 import ./crew { Crew, Fault, features_out, has_only_repairs }
 import ./weather { Weather }
 
 // What the reliability lead can do to a service.
-pub type Order = set_target(Target) | release_now | roll_back | cause_outage
+pub type Order = set_target(Target) | release_now | roll_back | cause_outage | set_rule(Rule)
 
 // A fault names the feature that caused it, unless it's an outage.
-pub type Event = released(Kind, Text) | fault(Text?) | froze | thawed | new_target(Target)
-pub data News { hour: Int, service: Service, event: Event }
+pub type Event =
+  | released(Kind, Text)
+  | fault(Text?)
+  | froze
+  | thawed
+  | new_target(Target)
+  | new_rule(Rule)
+
+// `by_rule` is the standing rule that made a rollback.
+pub data News { hour: Int, service: Service, event: Event, by_rule: Rule? = none }
 
 // How much of a team's standing is in the news already.
 data Reported { releases: Size = 0, is_frozen: Bool = false }
@@ -27,9 +36,11 @@ pub type Bank {
   pub readonly crossings: List<Crossing> = [],
   pub readonly news: List<News> = [],
   pub readonly crews: List<Crew>,
+  // Each team's standing rule, in Service's order.
+  pub readonly rules: List<Rule> = List.filled(Service.all.size, Rule.ask_me),
   reported: List<Reported> = List.filled(Service.all.size, Reported {}),
 }
-  claim @crews.size == Service.all.size
+  claim @crews.size == Service.all.size and @rules.size == Service.all.size
   claim every i, crew in @crews { crew.service == Service.all[i] }
   // The features that have reached a service are just the ones that the books let through.
   claim every i, crew in @crews { features_out(crew) == @books.teams[i].count_of(:feature) }
@@ -54,6 +65,7 @@ pub table opening_target(service: Service) -> Target {
 pub fn Bank.new(seed: Int) -> Bank {
   claim result.books.now() == calendar.quarter_start
   claim every crew in result.crews { crew.seed == seed }
+  claim every rule in result.rules { rule == :ask_me }
   claim every i, team in result.books.teams {
     team.target == opening_target(Service.all[i])
       and team.count_of(:rollback) == 0
@@ -72,6 +84,8 @@ pub fn Bank.new(seed: Int) -> Bank {
 }
 
 pub fn Bank.crew(self, service: Service) -> read Crew { @crews[Int(service)] }
+
+pub fn Bank.rule(self, service: Service) -> Rule { @rules[Int(service)] }
 
 pub fn Bank.known_faults(self, service: Service) -> List<Fault> {
   @crew(service).faults.filter(fault => fault.is_known(@books.now()))
@@ -151,7 +165,8 @@ pub fn Bank.advance(edit self, weather: Weather) {
     every fault in crew.faults { fault.fixed_at > @books.now() }
   }
 
-  // Only the lead changes a target, or rolls back.
+  // The crews change no target and no rule, and roll nothing back.
+  claim @rules == old @rules
   claim every i, team in @books.teams {
     was = old @books.teams[i]
     team.target == was.target and team.count_of(:rollback) == was.count_of(:rollback)
@@ -183,6 +198,7 @@ pub spec fn can_obey(bank: Bank, service: Service, order: Order) -> Bool {
     :roll_back =>
       crew.faults.any(fault => fault.feature is not none and fault.began < bank.books.now())
     :cause_outage => not crew.has_outage()
+    :set_rule(rule) => rule != bank.rule(service)
   }
 }
 
@@ -194,10 +210,11 @@ pub spec fn is_carried_out(was: Bank, now: Bank, service: Service, order: Order)
       and now.crew(service).waiting == was.crew(service).waiting[1..]
     :roll_back => now.crew(service).faults.size == was.crew(service).faults.size - 1
     :cause_outage => now.crew(service).has_outage()
+    :set_rule(rule) => now.rule(service) == rule
   }
 }
 
-// Returns false if the order can't be carried out.
+// Returns false if the order can't be carried out. A new rule doesn't act until `follow_rule`.
 pub fn Bank.obey(edit self, service: Service, order: Order) -> Bool {
   claim result == can_obey(old self, service, order)
   claim if result { is_carried_out(old self, self, service, order) }
@@ -230,12 +247,16 @@ pub fn Bank.obey(edit self, service: Service, order: Order) -> Bool {
     == (old @books).team(service).count_of(:rollback)
       + if result and order == :roll_back { 1 } else { 0 }
   claim result or identical(@books, old @books) and identical(@crews, old @crews)
+  claim every i, rule in @rules {
+    rule == if i == Int(service) and order is :set_rule(chosen) { chosen } else { old @rules[i] }
+  }
 
   is_done = match order {
     :set_target(target) => @set_target(service, target)
     :release_now => @crews[Int(service)].release_feature(edit @books)
     :roll_back => @crews[Int(service)].roll_back(edit @books)
     :cause_outage => @crews[Int(service)].start_outage(@books.now())
+    :set_rule(rule) => @set_rule(service, rule)
   }
 
   @report_standing(service)
@@ -249,6 +270,39 @@ fn Bank.set_target(edit self, service: Service, target: Target) -> Bool {
 
   @announce(service, :new_target(target))
   true
+}
+
+fn Bank.set_rule(edit self, service: Service, rule: Rule) -> Bool {
+  if @rule(service) == rule { return false }
+
+  @rules[Int(service)] = rule
+  @announce(service, :new_rule(rule))
+  true
+}
+
+// Whether a team's rule would roll back its newest faulty feature now.
+pub fn Bank.is_rollback_due(self, service: Service) -> Bool {
+  claim result
+    == (can_obey(self, service, :roll_back) and match @rule(service) {
+      :ask_me | :wait_for_fix => false
+      :save_frozen_time =>
+        @frozen_by_rollback(service) is some(hours) and hours < @frozen_by_waiting(service)
+      :always_roll_back => true
+    })
+
+  match @rule(service) {
+    :ask_me | :wait_for_fix => false
+    :save_frozen_time =>
+      @frozen_by_rollback(service) is some(hours) and hours < @frozen_by_waiting(service)
+    :always_roll_back => @crew(service).next_to_roll_back(@books.now()) is not none
+  }
+}
+
+// A rule acts only by giving the order that the lead's own button gives.
+pub fn Bank.follow_rule(edit self, service: Service) {
+  first_news = @news.size
+  while @is_rollback_due(service) { _ = @obey(service, :roll_back) }
+  for number in first_news..@news.size { @news[number].by_rule = @rule(service) }
 }
 
 fn Bank.serve_customers(edit self, weather: Weather) {

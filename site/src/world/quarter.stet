@@ -138,12 +138,12 @@ pub fn Quarter.advance(edit self) {
     @diary == Diary { ..old @diary, now: old @diary.now + 1 }
   }
 
-  claim never uses Bank.obey
+  claim never uses Bank.obey except [Bank.follow_rule]
 
   if @has_ended() { return }
 
   weather = Weather(@diary.seed, @diary.now)
-  @bank.advance(weather)
+  pass_hour(edit @bank, weather)
   for edit rival in @rivals {
     rival.bank.advance(weather)
 
@@ -159,6 +159,22 @@ pub fn Quarter.advance(edit self) {
   }
 
   @diary.now += 1
+}
+
+// The rules act after the crews' work. They don't as the quarter ends, since the lead can't then.
+fn pass_hour(edit bank: Bank, weather: Weather) {
+  bank.advance(weather)
+  if bank.books.now() == quarter_end { return }
+
+  for service in Service.all { bank.follow_rule(service) }
+}
+
+// A rule acts at once when it's newly chosen, and after no other order.
+fn carry_out(edit bank: Bank, service: Service, order: Order) -> Bool {
+  if not bank.obey(service, order) { return false }
+
+  if order is :set_rule(_) { bank.follow_rule(service) }
+  true
 }
 
 // Returns false if the order can't be carried out.
@@ -184,7 +200,7 @@ pub fn Quarter.obey(edit self, service: Service, order: Order) -> Bool {
     identical(@rivals, old @rivals)
   }
 
-  if @has_ended() or not @bank.obey(service, order) { return false }
+  if @has_ended() or not carry_out(edit @bank, service, order) { return false }
 
   @diary.orders.push(Given { hour: @diary.now, service, order })
   if order == :cause_outage {

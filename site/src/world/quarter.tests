@@ -1,3 +1,6 @@
+import random
+import ../rules/standing_rule { Rule }
+import ./bank { News }
 import ./crew { Fault }
 import ./score
 
@@ -133,4 +136,132 @@ test "an older diary is replayed without the orders that are now refused" {
   later = Diary { ..older, now: quarter_start + 3 }
   catch_up(edit quarter, later)
   expect quarter == replay(later)
+}
+
+fn give_all(edit quarter: Quarter, order: Order) {
+  for service in Service.all { _ = quarter.obey(service, order) }
+}
+
+// The first quarter at its end, with this rule for every team throughout.
+fn played_under(rule: Rule) -> Quarter {
+  var quarter = Quarter(30)
+  give_all(edit quarter, :set_rule(rule))
+  pass(edit quarter, 91 * 24)
+  quarter
+}
+
+// A bank's features, customers disappointed and team-days frozen.
+fn score_of(bank: Bank) -> (Int, Int, Int) {
+  total = score.of_bank(bank.books)
+  (total.shipped, total.disappointed, total.hours_frozen.ceil_div(24))
+}
+
+fn rollbacks(bank: Bank) -> List<News> {
+  bank.news.filter(it => it.event is :released(:rollback, _))
+}
+
+test "Save frozen time makes 11 rollbacks in the first quarter" {
+  quarter = played_under(:save_frozen_time)
+  made = rollbacks(quarter.bank)
+  expect made.map(it => it.by_rule) == List.filled(11, some(Rule.save_frozen_time))
+  expect made[0].service == :ledger and calendar.moment(made[0].hour) == "Tue 12 Jan, 16:00"
+  expect score_of(quarter.bank) == (225, 32_119, 15)
+}
+
+test "Always roll back makes 24, and Wait for the fix makes none" {
+  always = played_under(:always_roll_back)
+  expect rollbacks(always.bank).size == 24 and score_of(always.bank) == (214, 26_141, 5)
+  expect score_of(played_under(:wait_for_fix).bank) == (190, 38_342, 144)
+}
+
+test "a rule doesn't act as the quarter ends, when the lead couldn't, and can't be changed then" {
+  set_time_limit(120s)
+
+  // This finds a quarter in which a faulty feature can go out an hour before the end.
+  var quarter = Quarter(0), service = Service.gateway
+  for seed in 1..100 {
+    quarter = replay(Diary { seed, now: quarter_end - 1 })
+    service = Service.all.first_where(
+      it => quarter.bank.crew(it).waiting.first()?.flaw is not none
+        and not quarter.bank.books.team(it).account.month().is_over(:t99_5)
+    ) else continue
+    break
+  }
+
+  _ = quarter.obey(service, :set_target(:t99_5))
+  expect quarter.obey(service, :set_rule(:always_roll_back)) and quarter.obey(service, :release_now)
+  quarter.advance()
+  expect quarter.bank.known_faults(service).size == 1 and rollbacks(quarter.bank).is_empty()
+  expect not quarter.obey(service, :roll_back)
+  expect not quarter.obey(service, :set_rule(:save_frozen_time))
+}
+
+// A lead with no rules does by hand what this one says, trying each rollback on a copy.
+fn act_by_hand(edit quarter: Quarter, service: Service, rule: Rule) {
+  if rule is :ask_me | :wait_for_fix { return }
+
+  while not quarter.bank.known_faults(service).is_empty() {
+    var tried = copy quarter.bank
+    if not tried.obey(service, :roll_back) { return }
+
+    saves_time = tried.frozen_by_waiting(service) < quarter.bank.frozen_by_waiting(service)
+    if rule == :save_frozen_time and not saves_time { return }
+    expect quarter.obey(service, :roll_back)
+  }
+}
+
+// Generated orders seldom meet a fault, so this lead is busiest when a team has one.
+fn busy_orders(edit dice: random.Rng, bank: Bank, service: Service) -> List<Order> {
+  var orders = List<Order>()
+  while dice.below(if bank.crew(service).faults.is_empty() { 20 } else { 2 }) == 0 {
+    orders.push(match dice.below(20) {
+      0..=6 => :set_rule(Rule.all[dice.below(4)])
+      7..=11 => :set_target(Target.all[dice.below(6)])
+      12 => if dice.below(4) == 0 { :cause_outage } else { :roll_back }
+      else => :release_now
+    })
+  }
+
+  orders
+}
+
+test "a bank with rules fares exactly as one whose lead presses Roll back at those moments" (
+  seed: u16,
+) {
+  set_time_limit(120s)
+  var ruled = Quarter(seed), by_hand = Quarter(seed), dice = random.new(seed)
+  var rules = List.filled(6, Rule.ask_me)
+  for _ in 0..600 {
+    for i, service in Service.all {
+      for order in busy_orders(edit dice, ruled.bank, service) {
+        is_done = ruled.obey(service, order)
+        if order is :set_rule(rule) {
+          expect is_done == (rule != rules[i])
+          rules[i] = rule
+          if is_done { act_by_hand(edit by_hand, service, rule) }
+        } else {
+          expect is_done == by_hand.obey(service, order)
+        }
+
+        expect ruled.bank.crews == by_hand.bank.crews
+      }
+    }
+
+    ruled.advance()
+    by_hand.advance()
+    for i, service in Service.all { act_by_hand(edit by_hand, service, rules[i]) }
+    expect ruled.bank.crews == by_hand.bank.crews
+  }
+
+  expect ruled.bank.books == by_hand.bank.books
+  expect replay(json.decode<Diary>(json.encode(ruled.diary))) == ruled
+
+  // The history differs only in the changes of rule, and in who made each rollback.
+  expect ruled.bank.news
+      .filter(it => it.event is not :new_rule(_))
+      .map(it => News { ..it, by_rule: none })
+    == by_hand.bank.news
+  expect ruled.bank.news.count(it => it.by_rule is not none)
+      + ruled.diary.orders.count(it => it.order == :roll_back)
+    == rollbacks(ruled.bank).size
 }
