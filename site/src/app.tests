@@ -180,7 +180,7 @@ test "a tab that was left open asks before it discards what was played in anothe
   expect left_open.is_visible("Discard this quarter")
 }
 
-type Move = hour | day | loosen | adopt | outage | start_over | reload
+type Move = hour | day | loosen | adopt | rule | rule_for_all | outage | start_over | reload
 
 fn make_move(tab: BrowserTab, service: Service, move: Move, discards: Bool = true) {
   tab.click(css(".service-{service.name}"))
@@ -192,6 +192,8 @@ fn make_move(tab: BrowserTab, service: Service, move: Move, discards: Bool = tru
       tab.click("Features or customers")
       tab.click("Adopt 99.99%")
     }
+    :rule => tab.click("Always roll back")
+    :rule_for_all => tab.click("Give it to every team")
     :outage => if not tab.is_disabled("Cause an outage") { tab.click("Cause an outage") }
     :start_over => {
       tab.click("Start over")

@@ -2,7 +2,6 @@
 import storage
 import widgets/dialog
 import widgets/toasts
-import ./rules/allowance { Target }
 import ./rules/services { Service }
 import ./world/bank { Order }
 import ./world/calendar
@@ -67,11 +66,11 @@ pub fn give(service: Service, order: Order) -> ignorable Bool {
   is_done
 }
 
-// Gives this target to every team that may have it. Returns false if the order no longer applies.
-pub fn adopt(target: Target) -> Bool {
+// Gives this order to every team that can carry it out. Returns false if it no longer applies.
+pub fn give_to_all(order: Order) -> Bool {
   if not was_up_to_date() { return false }
 
-  for service in Service.all { give(service, :set_target(target)) }
+  for service in Service.all { give(service, order) }
   true
 }
 
@@ -81,7 +80,7 @@ pub fn pass(hours: Int) {
 
   for _ in 0..hours {
     @quarter.advance()
-    if @stops_at_faults and @quarter.bank.newly_faulty() is some(service) {
+    if @stops_at_faults and @quarter.bank.newly_paging() is some(service) {
       @is_playing = false
       @selected = service
       Window.scroll_into_view("pager")

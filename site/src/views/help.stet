@@ -35,9 +35,13 @@ pub view Help() {
       <dd>
         "Each fault shows the customers that waiting for its fix would disappoint. Time frozen is how much of the next 30 days the team's forecast has it over its allowance, in however many spells. It's given for waiting, and for rolling back the newest faulty feature."
       </dd>
+      <dt>"Standing rules"</dt>
+      <dd>
+        "A team's rule can ask you, wait for the fix, roll back when that saves frozen time, or always roll back. It acts when you choose it and as each hour ends, newest feature first. “Stop at faults” stops the clock only for an outage, or for a team on Ask me. You can roll back by hand under any rule."
+      </dd>
       <dt>"Your job"</dt>
       <dd>
-        "Loose targets ship more features, and strict ones disappoint fewer customers. Choose each team's target, decide which faults to roll back, and see if you can beat the curve in “Features or customers”."
+        "Loose targets ship more features, and strict ones disappoint fewer customers. Choose each team's target and rule, decide which faults to roll back, and see if you can beat the curve in “Features or customers”."
       </dd>
     </dl>
     <shortcuts.Sheet commands={commands.all}/>

@@ -9,6 +9,7 @@ import ../world/calendar
 import ./month_chart { MonthChart }
 import ./outlook
 import ./release_queue { ReleaseQueue }
+import ./rule_picker { RulePicker }
 import ./timeline { Timeline }
 import ./wording
 
@@ -28,6 +29,7 @@ pub view TeamPanel(service: Service) {
     </div>
     <div class="levers">
       <TargetPicker team={@team} on.choose={choose_target(service, value)}/>
+      <RulePicker service={service}/>
       <BurnRates team={@team}/>
       <ReleaseQueue service={service}/>
     </div>

@@ -86,7 +86,7 @@ view StandingsTable(all: List<Standing>) {
 }
 
 fn adopt(target: Target) {
-  if not session.adopt(target) { return }
+  if not session.give_to_all(:set_target(target)) { return }
 
   bound = Service.all.filter(service => session.quarter.bank.books.team(service).target != target)
   if bound.is_empty() {

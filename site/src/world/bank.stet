@@ -120,9 +120,11 @@ pub fn Bank.frozen_by_rollback(self, service: Service) -> Size? {
   price.hours_frozen(team.account, team.target, plans)
 }
 
-// The first service whose fault came to light in the latest hour.
-pub fn Bank.newly_faulty(self) -> Service? {
-  Service.all.first_where(service => not @new_faults(service).is_empty())
+// The first service with a fault that came to light in the latest hour, and that no rule covers.
+pub fn Bank.newly_paging(self) -> Service? {
+  Service.all.first_where(
+    service => @new_faults(service).any(fault => fault.feature is none or @rule(service) == :ask_me)
+  )
 }
 
 fn Bank.new_faults(self, service: Service) -> List<Fault> {

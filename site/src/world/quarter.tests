@@ -142,11 +142,15 @@ fn give_all(edit quarter: Quarter, order: Order) {
   for service in Service.all { _ = quarter.obey(service, order) }
 }
 
-// The first quarter at its end, with this rule for every team throughout.
+// The first quarter at its end, with this rule for every team. Nothing may stop the clock.
 fn played_under(rule: Rule) -> Quarter {
   var quarter = Quarter(30)
   give_all(edit quarter, :set_rule(rule))
-  pass(edit quarter, 91 * 24)
+  while not quarter.has_ended() {
+    quarter.advance()
+    expect quarter.bank.newly_paging() is none
+  }
+
   quarter
 }
 
