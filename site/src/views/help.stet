@@ -39,6 +39,10 @@ pub view Help() {
       <dd>
         "A team's rule can ask you, wait for the fix, roll back when that saves frozen time, or always roll back. It acts when you choose it and as each hour ends, newest feature first. “Stop at faults” stops the clock only for an outage, or for a team on Ask me. You can roll back by hand under any rule."
       </dd>
+      <dt>"The copies"</dt>
+      <dd>
+        "Seven copies of the bank each keep one target, and take each team's rule from the moment that you choose it. Each judges its own faults, by its own target and forecast. “Left alone” keeps the opening targets and takes no rule. A rollback by hand reaches no copy."
+      </dd>
       <dt>"Your job"</dt>
       <dd>
         "Loose targets ship more features, and strict ones disappoint fewer customers. Choose each team's target and rule, decide which faults to roll back, and see if you can beat the curve in “Features or customers”."

@@ -6,7 +6,8 @@
 }
 
 hgroup { grid-column: 1 / -1 }
-.verdict { min-height: 1.5em; max-width: none; color: var(--muted-foreground); font-size: 1em }
+.copies, .verdict { max-width: none; color: var(--muted-foreground); font-size: 1em }
+.verdict { min-height: 1.5em; color: var(--foreground) }
 .empty { align-self: stretch; align-content: center }
 
 .yours { color: var(--primary-text); font-weight: 650 }

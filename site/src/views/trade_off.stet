@@ -15,10 +15,10 @@ pub view TradeOff() {
   <section class="card panel trade-off" aria-label="Features or customers">
     <hgroup>
       <h2>"What would other targets have done?"</h2>
-      <p class="verdict">
-        "Copies of the bank meet the same customers, features and outages as yours. "
-        {standings.verdict(@all[0].score, @all[1].score)}
+      <p class="copies">
+        "Copies of the bank meet the same customers, features and outages as yours. Those with one target follow your standing rules, each by its own forecast. “Left alone” takes no rule, and a rollback by hand reaches no copy."
       </p>
+      <p class="verdict">{standings.verdict(@all[0].score, @all[1].score)}</p>
     </hgroup>
     if @all.all(standing => standing.score.shipped == 0) {
       <div class="empty">

@@ -108,3 +108,19 @@ test "Adopt doesn't speak of other teams when all of them are bound" {
   expect partly_adopted(:t99_9, Service.all)
     == "Gateway, Identity, Payments, Cards, Fraud and Ledger are bound, and can't have 99.9% yet."
 }
+
+test "the copies follow the lead's rules, but for the one that's left alone, and the page says so" {
+  tab = open_console()
+  tab.click("Always roll back")
+  tab.click("Give it to every team")
+  tab.click("Features or customers")
+  tab.click("Adopt 99.8%")
+  after_ten_days(tab)
+  expect text_of(tab, ".copies").contains("follow your standing rules")
+
+  disappointed = tab.texts(css(".standings td:nth-child(3)"))
+  untouched = quarter_after(240)
+  expect disappointed[0] == disappointed[4]
+  expect disappointed[4] != results(untouched.rivals[3].bank).1.with_commas()
+  expect disappointed[1] == results(untouched.bank).1.with_commas()
+}

@@ -7,8 +7,9 @@ import ./bank { Bank, Order, can_obey, is_carried_out, keeps_freezes, opening_ta
 import ./calendar { quarter_end, quarter_start }
 import ./weather { Weather }
 
-// A copy of the bank that nobody steers. Every team keeps `target`, or its opening one if that's
-// none. It meets the same customers, features and outages, so only the targets differ.
+// A copy of the bank, which meets the same customers, features and outages. Every team keeps
+// `target`, and follows the lead's rule for it. With no target, the copy is left alone: its teams
+// keep their opening targets, and take no rule.
 pub data Rival { target: Target?, bank: Bank }
 
 pub type Hour = Int where quarter_start <= it <= quarter_end
@@ -29,17 +30,25 @@ pub type Quarter {
   claim every i, rival in @rivals {
     rival.target == if i == 0 { none } else { some(Target.all[i - 1]) }
   }
-  claim every rival in @rivals { is_unsteered(rival) and has_same_luck(rival.bank, @bank) }
+  claim every rival in @rivals {
+    is_in_step(rival, @bank) and has_same_luck(rival.bank, @bank)
+  }
   claim every method {
     keeps_freezes(old @bank, @bank)
       and every i, rival in @rivals { keeps_freezes(old @rivals[i].bank, rival.bank) }
   }
 
-// Whether a copy has its own targets, and nothing has ever been rolled back in it.
-spec fn is_unsteered(rival: Rival) -> Bool {
+// Whether a copy has its own targets and the lead's rules. The one that's left alone has no rule,
+// and nothing has ever been rolled back in it.
+spec fn is_in_step(rival: Rival, lead: Bank) -> Bool {
   every i, team in rival.bank.books.teams {
-    team.target == (rival.target else opening_target(Service.all[i]))
-      and team.count_of(:rollback) == 0
+    if rival.target is some(target) {
+      team.target == target and rival.bank.rules[i] == lead.rules[i]
+    } else {
+      team.target == opening_target(Service.all[i])
+        and rival.bank.rules[i] == :ask_me
+        and team.count_of(:rollback) == 0
+    }
   }
 }
 
@@ -58,7 +67,7 @@ pub fn Quarter.new(seed: Int) -> Quarter {
   bank = Bank(seed)
   var rivals: List<Rival> = [Rival { target: none, bank }]
   for target in Target.all {
-    invariant every rival in rivals { is_unsteered(rival) and has_same_luck(rival.bank, bank) }
+    invariant every rival in rivals { is_in_step(rival, bank) and has_same_luck(rival.bank, bank) }
 
     rivals.push(Rival { target, bank: with_target(bank, target) })
   }
@@ -68,7 +77,7 @@ pub fn Quarter.new(seed: Int) -> Quarter {
 
 fn with_target(bank: Bank, target: Target) -> Bank {
   proved require every team in bank.books.teams { has_kept_target(team) }
-  claim has_same_luck(result, bank)
+  claim has_same_luck(result, bank) and result.rules == bank.rules
   claim every i, team in result.books.teams {
     team.target == target and team.releases == bank.books.teams[i].releases
   }
@@ -145,10 +154,10 @@ pub fn Quarter.advance(edit self) {
   weather = Weather(@diary.seed, @diary.now)
   pass_hour(edit @bank, weather)
   for edit rival in @rivals {
-    rival.bank.advance(weather)
+    pass_hour(edit rival.bank, weather)
 
     // Both banks were given this hour's weather, so the same journeys started in each.
-    prove is_unsteered(rival)
+    prove is_in_step(rival, @bank)
     prove has_same_luck(rival.bank, @bank) by {
       prove every i, crossing in rival.bank.crossings {
         crossing.started == @bank.crossings[i].started
@@ -190,12 +199,15 @@ pub fn Quarter.obey(edit self, service: Service, order: Order) -> Bool {
   claim result
     or identical(@bank.books, old @bank.books) and identical(@bank.crews, old @bank.crews)
 
-  // An outage is the only order that reaches the copies, and it books nothing there.
+  // Only outages and rules reach the copies. An outage books nothing there, and a rule doesn't
+  // reach the one that's left alone.
   claim if result and order == :cause_outage {
     every i, rival in @rivals {
       rival.bank.crew(service).has_outage()
         and identical(rival.bank.books, old @rivals[i].bank.books)
     }
+  } else if result and order is :set_rule(_) {
+    identical(@rivals[0], old @rivals[0])
   } else {
     identical(@rivals, old @rivals)
   }
@@ -203,8 +215,10 @@ pub fn Quarter.obey(edit self, service: Service, order: Order) -> Bool {
   if @has_ended() or not carry_out(edit @bank, service, order) { return false }
 
   @diary.orders.push(Given { hour: @diary.now, service, order })
-  if order == :cause_outage {
-    for edit rival in @rivals { _ = rival.bank.obey(service, order) }
+  for edit rival in @rivals {
+    if order == :cause_outage or order is :set_rule(_) and rival.target is not none {
+      _ = carry_out(edit rival.bank, service, order)
+    }
   }
 
   true

@@ -160,6 +160,11 @@ fn score_of(bank: Bank) -> (Int, Int, Int) {
   (total.shipped, total.disappointed, total.hours_frozen.ceil_div(24))
 }
 
+fn copy_at(quarter: Quarter, target: Target?) -> Bank {
+  quarter.rivals.first_where(rival => rival.target == target)?.bank
+    else panic("there's such a copy")
+}
+
 fn rollbacks(bank: Bank) -> List<News> {
   bank.news.filter(it => it.event is :released(:rollback, _))
 }
@@ -170,12 +175,17 @@ test "Save frozen time makes 11 rollbacks in the first quarter" {
   expect made.map(it => it.by_rule) == List.filled(11, some(Rule.save_frozen_time))
   expect made[0].service == :ledger and calendar.moment(made[0].hour) == "Tue 12 Jan, 16:00"
   expect score_of(quarter.bank) == (225, 32_119, 15)
+  expect score_of(copy_at(quarter, :t99_8)) == (236, 43_068, 0)
+  expect score_of(copy_at(quarter, :t99_9)) == (208, 23_956, 51)
+  expect score_of(copy_at(quarter, none)) == (190, 38_342, 144)
 }
 
 test "Always roll back makes 24, and Wait for the fix makes none" {
   always = played_under(:always_roll_back)
   expect rollbacks(always.bank).size == 24 and score_of(always.bank) == (214, 26_141, 5)
-  expect score_of(played_under(:wait_for_fix).bank) == (190, 38_342, 144)
+  expect score_of(copy_at(always, :t99_9)) == (210, 23_304, 20)
+  expect score_of(played_under(:wait_for_fix).bank) == score_of(copy_at(always, none))
+  expect score_of(copy_at(always, none)) == (190, 38_342, 144)
 }
 
 test "a rule doesn't act as the quarter ends, when the lead couldn't, and can't be changed then" {
@@ -268,4 +278,45 @@ test "a bank with rules fares exactly as one whose lead presses Roll back at tho
   expect ruled.bank.news.count(it => it.by_rule is not none)
       + ruled.diary.orders.count(it => it.order == :roll_back)
     == rollbacks(ruled.bank).size
+}
+
+test "a new rule acts at once in each copy, by that copy's own target" {
+  // Ledger's fault on Tue 12 Jan would freeze it at 99.9%. It wouldn't at the looser targets, and
+  // the stricter ones haven't let the feature out.
+  var quarter = replay(Diary { seed: 30, now: quarter_start + 199 })
+  left_alone = copy_at(quarter, none)
+  expect quarter.obey(:ledger, :set_target(:t99_5))
+  expect quarter.obey(:ledger, :set_rule(:save_frozen_time)) and rollbacks(quarter.bank).is_empty()
+  expect quarter.rivals[1..].map(rival => rollbacks(rival.bank).size) == [0, 0, 0, 0, 1, 0, 0]
+
+  expect quarter.obey(:ledger, :set_rule(:always_roll_back))
+  expect quarter.rivals[1..].map(rival => rollbacks(rival.bank).size) == [1, 1, 1, 1, 1, 0, 0]
+  expect copy_at(quarter, none) == left_alone
+}
+
+test "a lead who adopts a target, and then only changes rules and causes outages, is level with its copy" (
+  seed: u16,
+  target: Target,
+  first_rule: Rule,
+) {
+  set_time_limit(120s)
+  var quarter = Quarter(seed), dice = random.new(seed)
+
+  // It doesn't matter what else she has chosen or tried in the first hour.
+  give_all(edit quarter, :set_rule(first_rule))
+  give_all(edit quarter, :set_target(:t99_99))
+  give_all(edit quarter, :set_target(target))
+  for _ in 0..600 {
+    for service in Service.all {
+      for order in busy_orders(edit dice, quarter.bank, service) {
+        if order is :set_rule(_) | :cause_outage { _ = quarter.obey(service, order) }
+      }
+    }
+
+    quarter.advance()
+  }
+
+  twin = copy_at(quarter, target)
+  expect twin.books == quarter.bank.books and twin.crews == quarter.bank.crews
+  expect rollbacks(twin) == rollbacks(quarter.bank)
 }
