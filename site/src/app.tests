@@ -183,6 +183,9 @@ test "a tab that was left open asks before it discards what was played in anothe
 type Move = hour | day | loosen | adopt | rule | rule_for_all | outage | start_over | reload
 
 fn make_move(tab: BrowserTab, service: Service, move: Move, discards: Bool = true) {
+  // An earlier move's toast could cover a button.
+  for _ in 0..tab.count(css(".toast")) { tab.click(css(".toast:first-of-type button")) }
+
   tab.click(css(".service-{service.name}"))
   match move {
     :hour => tab.click("+1 hour")

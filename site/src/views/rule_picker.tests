@@ -1,4 +1,4 @@
-import test_tabs { BrowserTab, css, wait }
+import test_tabs { BrowserTab, css }
 import ../helpers { open_console, open_saved, text_of }
 import ../world/calendar { quarter_end, quarter_start }
 import ../world/quarter { Diary, Given }
@@ -23,10 +23,9 @@ fn latest_history(tab: BrowserTab, count: Int) -> List<Text> {
   tab.texts(css(".history td:nth-child(4)"))[..count].list()
 }
 
-fn play_to_end(tab: BrowserTab) {
-  tab.click("Fast")
-  tab.click("Play")
-  wait(93s)
+// A day that's cut short by a fault leaves the clock short of the end.
+fn pass_days(tab: BrowserTab, days: Int) {
+  for _ in 0..days { tab.press("d") }
 }
 
 test "a rule is one team's until it's given to all, is the same in every tab, and ends with the quarter" {
@@ -63,7 +62,7 @@ test "Save frozen time rolls back at once, and goes on after a reload" {
 
   tab.reload()
   tab.click("Stop at faults")
-  play_to_end(tab)
+  pass_days(tab, 83)
   expect text_of(tab, ".standings tr:has(.yours) td:not(:last-child)") == "You | 200 | 38,117 | 107"
 
   tab.click("Team forecast")
@@ -102,7 +101,7 @@ test "with Save frozen time for every team, the clock never stops" {
   tab = open_console()
   tab.click("Save frozen time")
   tab.click("Give it to every team")
-  play_to_end(tab)
+  pass_days(tab, 91)
   expect text_of(tab, ".now") == calendar.moment(quarter_end)
   expect text_of(tab, ".scoreboard dd") == "225 | 32,119"
 }

@@ -1,13 +1,17 @@
 // Each bank as a point: further right has shipped more, and higher has disappointed more.
+import browser
+import ./labels { Area, Label, Pixel, Plot, Wanted, around }
 import ./scale { Scale }
 import ./standings { Standing }
 
-// These are in pixels. Across the chart, everything is a percentage.
+// These are in pixels. Across the chart, everything but the labels is a percentage.
 const plot_top = 24.0
 const plot_height = 280.0
 const plot_bottom = plot_top + plot_height
 
 data Point { x: F64, y: F64 }
+
+fn Point.at_width(self, width: F64) -> Pixel { Pixel { x: @x * width / 100.0, y: @y } }
 
 data Axes { across: Scale, up: Scale }
 
@@ -40,43 +44,91 @@ fn curve_of(standings: [Standing], axes: Axes) -> List<Stop> {
 
 fn are_close(a: Point, b: Point) -> Bool { (a.x - b.x).abs() < 14.0 and (a.y - b.y).abs() < 14.0 }
 
-pub view Scatter(standings: List<Standing>) {
-  axes = Axes {
+fn axes_of(standings: [Standing]) -> Axes {
+  Axes {
     across: Scale(standings.map(it => it.score.shipped).max() else 0),
     up: Scale(standings.map(it => it.score.disappointed).max() else 0),
   }
+}
 
+fn labels_of(yours: Point, opening: Point, curve: [Stop], width: F64) -> List<Label> {
+  (you, stops) = (yours.at_width(width), curve.map(stop => stop.point.at_width(width)))
+  title = Area { left: 0.0, top: 0.0, right: 124.0, bottom: 14.0 }
+  better = Area { left: width - 60.0, top: plot_bottom - 22.0, right: width, bottom: plot_bottom }
+
+  // Labels may use the margins above and to the right, which have no figures in them.
+  plot = Plot {
+    bounds: Area { left: 0.0, top: 0.0, right: width + 14.0, bottom: plot_bottom },
+    marks: stops.map(stop => around(stop, 4.0))
+      + [around(you, 6.0), around(opening.at_width(width), 10.5), title, better],
+    curve: stops,
+  }
+
+  targets = curve
+    .filter(stop => stop.label != "")
+    .map(stop => Wanted { text: stop.label, point: stop.point.at_width(width) })
+  labels.lay_out([Wanted { text: "You", point: you, is_below: true }] + targets, plot)
+}
+
+pub view Scatter(standings: List<Standing>) {
+  // The chart stretches and its text doesn't, so where a label fits depends on this.
+  var width = 540.0
+
+  fn measure(element: HTMLElement) {
+    ResizeObserver(_ => @width = element.get_bounding_client_rect().width).observe(element)
+  }
+
+  axes = axes_of(standings)
   curve = curve_of(standings, axes)
   (yours, opening) = (axes.place(standings[0]), axes.place(standings[1]))
 
-  <div class="frame">
-    <svg
-      class="scatter"
-      height={plot_bottom + 38.0}
-      role="img"
-      aria-label="Customers disappointed against features shipped"
+  <figure>
+    <div class="frame" on.mount={measure(element)}>
+      <svg
+        class="scatter"
+        height={plot_bottom + 38.0}
+        role="img"
+        aria-label="Customers disappointed against features shipped"
+      >
+        <Grid axes={axes}/>
+        for i in 1..curve.size {
+          (from, to) = (curve[i - 1].point, curve[i].point)
+          <line class="curve" x1="{from.x}%" y1={from.y} x2="{to.x}%" y2={to.y}/>
+        }
+        <Labels all={labels_of(yours, opening, curve, @width)}/>
+        for i, stop in curve key i {
+          <circle class="rival" cx="{stop.point.x}%" cy={stop.point.y} r="4"/>
+        }
+        <circle class="opening" cx="{opening.x}%" cy={opening.y} r="10"/>
+        <circle class="yours" cx="{yours.x}%" cy={yours.y} r="6"/>
+      </svg>
+    </div>
+    <figcaption>
+      <span class="key-yours">"Your bank"</span>
+      <span class="key-rival">"All at one target"</span>
+      <span class="key-opening">"Left alone, with the opening targets"</span>
+    </figcaption>
+  </figure>
+}
+
+// The pointers come first, so that none is drawn over a label.
+view Labels(all: List<Label>) {
+  for label in all.filter(it => it.has_pointer) key label.text {
+    <line class="pointer" x1={label.point.x} y1={label.point.y} x2={label.tip.x} y2={label.tip.y}/>
+  }
+  for label in all key label.text {
+    <text
+      class="label"
+      class.you={label.text == "You"}
+      class.target={label.text != "You"}
+      class.leftward={label.tip.x < label.point.x}
+      class.rightward={label.tip.x > label.point.x}
+      x={label.tip.x}
+      y={label.area().bottom - 2.5}
     >
-      <Grid axes={axes}/>
-      for i in 1..curve.size {
-        (from, to) = (curve[i - 1].point, curve[i].point)
-        <line class="curve" x1="{from.x}%" y1={from.y} x2="{to.x}%" y2={to.y}/>
-      }
-      for i, stop in curve key i {
-        <circle class="rival" cx="{stop.point.x}%" cy={stop.point.y} r="4"/>
-        <text
-          class="target"
-          class.near-axis={stop.point.x < 20.0}
-          x="{stop.point.x}%"
-          y={stop.point.y - 12.0}
-        >
-          {stop.label}
-        </text>
-      }
-      <circle class="opening" cx="{opening.x}%" cy={opening.y} r="10"/>
-      <circle class="yours" cx="{yours.x}%" cy={yours.y} r="6"/>
-      <text class="you" x="{yours.x}%" y={yours.y + 25.0}>"You"</text>
-    </svg>
-  </div>
+      {label.text}
+    </text>
+  }
 }
 
 view Grid(axes: Axes) {
@@ -90,6 +142,4 @@ view Grid(axes: Axes) {
   <text class="title" x="-44" y="10">"Customers disappointed"</text>
   <text class="title across-title" x="50%" y={plot_bottom + 34.0}>"Features shipped"</text>
   <text class="better" x="100%" y={plot_bottom - 8.0}>"Better ↘"</text>
-  <circle class="opening-key" cx="14" cy={plot_top + 16.0} r="6"/>
-  <text x="26" y={plot_top + 20.0}>"Left alone, with the opening targets"</text>
 }

@@ -77,7 +77,7 @@ test "the empty chart offers to skip ahead, and targets that land together share
 
   // No team has been frozen at the four loosest targets, so those banks are all alike.
   expect tab.texts(css(".standings td:nth-child(4)"))[2..6] == ["0", "0", "0", "0"]
-  expect tab.texts(css(".scatter .target"))[..5] == ["99.5–99.85%", "", "", "", "99.9%"]
+  expect tab.texts(css(".scatter .target"))[..2] == ["99.5–99.85%", "99.9%"]
 }
 
 fn last_tick(tab: BrowserTab, selector: Str) -> F64 {
