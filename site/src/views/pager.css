@@ -35,10 +35,13 @@ p :global(svg), button, label { flex: none }
 }
 
 @media (max-width: 700px) {
-  .pager { flex-direction: column; align-items: stretch; min-height: 11rem; padding: 10px 12px }
-  .messages { align-content: start }
+  .pager { flex-direction: column; align-items: stretch; padding: 10px 12px }
   p { flex-wrap: wrap }
   p span { flex-basis: 100% }
+
+  /* There's room for two lines, so that the page doesn't jump as the news changes. */
+  .latest { min-height: 2.7em }
+
   p :global(svg) { display: none }
   .incident { grid-template-columns: minmax(0, 1fr); gap: 6px }
   .prices { grid-template-columns: minmax(0, 1fr); gap: 2px; width: 100%; max-width: 22rem; margin: 0 }

@@ -1,5 +1,5 @@
-// The strip that says what needs the lead's attention. It's always there, so the page doesn't jump
-// when a fault comes.
+// The strip that says what needs the lead's attention. It's always there, so that a wide page
+// doesn't jump when a fault comes.
 import icons { Icon }
 import ../rules/services { Service }
 import ../session

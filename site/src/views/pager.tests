@@ -93,6 +93,21 @@ test "a fault that stops the clock brings the pager into view" {
   expect tab.bounding_box(css(".pager")).y >= 0.0
 }
 
+test "on a phone, the pager is no taller than what it says, and its prices fit" {
+  tab = open_console()
+  tab.resize(360, 740)
+  tab.click("+1 day")
+  (pager, news, switch) = (
+    tab.bounding_box(css(".pager")),
+    tab.bounding_box(css(".latest")),
+    tab.bounding_box(css(".pager label")),
+  )
+  expect switch.y - (news.y + news.height) < 12.0 and pager.height < 125.0
+
+  tab.click("+1 day")
+  expect tab.count(css(".prices dd")) == 3 and not tab.overflows_horizontally(css(".pager"))
+}
+
 test "with three faults at once, a rollback takes the feature that it names, and is saved" {
   tab = open_console()
   tab.click("+1 day")
