@@ -111,7 +111,10 @@ fn place(wanted: Wanted, plot: Plot, earlier: [Label], may_cross: Bool) -> Label
       tip = Pixel { x: wanted.point.x + across * reach, y: wanted.point.y + down * reach }
       label = Label { text: wanted.text, point: wanted.point, tip, has_pointer: gap > gaps[0] }
       area = label.area()
-      if not (plot.has_room_for(area) and earlier.all(it => area.is_clear_of(it.area()))) { continue }
+      if not (plot.has_room_for(area) and earlier.all(it => area.is_clear_of(it.area()))) {
+        continue
+      }
+
       if may_cross or not earlier.any(it => label.points_through(it) or it.points_through(label)) {
         return label
       }

@@ -133,7 +133,7 @@ fn Bank.new_faults(self, service: Service) -> List<Fault> {
 
 // Whether an hour has passed in which each journey was made once, each service failed at its own
 // crew's rate, and the books were given just what happened.
-spec fn is_served(was: Bank, now: Bank, weather: Weather) -> Bool {
+pub spec fn is_served(was: Bank, now: Bank, weather: Weather) -> Bool {
   hour = was.books.now()
   now.books.now() == hour + 1
     and now.books.customers.hours[..hour] == was.books.customers.hours
@@ -221,11 +221,6 @@ pub fn Bank.obey(edit self, service: Service, order: Order) -> Bool {
   claim result == can_obey(old self, service, order)
   claim if result { is_carried_out(old self, self, service, order) }
 
-  // The time frozen that's quoted for a rollback is what the forecast gives just after it.
-  claim if result and order == :roll_back {
-    (old self).frozen_by_rollback(service) == some(@frozen_by_waiting(service))
-  }
-
   // A new target releases nothing.
   claim if order is :set_target(_) {
     @books.team(service).releases == (old @books).team(service).releases
@@ -265,6 +260,17 @@ pub fn Bank.obey(edit self, service: Service, order: Order) -> Bool {
   is_done
 }
 
+// The time frozen that's quoted for a rollback is what the forecast gives just after it. A claim
+// can't give an order, so this does, and nothing calls it.
+pub fn keeps_its_quote(bank: Bank, service: Service) -> Bool {
+  claim result
+
+  quote = bank.frozen_by_rollback(service)
+  var after = copy bank
+  if not after.obey(service, :roll_back) { return quote is none }
+  quote == some(after.frozen_by_waiting(service))
+}
+
 fn Bank.set_target(edit self, service: Service, target: Target) -> Bool {
   if @books.team(service).target == target or not @books.set_target(service, target) {
     return false
@@ -302,6 +308,26 @@ pub fn Bank.is_rollback_due(self, service: Service) -> Bool {
 
 // A rule acts only by giving the order that the lead's own button gives.
 pub fn Bank.follow_rule(edit self, service: Service) {
+  claim before Bank.obey(bank, team, order) {
+    team == service and order == :roll_back and bank.is_rollback_due(service)
+  }
+
+  // It stops at the first feature that it leaves, and does nothing if that's the newest.
+  claim not @is_rollback_due(service)
+  claim (old self).is_rollback_due(service) or identical(self, old self)
+  claim if @rule(service) is :ask_me | :wait_for_fix { identical(self, old self) }
+
+  // No outage ends, nor any fault that hasn't come to light.
+  claim every fault in (old self).crew(service).faults {
+    if fault.feature is none or fault.began >= @books.now() { @crew(service).faults.has(fault) }
+  }
+
+  // It takes no time, lets no feature out, and touches no target, no rule and no other team.
+  claim keeps_the_rest(old @books, @books, service) and identical(@crossings, old @crossings)
+  claim @books.team(service).target == (old @books).team(service).target and @rules == old @rules
+  claim has_only_repairs((old self).crew(service), @crew(service))
+  claim every i, crew in @crews { i == Int(service) or identical(crew, old @crews[i]) }
+
   first_news = @news.size
   while @is_rollback_due(service) { _ = @obey(service, :roll_back) }
   for number in first_news..@news.size { @news[number].by_rule = @rule(service) }

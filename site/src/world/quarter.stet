@@ -1,9 +1,10 @@
 // The quarter being played: the lead's own bank, beside copies of it that keep other targets.
 import json { Json }
 import ../rules/allowance { Target }
+import ../rules/books { keeps_the_rest }
 import ../rules/services { Service }
 import ../rules/team { has_kept_target }
-import ./bank { Bank, Order, can_obey, is_carried_out, keeps_freezes, opening_target }
+import ./bank { Bank, Order, can_obey, is_carried_out, is_served, keeps_freezes, opening_target }
 import ./calendar { quarter_end, quarter_start }
 import ./weather { Weather }
 
@@ -147,13 +148,22 @@ pub fn Quarter.advance(edit self) {
     @diary == Diary { ..old @diary, now: old @diary.now + 1 }
   }
 
+  // A copy that's the same as the lead's bank stays so.
+  claim every i, rival in @rivals {
+    if identical(old @rivals[i].bank, old @bank) { identical(rival.bank, @bank) }
+  }
+
   claim never uses Bank.obey except [Bank.follow_rule]
 
   if @has_ended() { return }
 
   weather = Weather(@diary.seed, @diary.now)
   pass_hour(edit @bank, weather)
-  for edit rival in @rivals {
+  for done, edit rival in @rivals {
+    invariant every i in 0..done {
+      if identical(old @rivals[i].bank, old @bank) { identical(@rivals[i].bank, @bank) }
+    }
+
     pass_hour(edit rival.bank, weather)
 
     // Both banks were given this hour's weather, so the same journeys started in each.
@@ -172,14 +182,58 @@ pub fn Quarter.advance(edit self) {
 
 // The rules act after the crews' work. They don't as the quarter ends, since the lead can't then.
 fn pass_hour(edit bank: Bank, weather: Weather) {
+  claim before Bank.follow_rule(ruled, _) {
+    ruled.books.now() == old bank.books.now() + 1 and ruled.books.now() != quarter_end
+  }
+
+  claim is_served(old bank, bank, weather) and keeps_orders(old bank, bank)
+
   bank.advance(weather)
   if bank.books.now() == quarter_end { return }
 
-  for service in Service.all { bank.follow_rule(service) }
+  spec worked = bank
+  for service in Service.all {
+    invariant keeps_orders(old bank, bank)
+    invariant identical(bank.crossings, worked.crossings)
+      and identical(bank.books.customers, worked.books.customers)
+    invariant every i, team in bank.books.teams {
+      identical(team.account, worked.books.teams[i].account)
+        and team.past_targets == worked.books.teams[i].past_targets
+    }
+
+    bank.follow_rule(service)
+  }
+}
+
+// Whether the targets, rules, roadmaps and freezes have all been kept, and nothing was rolled back
+// for a team on Ask me.
+spec fn keeps_orders(was: Bank, now: Bank) -> Bool {
+  now.rules == was.rules and keeps_freezes(was, now) and every i, team in now.books.teams {
+    team.target == was.books.teams[i].target
+      and now.crews[i].seed == was.crews[i].seed
+      and if now.rules[i] == :ask_me {
+        team.count_of(:rollback) == was.books.teams[i].count_of(:rollback)
+      }
+  }
 }
 
 // A rule acts at once when it's newly chosen, and after no other order.
 fn carry_out(edit bank: Bank, service: Service, order: Order) -> Bool {
+  claim result == can_obey(old bank, service, order) and keeps_freezes(old bank, bank)
+  claim if result { is_carried_out(old bank, bank, service, order) }
+  claim if order == :cause_outage {
+    bank.crew(service).has_outage() and identical(bank.books, old bank.books)
+  }
+
+  claim keeps_the_rest(old bank.books, bank.books, service)
+  claim every i, crew in bank.crews { crew.seed == old bank.crews[i].seed }
+  claim order is :set_target(_)
+    or bank.books.team(service).target == (old bank.books).team(service).target
+  claim every i, rule in bank.rules {
+    rule
+      == if i == Int(service) and order is :set_rule(chosen) { chosen } else { old bank.rules[i] }
+  }
+
   if not bank.obey(service, order) { return false }
 
   if order is :set_rule(_) { bank.follow_rule(service) }
@@ -191,6 +245,15 @@ pub fn Quarter.obey(edit self, service: Service, order: Order) -> Bool {
   // Until the quarter ends, the lead's bank carries out every order that it can.
   claim result == (not (old self).has_ended() and can_obey(old @bank, service, order))
   claim if result { is_carried_out(old @bank, @bank, service, order) }
+
+  // A rule acts when it's newly chosen, and after no other order. So trying a target loses nothing.
+  claim before Bank.follow_rule(_, team) {
+    team == service and order is :set_rule(rule) and rule != (old @bank).rule(service)
+  }
+
+  claim if order is :set_target(_) {
+    @bank.books.team(service).releases == (old @bank).books.team(service).releases
+  }
 
   // The diary has every order that was carried out, and no other.
   claim @diary.seed == old @diary.seed and @diary.now == old @diary.now
@@ -212,14 +275,56 @@ pub fn Quarter.obey(edit self, service: Service, order: Order) -> Bool {
     identical(@rivals, old @rivals)
   }
 
-  if @has_ended() or not carry_out(edit @bank, service, order) { return false }
-
-  @diary.orders.push(Given { hour: @diary.now, service, order })
-  for edit rival in @rivals {
-    if order == :cause_outage or order is :set_rule(_) and rival.target is not none {
-      _ = carry_out(edit rival.bank, service, order)
+  // Neither parts the lead's bank from a single target's copy that's the same as it.
+  claim if order is :cause_outage | :set_rule(_) {
+    every i in 1..@rivals.size {
+      if identical(old @rivals[i].bank, old @bank) and result { identical(@rivals[i].bank, @bank) }
     }
   }
 
+  if @has_ended() or not carry_out(edit @bank, service, order) { return false }
+
+  @diary.orders.push(Given { hour: @diary.now, service, order })
+  if order is not (:cause_outage | :set_rule(_)) { return true }
+
+  spec lead = @bank
+  for done, edit rival in @rivals {
+    invariant identical(@bank, lead)
+    invariant every i in done..@rivals.size { identical(@rivals[i], old @rivals[i]) }
+    invariant every i in 0..done {
+      is_passed_on(old @rivals[i], @rivals[i], old @bank, lead, service, order)
+    }
+
+    spec was = rival
+    if order == :cause_outage or rival.target is not none {
+      _ = carry_out(edit rival.bank, service, order)
+      prove if identical(was.bank, old @bank) { identical(rival.bank, lead) }
+    }
+
+    prove is_in_step(rival, lead)
+    prove has_same_luck(rival.bank, lead)
+    prove is_passed_on(was, rival, old @bank, lead, service, order)
+  }
+
   true
+}
+
+// Whether a copy has been given the outage or the rule that took the lead's bank from `lead_was`.
+spec fn is_passed_on(
+  was: Rival,
+  now: Rival,
+  lead_was: Bank,
+  lead: Bank,
+  service: Service,
+  order: Order,
+) -> Bool {
+  now.target == was.target
+    and is_in_step(now, lead)
+    and has_same_luck(now.bank, lead)
+    and keeps_freezes(was.bank, now.bank)
+    and if order == :cause_outage {
+      now.bank.crew(service).has_outage() and identical(now.bank.books, was.bank.books)
+    }
+    and if order != :cause_outage and was.target is none { identical(now, was) }
+    and if was.target is not none and identical(was.bank, lead_was) { identical(now.bank, lead) }
 }
