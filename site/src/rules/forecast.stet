@@ -369,7 +369,6 @@ pub proof fn failures_never_hasten_a_thaw(
     clean = expected_hours(account, steady(Tally {}))
     if forecast.turns_in is some(turn) and turn > 0 {
       due_at_most(clean, account.hours, steady(Tally {}), 0, 0, min(turn, 720))
-      prove failures_in(clean[..min(turn, 720)]) == 0
       clean_is_no_worse(account.hours, failing, clean, min(turn, 720))
     }
   }

@@ -289,7 +289,6 @@ pub fn Quarter.obey(edit self, service: Service, order: Order) -> Bool {
 
   spec lead = @bank
   for done, edit rival in @rivals {
-    invariant identical(@bank, lead)
     invariant every i in done..@rivals.size { identical(@rivals[i], old @rivals[i]) }
     invariant every i in 0..done {
       is_passed_on(old @rivals[i], @rivals[i], old @bank, lead, service, order)
