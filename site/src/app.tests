@@ -1,7 +1,7 @@
 import json
 import random
 import test_tabs { BrowserTab, css, wait }
-import ./helpers { open_console, open_saved, quarter_after, text_of }
+import ./helpers { dismiss_toasts, open_console, open_saved, quarter_after, text_of }
 import ./rules/services { Service }
 import ./world/calendar { quarter_end, quarter_start }
 import ./world/quarter { Diary }
@@ -183,9 +183,7 @@ test "a tab that was left open asks before it discards what was played in anothe
 type Move = hour | day | loosen | adopt | rule | rule_for_all | outage | start_over | reload
 
 fn make_move(tab: BrowserTab, service: Service, move: Move, discards: Bool = true) {
-  // An earlier move's toast could cover a button.
-  for _ in 0..tab.count(css(".toast")) { tab.click(css(".toast:first-of-type button")) }
-
+  dismiss_toasts(tab)
   tab.click(css(".service-{service.name}"))
   match move {
     :hour => tab.click("+1 hour")

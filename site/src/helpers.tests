@@ -22,6 +22,11 @@ pub fn open_saved(diary: Diary) -> BrowserTab {
   tab
 }
 
+// In Chromium, a toast can cover a button.
+pub fn dismiss_toasts(tab: BrowserTab) {
+  for _ in 0..tab.count(css(".toast")) { tab.click(css(".toast:first-of-type button")) }
+}
+
 pub fn text_of(tab: BrowserTab, selector: Str) -> Text { tab.texts(css(selector)).join(" | ") }
 
 // The first visit's quarter after some hours, for a test to work its own answers out from.

@@ -1,5 +1,7 @@
 import test_tabs { BrowserTab, css }
-import ../helpers { latest, open_console, open_saved, plain_overs, quarter_after, text_of }
+import ../helpers {
+  dismiss_toasts, latest, open_console, open_saved, plain_overs, quarter_after, text_of,
+}
 import ../world/bank { Bank, Order }
 import ../world/calendar { quarter_start }
 import ../world/quarter { Diary, Given }
@@ -141,6 +143,7 @@ test "a release under a looser target binds the team for a week, through Adopt a
   why = "Bound to 99.5% or looser until Mon 11 Jan, 09:00, because “Open banking links” went out under that target within 7 days of a stricter one."
   expect text_of(tab, ".bond") == why
 
+  dismiss_toasts(tab)
   tab.click("Features or customers")
   tab.click("Adopt 99.95%")
   expect tab.texts(css(".team-card .target")) == [Text("99.5%")] + List.filled(5, Text("99.95%"))
