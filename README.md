@@ -15,7 +15,7 @@ It's a web page with no server, written in Stet. Stet's pages are experimental, 
    - Each known fault adds the rate that the pager gives it, in every hour until its fix is due. The forecast supposes no rollback, and counts no fault that hasn't come to light.
    - For a frozen team, each hardening job counts from the hour in which the crew would release it, allowing for the work already done and for the pause during faults. Each takes a fifth off the usual rate, down to 40 failures in a million, and never raises it. None counts after the thaw, or for a team that's free now.
    - The date is the first hour in which the team would be free, sought until 30 days after the last fix is due. The card, the headline, the line under it and the chart show this one forecast, even during a fault.
-2. **A looser target lifts a freeze at once, but using it binds the lead.** When a feature goes out, in its slot or by hand, and any of the last 168 hours passed under a stricter target, the team is bound. It can't be given a target stricter than the one that the feature went out under, until 168 hours after the last such hour ended.
+2. **A looser target lifts a freeze at once, but using it binds the lead.** When a feature goes out, in its slot, by hand or by an undo, and any of the last 168 hours passed under a stricter target, the team is bound. It can't be given a target stricter than the one that the feature went out under, until 168 hours after the last such hour ended.
    - A target that's only tried and changed within an hour doesn't count as a stricter one. Repairs bind nothing. Loosening is always allowed, and a bound team freezes as any other does.
    - The target picker says until when the team is bound, and why. A refused target changes nothing. Adopt changes the teams that it can, and names the rest.
 3. **A rollback takes off its feature's wear,** though the everyday rate never goes below 40 failures in a million. If the feature had lowered that rate, the gain stays, so a rollback never makes a service fail more. A fix leaves the wear.
@@ -31,9 +31,16 @@ It's a web page with no server, written in Stet. Stet's pages are experimental, 
    - A rule does nothing that the lead couldn't, so it never acts on a fault that hasn't come to light.
    - "Stop at faults" stops the clock only for an outage, or for a team on Ask me. The history lists every fault and each change of rule, and says which rollbacks a rule made.
    - Rules are saved with the quarter, and can't be changed once it ends.
-8. **The copies follow her rules.** The seven with a single target take each team's rule from the moment that she chooses it, and each judges its own faults by its own target and forecast. "Left alone" takes no rule, and a rollback by hand reaches no copy.
+8. **The copies follow her rules.** The seven with a single target take each team's rule from the moment that she chooses it, and each judges its own faults by its own target and forecast. "Left alone" takes no rule, and neither a rollback by hand nor an undo reaches a copy.
+9. **A rollback can be undone for 24 hours.** Team forecast offers the team's latest rollback that hasn't been undone, whether the lead or a rule made it, and says when the offer runs out. There's no offer once the quarter has ended.
+   - An undo takes no time. The feature is in service again, and counts as shipped. Its wear returns, but a feature that lowered the everyday rate doesn't lower it twice. The queue is left as it is.
+   - Its fault returns at the same rate, as the team's newest, and the fix needs the hours that it still needed at the rollback. The fault is already known, so it's priced and forecast at once, isn't announced again and doesn't stop the clock.
+   - It can be rolled back again, which starts a new offer. A standing rule next looks at it as the hour ends, or when a new rule is chosen.
+   - The history says that the team put the feature back. An undo that can't be carried out changes nothing, and the page says why. Undos are saved with the quarter.
 
-A save from before the standing rules opens with the figures that it had, and every team on Ask me. One from before rules 1 to 5 replays under them, skipping any order that's now refused, so its figures may change.
+**For the owner to confirm:** the ticket for undos doesn't mention freezes, but the brief lets a team over its allowance release only repairs, and putting a faulty feature back is no repair. So **a frozen team's undo is refused**. The offer stays, and its 24 hours keep running. For the same reason **an undo binds a team as any feature does** (rule 2), or else the lead could loosen the target, undo, and tighten it again.
+
+A save from before undos opens with the figures that it had. So does one from before the standing rules, with every team on Ask me. One from before rules 1 to 5 replays under them, skipping any order that's now refused, so its figures may change.
 
 ## Using it
 
@@ -78,7 +85,7 @@ These are checked at run time, where a failure would be a bug and ends that even
 - Every feature counts as risky. Fixes, rollbacks and hardening are the repairs. A frozen team hardens its service, which is why strict targets disappoint fewer customers.
 - A new target applies to the whole month at once, so loosening it can lift a freeze. The history records that.
 - Team-days frozen are the teams' frozen hours added up, and rounded up to whole days.
-- Each failed journey is one disappointed customer. A feature that's rolled back doesn't count as shipped, and doesn't come back.
+- Each failed journey is one disappointed customer. A feature that's rolled back doesn't count as shipped, and only an undo brings it back.
 - The forecast carries fractions of a failure from hour to hour, but drops the one that's left when the last fix is due. Otherwise rounding could leave a team that just meets its target without a date.
 - A fault can put a thaw a few hours more than 30 days away, and the chart then runs on to it. A team that a month's hardening wouldn't thaw has no date yet.
 - A feature binds its team even if it's rolled back later. The picker names the latest feature that binds it.
@@ -87,6 +94,8 @@ These are checked at run time, where a failure would be a bug and ends that even
 - A team's time frozen is shown once, on the line of the fault that can be rolled back, or else on its first.
 - "Give it to every team" gives the rule of the team that's shown. A team that has it already is left as it is, so its rule doesn't act.
 - No rule acts as the quarter's last hour ends, since the lead can't press Roll back by then.
+- After an undo, the rollback before it is on offer, if its own 24 hours aren't up.
+- An undo returns the wear that its rollback took off. That's less than the feature's whole wear if the rollback met the floor of 40 failures in a million.
 - The copies of the bank get the same customers, the same features in the same order, and your outages.
 
 ## The code
