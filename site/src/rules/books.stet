@@ -14,13 +14,15 @@ pub type Books { pub readonly teams: List<Team>, pub readonly customers: Account
     seen.failures == @teams.sum(team => team.account.hours[hour].failures)
   }
 
-  // No operation rewrites a team's past, or books a feature for one that's over its allowance.
+  // No operation rewrites a team's past, or books a feature or an undo for one that's over its
+  // allowance.
   claim every method {
     every i, team in @teams {
       was = old @teams[i]
       keeps_history(was, team)
         and if was.is_frozen() or team.is_frozen() {
           team.count_of(:feature) == was.count_of(:feature)
+            and team.count_of(:undo) == was.count_of(:undo)
         }
     }
   }
@@ -110,7 +112,7 @@ pub fn Books.set_target(edit self, service: Service, target: Target) -> Bool {
 // Returns false if the release is refused.
 pub fn Books.release(edit self, service: Service, kind: Kind, title: Str) -> Bool {
   spec was = (old self).team(service)
-  claim result == (kind != :feature or not was.is_frozen())
+  claim result == (kind is :fix | :hardening | :rollback or not was.is_frozen())
   claim if result {
     @team(service).releases
       == was.releases + [Release { hour: @now(), kind, title, target: was.target }]

@@ -2,12 +2,13 @@
 import ./account { Account, failures_in, requests_in }
 import ./allowance { Tally, Target }
 
-// A feature is the risky kind of release. The others are all repairs.
-pub table Kind | label: Str {
-  feature      | "Feature"
-  fix          | "Fix"
-  hardening    | "Hardening"
-  rollback     | "Rollback"
+// An undo puts back a feature that was rolled back, so it's no more a repair than a new one is.
+pub table Kind | label: Str  | is_repair: Bool {
+  feature      | "Feature"   | false
+  fix          | "Fix"       | true
+  hardening    | "Hardening" | true
+  rollback     | "Rollback"  | true
+  undo         | "Undo"      | false
 }
 
 // `hour` is how many hours the team's account held when the release went out, and `target` is the
@@ -41,18 +42,19 @@ pub type Team {
         and if binds(self, older) { not newer.target.is_stricter_than(older.target) }
     }
   }
-  // Whatever is done to a team that's over its allowance, it releases no feature. Nor can one slip
-  // out in the same step as the failures that freeze it.
+  // Whatever is done to a team that's over its allowance, it releases no feature and puts none
+  // back. Nor can one slip out in the same step as the failures that freeze it.
   claim every method {
     if (old self).is_frozen() or @is_frozen() {
       @count_of(:feature) == (old self).count_of(:feature)
+        and @count_of(:undo) == (old self).count_of(:undo)
     }
   }
 
-// Whether this is a feature that went out after one of the last 168 hours, which passed under a
-// stricter target.
+// Whether this is a feature that went out, or was put back, after one of the last 168 hours, which
+// passed under a stricter target.
 spec fn binds(team: Team, release: Release) -> Bool {
-  release.kind == :feature and any hour, target in team.past_targets {
+  release.kind is :feature | :undo and any hour, target in team.past_targets {
     team.past_targets.size - 168 <= hour < release.hour and target.is_stricter_than(release.target)
   }
 }
@@ -92,7 +94,7 @@ pub fn Team.bond(self) -> Bond? {
   // It ends 168 hours after the last stricter hour did.
   claim if result is some(bond) {
     any release in @releases {
-      release.kind == :feature
+      release.kind is :feature | :undo
         and (release.title, release.target) == (bond.feature, bond.target)
         and 0 <= bond.until - 169 < release.hour
         and every hour in bond.until - 169..release.hour {
@@ -101,7 +103,7 @@ pub fn Team.bond(self) -> Bond? {
     }
   }
 
-  feature = try @releases.last_where(release => release.kind == :feature)
+  feature = try @releases.last_where(release => not release.kind.is_repair)
   for hour in reverse max(0, @past_targets.size - hours_bound)..feature.hour {
     if @past_targets[hour].is_stricter_than(feature.target) {
       return Bond { feature: feature.title, target: feature.target, until: hour + 1 + hours_bound }
@@ -154,7 +156,7 @@ pub fn Team.release(edit self, kind: Kind, title: Str) -> Bool {
   spec month = old @account.hours[max(0, old @account.hours.size - 720)..]
   spec is_over = month.sum(hour => hour.failures) * 10_000
     > month.sum(hour => hour.requests) * old @target.failures_per_10k
-  claim result == (kind != :feature or not is_over)
+  claim result == (kind is :fix | :hardening | :rollback or not is_over)
   claim if result {
     @releases
       == old @releases + [Release { hour: @account.hours.size, kind, title, target: @target }]
@@ -164,7 +166,7 @@ pub fn Team.release(edit self, kind: Kind, title: Str) -> Bool {
 
   claim identical(self, Team { ..old self, releases: @releases })
 
-  if kind == :feature and @is_frozen() { return false }
+  if not kind.is_repair and @is_frozen() { return false }
   @releases.push(Release { hour: @account.hours.size, kind, title, target: @target })
   true
 }

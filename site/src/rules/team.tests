@@ -70,6 +70,14 @@ test "a feature under a still looser target binds more tightly, and for longer" 
   expect team.bond() == Bond { feature: "Round-ups", target: :t99_5, until: 193 }
 }
 
+test "an undo waits for a thaw, and binds as a new feature does" {
+  var team = frozen_team()
+  expect not team.release(:undo, "Pots") and team == frozen_team()
+  expect team.set_target(:t99_8) and team.release(:undo, "Pots")
+  expect team.bond() == Bond { feature: "Pots", target: :t99_8, until: 169 }
+  expect not team.set_target(:t99_9)
+}
+
 data Step { target: Target, kind: Kind?, hours_after: u8 }
 
 // This keeps every bond as the ticket words it, where the team works out just one.
@@ -82,7 +90,7 @@ test "the targets that are refused are those of a plain model" (steps: [Step; 12
     expect team.set_target(step.target) == is_allowed
     if is_allowed { target = Int(step.target) }
 
-    if step.kind is some(kind) and team.release(kind, "Something") and kind == :feature {
+    if step.kind is some(kind) and team.release(kind, "Something") and kind is :feature | :undo {
       for hour in max(0, hours.size - 168)..hours.size {
         if hours[hour] > target { bonds.push((target, hour + 1 + 168)) }
       }

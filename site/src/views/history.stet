@@ -58,7 +58,7 @@ fn kind_of(event: Event) -> Str {
 
 fn tone(event: Event) -> Literal {
   match event {
-    :released(:feature, _) => "primary"
+    :released(:feature | :undo, _) => "primary"
     :released(_, _) | :thawed => "success"
     :fault(_) => "danger"
     :froze => "ice"
@@ -76,6 +76,7 @@ pub fn sentence(news: News) -> Text {
       some(rule) => "{team} rolled back “{title}” by its rule, {rule.label}."
       none => "{team} rolled back “{title}”."
     }
+    :released(:undo, title) => "{team} put back “{title}”."
     :fault(some(title)) => "{team} began failing requests after “{title}”."
     :fault(none) => "{team} had an outage."
     :froze => "{team} went over its allowance, and was frozen."
