@@ -13,7 +13,13 @@ import ./crew { Crew, Fault, features_out, has_only_repairs }
 import ./weather { Weather }
 
 // What the reliability lead can do to a service.
-pub type Order = set_target(Target) | release_now | roll_back | cause_outage | set_rule(Rule)
+pub type Order =
+  | set_target(Target)
+  | release_now
+  | roll_back
+  | cause_outage
+  | set_rule(Rule)
+  | undo_rollback
 
 // A fault names the feature that caused it, unless it's an outage.
 pub type Event =
@@ -191,7 +197,7 @@ pub fn Bank.advance(edit self, weather: Weather) {
   }
 }
 
-// Whether an order can be carried out. A freeze never holds up a rollback.
+// Whether an order can be carried out. A freeze never holds up a rollback, but does an undo.
 pub spec fn can_obey(bank: Bank, service: Service, order: Order) -> Bool {
   (team, crew) = (bank.books.team(service), bank.crew(service))
   match order {
@@ -201,6 +207,9 @@ pub spec fn can_obey(bank: Bank, service: Service, order: Order) -> Bool {
       crew.faults.any(fault => fault.feature is not none and fault.began < bank.books.now())
     :cause_outage => not crew.has_outage()
     :set_rule(rule) => rule != bank.rule(service)
+    :undo_rollback => not team.is_frozen()
+      and crew.rollbacks.last() is some(latest)
+      and bank.books.now() < latest.hour + 24
   }
 }
 
@@ -213,6 +222,7 @@ pub spec fn is_carried_out(was: Bank, now: Bank, service: Service, order: Order)
     :roll_back => now.crew(service).faults.size == was.crew(service).faults.size - 1
     :cause_outage => now.crew(service).has_outage()
     :set_rule(rule) => now.rule(service) == rule
+    :undo_rollback => now.crew(service).faults.size == was.crew(service).faults.size + 1
   }
 }
 
@@ -254,6 +264,7 @@ pub fn Bank.obey(edit self, service: Service, order: Order) -> Bool {
     :roll_back => @crews[Int(service)].roll_back(edit @books)
     :cause_outage => @crews[Int(service)].start_outage(@books.now())
     :set_rule(rule) => @set_rule(service, rule)
+    :undo_rollback => @crews[Int(service)].undo_rollback(edit @books)
   }
 
   @report_standing(service)

@@ -28,7 +28,7 @@ test "whatever the lead does, the news agrees with the counts" (seed: u8, steps:
     for news in bank.news.filter(it => it.service == service) {
       match news.event {
         :new_target(chosen) => target = chosen
-        :released(:feature, _) =>
+        :released(:feature | :undo, _) =>
           expect not is_frozen and not is_over_at(bank, service, news.hour, target)
         :froze | :thawed => {
           is_frozen = not is_frozen
@@ -63,7 +63,7 @@ test "an order that changes nothing is refused" {
   var bank = Bank(30)
   before = copy bank
   expect not bank.obey(:cards, :set_target(opening_target(:cards)))
-  expect not bank.obey(:cards, :roll_back)
+  expect not bank.obey(:cards, :roll_back) and not bank.obey(:cards, :undo_rollback)
   expect bank.books.team(:gateway).is_frozen() and not bank.obey(:gateway, :release_now)
   expect bank == before
 }

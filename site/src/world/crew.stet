@@ -9,6 +9,7 @@ import ./roadmap { Feature }
 
 pub const hours_per_feature = 54
 pub const most_waiting = 3
+pub const hours_to_undo = 24
 
 // These are in failures per million requests.
 const first_everyday_rate = 260
@@ -30,12 +31,21 @@ pub fn Fault.as_known(self, now: Int) -> KnownFault {
   KnownFault { per_million: @per_million, fixed_in: Size(@fixed_at - now) }
 }
 
+// A feature that has been rolled back, with its fault as it was in that hour. `wear` is what came
+// off the everyday rate.
+pub data Rollback { hour: Int, feature: Feature, fault: Fault, wear: Size }
+
+// The first hour in which it's too late to undo this.
+pub fn Rollback.runs_out(self) -> Int { @hour + hours_to_undo }
+
 pub type Crew {
   pub readonly seed: Int,
   pub readonly service: Service,
   pub readonly faults: List<Fault> = [],
   // The features that are built and not yet released, oldest first.
   pub readonly waiting: List<Feature> = [],
+  // The rollbacks that haven't been undone, oldest first.
+  pub readonly rollbacks: List<Rollback> = [],
   everyday_rate: Int = first_everyday_rate,
   features_built: Int = 0,
   feature_hours: Int = 0,
@@ -108,6 +118,12 @@ fn plans_with(faults: [Fault], hours_hardened: Size, now: Int) -> Plans {
 // The position of the newest fault that a feature is known to have caused.
 pub fn Crew.next_to_roll_back(self, now: Int) -> Size? {
   @faults.find_last_where(fault => fault.feature is not none and fault.is_known(now))
+}
+
+// The latest rollback that hasn't been undone, unless it's too late for that.
+pub fn Crew.next_to_undo(self, now: Int) -> read Rollback? {
+  latest = try @rollbacks.last()
+  if now < latest.runs_out() { latest } else { none }
 }
 
 // A feature that isn't built yet. The one in progress is 0 ahead.
@@ -227,8 +243,8 @@ spec fn without_wear(rate: Int, feature: Feature) -> Int {
   if feature.wear <= 0 { rate } else if rate - feature.wear < 40 { 40 } else { rate - feature.wear }
 }
 
-// Withdraws for good the newest feature that's known to be faulty, and takes off its wear. Returns
-// false if there's none.
+// Withdraws the newest feature that's known to be faulty, and takes off its wear. Returns false if
+// there's none.
 pub fn Crew.roll_back(edit self, edit books: Books) -> Bool {
   claim is_booked(old self, self, old books, books)
 
@@ -253,8 +269,24 @@ pub fn Crew.roll_back(edit self, edit books: Books) -> Bool {
   feature = copy @faults[position].feature else return false
   if not books.release(@service, :rollback, feature.title) { return false }
 
-  _ = @faults.remove(position)
-  @everyday_rate = max(@everyday_rate - max(feature.wear, 0), best_everyday_rate)
+  wear = Size(min(max(feature.wear, 0), @everyday_rate - best_everyday_rate))
+  @everyday_rate -= wear
+  @rollbacks.push(Rollback { hour: books.now(), feature, fault: @faults.remove(position), wear })
+  true
+}
+
+// Puts back the feature that was rolled back last, with its wear and its fault. Returns false if
+// there's none on offer, or if it's refused.
+pub fn Crew.undo_rollback(edit self, edit books: Books) -> Bool {
+  rollback = copy @next_to_undo(books.now()) else return false
+  if not books.release(@service, :undo, rollback.feature.title) { return false }
+
+  _ = @rollbacks.pop()
+  @everyday_rate += rollback.wear
+
+  // The fault keeps the hour that it began in, so it's known already, and is never new again.
+  fixed_at = rollback.fault.fixed_at + books.now() - rollback.hour
+  @faults.push(Fault { ..rollback.fault, fixed_at })
   true
 }
 

@@ -123,3 +123,65 @@ test "the forecast's fixes and hardening come in the hours that a frozen crew re
     expect (parts[ahead] < parts[ahead - 1]) == (crew.failure_rate() < before)
   }
 }
+
+test "an undo returns just the wear that came off, even at the floor, however often it's done" {
+  var crew = Crew(twice_faulty, :gateway), books = new_books()
+  work_for(edit crew, edit books, 59)
+  crew.everyday_rate = each(40, 50, 69, 289)
+  before = copy crew
+  for _ in 0..3 {
+    expect crew.roll_back(edit books) and crew.undo_rollback(edit books)
+    expect crew == before and not crew.undo_rollback(edit books)
+  }
+}
+
+// Both of the first two features went out at hour 500. The second is rolled back an hour later, and
+// the first two hours after that.
+fn with_two_rollbacks() -> (Crew, Books) {
+  var crew = Crew(twice_faulty, :gateway), books = new_books()
+  work_for(edit crew, edit books, 500, failure_rate: 5000)
+  expect books.set_target(:gateway, :t99_5)
+  expect crew.release_feature(edit books) and crew.release_feature(edit books)
+  for hours in [1, 2] {
+    work_for(edit crew, edit books, hours)
+    expect crew.roll_back(edit books)
+  }
+
+  (crew, books)
+}
+
+test "undos go back through the rollbacks, and each fault returns as the newest, with its own fix" {
+  var (crew, books) = with_two_rollbacks()
+  work_for(edit crew, edit books, 2)
+  queue = copy crew.waiting
+  expect crew.start_outage(505)
+  expect crew.undo_rollback(edit books) and crew.undo_rollback(edit books)
+  expect crew.waiting == queue and not crew.undo_rollback(edit books)
+  expect crew.faults.map(it => (it.feature?.title else "Outage", it.per_million, it.fixed_at))
+    == [("Outage", 150_000, 509), ("Faster app start", 46_862, 510), ("Partner API", 14_262, 513)]
+  expect crew.failure_rate() == 67 + 29 + 14 + 46_862 + 14_262 + 150_000
+}
+
+test "an earlier rollback's offer runs out at its own time" {
+  var (crew, books) = with_two_rollbacks()
+  work_for(edit crew, edit books, 21)
+  expect crew.undo_rollback(edit books)
+  expect crew.next_to_undo(books.now())?.feature.title == "Partner API"
+
+  work_for(edit crew, edit books, 1)
+  before = (copy crew, copy books)
+  expect not crew.undo_rollback(edit books) and (crew, books) == before
+}
+
+test "a frozen team's undo is refused and changes nothing, and goes through after a thaw" {
+  var (crew, books) = with_two_rollbacks()
+
+  // This brings the month to 2,521 failures, where 2,520 are allowed.
+  work_for(edit crew, edit books, 1, failure_rate: 21_000)
+  before = (copy crew, copy books)
+  expect books.team(:gateway).is_frozen()
+  expect not crew.undo_rollback(edit books) and (crew, books) == before
+
+  work_for(edit crew, edit books, 1)
+  expect not books.team(:gateway).is_frozen() and crew.undo_rollback(edit books)
+}

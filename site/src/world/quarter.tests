@@ -236,6 +236,8 @@ fn busy_orders(edit dice: random.Rng, bank: Bank, service: Service) -> List<Orde
     })
   }
 
+  if dice.below(12) == 0 { orders.push(:undo_rollback) }
+
   orders
 }
 
@@ -319,4 +321,39 @@ test "a lead who adopts a target, and then only changes rules and causes outages
   twin = copy_at(quarter, target)
   expect twin.books == quarter.bank.books and twin.crews == quarter.bank.crews
   expect rollbacks(twin) == rollbacks(quarter.bank)
+}
+
+test "a rollback that's undone at once leaves the quarter as it would have been" {
+  var quarter = replay(Diary { seed: 30, now: quarter_start + 31 })
+  expect quarter.obey(:ledger, :roll_back) and quarter.obey(:ledger, :undo_rollback)
+  expect quarter.bank.crews == copy_at(quarter, none).crews
+
+  pass(edit quarter, 91 * 24)
+  expect score_of(quarter.bank) == (190, 38_342, 144)
+}
+
+test "a fault that's borne overnight is saved, and reaches no copy" {
+  var quarter = replay(Diary { seed: 30, now: quarter_start + 199 })
+  expect quarter.obey(:ledger, :roll_back)
+  pass(edit quarter, 7)
+  expect quarter.obey(:ledger, :undo_rollback)
+  expect replay(json.decode<Diary>(json.encode(quarter.diary))) == quarter
+
+  pass(edit quarter, 91 * 24)
+  expect score_of(quarter.bank) == (194, 38_617, 129)
+  expect quarter.rivals == replay(Diary { seed: 30, now: quarter_end }).rivals
+}
+
+test "a rule leaves a feature that's put back until the hour ends, or a new rule is chosen" {
+  var quarter = replay(Diary { seed: 30, now: quarter_start + 199 })
+  expect quarter.obey(:ledger, :set_rule(:always_roll_back))
+  copies = copy quarter.rivals
+  expect quarter.obey(:ledger, :undo_rollback) and quarter.rivals == copies
+  expect not quarter.obey(:ledger, :set_rule(:always_roll_back))
+  expect rollbacks(quarter.bank).size == 1
+
+  expect quarter.obey(:ledger, :set_rule(:save_frozen_time)) and rollbacks(quarter.bank).size == 2
+  expect quarter.obey(:ledger, :undo_rollback)
+  quarter.advance()
+  expect rollbacks(quarter.bank).map(it => it.hour - quarter_start) == [199, 199, 200]
 }

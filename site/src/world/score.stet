@@ -4,12 +4,13 @@ import ../rules/books { Books, charges_add_up }
 import ../rules/team { Kind, Team }
 import ./calendar { quarter_start }
 
-// A feature that was rolled back isn't shipped. Each failed journey disappoints one customer.
+// A feature that was rolled back isn't shipped, unless it has been put back. Each failed journey
+// disappoints one customer.
 pub data Score { shipped: Int, disappointed: Int, hours_frozen: Int }
 
 pub fn of_team(team: Team) -> Score {
   Score {
-    shipped: released(team, :feature) - released(team, :rollback),
+    shipped: released(team, :feature) - released(team, :rollback) + released(team, :undo),
     disappointed: team.account.between(quarter_start, team.account.hours.size).failures,
     hours_frozen: team.was_frozen[quarter_start..].count(was_frozen => was_frozen),
   }
