@@ -11,6 +11,7 @@ import ./outlook
 import ./release_queue { ReleaseQueue }
 import ./rule_picker { RulePicker }
 import ./timeline { Timeline }
+import ./undo_offer { UndoOffer }
 import ./wording
 
 pub view TeamPanel(service: Service) {
@@ -30,6 +31,7 @@ pub view TeamPanel(service: Service) {
     <div class="levers">
       <TargetPicker team={@team} on.choose={choose_target(service, value)}/>
       <RulePicker service={service}/>
+      <UndoOffer service={service}/>
       <BurnRates team={@team}/>
       <ReleaseQueue service={service}/>
     </div>

@@ -1,0 +1,11 @@
+.undo-offer {
+  display: grid;
+  justify-items: start;
+  gap: 6px;
+  padding: 8px 10px;
+  border-radius: var(--radius);
+  background: var(--secondary);
+}
+
+p { margin: 0; font-size: 0.8rem; line-height: 1.35 }
+strong { color: var(--ice) }

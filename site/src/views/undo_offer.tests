@@ -1,0 +1,180 @@
+import json
+import test_tabs { BrowserTab, css }
+import ../helpers { open_console, open_saved, text_of }
+import ../world/bank { Order }
+import ../world/calendar { quarter_end, quarter_start }
+import ../world/quarter { Diary, Given }
+
+with test_tabs
+
+fn open_team(service: Service, hours: Int, orders: List<Given> = []) -> BrowserTab {
+  tab = open_saved(Diary { seed: 30, now: quarter_start + hours, orders })
+  tab.click(css(".service-{service.name}"))
+  tab
+}
+
+fn press_times(tab: BrowserTab, key: Str, times: Int) {
+  for _ in 0..times { tab.press(key) }
+}
+
+fn offer(tab: BrowserTab) -> Text { text_of(tab, ".undo-offer p") }
+
+fn offer_of(title: Str, runs_out: Str) -> Text {
+  "“{title}” can be put back, with its fault. The offer runs out on {runs_out}."
+}
+
+// The first fault in the pager, as (when its fix is due, whom waiting disappoints).
+fn fault(tab: BrowserTab) -> (Text, Text) {
+  line = tab.texts(css(".incident span"))[0]
+  due = line.cut_text("A fix is due in ").1 else panic("there's a fault")
+  (Text(due.cut('.').0), tab.texts(css(".customers dd"))[0])
+}
+
+// The history's rows about one feature, newest first, as (when, what happened).
+fn story(tab: BrowserTab, title: Str) -> List<(Text, Text)> {
+  tab.click("History")
+  tab.type(css(".history input[type=search]"), title)
+  test_tabs.wait(1s)
+  (times, details) =
+    (tab.texts(css(".history td:nth-child(1)")), tab.texts(css(".history td:nth-child(4)")))
+  List.filled_by(times.size, i => (times[i], details[i]))
+}
+
+test "an undo puts the feature and its fault back, for its own team, in every tab" {
+  (tab, other) = (open_team(:ledger, 31), open_console())
+  expect text_of(tab, ".now") == "Tue 5 Jan, 16:00" and not tab.is_visible("Undo rollback")
+  before = text_of(tab, ".now, .pager p, .prices, .team-card, .outlook, .queue li")
+
+  tab.click("Roll back Early payday v2")
+  expect text_of(tab, ".shipped") == "9"
+  expect offer(tab) == offer_of("Early payday v2", "Wed 6 Jan, 16:00")
+  expect text_of(other, ".headline").starts_with("Gateway") and offer(other) == ""
+
+  other.click(css(".service-ledger"))
+  other.click("Undo rollback")
+  expect text_of(tab, ".shipped") == "10" and fault(tab) == ("4 hours", "231 customers")
+  expect text_of(tab, ".now, .pager p, .prices, .team-card, .outlook, .queue li") == before
+  expect not tab.is_visible("Undo rollback") and not other.is_visible("Undo rollback")
+
+  // The fault doesn't stop the clock again.
+  tab.click("+1 day")
+  expect text_of(tab, ".now") == "Wed 6 Jan, 16:00"
+}
+
+test "a fault that's put back overnight costs less, is listed once, and survives a reload" {
+  tab = open_team(:ledger, 199)
+  expect fault(tab) == ("10 hours", "510 customers")
+  tab.click("Roll back Spending trends v2")
+  press_times(tab, "h", 7)
+  tab.click("Undo rollback")
+  expect fault(tab) == ("10 hours", "192 customers")
+
+  tab.reload()
+  expect fault(tab) == ("10 hours", "192 customers")
+  press_times(tab, "h", 12)
+  expect story(tab, "Spending trends v2") == [
+    ("Wed 13 Jan, 09:00", "Ledger released a fix for “Spending trends v2”."),
+    ("Tue 12 Jan, 23:00", "Ledger put back “Spending trends v2”."),
+    ("Tue 12 Jan, 16:00", "Ledger rolled back “Spending trends v2”."),
+    ("Tue 12 Jan, 16:00", "Ledger began failing requests after “Spending trends v2”."),
+    ("Tue 12 Jan, 15:00", "Ledger released “Spending trends v2”."),
+  ]
+  expect text_of(tab, ".history .badge") == "Fix | Undo | Rollback | Fault | Feature"
+}
+
+// This is Wed 6 Jan, 15:00.
+fn open_in_last_hour_of_offer() -> BrowserTab {
+  rollback = Given { hour: quarter_start + 31, service: :ledger, order: :roll_back }
+  open_team(:ledger, 31 + 23, orders: [rollback])
+}
+
+test "an undo in the offer's last hour gives the fix all the hours that it still needed" {
+  tab = open_in_last_hour_of_offer()
+  tab.click("Undo rollback")
+  expect text_of(tab, ".now") == "Wed 6 Jan, 15:00" and fault(tab) == ("4 hours", "227 customers")
+}
+
+test "the offer runs out 24 hours after the rollback" {
+  tab = open_in_last_hour_of_offer()
+  expect offer(tab) == offer_of("Early payday v2", "Wed 6 Jan, 16:00")
+  tab.click("+1 hour")
+  expect not tab.is_visible("Undo rollback") and text_of(tab, ".shipped") == "9"
+}
+
+test "a rule's rollback can be undone, and the rule makes it again as the hour ends" {
+  rule = Given { hour: quarter_start, service: :cards, order: :set_rule(:always_roll_back) }
+  tab = open_team(:cards, 77, orders: [rule])
+  expect text_of(tab, ".now, .shipped") == "Thu 7 Jan, 14:00 | 13"
+  tab.click("Undo rollback")
+  expect text_of(tab, ".shipped") == "14" and fault(tab) == ("7 hours", "150 customers")
+
+  // A fault of Fraud's comes to light in the same hour, and the page turns to that team.
+  tab.click("+1 hour")
+  tab.click(css(".service-cards"))
+  expect offer(tab) == offer_of("One-use numbers v2", "Fri 8 Jan, 15:00")
+  tab.click("Undo rollback")
+  expect fault(tab) == ("6 hours", "128 customers") and offer(tab) == ""
+}
+
+test "once the latest rollback is undone, the one before it is on offer" {
+  set_time_limit(120s)
+  strict = Given { hour: quarter_start + 30, service: :fraud, order: :set_target(:t99_99) }
+  tab = open_team(:fraud, 11 * 24, orders: [strict])
+  tab.click("99.5%")
+  for _ in 0..2 { tab.click("Release now") }
+  for title in ["Trusted contacts v2", "Merchant scores v2"] {
+    tab.click("+1 hour")
+    tab.click("Roll back {title}")
+  }
+
+  expect offer(tab) == offer_of("Merchant scores v2", "Sat 16 Jan, 11:00")
+  tab.click("Undo rollback")
+  expect offer(tab) == offer_of("Trusted contacts v2", "Sat 16 Jan, 10:00")
+  tab.click("Undo rollback")
+  expect offer(tab) == "" and tab.is_visible("Roll back Trusted contacts v2")
+}
+
+test "the offer ends with the quarter" {
+  set_time_limit(120s)
+  given: List<Order> = [:set_target(:t99_5), :set_rule(:always_roll_back), :release_now]
+  orders = given.map(order => Given { hour: quarter_end - 2, service: :identity, order })
+  tab = open_saved(Diary { seed: 1, now: quarter_end - 1, orders })
+  tab.click(css(".service-identity"))
+  expect tab.is_visible("Undo rollback")
+
+  tab.click("+1 hour")
+  tab.click("Team forecast")
+  expect text_of(tab, ".headline").starts_with("Identity") and not tab.is_visible("Undo rollback")
+}
+
+test "a frozen team's undo is refused with the reason, and one under a looser target binds it" {
+  strict = Given { hour: quarter_start + 76, service: :cards, order: :set_target(:t99_9) }
+  tab = open_team(:cards, 77, orders: [strict])
+  tab.click("Roll back One-use numbers v2")
+  expect offer(tab)
+    == offer_of("One-use numbers v2", "Fri 8 Jan, 14:00") + " The team has to thaw first."
+
+  saved = tab.stored(:local, "quarter")
+  tab.click("Undo rollback")
+  expect tab.is_visible(
+    "Cards is over its allowance, so it can release only repairs. Putting a feature back isn't one."
+  )
+  expect tab.stored(:local, "quarter") == saved and text_of(tab, ".shipped") == "13"
+
+  tab.click("99.8%")
+  tab.click("Undo rollback")
+  expect text_of(tab, ".shipped") == "14"
+  expect text_of(tab, ".bond")
+    .starts_with("Bound to 99.8% or looser until Thu 14 Jan, 14:00, because “One-use numbers v2”")
+}
+
+test "an undo from a tab that's out of date is dropped, and the page says why" {
+  tab = open_team(:ledger, 31)
+  tab.click("Roll back Early payday v2")
+  rollback = Given { hour: quarter_start + 31, service: :ledger, order: :roll_back }
+  later = json.encode(Diary { seed: 30, now: quarter_start + 32, orders: [rollback] })
+  tab.store(:local, "quarter", later, is_heard: false)
+  tab.click("Undo rollback")
+  expect tab.is_visible("The quarter has moved on in another tab. Have a look, and try again.")
+  expect tab.stored(:local, "quarter") == later and text_of(tab, ".shipped") == "9"
+}
