@@ -25,7 +25,11 @@ pub view Help() {
       </dd>
       <dt>"Rolling back"</dt>
       <dd>
-        "A rollback loses the feature. It ends the fault, and takes off whatever the feature added to the everyday failure rate. A fix ends only the fault."
+        "A rollback loses the feature, unless you undo it. It ends the fault, and takes off whatever the feature added to the everyday failure rate. A fix ends only the fault."
+      </dd>
+      <dt>"Undoing a rollback"</dt>
+      <dd>
+        "For 24 hours, Team forecast offers to undo a team's latest rollback, whether you or a rule made it. The feature counts as shipped again, and its fault returns, needing as long to fix as it still did. That isn't a repair, so a frozen team can't do it, and it binds a team as any feature does. A rule may roll it back again as the hour ends."
       </dd>
       <dt>"The forecast"</dt>
       <dd>
@@ -41,7 +45,7 @@ pub view Help() {
       </dd>
       <dt>"The copies"</dt>
       <dd>
-        "Seven copies of the bank each keep one target, and take each team's rule from the moment that you choose it. Each judges its own faults, by its own target and forecast. “Left alone” keeps the opening targets and takes no rule. A rollback by hand reaches no copy."
+        "Seven copies of the bank each keep one target, and take each team's rule from the moment that you choose it. Each judges its own faults, by its own target and forecast. “Left alone” keeps the opening targets and takes no rule. Neither a rollback by hand nor an undo reaches a copy."
       </dd>
       <dt>"Your job"</dt>
       <dd>

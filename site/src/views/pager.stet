@@ -4,7 +4,7 @@ import icons { Icon }
 import ../rules/services { Service }
 import ../session
 import ../world/calendar
-import ../world/crew { Fault }
+import ../world/crew { Fault, hours_to_undo }
 import ../world/score
 import ./history
 import ./outlook
@@ -84,8 +84,10 @@ view Incidents(service: Service) {
             "{service.label} is failing about {wording.failed_share(fault.per_million)} of its requests {cause(fault)}. "
           </strong>
           "A fix is due in {calendar.span(fault.fixed_at - session.now)}."
-          if newest == i {
-            " A rollback ends it now, but loses the feature."
+          if newest == i and bank.books.team(service).is_frozen() {
+            " A rollback ends it now, with no undo in a freeze."
+          } else if newest == i {
+            " A rollback ends it now, with {hours_to_undo} hours to undo it."
           } else if fault.feature is not none {
             " It can't be rolled back before the newer one."
           }

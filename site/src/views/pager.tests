@@ -23,7 +23,7 @@ test "the clock stops at a fault, and the pager says what it's costing" {
 
   expect quarter_after(31).bank.crew(:ledger).faults.map(it => it.per_million) == [15_477]
   expect text_of(tab, ".incident span")
-    == "Ledger is failing about 1.5% of its requests since releasing “Early payday v2”. A fix is due in 4 hours. A rollback ends it now, but loses the feature."
+    == "Ledger is failing about 1.5% of its requests since releasing “Early payday v2”. A fix is due in 4 hours. A rollback ends it now, with 24 hours to undo it."
   expect text_of(tab, ".prices dt")
     == "Waiting disappoints | Frozen by waiting | Frozen by rolling back"
 }
@@ -46,6 +46,7 @@ test "the prices follow the team's target" {
   tab.click("99.9%")
   expect text_of(tab, ".headline").starts_with("Cards is frozen")
   expect text_of(tab, ".prices dd") == "150 customers | 6 days 4 hours | 6 days 1 hour"
+  expect text_of(tab, ".incident span").ends_with("ends it now, with no undo in a freeze.")
 }
 
 test "a rollback ends the fault, takes the feature off the score and spares customers" {
@@ -223,7 +224,7 @@ fn check_pager(tab: BrowserTab, played: Quarter, service: Service) {
 
 test "the pager is right about each fault, however they overlap and whatever the hour" {
   set_time_limit(120s)
-  var dice = random.new(1)
+  var dice = random.new(1), undos = 0
   for hour_of_day in [1, 7, 13, 20] {
     var (played, service) = pile_up_faults(edit dice, hour_of_day)
     (outage_at, rollback_at) = (dice.below(4), 1 + dice.below(3))
@@ -235,6 +236,12 @@ test "the pager is right about each fault, however they overlap and whatever the
         tab.click("Roll back {played.bank.books.team(service).releases.last()?.title else ""}")
       }
 
+      if hour == rollback_at + 2 and played.obey(service, :undo_rollback) {
+        tab.click(css(".service-{service.name}"))
+        tab.click("Undo rollback")
+        undos += 1
+      }
+
       check_pager(tab, played, service)
       tab.click("+1 hour")
       played.advance()
@@ -243,6 +250,8 @@ test "the pager is right about each fault, however they overlap and whatever the
 
     tab.close()
   }
+
+  expect undos > 0
 }
 
 test "a quarter that shipped one feature says so in the singular" {

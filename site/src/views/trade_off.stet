@@ -16,7 +16,7 @@ pub view TradeOff() {
     <hgroup>
       <h2>"What would other targets have done?"</h2>
       <p class="copies">
-        "Copies of the bank meet the same customers, features and outages as yours. Those with one target follow your standing rules, each by its own forecast. “Left alone” takes no rule, and a rollback by hand reaches no copy."
+        "Copies of the bank meet the same customers, features and outages as yours. Those with one target follow your standing rules, each by its own forecast. “Left alone” takes no rule, and neither a rollback by hand nor an undo reaches a copy."
       </p>
       <p class="verdict">{standings.verdict(@all[0].score, @all[1].score)}</p>
     </hgroup>

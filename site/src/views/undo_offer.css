@@ -3,8 +3,8 @@
   justify-items: start;
   gap: 6px;
   padding: 8px 10px;
+  border: 1px solid var(--border);
   border-radius: var(--radius);
-  background: var(--secondary);
 }
 
 p { margin: 0; font-size: 0.8rem; line-height: 1.35 }
