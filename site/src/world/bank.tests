@@ -246,3 +246,96 @@ test "a fault is priced only once it has come to light, and under the team's tar
   expect bank.obey(:cards, :roll_back)
   expect prices(bank, :cards) == ([], 6 * 24 + 1, none)
 }
+
+// A feature that went out in the quarter, as README.md tells of it. `to_fix` counts down while it's
+// in service.
+data Shipment { title: Text, per_million: Int, to_fix: Int, is_known: Bool, rolled_back_at: Int? }
+
+// A team's shipments are kept in the order in which they last went in or out of service.
+fn move_last(edit shipments: List<Shipment>, place: Int, rolled_back_at: Int?) {
+  shipment = shipments.remove(place)
+  shipments.push(Shipment { ..shipment, rolled_back_at })
+}
+
+// Adds the features that have left the queue since this was last called.
+fn note_releases(edit shipments: List<Shipment>, bank: Bank, service: Service) {
+  released = bank.books.team(service).releases.filter(it => it.kind == :feature)
+  earlier = released.count(it => it.hour < calendar.quarter_start)
+  for number in earlier + shipments.size..released.size {
+    feature = roadmap.feature(bank.crew(service).seed, service, number)
+    shipments.push(Shipment {
+      title: feature.title,
+      per_million: feature.flaw?.per_million else 0,
+      to_fix: feature.flaw?.hours_to_fix else 0,
+      is_known: false,
+      rolled_back_at: none,
+    })
+  }
+}
+
+// Gives the bank and the model the same order, and checks that they agree on whether it's refused.
+fn obey_both(edit shipments: List<Shipment>, edit bank: Bank, service: Service, order: Order) {
+  now = bank.books.now()
+  is_frozen = is_over_at(bank, service, now, bank.books.team(service).target)
+  is_done = bank.obey(service, order)
+  note_releases(edit shipments, bank, service)
+  if order == :roll_back {
+    faulty =
+      shipments.find_last_where(it => it.rolled_back_at is none and it.to_fix > 0 and it.is_known)
+    expect is_done == (faulty is not none)
+    if faulty is some(place) { move_last(edit shipments, place, now) }
+  } else if order == :undo_rollback {
+    offered = shipments.find_last_where(it => it.rolled_back_at is some(hour) and now - hour < 24)
+    expect is_done == (offered is not none and not is_frozen)
+    if is_done and offered is some(place) { move_last(edit shipments, place, none) }
+  }
+}
+
+test "under a lead who keeps changing her mind, what's shipped and faulty is as in a plain model" (
+  seed: u16,
+) {
+  set_time_limit(120s)
+  var bank = Bank(seed), dice = random.new(seed), models = List.filled(6, List<Shipment>())
+  for _ in 0..700 {
+    for i, service in Service.all {
+      edit shipments = models[i]
+      while dice.below(3) == 0 {
+        obey_both(edit shipments, edit bank, service, match dice.below(12) {
+          0 => :set_target(Target.all[dice.below(7)])
+          1..=2 => :release_now
+          3..=9 => :roll_back
+          else => :undo_rollback
+        })
+      }
+
+      now = bank.books.now()
+      in_service = shipments.filter(it => it.rolled_back_at is none)
+      expect score.of_team(bank.books.team(service)).shipped == in_service.size
+      expect bank.crew(service).faults
+          .map(it => (it.feature?.title, Int(it.per_million), it.fixed_at - now, it.is_known(now)))
+        == in_service
+          .filter(it => it.to_fix > 0)
+          .map(it => (some(it.title), it.per_million, it.to_fix, it.is_known))
+    }
+
+    pass(edit bank, seed, 1)
+
+    // A fault is announced, and stops the clock, only in the hour that it first comes to light.
+    news = bank.news.filter(it => it.hour == bank.books.now() and it.event is :fault(_))
+    var expected = List<(Service, Event)>()
+    for i, service in Service.all {
+      for edit shipment in models[i] {
+        if shipment.rolled_back_at is not none or shipment.to_fix == 0 { continue }
+
+        if not shipment.is_known { expected.push((service, :fault(shipment.title))) }
+        shipment.is_known = true
+        shipment.to_fix -= 1
+      }
+
+      note_releases(edit models[i], bank, service)
+    }
+
+    expect news.map(it => (it.service, it.event)) == expected
+    expect bank.newly_paging() == expected.first().map(it => it.0)
+  }
+}
