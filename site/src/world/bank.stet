@@ -9,7 +9,7 @@ import ../rules/services { Journey, Service }
 import ../rules/standing_rule { Rule }
 import ../rules/team { Kind, has_kept_target, is_barred }
 import ./calendar
-import ./crew { Crew, Fault, features_out, has_only_repairs }
+import ./crew { Crew, Fault, features_in_service, features_out, has_only_repairs, is_put_back }
 import ./weather { Weather }
 
 // What the reliability lead can do to a service.
@@ -50,6 +50,15 @@ pub type Bank {
   claim every i, crew in @crews { crew.service == Service.all[i] }
   // The features that have reached a service are just the ones that the books let through.
   claim every i, crew in @crews { features_out(crew) == @books.teams[i].count_of(:feature) }
+  // However often they're rolled back and put back, the books count just those that are in service.
+  claim every i, crew in @crews {
+    team = @books.teams[i]
+    features_in_service(crew)
+      == team.count_of(:feature) - team.count_of(:rollback) + team.count_of(:undo)
+  }
+  claim every crew in @crews {
+    every rollback in crew.rollbacks { rollback.hour <= @books.now() }
+  }
   claim every method {
     every i, crew in @crews { crew.seed == old @crews[i].seed }
   }
@@ -222,7 +231,9 @@ pub spec fn is_carried_out(was: Bank, now: Bank, service: Service, order: Order)
     :roll_back => now.crew(service).faults.size == was.crew(service).faults.size - 1
     :cause_outage => now.crew(service).has_outage()
     :set_rule(rule) => now.rule(service) == rule
-    :undo_rollback => now.crew(service).faults.size == was.crew(service).faults.size + 1
+    :undo_rollback => is_put_back(was.crew(service), now.crew(service), now.books.now())
+      and now.crew(service).faults.last() is some(fault)
+      and fault.began < now.books.now()
   }
 }
 
@@ -237,8 +248,13 @@ pub fn Bank.obey(edit self, service: Service, order: Order) -> Bool {
   }
 
   // No other order lets a feature out.
-  claim result and order == :release_now
+  claim result and order is :release_now | :undo_rollback
     or has_only_repairs((old self).crew(service), @crew(service))
+
+  // An undo is booked as one, so a bond sees it. No other order is.
+  claim @books.team(service).count_of(:undo)
+    == (old @books).team(service).count_of(:undo)
+      + if result and order == :undo_rollback { 1 } else { 0 }
 
   // An order takes no time, and touches no other team.
   claim keeps_the_rest(old @books, @books, service) and identical(@crossings, old @crossings)

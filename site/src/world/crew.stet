@@ -33,7 +33,13 @@ pub fn Fault.as_known(self, now: Int) -> KnownFault {
 
 // A feature that has been rolled back, with its fault as it was in that hour. `wear` is what came
 // off the everyday rate.
-pub data Rollback { hour: Int, feature: Feature, fault: Fault, wear: Size }
+pub type Rollback {
+  pub readonly hour: Int,
+  pub readonly feature: Feature,
+  fault: Fault,
+  wear: Size,
+}
+  claim @fault.feature == @feature and @fault.began < @hour
 
 // The first hour in which it's too late to undo this.
 pub fn Rollback.runs_out(self) -> Int { @hour + hours_to_undo }
@@ -53,39 +59,82 @@ pub type Crew {
 }
   claim @everyday_rate >= best_everyday_rate
   claim @waiting.size <= most_waiting and @waiting.size <= @features_built
-  // The queue is the next stretch of the roadmap, so no feature is skipped or comes back.
+  // The queue is the next stretch of the roadmap, so no feature is skipped or rejoins it.
   claim every place, feature in @waiting {
     feature == roadmap.feature(@seed, @service, @features_built - @waiting.size + place)
   }
+  claim every place, feature in @waiting { feature.number == features_out(self) + place }
+
+  // Every fault that's in service or rolled back is its own feature's.
+  claim every fault in @faults { is_own_fault(self, fault) }
+  claim every rollback in @rollbacks { is_own_fault(self, rollback.fault) }
+
+  // No feature is in service twice, rolled back twice over, or both at once.
+  claim every later, fault in @faults {
+    every earlier in 0..later { are_apart(@faults[earlier], fault) }
+  }
+  claim every later, rollback in @rollbacks {
+    every earlier in 0..later { are_apart(@rollbacks[earlier].fault, rollback.fault) }
+  }
+  claim every rollback in @rollbacks {
+    every fault in @faults { are_apart(rollback.fault, fault) }
+  }
 
   claim every method { @seed == old @seed and @service == old @service }
-  claim every method except [release_feature, work, break_down] { has_only_repairs(old self, self) }
+  claim every method except [release_feature, undo_rollback, work] {
+    has_only_repairs(old self, self)
+  }
 
 // How many features have left the queue for the service.
 pub spec fn features_out(crew: Crew) -> Int { crew.features_built - crew.waiting.size }
 
-// Whether no feature reached the service: the queue lost nothing, and the service gained no wear
-// and no faulty feature. This looks at the service itself, and not at what a release was called.
+// How many of those are in service now, since each rollback is of a different one of them.
+pub spec fn features_in_service(crew: Crew) -> Int { features_out(crew) - crew.rollbacks.size }
+
+// Whether this is an outage, or the flaw of a feature that has left this crew's queue.
+spec fn is_own_fault(crew: Crew, fault: Fault) -> Bool {
+  if fault.feature is some(feature) {
+    0 <= feature.number < features_out(crew) and feature.flaw?.per_million == fault.per_million
+  }
+}
+
+// Whether two faults aren't the same feature's.
+spec fn are_apart(one: Fault, other: Fault) -> Bool {
+  one.feature is none or one.feature?.number != other.feature?.number
+}
+
+// Whether no feature reached the service: the queue lost nothing, nothing was put back, and the
+// service gained no wear and no faulty feature. This looks at the service itself, and not at what a
+// release was called.
 pub spec fn has_only_repairs(was: Crew, now: Crew) -> Bool {
   features_out(now) == features_out(was)
     and now.waiting.starts_with(was.waiting)
+    and now.rollbacks.starts_with(was.rollbacks)
     and now.everyday_rate <= was.everyday_rate
     and every fault in now.faults { fault.feature is none or was.faults.has(fault) }
 }
 
-// Whether the books tell the truth about what a crew did. Each feature that it let out is booked as
-// one, and it changed nothing there but its own team's releases.
+// Whether the books tell the truth about what a crew did. Each feature that it let out, rolled back
+// or put back is booked as that, and it changed nothing there but its own team's releases.
 pub spec fn is_booked(was: Crew, now: Crew, old_books: Books, books: Books) -> Bool {
   (old_team, team) = (old_books.team(was.service), books.team(was.service))
   features = team.count_of(:feature) - old_team.count_of(:feature)
+  rollbacks = team.count_of(:rollback) - old_team.count_of(:rollback)
+  undos = team.count_of(:undo) - old_team.count_of(:undo)
   features == features_out(now) - features_out(was)
-    and if features == 0 { has_only_repairs(was, now) } else { not old_team.is_frozen() }
+    and rollbacks - undos == now.rollbacks.size - was.rollbacks.size
+    and if features == 0 and undos == 0 {
+      has_only_repairs(was, now)
+    } else {
+      not old_team.is_frozen()
+    }
     and keeps_the_rest(old_books, books, was.service)
     and team.target == old_team.target
 }
 
 pub fn Crew.new(seed: Int, service: Service) -> Crew {
   claim result.seed == seed and result.service == service and features_out(result) == 0
+  claim result.rollbacks.is_empty()
 
   Crew { seed, service }
 }
@@ -148,8 +197,9 @@ pub fn Crew.work(edit self, edit books: Books) {
   claim books.team(@service).is_frozen()
     or books.team(@service).count_of(:hardening) == (old books).team(@service).count_of(:hardening)
 
-  // Only the lead rolls back.
+  // Only the lead rolls back, or undoes that.
   claim books.team(@service).count_of(:rollback) == (old books).team(@service).count_of(:rollback)
+  claim @rollbacks == old @rollbacks
 
   @release_fixes(edit books)
   if not @faults.is_empty() { return }
@@ -205,6 +255,7 @@ pub fn Crew.release_feature(edit self, edit books: Books) -> Bool {
   claim result == not ((old books).team(@service).is_frozen() or (old @waiting).is_empty())
   claim if result {
     @waiting == old @waiting[1..]
+      and @rollbacks == old @rollbacks
       and books.team(@service).releases
         == (old books).team(@service).releases + [
           Release {
@@ -225,7 +276,7 @@ pub fn Crew.release_feature(edit self, edit books: Books) -> Bool {
   feature = @waiting.remove(0)
   @everyday_rate = max(@everyday_rate + feature.wear, best_everyday_rate)
   if feature.flaw is some(flaw) {
-    @break_down(feature, flaw.per_million, books.now(), flaw.hours_to_fix)
+    @faults.push(new_fault(feature, flaw.per_million, books.now(), flaw.hours_to_fix))
   }
 
   true
@@ -251,12 +302,22 @@ pub fn Crew.roll_back(edit self, edit books: Books) -> Bool {
   // A freeze never holds up a rollback.
   claim result == (old @faults).any(it => it.feature is not none and it.is_known(books.now()))
   claim if result {
-    identical(self, Crew { ..old self, faults: @faults, everyday_rate: @everyday_rate })
+    identical(self, Crew {
+      ..old self,
+      faults: @faults,
+      everyday_rate: @everyday_rate,
+      rollbacks: @rollbacks,
+    })
       and any place in 0..old @faults.size {
         is_next_to_roll_back(old @faults, place, books.now())
           and @faults == old @faults[..place] + old @faults[place + 1..]
           and old @faults[place].feature is some(withdrawn)
           and @everyday_rate == without_wear(old @everyday_rate, withdrawn)
+          and @rollbacks.size == old @rollbacks.size + 1
+          and @rollbacks.starts_with(old @rollbacks)
+          and @rollbacks.last() is some(kept)
+          and (kept.hour, kept.fault) == (books.now(), old @faults[place])
+          and kept.wear == old @everyday_rate - @everyday_rate
       }
   } else {
     identical(self, old self) and identical(books, old books)
@@ -275,9 +336,40 @@ pub fn Crew.roll_back(edit self, edit books: Books) -> Bool {
   true
 }
 
+// Whether the latest rollback has been undone, and nothing else has changed. Its wear is back, and
+// its fault is the newest, at the same rate and with as long to go as it had.
+pub spec fn is_put_back(was: Crew, now: Crew, hour: Int) -> Bool {
+  was.rollbacks.last() is some(undone)
+    and now.rollbacks == was.rollbacks[..was.rollbacks.size - 1]
+    and now.everyday_rate == was.everyday_rate + undone.wear
+    and now.faults.last() is some(fault)
+    and now.faults == was.faults + [fault]
+    and (fault.feature, fault.per_million, fault.began)
+      == (some(undone.feature), undone.fault.per_million, undone.fault.began)
+    and fault.fixed_at - hour == undone.fault.fixed_at - undone.hour
+    and identical(now, Crew {
+      ..was,
+      faults: now.faults,
+      everyday_rate: now.everyday_rate,
+      rollbacks: now.rollbacks,
+    })
+}
+
 // Puts back the feature that was rolled back last, with its wear and its fault. Returns false if
 // there's none on offer, or if it's refused.
 pub fn Crew.undo_rollback(edit self, edit books: Books) -> Bool {
+  claim is_booked(old self, self, old books, books)
+  claim result
+    == (not (old books).team(@service).is_frozen()
+      and (old @rollbacks).last() is some(latest)
+      and books.now() < latest.hour + 24)
+  claim if result {
+    is_put_back(old self, self, books.now())
+      and books.team(@service).count_of(:rollback) == (old books).team(@service).count_of(:rollback)
+  } else {
+    identical(self, old self) and identical(books, old books)
+  }
+
   rollback = copy @next_to_undo(books.now()) else return false
   if not books.release(@service, :undo, rollback.feature.title) { return false }
 
@@ -297,10 +389,10 @@ pub fn Crew.start_outage(edit self, now: Int) -> Bool {
 
   if @has_outage() { return false }
 
-  @break_down(none, outage_rate, now, outage_hours)
+  @faults.push(new_fault(none, outage_rate, now, outage_hours))
   true
 }
 
-fn Crew.break_down(edit self, take feature: Feature?, per_million: Size, now: Int, hours: Int) {
-  @faults.push(Fault { feature, per_million, began: now, fixed_at: now + hours })
+fn new_fault(take feature: Feature?, per_million: Size, now: Int, hours: Int) -> Fault {
+  Fault { feature, per_million, began: now, fixed_at: now + hours }
 }

@@ -12,9 +12,9 @@ pub table Risk | label: Str  | fault_percent: Int {
 // What a faulty feature does, and how long its team needs to put it right.
 pub data Flaw { per_million: Size, hours_to_fix: Int } where hours_to_fix > 0
 
-// `wear` is what the feature adds to its service's everyday failures per million. For a feature
-// that tidies things up, it's negative.
-pub data Feature { title: Text, risk: Risk, wear: Int, flaw: Flaw? }
+// `number` is the feature's place in its team's roadmap. `wear` is what it adds to its service's
+// everyday failures per million. For a feature that tidies things up, that's negative.
+pub data Feature { number: Int, title: Text, risk: Risk, wear: Int, flaw: Flaw? }
 
 table ideas(service: Service) -> [Str] {
   :gateway  => ["Faster app start", "Partner API", "Offline mode", "Live chat", "Regional routing", "Smaller downloads", "Open banking links", "Home screen widget", "Push receipts"]
@@ -27,13 +27,21 @@ table ideas(service: Service) -> [Str] {
 
 // A team's feature with this number, counting from 0.
 pub fn feature(seed: Int, service: Service, number: Int) -> Feature {
+  claim result.number == number
+
   // The weather has the streams that are numbered by the hour, and these are far above them.
   var dice = random.stream(seed, (Int(service) + 1) * 1_000_000 + number)
   risk = Risk.all[dice.below(Risk.all.size)]
   wear = dice.between(-20, 50)
   flaw = Flaw { per_million: Size(dice.between(10_000, 55_000)), hours_to_fix: dice.between(4, 12) }
   is_faulty = dice.below(100) < risk.fault_percent
-  Feature { title: title(service, number), risk, wear, flaw: if is_faulty { flaw } else { none } }
+  Feature {
+    number,
+    title: title(service, number),
+    risk,
+    wear,
+    flaw: if is_faulty { flaw } else { none },
+  }
 }
 
 fn title(service: Service, number: Int) -> Text {
