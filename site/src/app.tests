@@ -303,3 +303,20 @@ test "a save from before the standing rules opens with the figures that it had" 
     == "18,912 | 18,687 | 19,993 | 19,993 | 19,177 | 18,689 | 15,619 | 11,080 | 5,177"
   expect text_of(tab, ".standings td:nth-child(4)") == "65 | 77 | 0 | 0 | 59 | 79 | 119 | 176 | 224"
 }
+
+test "a save from before undos opens with the figures that it had" {
+  set_time_limit(120s)
+  tab = open_console()
+  tab.store(
+    :local,
+    "quarter",
+    `{"seed":30,"now":2500,"orders":[{"hour":1521,"service":"cards","order":{"set_rule":"always_roll_back"}},{"hour":1552,"service":"ledger","order":"roll_back"},{"hour":1552,"service":"ledger","order":{"set_rule":"save_frozen_time"}}]}`,
+  )
+  tab.reload()
+  tab.click("Features or customers")
+  expect text_of(tab, ".standings td:nth-child(2)")
+    == "95 | 87 | 109 | 109 | 103 | 101 | 82 | 47 | 10"
+  expect text_of(tab, ".standings td:nth-child(3)")
+    == "15,868 | 16,905 | 17,098 | 17,098 | 16,967 | 16,584 | 13,293 | 8,147 | 2,810"
+  expect text_of(tab, ".standings td:nth-child(4)") == "29 | 63 | 0 | 0 | 17 | 24 | 66 | 150 | 223"
+}
