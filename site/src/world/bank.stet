@@ -356,7 +356,14 @@ pub fn Bank.follow_rule(edit self, service: Service) {
   claim every i, crew in @crews { i == Int(service) or identical(crew, old @crews[i]) }
 
   first_news = @news.size
-  while @is_rollback_due(service) { _ = @obey(service, :roll_back) }
+  while @is_rollback_due(service) {
+    invariant every fault in (old self).crew(service).faults {
+      if fault.feature is none or fault.began >= @books.now() { @crew(service).faults.has(fault) }
+    }
+
+    _ = @obey(service, :roll_back)
+  }
+
   for number in first_news..@news.size { @news[number].by_rule = @rule(service) }
 }
 
