@@ -56,24 +56,69 @@ The quarter is saved in the browser, and every tab shows the same one. A move in
 
 ## The rules, and what's proved
 
-These are proved for every input, in site/src/rules and site/src/world. A proof says nothing about a call that panics, as one would if a count overflowed. A few claims also suppose that the roadmap, the weather, a crew's failure rate, the usual day, the expected hours, a forecast or a price can be worked out without one. Rules 1 to 4 and 9 below are proved of any bank, yours or a copy. Until the quarter ends, every order of yours that can be carried out is, on the team that it names. That the page passes your orders on, and draws what the bank holds, is only tested.
+These rules are proved for every input, in site/src/rules and site/src/world, except where a line says "Only tested". They share three gaps:
 
-1. **A failed journey is charged once, to the service where it first failed.** A service is asked only for the journeys on its route that haven't failed yet, and every journey either completes or is charged to one service. A service that's working is never charged for another's failure. Each hour of a bank records each kind of journey once, with each service failing at its own crew's rate. The teams' charges add up to the failures that customers had, in every hour and in the score. The routes, and how faults and luck make up that rate, are only tested.
-2. **Allowances come from request counts.** A team's month is the plain sum of its last 720 hours, and its allowance is the target's share of those requests, rounded down. More successes, or a looser target, never put it over. No operation on the books rewrites a past hour or release, and an order for one team changes no other team. That each target's share matches its label is only tested.
-3. **A team over its allowance can release only repairs.** The books refuse a release exactly when it's a feature or an undo, and the team is over. Whatever the hour or the order, and whatever a release is called, a frozen team loses no feature from its queue, puts none back, and its service gains no wear and no faulty feature. An hour is judged once its own failures are in. A freeze never holds up a fix or a rollback. A rollback ends the newest fault that a feature is known to have caused, and no other. It takes off just that feature's wear, down to the floor, and never makes the service fail more. A free team's waiting feature goes out when you release it. Features leave the queue in the roadmap's order, so one that's rolled back doesn't rejoin it. That a free team releases in its own slot, that a frozen one hardens, and that a fix leaves the wear, are only tested.
-4. **Using a looser target binds the team.** No series of orders lets a team spend an hour under one target, release or put back a feature under a looser one, and have a target stricter than the feature's within 168 hours of that hour's end. A new target is refused in just that case, and then changes nothing. So loosening is always allowed. A bond's end is 168 hours after that of the last stricter hour.
-5. **The forecast is exact for the future that it supposes,** which is the one at the top of this page. It names the first hour in which the freeze would end, or begin, up to 720 hours after the last fix. It's given just the faults that have come to light, and the hardening that it counts stops at the very thaw that it names. A frozen team whose usual day meets its target always gets a date, and no date is earlier than it would be with no failures at all. Nothing says that the real future will match. That a crew really releases its fixes and jobs in the hours that were supposed, that each team gets its own crew's forecast, and turning the hour into a date on the page, are only tested.
-6. **The prices are the forecast's.** A fault's customers are its rate times the forecast's requests until its fix, rounded down. A team's time frozen is the count of the next 720 hours that its forecast has it over for. A rollback is priced just when one can be made, and the time frozen that's quoted for it is what the team's forecast gives just after it. That each line of the pager gets its own fault's price is only tested.
-7. **A standing rule does nothing that the lead couldn't.** The only order that it gives is her Roll back, for its own team, and only when the rule calls for one: never under Ask me or Wait for the fix, for strictly less time frozen under Save frozen time, and for any known faulty feature under Always roll back. It goes on until the rule calls for no more. It ends no outage and no fault that hasn't come to light, and changes no target and no other team. It acts only when it's newly chosen or an hour has passed, and not as the quarter ends. That it does act at each of those moments, and that her whole quarter then matches one played by hand, are only tested.
-8. **The copies follow her rules, and none of her other choices.** Each keeps its own targets, and has your bank's roadmaps and as many customers in every hour. The seven with a single target always have your rules. "Left alone" has none, and never rolls anything back. Outages and rules are the only orders of yours that reach a copy. Once your bank is the same as a single target's copy, history and all, no hour, outage or change of rule parts them. That adopting a target at the start leaves you level with its copy, whatever else you tried in that hour, and that the copies' outages begin and end with yours, are only tested.
-9. **A feature counts as shipped just when it's in service, and an undo brings back only what was rolled back.** However often features are rolled back and put back, a team's features shipped are those in service now, less those that were as the quarter began. No feature is rolled back twice over, has two faults, or is both rolled back and faulty. Until the quarter ends, an undo is carried out exactly when the team is free and its latest rollback that hasn't been undone is under 24 hours old. It puts back that feature, with the wear that came off and its own fault, which is known, is the newest, and has the same rate and as long to go. It takes no time, and changes no queue, no other team and no copy. One that's refused changes nothing in the books or the crews. That the fault isn't announced again or made to stop the clock, that the teams' features add up to the score, and that the page names the right rollback and hour, are only tested.
+- **The page isn't proved.** That it passes your orders on, and shows the right team's figures, dates and prices, is only tested.
+- **The rules are proved of one bank, yours or a copy.** Until the quarter ends, each order of yours that can be carried out is proved to be, on the team that it names. That the code which hands it to your bank does nothing else there, such as changing another team, is only tested.
+- **A proof says nothing about a step that panics,** as one would if a count overflowed. A few proofs also suppose that the traffic, the features, a failure rate, a forecast or a price can be worked out without one.
+
+The rules:
+
+1. **A failed journey is charged once, to the service where it first failed.**
+   - Every journey either completes or is charged to one service. A service is asked only for the journeys on its route that haven't failed yet, and is never charged for another's failure.
+   - Each hour's journeys are recorded once, with each service failing at its own rate.
+   - The teams' charges add up to the failures that customers had, in every hour and in the score.
+   - Only tested: the routes, and how faults and luck make up a service's rate.
+2. **Allowances come from request counts.**
+   - A team's month is the plain sum of its last 720 hours. Its allowance is the target's share of those requests, rounded down.
+   - More successes, or a looser target, never put a team over.
+   - No past hour or release is rewritten, and an order for one team changes no other.
+   - Only tested: that each target's share matches its label.
+3. **A team over its allowance can release only repairs.**
+   - A release is refused exactly when it's a feature or an undo, and the team is over. The hour that has just ended counts.
+   - No feature reaches a frozen team's service by any route, and the service gains no wear.
+   - A freeze never holds up a fix or a rollback.
+   - A rollback ends the newest fault that a feature is known to have caused, and no other. It takes off just that feature's wear, down to 40 failures in a million, and never makes the service fail more.
+   - A free team's waiting feature goes out when you release it. Features leave the queue in their planned order, and none rejoins it.
+   - Only tested: that a free team releases at its own time of day, that a frozen one hardens, and that a fix leaves the wear.
+4. **Using a looser target binds the team.**
+   - Say that a team spends an hour under one target, and then releases or puts back a feature under a looser one. Until 168 hours after its last such hour ended, it can't have a target stricter than the feature's.
+   - A new target is refused in just that case, and then changes nothing. So loosening is always allowed.
+5. **The forecast is exact for the future that it supposes,** which is described at the top of this page. The real future may differ.
+   - It names the first hour in which a freeze would end, or begin, up to 720 hours after the last fix.
+   - It counts just the faults that have come to light, and hardening only up to the thaw that it names.
+   - Its usual rate is the median of the last seven 24-hour stretches, counted back from now. Nothing proves that this is a typical day's rate, and after two faults in a week it can be ten times that. The dates, the prices and Save frozen time all depend on it (see REVIEWS.md).
+   - A frozen team always gets a date if that rate meets its target. No date is earlier than it would be with no failures at all.
+   - Only tested: that each team's forecast is made from its own faults and hardening, and that its fixes and hardening really come in the hours supposed.
+6. **The prices are the forecast's.**
+   - A fault's customers are its rate times the forecast's requests until its fix, rounded down.
+   - A team's time frozen is how many of the next 720 hours its forecast has it over its allowance.
+   - A rollback is priced just when one can be made. The time frozen that's quoted for it is what the forecast gives just after it.
+7. **A standing rule does nothing that you couldn't.**
+   - The only order that it gives is Roll back, for its own team. It ends no outage and no fault that hasn't come to light, and changes no target.
+   - Ask me and Wait for the fix never roll back. Save frozen time does so only for strictly less time frozen, and Always roll back does for any known faulty feature. A rule goes on until it calls for no more.
+   - It acts only when it's newly chosen or an hour has passed, and not as the quarter ends.
+   - Only tested: that it does act at each of those moments, and that your quarter then matches one played by hand.
+8. **The copies get your rules and your outages, and none of your other orders.**
+   - Each keeps its own targets, and has the same features to build and as many customers in every hour.
+   - The seven with a single target always have your rules. "Left alone" has none, and never rolls anything back.
+   - Once your bank is the same as one of the seven, history and all, no hour, outage or change of rule parts them.
+   - Only tested: that the copies' outages begin and end with yours, and that adopting a target in the first hour makes you level with its copy, even if you tried other targets or rules first.
+9. **A feature counts as shipped just when it's in service, and an undo brings back only what was rolled back.**
+   - However often features are rolled back and put back, a team's features shipped are those in service now, less those in service as the quarter began.
+   - No feature is rolled back twice over, has two faults, or is still faulty once it's rolled back.
+   - Until the quarter ends, an undo works exactly when the team is free, and its latest rollback that hasn't been undone is under 24 hours old. One that's refused changes nothing for any team.
+   - It puts back that feature, with the wear that came off. The feature's own fault returns as the newest, already known, at the same rate and with as long to go.
+   - It takes no time, and changes no queue, no other team and no copy.
+   - Only tested: that the score adds up the teams' features, and that the fault isn't announced again or made to stop the clock.
 
 The rest is only tested:
 
 - The simulation that feeds the rules: how much traffic comes, what the features are, and how much faults and repairs change a service's failure rate.
 - The history. Under random orders, every freeze, thaw and feature in it is checked against a fresh sum of the hours. Under a lead who meddles every hour, it has to list each release and fault once, and each fault has to end once. Under one who changes rules, it has to say which rollbacks they made. Under one who keeps rolling back and undoing, each team's faults and features shipped have to match a plain model's in every hour.
 - Which faults stop the clock.
-- The burn rates, the features shipped and the days frozen, that a saved quarter replays exactly, that one from before undos or the standing rules keeps its figures, that an older one skips the orders that are now refused, and that moves in two tabs play the quarter that one tab would.
+- The burn rates and the days frozen.
+- Saving. A saved quarter replays exactly, and moves in two tabs play the quarter that one tab would. A save from before undos or the standing rules keeps its figures, and an older one skips the orders that are now refused.
 - What the page shows. Page tests read back its figures, tables, lines, bars and points. They compare its thaw dates with a plain model for every team and target, and the pager's lines and prices with the faults and that model when several overlap. They also cover the picker's reason, what Adopt does and says, the offer of an undo and its refusals, and the notice about an unreadable save.
 - That each label in "Features or customers" finds a place off the curve, the points, the axes' figures and the other labels.
 
