@@ -149,3 +149,14 @@ test "Roll back works by hand under a rule that would wait, and isn't put down t
   tab.click("Roll back Early payday v2")
   expect latest_history(tab, 1) == ["Ledger rolled back “Early payday v2”."]
 }
+
+test "Save frozen time keeps a feature that won't freeze its team, though the week had bad days" {
+  orders: List<Given> = [
+    Given { hour: quarter_start, service: :gateway, order: :set_target(:t99_8) },
+    Given { hour: quarter_start, service: :gateway, order: :set_rule(:save_frozen_time) },
+  ]
+
+  tab = open_saved(Diary { seed: 35, now: quarter_start + 15 * 24 + 2, orders })
+  expect text_of(tab, ".now") == "Tue 19 Jan, 11:00" and tab.is_visible("Roll back Offline mode v3")
+  expect text_of(tab, ".prices dd") == "1,833 customers | No time | No time"
+}

@@ -124,6 +124,52 @@ test "a team that only hardening can thaw gets a date, an hour before it really 
   expect real_thaw(:fraud, :set_target(:t99_95)) == "Wed 20 Jan, 23:00"
 }
 
+// What a team's panel says in each of some hours of the first quarter, with no orders.
+fn said_hourly(service: Service, selector: Str, from: Int, hours: Int) -> List<Text> {
+  tab = open_saved(Diary { seed: 30, now: quarter_start + from })
+  List.filled_by(hours, _ => {
+    tab.click(css(".service-{service.name}"))
+    said = text_of(tab, selector)
+    tab.click("+1 hour")
+    said
+  })
+}
+
+test "two bad days in a week don't warn a free team of a freeze" {
+  // These are Fri 22 Jan, from 12:00 to 16:00.
+  line: Text = "At its usual failure rate, it will stay within its allowance for the next 30 days."
+  expect said_hourly(:payments, ".outlook", 18 * 24 + 3, 5) == List.filled(5, line)
+}
+
+test "two bad days in a week don't cost a frozen team its date" {
+  set_time_limit(120s)
+
+  // These are Sat 13 Mar, from 15:00 to 23:00.
+  expect said_hourly(:ledger, ".headline", 68 * 24 + 6, 9)
+    == [19, 19, 18, 18, 18, 19, 21, 22, 21].map(
+      hour => Text("Ledger is frozen until Mon 5 Apr, {hour}:00")
+    )
+}
+
+test "a team that had an outage on four days running has a date, and thaws in just that hour" {
+  set_time_limit(120s)
+  orders = List.filled_by(4, day => Given {
+    hour: quarter_start + day * 24,
+    service: :cards,
+    order: :cause_outage,
+  })
+
+  diary = Diary { seed: 30, now: quarter_start + 4 * 24, orders }
+  tab = open_saved(diary)
+  tab.click(css(".service-cards"))
+  expect text_of(tab, ".now, .headline")
+    == "Fri 8 Jan, 09:00 | Cards is frozen until Fri 5 Feb, 12:00"
+
+  var played = quarter.replay(diary)
+  while played.bank.books.team(:cards).is_frozen() { played.advance() }
+  expect calendar.moment(played.now()) == "Fri 5 Feb, 12:00"
+}
+
 // Clicks a target, and returns whether the team then has it.
 fn takes(tab: BrowserTab, label: Str) -> Bool {
   tab.click(css(".targets button", text: label))
