@@ -43,29 +43,51 @@ pub fn latest(played: Quarter, service: Service, count: Int) -> (Int, Int) {
   )
 }
 
-// Whether a team would begin each coming hour over this target's allowance, up to a month after its
+// The sum of a team's last 168 hours without a fault or outage. It finds them from the history.
+pub fn plain_usual(bank: Bank, service: Service) -> Tally {
+  past = bank.books.team(service).account.hours
+  var faults_begun = List.filled(past.size + 1, Int(0))
+  for news in bank.news.filter(it => it.service == service) {
+    match news.event {
+      :fault(_) => faults_begun[news.hour - 1] += 1  // It's announced after its first hour.
+      :released(:undo, _) => faults_begun[news.hour] += 1
+      :released(:fix | :rollback, _) => faults_begun[news.hour] -= 1
+      else => continue
+    }
+  }
+
+  var faults = 0, calm = List<Tally>()
+  for number, hour in past {
+    faults += faults_begun[number]
+    if faults == 0 { calm.push(hour) }
+  }
+
+  week = calm[calm.size - 168..]
+  Tally { requests: week.sum(it => it.requests), failures: week.sum(it => it.failures) }
+}
+
+// A team's rolling month as each coming hour would begin under this target, up to a month after its
 // last fix. It's worked out from README.md and none of the rules' code.
-pub fn plain_overs(bank: Bank, service: Service, target: Target) -> List<Bool> {
+pub fn plain_months(bank: Bank, service: Service, target: Target) -> List<Tally> {
   (past, crew) = (bank.books.team(service).account.hours, bank.crew(service))
   now = past.size
-  week = past[now - 168..]
-  days = week.chunks(24).map(day => (day.sum(it => it.failures), day.sum(it => it.requests)))
-  (usual_failures, usual_requests) = days.sorted_by(day => day.0 * 1_000_000_000_000 / day.1)[3]
+  (week, sample) = (past[now - 168..], plain_usual(bank, service))
   known = crew.faults.filter(fault => fault.began < now)
   last_fix = known.map(fault => fault.fixed_at).max() else now
 
-  var hours = past.list(), owed = 0.0, overs = List<Bool>()
-  var usual = F64(usual_failures) / F64(usual_requests), worked = crew.plans(now).hours_hardened
+  var hours = past.list(), owed = 0.0, months = List<Tally>(), has_thawed = false
+  var usual = F64(sample.failures) / F64(sample.requests), worked = crew.plans(now).hours_hardened
   for hour in now..=last_fix + 720 {
-    month = hours[hour - 720..]
-    overs.push(
-      month.sum(it => it.failures) * 10_000 > month.sum(it => it.requests) * target.failures_per_10k
-    )
+    month = Tally {
+      requests: hours[hour - 720..].sum(it => it.requests),
+      failures: hours[hour - 720..].sum(it => it.failures),
+    }
+
+    months.push(month)
 
     // Until its first thaw, the crew hardens unless it has a fault to fix.
-    if not overs.has(false) and hour > now and known.all(fault => fault.fixed_at <= hour) {
-      worked += 1
-    }
+    if not is_plainly_over(month, target) { has_thawed = true }
+    if not has_thawed and hour > now and known.all(fault => fault.fixed_at <= hour) { worked += 1 }
 
     if worked == 72 {
       worked = 0
@@ -83,7 +105,16 @@ pub fn plain_overs(bank: Bank, service: Service, target: Target) -> List<Bool> {
     hours.push(Tally { requests, failures: Size(failures.to_int() else -1) })
   }
 
-  overs
+  months
+}
+
+// Whether each of those months is over the allowance.
+pub fn plain_overs(bank: Bank, service: Service, target: Target) -> List<Bool> {
+  plain_months(bank, service, target).map(month => is_plainly_over(month, target))
+}
+
+fn is_plainly_over(month: Tally, target: Target) -> Bool {
+  month.failures * 10_000 > month.requests * target.failures_per_10k
 }
 
 // A drawing's coordinate, in pixels or as a percentage.

@@ -3,7 +3,7 @@ import ../rules/account { hours_in_month }
 import ../rules/allowance { Target }
 import ../rules/books { Books, is_charge, is_seen, keeps_the_rest }
 import ../rules/crossing { Crossing, cross }
-import ../rules/forecast { Forecast, as_planned }
+import ../rules/forecast { Forecast, as_planned, usual_day }
 import ../rules/price
 import ../rules/services { Journey, Service }
 import ../rules/standing_rule { Rule }
@@ -176,6 +176,13 @@ spec fn fails_at_own_rates(crossing: Crossing, bank: Bank, weather: Weather) -> 
 // Passes an hour.
 pub fn Bank.advance(edit self, weather: Weather) {
   claim is_served(old self, self, weather)
+
+  // An hour with a fault or an outage, known or not, leaves its team's usual rate as it was.
+  claim every i, team in @books.teams {
+    if team.account.hours.size > 168 and not old @crews[i].faults.is_empty() {
+      usual_day(team.account) == usual_day(old @books.teams[i].account)
+    }
+  }
 
   // No fix is overdue, even in a freeze.
   claim every crew in @crews {

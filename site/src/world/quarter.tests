@@ -1,4 +1,5 @@
 import random
+import ../helpers { plain_months }
 import ../rules/standing_rule { Rule }
 import ./bank { News }
 import ./crew { Fault }
@@ -280,6 +281,26 @@ test "a bank with rules fares exactly as one whose lead presses Roll back at tho
   expect ruled.bank.news.count(it => it.by_rule is not none)
       + ruled.diary.orders.count(it => it.order == :roll_back)
     == rollbacks(ruled.bank).size
+}
+
+test "whatever faults, outages, rollbacks and undos a team has had, its forecast is the plain model's" (
+  seed: u16,
+) {
+  set_time_limit(120s)
+  var bank = Bank(seed), dice = random.new(seed)
+  for _ in 0..600 {
+    for service in Service.all {
+      for order in busy_orders(edit dice, bank, service) { _ = bank.obey(service, order) }
+
+      // The model is slow, so it's asked only now and then, and most often during a fault.
+      if dice.below(if bank.crew(service).faults.is_empty() { 600 } else { 20 }) == 0 {
+        expect bank.forecast(service).months
+          == plain_months(bank, service, bank.books.team(service).target)
+      }
+    }
+
+    bank.advance(Weather(seed, bank.books.now()))
+  }
 }
 
 test "a new rule acts at once in each copy, by that copy's own target" {
