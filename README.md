@@ -11,7 +11,8 @@ It's a web page with no server, written in Stet. Stet's pages are experimental, 
 
 ## What the owner has settled
 
-1. **The forecast counts known faults and hardening.** It repeats last week's traffic, failing at the usual rate, which is that of the week's median day.
+1. **The forecast counts known faults and hardening.** It repeats last week's traffic, failing at the team's usual rate.
+   - The usual rate is its failures divided by its requests, over its last 168 hours without a fault or outage of its own, however far back that reaches. A fault's first hour is left out too.
    - Each known fault adds the rate that the pager gives it, in every hour until its fix is due. The forecast supposes no rollback, and counts no fault that hasn't come to light.
    - For a frozen team, each hardening job counts from the hour in which the crew would release it, allowing for the work already done and for the pause during faults. Each takes a fifth off the usual rate, down to 40 failures in a million, and never raises it. None counts after the thaw, or for a team that's free now.
    - The date is the first hour in which the team would be free, sought until 30 days after the last fix is due. The card, the headline, the line under it and the chart show this one forecast, even during a fault.
@@ -87,9 +88,9 @@ The rules:
 5. **The forecast is exact for the future that it supposes,** which is described at the top of this page. The real future may differ.
    - It names the first hour in which a freeze would end, or begin, up to 720 hours after the last fix.
    - It counts just the faults that have come to light, and hardening only up to the thaw that it names.
-   - Its usual rate is the median of the last seven 24-hour stretches, counted back from now. Nothing proves that this is a typical day's rate, and after two faults in a week it can be ten times that. The dates, the prices and Save frozen time all depend on it (see REVIEWS.md).
+   - A team's usual rate is the plain sum of its last 168 hours without a fault or outage of its own. An hour with one never changes that rate, even before the fault has come to light, and nor does an order.
    - A frozen team always gets a date if that rate meets its target. No date is earlier than it would be with no failures at all.
-   - Only tested: that each team's forecast is made from its own faults and hardening, and that its fixes and hardening really come in the hours supposed.
+   - Only tested: that each team's forecast is made from its own usual rate, faults and hardening, and that its fixes and hardening really come in the hours supposed.
 6. **The prices are the forecast's.**
    - A fault's customers are its rate times the forecast's requests until its fix, rounded down.
    - A team's time frozen is how many of the next 720 hours its forecast has it over its allowance.

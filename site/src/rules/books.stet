@@ -3,7 +3,7 @@ import ./account { Account, failures_in }
 import ./allowance { Tally, Target }
 import ./crossing { Crossing }
 import ./services { Service }
-import ./team { Kind, Release, Team, is_barred }
+import ./team { Kind, Release, Team, is_barred, is_noted }
 
 // `teams` is in Service's order, and `customers` counts whole journeys.
 pub type Books { pub readonly teams: List<Team>, pub readonly customers: Account = Account() }
@@ -29,6 +29,7 @@ pub type Books { pub readonly teams: List<Team>, pub readonly customers: Account
 
 spec fn keeps_history(was: Team, now: Team) -> Bool {
   now.account.hours.starts_with(was.account.hours)
+    and now.fault_free.hours.starts_with(was.fault_free.hours)
     and now.releases.starts_with(was.releases)
     and now.was_frozen.starts_with(was.was_frozen)
     and now.past_targets.starts_with(was.past_targets)
@@ -73,18 +74,21 @@ spec fn is_an_hour_on(was: Team, now: Team) -> Bool {
 pub spec fn keeps_the_rest(was: Books, now: Books, service: Service) -> Bool {
   identical(now.customers, was.customers)
     and identical(now.team(service).account, was.team(service).account)
+    and identical(now.team(service).fault_free, was.team(service).fault_free)
     and now.team(service).was_frozen == was.team(service).was_frozen
     and now.team(service).past_targets == was.team(service).past_targets
     and every i, team in now.teams { i == Int(service) or identical(team, was.teams[i]) }
 }
 
-// Records an hour in which these journeys were made.
-pub fn Books.record(edit self, crossings: [Crossing]) {
+// Records an hour in which these journeys were made. `had_fault` is in Service's order.
+pub fn Books.record(edit self, crossings: [Crossing], had_fault: [Bool]) {
+  require had_fault.size == Service.all.size
   spec hour_number = (old self).now()
   claim @now() == hour_number + 1 and @customers.hours[..hour_number] == old @customers.hours
   claim is_seen(@customers.hours[hour_number], crossings)
   claim every i, team in @teams { is_charge(team.account.hours[hour_number], crossings, i) }
   claim every i, team in @teams { is_an_hour_on(old @teams[i], team) }
+  claim every i, team in @teams { is_noted(old @teams[i], team, had_fault[i]) }
 
   hour = add_up(crossings)
   spec before = @teams
@@ -93,9 +97,10 @@ pub fn Books.record(edit self, crossings: [Crossing]) {
     invariant every j in 0..i {
       @teams[j].account.hours == before[j].account.hours + [hour.charges[j]]
         and is_an_hour_on(before[j], @teams[j])
+        and is_noted(before[j], @teams[j], had_fault[j])
     }
 
-    @teams[i].record(hour.charges[i])
+    @teams[i].record(hour.charges[i], had_fault: had_fault[i])
   }
 }
 

@@ -131,72 +131,6 @@ pub fn expected_hours(account: Account, rates: Rates) -> List<Tally> {
   hours
 }
 
-// The 24 hours that ended this many days ago.
-spec fn day_at(past: [Tally], ago: Int) -> [Tally] {
-  require 0 <= ago and (ago + 1) * 24 <= past.size
-
-  past[past.size - (ago + 1) * 24..past.size - ago * 24]
-}
-
-// Whether `day` is one of the last seven days, with at most three that did better and three that
-// did worse. A day with no requests counts as one with no failures.
-spec fn is_middle_day(day: Tally, past: [Tally]) -> Bool {
-  past.size >= 168
-    and any ago in 0..7 { is_sum(day, day_at(past, ago)) }
-    and range_list(0, 7).count(ago => excess(day_at(past, ago), day) < 0) <= 3
-    and range_list(0, 7).count(ago => excess(day_at(past, ago), day) > 0) <= 3
-}
-
-// This is above 0 if these hours failed more often than `day`, and below it if they failed less.
-spec fn excess(hours: [Tally], day: Tally) -> Int {
-  failures_in(hours) * max(day.requests, 1) - day.failures * max(requests_in(hours), 1)
-}
-
-// The middle one of the last seven days, by the share that failed. One bad day doesn't move it.
-pub fn usual_day(account: Account) -> Tally {
-  require account.hours.size >= hours_in_week
-  claim is_middle_day(result, account.hours)
-
-  now = account.hours.size
-  days = List.filled_by(7, ago => account.between(now - (ago + 1) * 24, now - ago * 24))
-  middle = middle_of(days)
-
-  // The running totals rank each day as the plain sums of its hours do.
-  prove every ago in 0..7 {
-    (excess(day_at(account.hours, ago), middle) < 0) == fails_less(days[ago], middle)
-  }
-
-  prove every ago in 0..7 {
-    (excess(day_at(account.hours, ago), middle) > 0) == fails_less(middle, days[ago])
-  }
-
-  prove days == range_list(0, 7).map(ago => days[ago])
-  middle
-}
-
-fn middle_of(days: [Tally]) -> Tally {
-  require days.size == 7
-  claim days.has(result)
-  claim days.count(day => fails_less(day, result)) <= 3
-  claim days.count(day => fails_less(result, day)) <= 3
-
-  var sorted = days.list()
-  sorted.sort_with((a, b) => fails_less(a, b))
-
-  // Only the three before the middle can be better, and only the three after it worse.
-  spec middle = sorted[3]
-  prove sorted[3..].count(day => fails_less(day, middle)) == 0
-  prove sorted[..4].count(day => fails_less(middle, day)) == 0
-  prove sorted.count(day => fails_less(day, middle)) <= 3
-  prove sorted.count(day => fails_less(middle, day)) <= 3
-  sorted[3]
-}
-
-// The shares are compared exactly, since rounding could swap two days that are close.
-fn fails_less(a: Tally, b: Tally) -> Bool {
-  i128(a.failures) * max(b.requests, 1) < i128(b.failures) * max(a.requests, 1)
-}
-
 // The coming month, if requests go on failing as often as they did in `rate`.
 pub fn at_rate(account: Account, target: Target, rate: Tally) -> Forecast {
   claim is_exact(result, account.hours, target, expected_hours(account, steady(rate)))
@@ -204,25 +138,25 @@ pub fn at_rate(account: Account, target: Target, rate: Tally) -> Forecast {
   look_ahead(account, target, expected_hours(account, steady(rate)))
 }
 
-// The time up to a month after the last fix, if every day is a usual one but for the crew's plans.
-pub fn as_planned(account: Account, target: Target, plans: Plans) -> Forecast {
+// The time up to a month after the last fix, if requests fail at the usual rate but for the
+// crew's plans.
+pub fn as_planned(account: Account, target: Target, usual: Tally, plans: Plans) -> Forecast {
   // The hardening that's counted stops at the very thaw that's forecast.
   spec free_in = hours_frozen(result, account, target)
   claim is_exact(
     result,
     account.hours,
     target,
-    expected_hours(account, planned(usual_day(account), plans, free_in)),
+    expected_hours(account, planned(usual, plans, free_in)),
   )
 
-  // A frozen team whose usual day meets its target always gets a date.
-  claim if account.month().is_over(target) and not usual_day(account).is_over(target) {
+  // A frozen team whose usual rate meets its target always gets a date.
+  claim if account.month().is_over(target) and not usual.is_over(target) {
     result.turns_in is not none
   }
 
   // A frozen crew is first supposed to harden throughout. That finds the true thaw, since no job
   // after it can change what comes before.
-  usual = usual_day(account)
   is_frozen = account.month().is_over(target)
   first_rates = planned(usual, plans, if is_frozen { plans.last_fix() + hours_in_month } else { 0 })
   first_future = expected_hours(account, first_rates)
@@ -247,7 +181,7 @@ spec fn hours_frozen(forecast: Forecast, account: Account, target: Target) -> In
   if account.month().is_over(target) { forecast.turns_in else forecast.months.size - 1 } else { 0 }
 }
 
-// If no hour of the last month is worse than a usual day that meets the target, that month does
+// If no hour of the last month is worse than a usual rate that meets the target, that month does
 // too.
 proof fn last_month_keeps_within(
   future: [Tally],

@@ -41,27 +41,10 @@ test "the coming hours repeat last week's traffic, and small rates aren't rounde
   expect hours.sum(hour => hour.failures) == hours.sum(hour => hour.requests) / 1000
 }
 
-test "the usual day is the middle one of the last seven" {
-  days = [(23, 900), (24, 1), (25, 2), (26, 500), (27, 4), (28, 3), (29, 5), (22, 1000)]
-  account = month_with(days.map(((day, count)) => (day * 24, Size(count))))
-  expect usual_day(account) == Tally { requests: 24_000, failures: 4 }
-}
-
 test "a service with no traffic has a forecast too" {
   var account = Account()
   for _ in 0..168 { account.record(Tally {}) }
-  expect as_planned(account, :t99_99, Plans {}).turns_in is none
-}
-
-test "days that differ by less than a failure in a billion requests are still told apart" {
-  days: [(Size, Size)] = [(100_002, 1), (100_001, 1), (9, 0), (9, 0), (9, 0), (9, 9), (9, 9)]
-  var account = Account()
-  for (requests, failures) in days {
-    account.record(Tally { requests, failures })
-    for _ in 1..24 { account.record(Tally {}) }
-  }
-
-  expect usual_day(account) == Tally { requests: 100_002, failures: 1 }
+  expect as_planned(account, :t99_99, Tally {}, Plans {}).turns_in is none
 }
 
 test "each known fault fails requests until its own fix, and the thaw is sought a month past the last" {
@@ -71,7 +54,7 @@ test "each known fault fails requests until its own fix, and the thaw is sought 
   ]
 
   // The faults add 500, 400 and 400. Once the first two of those have aged out, it's within 720.
-  forecast = as_planned(month_with([(600, 800)]), :t99_9, Plans { faults })
+  forecast = as_planned(month_with([(600, 800)]), :t99_9, Tally {}, Plans { faults })
   expect forecast.months[..5].map(month => month.failures) == [800, 1300, 1700, 2100, 2100]
   expect forecast.turns_in == 722 and forecast.months.size == 724
 }
@@ -84,11 +67,11 @@ test "a fault's fraction of a failure doesn't cost a team that just meets its ta
     account.record(Tally { requests, failures: min(requests, 1) })
   }
 
-  expect usual_day(account) == Tally { requests: 1000, failures: 1 }
+  usual = Tally { requests: 1000, failures: 1 }
   plans = Plans { faults: [KnownFault { per_million: 900_900, fixed_in: 1 }] }
 
   // The last month has to meet the target without the help of any hardening.
-  hours = expected_hours(account, planned(usual_day(account), plans, 0))[1..]
+  hours = expected_hours(account, planned(usual, plans, 0))[1..]
   expect hours.sum(it => it.requests) == 27_500 and hours.sum(it => it.failures) == 27
 }
 
@@ -100,12 +83,12 @@ test "hardening counts up to the thaw and no further, and not at all for a free 
   }
 
   // Jobs go out in 1 hour and in 73. The next is due in 145, just as the team thaws.
-  plans = Plans { hours_hardened: 71 }
-  frozen = as_planned(account, :t99_9, plans)
+  (usual, plans) = (Tally { requests: 1_000_000, failures: 500 }, Plans { hours_hardened: 71 })
+  frozen = as_planned(account, :t99_9, usual, plans)
   expect frozen.turns_in == 145 and frozen.months[720].failures == 500 + 72 * 400 + 647 * 320
-  expect as_planned(account, :t99_5, plans).months[720].failures == 720 * 500
+  expect as_planned(account, :t99_5, usual, plans).months[720].failures == 720 * 500
 
   // At 99.99% there's no thaw, so it hardens throughout.
-  undated = as_planned(account, :t99_99, plans)
+  undated = as_planned(account, :t99_99, usual, plans)
   expect undated.turns_in is none and undated.months[720].failures < 720 * 200
 }

@@ -16,9 +16,10 @@ pub fn disappointed(account: Account, fault: KnownFault) -> Int {
 }
 
 // How many of the next 720 hours a team would begin over its allowance, in however many spells.
-pub fn hours_frozen(account: Account, target: Target, plans: Plans) -> Size {
-  claim result == as_planned(account, target, plans).months[..720]
+pub fn hours_frozen(account: Account, target: Target, usual: Tally, plans: Plans) -> Size {
+  claim result == as_planned(account, target, usual, plans).months[..720]
     .count(month => month.failures * 10_000 > month.requests * target.failures_per_10k)
 
-  as_planned(account, target, plans).months[..hours_in_month].count(month => month.is_over(target))
+  as_planned(account, target, usual, plans).months[..hours_in_month]
+    .count(month => month.is_over(target))
 }

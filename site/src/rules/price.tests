@@ -24,16 +24,16 @@ test "a fault's customers come from last week's requests in the hours before its
 
 test "time frozen counts the hour that's beginning, and every spell" {
   account = month_with([(1, 800), (100, 400)])
-  expect hours_frozen(account, :t99_9, Plans {}) == 2
+  expect hours_frozen(account, :t99_9, Tally {}, Plans {}) == 2
 
   // The fault adds 100 an hour, so the team is over again from 4 hours ahead, and until 101.
   plans = Plans { faults: [KnownFault { per_million: 100_000, fixed_in: 5 }] }
-  expect hours_frozen(account, :t99_9, plans) == 2 + 97
+  expect hours_frozen(account, :t99_9, Tally {}, plans) == 2 + 97
 }
 
 test "time frozen stops at 720 hours, though the freeze may not" {
   plans = Plans { faults: [KnownFault { per_million: 900_000, fixed_in: 4 }] }
-  expect hours_frozen(month_with([(600, 800)]), :t99_9, plans) == 720
-  expect hours_frozen(month_with([]), :t99_9, plans) == 719
-  expect hours_frozen(month_with([]), :t99_9, Plans {}) == 0
+  expect hours_frozen(month_with([(600, 800)]), :t99_9, Tally {}, plans) == 720
+  expect hours_frozen(month_with([]), :t99_9, Tally {}, plans) == 719
+  expect hours_frozen(month_with([]), :t99_9, Tally {}, Plans {}) == 0
 }

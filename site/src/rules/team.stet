@@ -1,5 +1,5 @@
 // A team's standing: its account, its target, and the one gate that its releases go through.
-import ./account { Account, failures_in, requests_in }
+import ./account { Account, failures_in, is_sum, requests_in }
 import ./allowance { Tally, Target }
 
 // An undo puts back a feature that was rolled back, so it's no more a repair than a new one is.
@@ -16,6 +16,7 @@ pub table Kind | label: Str  | is_repair: Bool {
 pub data Release { hour: Size, kind: Kind, title: Text, target: Target }
 
 const hours_bound = 7 * 24
+const usual_hours = 7 * 24
 
 // Because of this feature, a team can't have a target stricter than `target` before `until`.
 pub data Bond { feature: Text, target: Target, until: Int }
@@ -23,6 +24,8 @@ pub data Bond { feature: Text, target: Target, until: Int }
 pub type Team {
   pub readonly target: Target,
   pub readonly account: Account = Account(),
+  // Just those of its hours in which it had no fault or outage.
+  pub readonly fault_free: Account = Account(),
   pub readonly releases: List<Release> = [],
   // For each hour in the account, whether the team was frozen during it.
   pub readonly was_frozen: List<Bool> = [],
@@ -71,8 +74,15 @@ pub spec fn has_kept_target(team: Team) -> Bool {
   every target in team.past_targets { target == team.target }
 }
 
+// Whether the latest hour has joined those without a fault, or been left out if it had one.
+pub spec fn is_noted(was: Team, now: Team, had_fault: Bool) -> Bool {
+  now.account.hours.last() is some(hour)
+    and now.fault_free.hours == was.fault_free.hours + if had_fault { [] } else { [hour] }
+}
+
 pub fn Team.new(target: Target) -> Team {
   claim result.target == target and result.account.hours.is_empty() and result.releases.is_empty()
+  claim result.fault_free.hours.is_empty()
 
   Team { target }
 }
@@ -83,6 +93,13 @@ pub fn Team.is_frozen(self) -> Bool {
   claim result == (failures_in(month) * 10_000 > requests_in(month) * @target.failures_per_10k)
 
   @account.month().is_over(@target)
+}
+
+// How often its requests fail when nothing is wrong, however long ago that last was.
+pub fn Team.usual_rate(self) -> Tally {
+  claim is_sum(result, @fault_free.hours[max(0, @fault_free.hours.size - 168)..])
+
+  @fault_free.latest(usual_hours)
 }
 
 // Like a freeze, a bond is never stored. It's worked out from what happened.
@@ -125,8 +142,9 @@ pub fn Team.may_have(self, target: Target) -> Bool {
 
 pub fn Team.count_of(self, kind: Kind) -> Size { @releases.count(release => release.kind == kind) }
 
-pub fn Team.record(edit self, hour: Tally) {
+pub fn Team.record(edit self, hour: Tally, had_fault: Bool = false) {
   claim @account.hours == old @account.hours + [hour]
+  claim is_noted(old self, self, had_fault)
   claim @was_frozen == old @was_frozen + [(old self).is_frozen()]
   claim @past_targets == old @past_targets + [@target]
   claim @target == old @target and @releases == old @releases
@@ -134,6 +152,7 @@ pub fn Team.record(edit self, hour: Tally) {
   @was_frozen.push(@is_frozen())
   @past_targets.push(@target)
   @account.record(hour)
+  if not had_fault { @fault_free.record(hour) }
 }
 
 // The new target is applied to the whole rolling month at once. Returns false, and changes

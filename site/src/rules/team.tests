@@ -33,6 +33,19 @@ test "successful requests earn a frozen team its way back" {
   expect team.was_frozen == [false, true, true]
 }
 
+test "the usual rate is that of the last 168 hours without a fault, however far back they are" {
+  var team = Team(:t99_9)
+  team.record(Tally { requests: 500, failures: 500 })
+  team.record(Tally { requests: 9000, failures: 7 })
+  for _ in 0..166 { team.record(Tally { requests: 10 }) }
+  for _ in 0..1000 {
+    team.record(Tally { requests: 10, failures: 5 }, had_fault: true)
+  }
+
+  team.record(Tally { requests: 40, failures: 2 })
+  expect team.usual_rate() == Tally { requests: 10_700, failures: 9 }
+}
+
 fn pass(edit team: Team, hours: Int) {
   for _ in 0..hours { team.record(Tally {}) }
 }

@@ -7,10 +7,8 @@ import ../world/weather { Weather }
 fn team_with(usual_failures: Size, bad_hour: Int, bad_failures: Size) -> Team {
   var team = Team(Target.t99_9)
   for hour in 0..720 {
-    team.record(Tally {
-      requests: 10_000,
-      failures: if hour == bad_hour { bad_failures } else { usual_failures },
-    })
+    failures = if hour == bad_hour { bad_failures } else { usual_failures }
+    team.record(Tally { requests: 10_000, failures }, had_fault: hour == bad_hour)
   }
 
   team
@@ -24,7 +22,7 @@ fn words(team: Team, fault: Size? = none) -> [Text; 2] {
     []
   }
 
-  expected = forecast.as_planned(team.account, team.target, Plans { faults })
+  expected = forecast.as_planned(team.account, team.target, team.usual_rate(), Plans { faults })
   [headline(:cards, team, expected), detail(team, expected, fault is not none)]
 }
 

@@ -49,7 +49,7 @@ test "a thaw at midnight is dated the day that begins then" {
       team.record(Tally { requests: 1000, failures: if hour == bad_hour { 1000 } else { 0 } })
     }
 
-    thaw(team, forecast.as_planned(team.account, team.target, Plans {}))
+    thaw(team, forecast.as_planned(team.account, team.target, team.usual_rate(), Plans {}))
   })
 
   expect dates == ["Frozen until 2 Dec", "Frozen until 3 Dec"]

@@ -57,7 +57,7 @@ test "the frozen team thaws in the hour that was forecast" {
 test "the headline, the card and the chart give the plain model's thaw, for every team and target" {
   set_time_limit(120s)
 
-  // The outages come at different hours of the last day, which makes that day an unusual one.
+  // The outages come at different hours of the last day, which the usual rate leaves out.
   orders = Service.all.map(service => Given {
     hour: quarter_start + 3 * Int(service),
     service,
@@ -166,6 +166,8 @@ test "a team that had an outage on four days running has a date, and thaws in ju
     == "Fri 8 Jan, 09:00 | Cards is frozen until Fri 5 Feb, 12:00"
 
   var played = quarter.replay(diary)
+  usual = played.bank.books.team(:cards).usual_rate()
+  expect usual.failures == 58 and usual.requests == 139_150
   while played.bank.books.team(:cards).is_frozen() { played.advance() }
   expect calendar.moment(played.now()) == "Fri 5 Feb, 12:00"
 }

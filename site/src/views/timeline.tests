@@ -5,10 +5,14 @@ import ../rules/rates { Plans }
 fn timeline() -> Timeline {
   var team = Team(Target.t99_9)
   for hour in 0..1446 {
-    team.record(Tally { requests: 1000, failures: if hour == 1345 { 1000 } else { 0 } })
+    is_bad = hour == 1345
+    team.record(
+      Tally { requests: 1000, failures: if is_bad { 1000 } else { 0 } },
+      had_fault: is_bad,
+    )
   }
 
-  Timeline(team, forecast.as_planned(team.account, team.target, Plans {}))
+  Timeline(team, forecast.as_planned(team.account, team.target, team.usual_rate(), Plans {}))
 }
 
 test "a bad hour raises the line, and freezes the team, for just a month" {
@@ -34,6 +38,7 @@ test "a free team that's heading for a freeze has it shaded, and no thaw marked"
   }
 
   // It has 48 failures to spare, which last for 12 hours.
-  drawn = Timeline(team, forecast.as_planned(team.account, team.target, Plans {}))
+  drawn =
+    Timeline(team, forecast.as_planned(team.account, team.target, team.usual_rate(), Plans {}))
   expect drawn.freezes == [Span { from: 13, to: 720 }] and drawn.thaws_in is none
 }

@@ -3,11 +3,11 @@ import ../rules/account { hours_in_month }
 import ../rules/allowance { Target }
 import ../rules/books { Books, is_charge, is_seen, keeps_the_rest }
 import ../rules/crossing { Crossing, cross }
-import ../rules/forecast { Forecast, as_planned, usual_day }
+import ../rules/forecast { Forecast, as_planned }
 import ../rules/price
 import ../rules/services { Journey, Service }
 import ../rules/standing_rule { Rule }
-import ../rules/team { Kind, has_kept_target, is_barred }
+import ../rules/team { Kind, has_kept_target, is_barred, is_noted }
 import ./calendar
 import ./crew { Crew, Fault, features_in_service, features_out, has_only_repairs, is_put_back }
 import ./weather { Weather }
@@ -109,7 +109,7 @@ pub fn Bank.known_faults(self, service: Service) -> List<Fault> {
 // The one forecast that a team's card, headline and chart all show.
 pub fn Bank.forecast(self, service: Service) -> Forecast {
   team = @books.team(service)
-  as_planned(team.account, team.target, @crew(service).plans(@books.now()))
+  as_planned(team.account, team.target, team.usual_rate(), @crew(service).plans(@books.now()))
 }
 
 // The customers that a known fault would disappoint before its fix.
@@ -123,7 +123,12 @@ pub fn Bank.frozen_by_waiting(self, service: Service) -> Size {
     == @forecast(service).months[..720].count(month => month.is_over(@books.team(service).target))
 
   team = @books.team(service)
-  price.hours_frozen(team.account, team.target, @crew(service).plans(@books.now()))
+  price.hours_frozen(
+    team.account,
+    team.target,
+    team.usual_rate(),
+    @crew(service).plans(@books.now()),
+  )
 }
 
 // The same after a rollback, or none if there's nothing to roll back.
@@ -132,7 +137,7 @@ pub fn Bank.frozen_by_rollback(self, service: Service) -> Size? {
 
   team = @books.team(service)
   plans = try @crew(service).plans_after_rollback(@books.now())
-  price.hours_frozen(team.account, team.target, plans)
+  price.hours_frozen(team.account, team.target, team.usual_rate(), plans)
 }
 
 // The first service with a fault that came to light in the latest hour, and that no rule covers.
@@ -163,6 +168,7 @@ pub spec fn is_served(was: Bank, now: Bank, weather: Weather) -> Bool {
       team.account.hours[..hour] == was.books.teams[i].account.hours
         and team.past_targets == was.books.teams[i].past_targets + [was.books.teams[i].target]
         and is_charge(team.account.hours[hour], now.crossings, i)
+        and is_noted(was.books.teams[i], team, not was.crews[i].faults.is_empty())
     }
 }
 
@@ -179,9 +185,7 @@ pub fn Bank.advance(edit self, weather: Weather) {
 
   // An hour with a fault or an outage, known or not, leaves its team's usual rate as it was.
   claim every i, team in @books.teams {
-    if team.account.hours.size > 168 and not old @crews[i].faults.is_empty() {
-      usual_day(team.account) == usual_day(old @books.teams[i].account)
-    }
+    old @crews[i].faults.is_empty() or team.usual_rate() == (old @books.teams[i]).usual_rate()
   }
 
   // No fix is overdue, even in a freeze.
@@ -203,6 +207,7 @@ pub fn Bank.advance(edit self, weather: Weather) {
       and identical(@books.customers, served.books.customers)
     invariant every i, team in @books.teams {
       identical(team.account, served.books.teams[i].account)
+        and identical(team.fault_free, served.books.teams[i].fault_free)
         and team.past_targets == served.books.teams[i].past_targets
     }
 
@@ -379,7 +384,7 @@ fn Bank.serve_customers(edit self, weather: Weather) {
 
   health = Service.all.map(service => weather.health_of(service, @crew(service).failure_rate()))
   @crossings = Journey.all.map(journey => cross(journey, weather.arrivals_of(journey), health))
-  @books.record(@crossings)
+  @books.record(@crossings, @crews.map(crew => not crew.faults.is_empty()))
 }
 
 fn Bank.report_standing(edit self, service: Service) {

@@ -5,7 +5,10 @@ import ../rules/rates
 // Passes some hours in which every service fails this many requests in a million.
 fn work_for(edit crew: Crew, edit books: Books, hours: Int, failure_rate: Int = 0) {
   for _ in 0..hours {
-    books.record([cross(:sign_in, 1000, List.filled(6, Health { failure_rate }))])
+    books.record(
+      [cross(:sign_in, 1000, List.filled(6, Health { failure_rate }))],
+      List.filled(6, false),
+    )
     crew.work(edit books)
   }
 }

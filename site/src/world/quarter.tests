@@ -177,7 +177,7 @@ test "Save frozen time makes 11 rollbacks in the first quarter" {
   expect made[0].service == :ledger and calendar.moment(made[0].hour) == "Tue 12 Jan, 16:00"
   expect score_of(quarter.bank) == (225, 32_119, 15)
   expect score_of(copy_at(quarter, :t99_8)) == (236, 43_068, 0)
-  expect score_of(copy_at(quarter, :t99_9)) == (208, 23_956, 51)
+  expect score_of(copy_at(quarter, :t99_9)) == (211, 24_385, 43)
   expect score_of(copy_at(quarter, none)) == (190, 38_342, 144)
 }
 
