@@ -94,6 +94,22 @@ test "a fault that stops the clock brings the pager into view" {
   expect tab.bounding_box(css(".pager")).y >= 0.0
 }
 
+test "a top bar of two rows doesn't cover the pager, or take the click that's meant for Roll back" {
+  tab = open_console()
+  tab.resize(1240, 720)
+  tab.scroll_by(css(".pager"), 0.0, 500.0)
+  tab.click("Play")
+  wait(6s)
+  expect text_of(tab, ".now") == "Tue 5 Jan, 16:00"
+  expect not tab.bounding_box(css(".pager")).overlaps(tab.bounding_box(css(".console > header")))
+
+  button = tab.bounding_box("Roll back Early payday v2")
+  tab.point_at("Roll back Early payday v2", button.width / 2.0, button.height / 2.0)
+  tab.pointer_down()
+  tab.pointer_up()
+  expect text_of(tab, ".latest") == "Tue 5 Jan, 16:00: Ledger rolled back “Early payday v2”."
+}
+
 test "on a phone, the pager is no taller than what it says, and its prices fit" {
   tab = open_console()
   tab.resize(360, 740)
