@@ -1,3 +1,4 @@
+import json
 import random
 import test_tabs { BrowserTab, css, wait }
 import ../helpers { latest, open_console, open_saved, plain_overs, quarter_after, text_of }
@@ -108,6 +109,35 @@ test "a top bar of two rows doesn't cover the pager, or take the click that's me
   tab.pointer_down()
   tab.pointer_up()
   expect text_of(tab, ".latest") == "Tue 5 Jan, 16:00: Ledger rolled back “Early payday v2”."
+}
+
+// Whether all of the pager is in a window this high, and under neither the top bar nor the
+// controls.
+fn is_pager_clear(tab: BrowserTab, height: Int) -> Bool {
+  pager = tab.bounding_box(css(".pager"))
+  0.0 <= pager.y
+    and pager.y + pager.height <= F64(height)
+    and not tab.bounding_boxes(css(".console > header, .controls")).any(bar => bar.overlaps(pager))
+}
+
+test "the clock stops with the pager clear of the bars, whatever the window and its scroll" {
+  set_time_limit(120s)
+  (tab, before_fault) = (open_console(), json.encode(Diary { seed: 30, now: quarter_start + 30 }))
+  var covered = List<(Int, Int, F64)>()
+
+  // There's a width for each layout of the bars. 1,265 leaves the room of 1,280 with a scroll bar.
+  for width in [390, 760, 1024, 1201, 1240, 1265, 1280, 1920] {
+    for (height, scrolled) in [(720, 2000.0), (400, -2000.0), (400, 60.0)] {
+      tab.store(:local, "quarter", before_fault)
+      tab.resize(width, height)
+      tab.scroll_by(css(".pager"), 0.0, scrolled)
+      tab.press("h")
+      expect tab.is_visible("Roll back Early payday v2")
+      if not is_pager_clear(tab, height) { covered.push((width, height, scrolled)) }
+    }
+  }
+
+  expect covered == []
 }
 
 test "on a phone, the pager is no taller than what it says, and its prices fit" {
