@@ -48,7 +48,7 @@ A save from before undos opens with the figures that it had. So does one from be
 You're the reliability lead for one quarter. Press **Play**, or **?** for help and the shortcuts.
 
 - **The map** shows the latest hour's journeys. A failed one drops into the card of the team that pays for it.
-- **The pager** prices each fault, and stops the clock at those that no rule covers. Roll the feature back, and lose it unless you undo that, or wait for the fix. Each fault has its own line, and a team's newest faulty feature is rolled back first.
+- **The pager** prices each fault, and stops the clock at those that no rule covers. The page then scrolls to bring it clear of the bars. Roll the feature back, and lose it unless you undo that, or wait for the fix. Each fault has its own line, and a team's newest faulty feature is rolled back first.
 - **Team forecast** has a team's burn rates, its month against its allowance, and when its failures will age out. Point at the chart, or use the arrow keys on it, to read any hour. Change the team's target or its standing rule there, give that rule to every team, undo its latest rollback, release a feature early, or cause an outage.
 - **Features or customers** plots your quarter against eight copies of the bank that keep other targets. Seven of them follow your rules.
 - **History** lists every release, undo, fault, freeze and change of rule.
@@ -117,7 +117,7 @@ The rest is only tested:
 
 - The simulation that feeds the rules: how much traffic comes, what the features are, and how much faults and repairs change a service's failure rate.
 - The history. Under random orders, every freeze, thaw and feature in it is checked against a fresh sum of the hours. Under a lead who meddles every hour, it has to list each release and fault once, and each fault has to end once. Under one who changes rules, it has to say which rollbacks they made. Under one who keeps rolling back and undoing, each team's faults and features shipped have to match a plain model's in every hour.
-- Which faults stop the clock.
+- Which faults stop the clock, and that the pager is then clear of the bars, at widths from 390 to 1,920 pixels.
 - The burn rates and the days frozen.
 - Saving. A saved quarter replays exactly, and moves in two tabs play the quarter that one tab would. A save from before undos or the standing rules keeps its figures, and an older one skips the orders that are now refused.
 - What the page shows. Page tests read back its figures, tables, lines, bars and points. They compare its thaw dates with a plain model for every team and target, and the pager's lines and prices with the faults and that model when several overlap. They also cover the picker's reason, what Adopt does and says, the offer of an undo and its refusals, and the notice about an unreadable save.

@@ -3,7 +3,7 @@
   align-items: center;
   gap: 8px 20px;
   min-height: 54px;
-  scroll-margin-top: 72px;
+  scroll-margin-top: 12px;
   padding: 6px 18px;
   border: 1px solid var(--border);
   border-radius: 14px;
@@ -26,6 +26,12 @@ p :global(svg), button, label { flex: none }
 .prices dt { color: var(--muted-foreground); font-size: 0.75rem; line-height: 1.25 }
 .prices dd { margin: 0; font-weight: 650; line-height: 1.35 }
 .by-waiting dd, .by-rollback dd { color: var(--ice) }
+
+/* Here the top bar sticks, and its height depends on how it wraps. The pager comes just below it,
+   so a margin that no bar could fill takes the page back to its top, where nothing is covered. */
+@media (width > 1200px) {
+  .pager { scroll-margin-top: 100vh }
+}
 
 @media (max-width: 1100px) {
   .messages { gap: 14px }
