@@ -37,6 +37,23 @@ test "waiting is priced beside rolling back, and the line under the headline agr
   expect text_of(tab, ".outlook").ends_with("it will be over its allowance by Tue 12 Jan, 19:00.")
 }
 
+// A team's times frozen, by waiting and by rolling back, after some hours with no orders.
+fn times_frozen(seed: Int, hours: Int, service: Service) -> Text {
+  tab = open_saved(Diary { seed, now: quarter_start + hours })
+  teams = tab.texts(css(".incident:has(.by-rollback) strong"))
+  line = teams.find_where(it => it.starts_with(service.label)) else panic("it has a fault")
+  (waiting, rolling_back) = (tab.texts(css(".by-waiting dd")), tab.texts(css(".by-rollback dd")))
+  "{text_of(tab, ".now")} | {waiting[line]} | {rolling_back[line]}"
+}
+
+test "a rollback that brings a brief thaw is priced with the hardening of the next freeze" {
+  set_time_limit(120s)
+  expect times_frozen(26, 7 * 24 + 8, :gateway)
+    == "Mon 11 Jan, 17:00 | 22 days 23 hours | 13 days 4 hours"
+  expect times_frozen(5, 56 * 24 + 14, :ledger)
+    == "Mon 1 Mar, 23:00 | 9 days 15 hours | 7 days 3 hours"
+}
+
 test "the prices follow the team's target" {
   tab = open_saved(Diary { seed: 30, now: quarter_start + 77 })
   tab.click(css(".service-cards"))
