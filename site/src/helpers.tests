@@ -75,7 +75,7 @@ pub fn plain_months(bank: Bank, service: Service, target: Target) -> List<Tally>
   known = crew.faults.filter(fault => fault.began < now)
   last_fix = known.map(fault => fault.fixed_at).max() else now
 
-  var hours = past.list(), owed = 0.0, months = List<Tally>(), has_thawed = false
+  var hours = past.list(), owed = 0.0, months = List<Tally>()
   var usual = F64(sample.failures) / F64(sample.requests), worked = crew.plans(now).hours_hardened
   for hour in now..=last_fix + 720 {
     month = Tally {
@@ -85,9 +85,8 @@ pub fn plain_months(bank: Bank, service: Service, target: Target) -> List<Tally>
 
     months.push(month)
 
-    // Until its first thaw, the crew hardens unless it has a fault to fix.
-    if not is_plainly_over(month, target) { has_thawed = true }
-    if not has_thawed and hour > now and known.all(fault => fault.fixed_at <= hour) { worked += 1 }
+    // Whenever it's frozen, the crew hardens unless it has a fault to fix.
+    if is_plainly_over(month, target) and hour > now and known.all(fault => fault.fixed_at <= hour) { worked += 1 }
 
     if worked == 72 {
       worked = 0

@@ -1,5 +1,6 @@
 import ../rules/allowance { Tally, Target }
 import ../rules/crossing { Health, cross }
+import ../rules/forecast { as_planned }
 import ../rules/rates
 
 // Passes some hours in which every service fails this many requests in a million.
@@ -124,6 +125,52 @@ test "the forecast's fixes and hardening come in the hours that a frozen crew re
     before = crew.failure_rate()
     work_for(edit crew, edit books, 1, failure_rate: 5000)
     expect (parts[ahead] < parts[ahead - 1]) == (crew.failure_rate() < before)
+  }
+}
+
+// Passes an hour in which the gateway fails this many of 250,000 requests. The crew gets nowhere
+// with its features, since the forecast supposes none.
+fn fail_for_an_hour(edit crew: Crew, edit books: Books, failures: Int) {
+  health = List.filled(6, Health { failure_rate: failures * 4 })
+  books.record([cross(:sign_in, 250_000, health)], List.filled(6, not crew.faults.is_empty()))
+  crew.feature_hours = 0
+  crew.work(edit books)
+}
+
+test "a crew that meets its forecast's failures repairs in just the hours supposed, in any freeze" (
+  last_week: u8,
+  bad_hour: u8,
+  how_bad: u8,
+  outage_ago: u8,
+) {
+  set_time_limit(120s)
+
+  // The allowance is 180,000. A bad hour ages out while last week's rate may still be too high, so
+  // the team can be free or frozen now, and can freeze again after a thaw.
+  var crew = Crew(1, :gateway), books = new_books()
+  for hour in 0..720 {
+    if hour == 719 - Int(outage_ago) % 16 { expect crew.start_outage(hour) }
+    everyday = if hour < 552 { 125 } else { 200 + 2 * Int(last_week) }
+    extra = if hour == bad_hour { 250 * Int(how_bad) } else { 0 }
+    fail_for_an_hour(edit crew, edit books, everyday + extra)
+  }
+
+  team = copy books.team(:gateway)
+  months = as_planned(team.account, team.target, team.usual_rate(), crew.plans(720)).months
+  failures = List.filled_by(
+    720,
+    ahead => months[ahead + 1].failures
+      + team.account.hours[ahead].failures
+      - months[ahead].failures,
+  )
+
+  for ahead in 1..720 {
+    releases = books.team(:gateway).releases.size
+    fail_for_an_hour(edit crew, edit books, failures[ahead - 1])
+
+    // Rounding moves an hour's failures by 1 at most, and any repair by more.
+    expect (failures[ahead] < failures[ahead - 1] - 1)
+      == (books.team(:gateway).releases.size > releases)
   }
 }
 
