@@ -14,7 +14,8 @@ It's a web page with no server, written in Stet. Stet's pages are experimental, 
 1. **The forecast counts known faults and hardening.** It repeats last week's traffic, failing at the team's usual rate.
    - The usual rate is its failures divided by its requests, over its last 168 hours without a fault or outage of its own, however far back that reaches. A fault's first hour is left out too.
    - Each known fault adds the rate that the pager gives it, in every hour until its fix is due. The forecast supposes no rollback, and counts no fault that hasn't come to light.
-   - For a frozen team, each hardening job counts from the hour in which the crew would release it, allowing for the work already done and for the pause during faults. Each takes a fifth off the usual rate, down to 40 failures in a million, and never raises it. None counts after the thaw, or for a team that's free now.
+   - Hardening counts whenever the forecast has the team frozen with no fault, just as the crew works. That includes later freezes, and a team that's free now. Work on a job pauses between freezes, and isn't lost.
+   - Each job counts from the hour in which the crew would release it, allowing for the work already done. It takes a fifth off the usual rate, down to 40 failures in a million, and never raises it.
    - The date is the first hour in which the team would be free, sought until 30 days after the last fix is due. The card, the headline, the line under it and the chart show this one forecast, even during a fault.
 2. **A looser target lifts a freeze at once, but using it binds the lead.** When a feature goes out, in its slot, by hand or by an undo, and any of the last 168 hours passed under a stricter target, the team is bound. It can't be given a target stricter than the one that the feature went out under, until 168 hours after the last such hour ended.
    - A target that's only tried and changed within an hour doesn't count as a stricter one. Repairs bind nothing. Loosening is always allowed, and a bound team freezes as any other does.
@@ -87,7 +88,7 @@ The rules:
    - A new target is refused in just that case, and then changes nothing. So loosening is always allowed.
 5. **The forecast is exact for the future that it supposes,** which is described at the top of this page. The real future may differ.
    - It names the first hour in which a freeze would end, or begin, up to 720 hours after the last fix.
-   - It counts just the faults that have come to light, and hardening only up to the thaw that it names.
+   - It counts just the faults that have come to light, and an hour of hardening for each hour that ends with the team frozen in that same forecast, and those faults fixed.
    - A team's usual rate is the plain sum of its last 168 hours without a fault or outage of its own. An hour with one never changes that rate, even before the fault has come to light, and nor does an order.
    - A frozen team always gets a date if that rate meets its target. No date is earlier than it would be with no failures at all.
    - Only tested: that each team's forecast is made from its own usual rate, faults and hardening, and that its fixes and hardening really come in the hours supposed.

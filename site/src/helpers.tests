@@ -86,7 +86,11 @@ pub fn plain_months(bank: Bank, service: Service, target: Target) -> List<Tally>
     months.push(month)
 
     // Whenever it's frozen, the crew hardens unless it has a fault to fix.
-    if is_plainly_over(month, target) and hour > now and known.all(fault => fault.fixed_at <= hour) { worked += 1 }
+    if is_plainly_over(month, target)
+        and hour > now
+        and known.all(fault => fault.fixed_at <= hour) {
+      worked += 1
+    }
 
     if worked == 72 {
       worked = 0

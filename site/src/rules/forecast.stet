@@ -1,7 +1,7 @@
 // When a frozen team may release again, and when a burning one will be frozen.
 import ./account { Account, failures_in, hours_in_month, is_sum, requests_in }
 import ./allowance { Tally, Target }
-import ./rates { Plans, Rates, planned, steady }
+import ./rates { Plans, part_in, planned, whole }
 
 pub const hours_in_week = 7 * 24
 
@@ -58,251 +58,205 @@ pub proof fn a_clean_month_ends_a_freeze(account: Account, target: Target, futur
   prove month_after(account.hours, future, 720) == future
 }
 
-// Whether `future` is the past's last week over and over, failing at these rates. Its failures are
-// counted in two stretches: its last 720 hours, and any before them. Up to any hour of a stretch,
-// they're the rates' share of its requests so far, rounded down.
-spec fn is_expected(future: [Tally], past: [Tally], rates: Rates) -> Bool {
-  past.size >= 168
-    and future.size == rates.parts.size
-    and every ahead, hour in future { hour.requests == requests_at(past, ahead) }
-    and every to in 1..=future.size { has_share(future, past, rates, to) }
-}
-
 pub spec fn requests_at(past: [Tally], ahead: Int) -> Int {
   require past.size >= 168 and ahead >= 0
 
   past[past.size - 168 + ahead % 168].requests
 }
 
-// Where the stretch begins that has the hour before `to`.
-spec fn stretch_start(rates: Rates, to: Int) -> Int {
-  if to <= rates.parts.size - 720 { 0 } else { rates.parts.size - 720 }
+// Each week is supposed to bring the last one's traffic.
+pub fn expected_requests(account: Account, ahead: Size) -> Size {
+  require account.hours.size >= hours_in_week
+  claim result == requests_at(account.hours, ahead)
+
+  account.hours[account.hours.size - hours_in_week + ahead % hours_in_week].requests
 }
 
-spec fn has_share(future: [Tally], past: [Tally], rates: Rates, to: Int) -> Bool {
-  require past.size >= 168 and 0 <= to <= min(future.size, rates.parts.size)
+// All that a forecast is made from.
+spec data Basis { past: [Tally], target: Target, usual: Tally, plans: Plans }
 
-  from = stretch_start(rates, to)
-  failures_in(future[from..to]) == parts_due(past, rates, from, to) / rates.whole
-}
-
-// The parts of a failure that these hours' requests come to, each at its own hour's rate.
-spec fn parts_due(past: [Tally], rates: Rates, from: Int, to: Int) -> Int {
-  require past.size >= 168 and 0 <= from <= to <= rates.parts.size
+// The hours of hardening that the crew has put in once these hours have passed. It puts in one as
+// each hour ends, if the team is frozen then and its faults are fixed.
+spec fn hours_worked(basis: Basis, hours: [Tally]) -> Int {
   claim result >= 0
 
-  if to == from { return 0 }
-  parts_due(past, rates, from, to - 1) + requests_at(past, to - 1) * rates.parts[to - 1]
+  if hours.is_empty() { return 0 }
+  hardens = is_over(month_after(basis.past, hours, hours.size), basis.target)
+    and hours.size >= basis.plans.last_fix()
+  hours_worked(basis, hours[..hours.size - 1]) + if hardens { 1 } else { 0 }
 }
 
-// The coming hours, if each week brings the last one's traffic, and it fails at these rates.
-pub fn expected_hours(account: Account, rates: Rates) -> List<Tally> {
-  require account.hours.size >= hours_in_week
-  claim is_expected(result, account.hours, rates)
+// The parts of a failure that the requests of these hours come to, each at its own hour's rate,
+// leaving out the hours before `from`.
+spec fn parts_due(basis: Basis, hours: [Tally], from: Int) -> Int {
+  if hours.size <= max(from, 0) { return 0 }
 
-  last_week = account.hours[account.hours.size - hours_in_week..]
+  ahead = hours.size - 1
+  part = part_in(basis.usual, basis.plans, hours_worked(basis, hours[..ahead]), ahead)
+  parts_due(basis, hours[..ahead], from) + hours[ahead].requests * part
+}
+
+// Failures are counted in two stretches, before the last fix and after it. This is where the one
+// begins that the last of this many hours is in.
+spec fn stretch_start(plans: Plans, count: Int) -> Int {
+  if count <= plans.last_fix() { 0 } else { plans.last_fix() }
+}
+
+// Whether the failures of the latest stretch are its requests' share, rounded down.
+spec fn has_share(basis: Basis, hours: [Tally]) -> Bool {
+  from = stretch_start(basis.plans, hours.size)
+  failures_in(hours[from..]) == parts_due(basis, hours, from) / whole(basis.usual)
+}
+
+// Whether `future` is the past's last week over and over, up to a month after the last fix, and has
+// had its share of failures at every hour.
+spec fn is_expected(basis: Basis, future: [Tally]) -> Bool {
+  basis.past.size >= 168
+    and future.size == basis.plans.last_fix() + 720
+    and every ahead, hour in future { hour.requests == requests_at(basis.past, ahead) }
+    and every to in 1..=future.size { has_share(basis, future[..to]) }
+}
+
+// The coming hours, if requests fail at the usual rate but for the crew's plans. They're worked out
+// in turn, since failures decide the freezes, and hardening in a freeze lowers the failures.
+pub fn expected_hours(account: Account, target: Target, usual: Tally, plans: Plans) -> List<Tally> {
+  require account.hours.size >= hours_in_week
+  spec basis = Basis { past: account.hours, target, usual, plans }
+  claim is_expected(basis, result)
 
   // Fractions of a failure are carried over, or a low rate would round to none in every hour.
-  var hours = List<Tally>(), carried = 0
-  for ahead, part in rates.parts {
-    spec from = stretch_start(rates, ahead)
+  (last_fix, parts) = (plans.last_fix(), whole(usual))
+  var future = Account(), carried = 0, worked: Size = 0
+  for ahead in 0..last_fix + hours_in_month {
+    spec from = stretch_start(plans, ahead)
 
-    invariant 0 <= carried < rates.whole
-    invariant failures_in(hours[from..]) * rates.whole + carried
-      == parts_due(account.hours, rates, from, ahead)
+    invariant future.hours.size == ahead and worked == hours_worked(basis, future.hours)
+    invariant every at, hour in future.hours { hour.requests == requests_at(account.hours, at) }
+    invariant 0 <= carried < parts
+    invariant failures_in(future.hours[from..]) * parts + carried
+      == parts_due(basis, future.hours, from)
 
     // Each hour so far has been given its share.
-    invariant every to in 1..=ahead { has_share(hours, account.hours, rates, to) }
+    invariant every to in 1..=ahead { has_share(basis, future.hours[..to]) }
 
     // None is carried into the last month, or it could tip over a team that just meets its target.
-    if ahead == rates.parts.size - hours_in_month { carried = 0 }
+    if ahead == last_fix { carried = 0 }
 
-    requests = last_week[ahead % hours_in_week].requests
-    due = requests * part + carried
-    hours.push(Tally { requests, failures: Size(due / rates.whole) })
-    carried = due % rates.whole
+    spec before = future.hours
+    requests = expected_requests(account, Size(ahead))
+    due = requests * planned(usual, plans, worked, ahead) + carried
+    future.record(Tally { requests, failures: Size(due / parts) })
+    carried = due % parts
+    if ahead + 1 >= last_fix and month_ahead(account, future).is_over(target) { worked += 1 }
 
-    spec start = stretch_start(rates, ahead + 1)
-    prove failures_in(hours[start..]) * rates.whole + carried
-      == parts_due(account.hours, rates, start, ahead + 1)
-    prove has_share(hours, account.hours, rates, ahead + 1)
+    spec start = stretch_start(plans, ahead + 1)
+    prove future.hours[..ahead] == before
+    prove failures_in(future.hours[start..]) * parts + carried
+      == parts_due(basis, future.hours, start)
+    prove has_share(basis, future.hours)
+    prove every to in 1..=ahead { future.hours[..to] == before[..to] }
   }
 
-  hours
+  future.hours
 }
 
-// The coming month, if requests go on failing as often as they did in `rate`.
-pub fn at_rate(account: Account, target: Target, rate: Tally) -> Forecast {
-  claim is_exact(result, account.hours, target, expected_hours(account, steady(rate)))
+// The rolling month once the hours of `future` have passed too.
+fn month_ahead(account: Account, future: Account) -> Tally {
+  claim is_sum(result, month_after(account.hours, future.hours, future.hours.size))
 
-  look_ahead(account, target, expected_hours(account, steady(rate)))
+  account.latest(Size(max(hours_in_month - future.hours.size, 0))).plus(future.month())
 }
 
-// The time up to a month after the last fix, if requests fail at the usual rate but for the
-// crew's plans.
+// The time up to a month after the last fix, if requests fail at the usual rate but for the crew's
+// plans.
 pub fn as_planned(account: Account, target: Target, usual: Tally, plans: Plans) -> Forecast {
-  // The hardening that's counted stops at the very thaw that's forecast.
-  spec free_in = hours_frozen(result, account, target)
-  claim is_exact(
-    result,
-    account.hours,
-    target,
-    expected_hours(account, planned(usual, plans, free_in)),
-  )
+  claim is_exact(result, account.hours, target, expected_hours(account, target, usual, plans))
 
   // A frozen team whose usual rate meets its target always gets a date.
   claim if account.month().is_over(target) and not usual.is_over(target) {
     result.turns_in is not none
   }
 
-  // A frozen crew is first supposed to harden throughout. That finds the true thaw, since no job
-  // after it can change what comes before.
-  is_frozen = account.month().is_over(target)
-  first_rates = planned(usual, plans, if is_frozen { plans.last_fix() + hours_in_month } else { 0 })
-  first_future = expected_hours(account, first_rates)
-  first = look_ahead(account, target, first_future)
-  if not is_frozen { return first }
-
-  proof last_month_keeps_within(first_future, account.hours, first_rates, usual, target)
-  thaw = first.turns_in else return first
-  rates = planned(usual, plans, thaw)
-  future = expected_hours(account, rates)
-  forecast = look_ahead(account, target, future)
-
-  // The jobs that were dropped all came after the thaw, so it hasn't moved.
-  prove every ahead in 0..thaw { rates.parts[ahead] == first_rates.parts[ahead] }
-  proof same_start(account.hours, first_future, first_rates, future, rates, thaw)
-  proof same_turn(account.hours, target, first_future, first, future, forecast, thaw)
-  forecast
+  future = expected_hours(account, target, usual, plans)
+  proof last_month_keeps_within(Basis { past: account.hours, target, usual, plans }, future)
+  look_ahead(account, target, future)
 }
 
-// For how many of the forecast's hours the freeze that a team is in now goes on.
-spec fn hours_frozen(forecast: Forecast, account: Account, target: Target) -> Int {
-  if account.month().is_over(target) { forecast.turns_in else forecast.months.size - 1 } else { 0 }
+// The coming month, if nothing fails in it.
+pub fn without_failures(account: Account, target: Target) -> Forecast {
+  claim is_exact(result, account.hours, target, expected_hours(account, target, Tally {}, Plans {}))
+
+  as_planned(account, target, Tally {}, Plans {})
 }
 
-// If no hour of the last month is worse than a usual rate that meets the target, that month does
-// too.
-proof fn last_month_keeps_within(
-  future: [Tally],
-  past: [Tally],
-  rates: Rates,
-  usual: Tally,
-  target: Target,
-) {
-  require is_expected(future, past, rates) and rates.whole == max(usual.requests, 1) * 1_000_000
-  require every part in rates.parts[rates.parts.size - 720..] { part <= usual.failures * 1_000_000 }
-  claim if not usual.is_over(target) { not is_over(month_after(past, future, future.size), target) }
+// No hour after the last fix is worse than a usual one. So if that meets the target, the last month
+// does too.
+proof fn last_month_keeps_within(basis: Basis, future: [Tally]) {
+  require is_expected(basis, future)
+  claim if not basis.usual.is_over(basis.target) {
+    not is_over(month_after(basis.past, future, future.size), basis.target)
+  }
 
-  from = future.size - 720
-  due_at_most(future, past, rates, usual.failures * 1_000_000, from, future.size)
-  month = future[from..future.size]
+  from = basis.plans.last_fix()
+  prove future[..future.size] == future and has_share(basis, future)
+  due_at_most(basis, future)
   share_keeps_within(
-    failures_in(month),
-    requests_in(month),
-    parts_due(past, rates, from, future.size),
-    rates.whole,
-    usual.failures * 1_000_000,
-    target.failures_per_10k,
+    failures_in(future[from..]),
+    requests_in(future[from..]),
+    parts_due(basis, future, from),
+    whole(basis.usual),
+    basis.usual.failures * 1_000_000,
+    basis.target.failures_per_10k,
   )
 }
 
-proof fn due_at_most(future: [Tally], past: [Tally], rates: Rates, most: Int, from: Int, to: Int) {
-  require past.size >= 168 and 0 <= from <= to <= min(future.size, rates.parts.size)
-  require every ahead in from..to {
-    future[ahead].requests == requests_at(past, ahead) and rates.parts[ahead] <= most
-  }
+proof fn due_at_most(basis: Basis, hours: [Tally]) {
+  spec from = basis.plans.last_fix()
 
-  decreases to
-  claim parts_due(past, rates, from, to) <= requests_in(future[from..to]) * most
+  require hours.size >= from
+  decreases hours.size
 
-  if to > from { due_at_most(future, past, rates, most, from, to - 1) }
+  claim 0
+    <= parts_due(basis, hours, from)
+    <= requests_in(hours[from..]) * (basis.usual.failures * 1_000_000)
+
+  if hours.size > from { due_at_most(basis, hours[..hours.size - 1]) }
 }
 
 proof fn share_keeps_within(
   failures: Int,
   requests: Int,
   due: Int,
-  whole: Int,
+  parts: Int,
   most: Int,
   per_10k: Int,
 ) {
-  require whole > 0 and requests >= 0 and 0 <= due <= requests * most and failures == due / whole
-  claim if most * 10_000 <= whole * per_10k { failures * 10_000 <= requests * per_10k }
+  require parts > 0 and requests >= 0 and 0 <= due <= requests * most and failures == due / parts
+  claim if most * 10_000 <= parts * per_10k { failures * 10_000 <= requests * per_10k }
 }
 
-// Futures whose rates begin alike begin with the same hours.
-proof fn same_start(
-  past: [Tally],
-  one: [Tally],
-  rates: Rates,
-  other: [Tally],
-  other_rates: Rates,
-  count: Int,
-) {
-  require is_expected(one, past, rates) and is_expected(other, past, other_rates)
-  require rates.whole == other_rates.whole and 0 <= count <= one.size and one.size == other.size
-  require every ahead in 0..count { rates.parts[ahead] == other_rates.parts[ahead] }
-  decreases count
-  claim one[..count] == other[..count]
-
-  if count > 0 {
-    from = stretch_start(rates, count)
-    same_start(past, one, rates, other, other_rates, count - 1)
-    same_due(past, rates, other_rates, from, count)
-  }
-}
-
-proof fn same_due(past: [Tally], one: Rates, other: Rates, from: Int, to: Int) {
-  require past.size >= 168 and 0 <= from <= to <= min(one.parts.size, other.parts.size)
-  require every ahead in from..to { one.parts[ahead] == other.parts[ahead] }
-  decreases to
-  claim parts_due(past, one, from, to) == parts_due(past, other, from, to)
-
-  if to > from { same_due(past, one, other, from, to - 1) }
-}
-
-// Nothing that comes after a turn can move it.
-proof fn same_turn(
-  past: [Tally],
-  target: Target,
-  one: [Tally],
-  first: Forecast,
-  other: [Tally],
-  second: Forecast,
-  turn: Int,
-) {
-  require is_exact(first, past, target, one) and is_exact(second, past, target, other)
-  require first.turns_in is some(found) and found == turn
-  require one.size == other.size and one[..turn] == other[..turn]
-  claim second.turns_in == first.turns_in
-
-  prove every ahead in 0..=turn {
-    month_after(past, one, ahead) == month_after(past, other, ahead)
-  }
-}
-
-// Failures never bring a thaw forward. Whatever rates a forecast supposes, its date is no earlier
-// than that of a month without any.
+// Failures never bring a thaw forward. Whatever failures a forecast supposes of the expected
+// traffic, its date is no earlier than that of a month without any.
 pub proof fn failures_never_hasten_a_thaw(
   account: Account,
   target: Target,
-  rates: Rates,
+  failing: [Tally],
   forecast: Forecast,
 ) {
   require account.hours.size >= hours_in_week and account.month().is_over(target)
-  claim if expected_hours(account, rates) returns failing
-      and at_rate(account, target, Tally {}) returns clean {
+  require failing.size >= 720
+  require every ahead, hour in failing { hour.requests == requests_at(account.hours, ahead) }
+  claim if without_failures(account, target) returns clean {
     if is_exact(forecast, account.hours, target, failing) and forecast.turns_in is some(turn) {
       clean.turns_in is some(soonest) and soonest <= turn
     }
   }
 
-  if expected_hours(account, rates) returns failing
-      and at_rate(account, target, Tally {}) returns _ {
-    clean = expected_hours(account, steady(Tally {}))
+  if without_failures(account, target) returns _ {
+    basis = Basis { past: account.hours, target, usual: Tally {}, plans: Plans {} }
+    clean = expected_hours(account, target, Tally {}, Plans {})
     if forecast.turns_in is some(turn) and turn > 0 {
-      due_at_most(clean, account.hours, steady(Tally {}), 0, 0, min(turn, 720))
+      due_at_most(basis, clean[..min(turn, 720)])
       clean_is_no_worse(account.hours, failing, clean, min(turn, 720))
     }
   }

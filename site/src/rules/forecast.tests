@@ -11,10 +11,20 @@ fn month_with(failures: [(Int, Size)]) -> Account {
   account
 }
 
+// The turn at 99.9%, if each of the coming month's hours has these failures in turn.
+fn turn_with(account: Account, failures: [Size]) -> Size? {
+  future = List.filled_by(720, ahead => Tally {
+    requests: 1000,
+    failures: failures[ahead % failures.size],
+  })
+
+  look_ahead(account, :t99_9, future).turns_in
+}
+
 test "a freeze ends in the hour that enough old failures have aged out" {
   // Losing hour 10 leaves 800, which is still too many. Losing hour 99 leaves 500.
   account = month_with([(10, 100), (99, 300), (500, 500)])
-  forecast = at_rate(account, :t99_9, Tally {})
+  forecast = without_failures(account, :t99_9)
   expect forecast.turns_in == 100
   expect [0, 10, 11, 99, 100].map(ahead => forecast.months[ahead].failures)
     == [900, 900, 800, 800, 500]
@@ -22,21 +32,21 @@ test "a freeze ends in the hour that enough old failures have aged out" {
 
 test "new failures put the end of a freeze back, or prevent it" {
   account = month_with([(99, 300), (500, 700)])
-  expect at_rate(account, :t99_9, Tally {}).turns_in == 100
-  expect at_rate(account, :t99_9, Tally { requests: 2000, failures: 1 }).turns_in == 501
-  expect at_rate(account, :t99_9, Tally { requests: 1000, failures: 2 }).turns_in is none
+  expect without_failures(account, :t99_9).turns_in == 100
+  expect turn_with(account, [0, 1]) == 501
+  expect turn_with(account, [2]) is none
 }
 
 test "a team that isn't frozen is told when its allowance will run out" {
   account = month_with([(700, 600)])
-  expect at_rate(account, :t99_9, Tally { requests: 1000, failures: 40 }).turns_in == 4
-  expect at_rate(account, :t99_9, Tally {}).turns_in is none
+  expect turn_with(account, [40]) == 4
+  expect without_failures(account, :t99_9).turns_in is none
 }
 
 test "the coming hours repeat last week's traffic, and small rates aren't rounded away" {
   var account = Account()
   for hour in 0..200 { account.record(Tally { requests: hour }) }
-  hours = expected_hours(account, steady(Tally { requests: 1000, failures: 1 }))
+  hours = expected_hours(account, :t99_5, Tally { requests: 1000, failures: 1 }, Plans {})
   expect [0, 1, 167, 168].map(ahead => hours[ahead].requests) == [32, 33, 199, 32]
   expect hours.sum(hour => hour.failures) == hours.sum(hour => hour.requests) / 1000
 }
@@ -68,14 +78,15 @@ test "a fault's fraction of a failure doesn't cost a team that just meets its ta
   }
 
   usual = Tally { requests: 1000, failures: 1 }
-  plans = Plans { faults: [KnownFault { per_million: 900_900, fixed_in: 1 }] }
+  plans = Plans { faults: [KnownFault { per_million: 90_900, fixed_in: 1 }] }
 
-  // The last month has to meet the target without the help of any hardening.
-  hours = expected_hours(account, planned(usual, plans, 0))[1..]
+  // The last month has to meet the target without the help of any hardening, so this target is one
+  // that the fault doesn't break.
+  hours = expected_hours(account, :t99_5, usual, plans)[1..]
   expect hours.sum(it => it.requests) == 27_500 and hours.sum(it => it.failures) == 27
 }
 
-test "hardening counts up to the thaw and no further, and not at all for a free team" {
+test "hardening stops at a thaw, and a team that stays free does none" {
   // It usually fails 500 of a million requests an hour, and has had one bad hour.
   var account = Account()
   for hour in 0..720 {
@@ -91,4 +102,23 @@ test "hardening counts up to the thaw and no further, and not at all for a free 
   // At 99.99% there's no thaw, so it hardens throughout.
   undated = as_planned(account, :t99_99, usual, plans)
   expect undated.turns_in is none and undated.months[720].failures < 720 * 200
+}
+
+test "a free team hardens once it's frozen, and work that a thaw cuts short goes on in the next freeze" {
+  // The month has just the 720,000 failures allowed, and 200,000 of them age out in 10 hours.
+  var account = Account()
+  for hour in 0..720 {
+    failures: Size = if hour == 9 { 200_000 } else if hour >= 460 { 2000 } else { 0 }
+    account.record(Tally { requests: 1_000_000, failures })
+  }
+
+  // At 2,000 an hour, it's frozen from 1 hour ahead until 10, and again from 101.
+  usual = Tally { requests: 1_000_000, failures: 2000 }
+  months = as_planned(account, :t99_9, usual, Plans {}).months
+  expect [0, 1, 9, 10, 100, 101].map(ahead => months[ahead].is_over(:t99_9))
+    == [false, true, true, false, false, true]
+
+  // So 9 of the first job's 72 hours are done in the first freeze, and the last is at 163.
+  hours = expected_hours(account, :t99_9, usual, Plans {})
+  expect [162, 163, 234, 235].map(ahead => hours[ahead].failures) == [2000, 1600, 1600, 1280]
 }

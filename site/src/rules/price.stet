@@ -2,8 +2,8 @@
 import ./account { Account, hours_in_month }
 import ./allowance { Tally, Target }
 import ./crossing { million }
-import ./forecast { as_planned, expected_hours, hours_in_week, requests_at }
-import ./rates { KnownFault, Plans, steady }
+import ./forecast { as_planned, expected_requests, hours_in_week, requests_at }
+import ./rates { KnownFault, Plans }
 
 // The customers that a fault would disappoint before its fix.
 pub fn disappointed(account: Account, fault: KnownFault) -> Int {
@@ -11,8 +11,8 @@ pub fn disappointed(account: Account, fault: KnownFault) -> Int {
   spec requests = range_list(0, fault.fixed_in).sum(ahead => requests_at(account.hours, ahead))
   claim result * 1_000_000 <= fault.per_million * requests < (result + 1) * 1_000_000
 
-  until_fix = expected_hours(account, steady(Tally {}))[..fault.fixed_in]
-  fault.per_million * until_fix.sum(hour => hour.requests) / million
+  until_fix = List.filled_by(fault.fixed_in, ahead => expected_requests(account, ahead))
+  fault.per_million * until_fix.sum() / million
 }
 
 // How many of the next 720 hours a team would begin over its allowance, in however many spells.

@@ -1,7 +1,15 @@
+import ./account { Account }
+import ./forecast { expected_hours }
+
 // The failures per million in some of the coming hours, for a team that stays frozen.
 fn per_million(usual: Size, plans: Plans, hours: [Int]) -> List<Int> {
-  rates = planned(Tally { requests: million, failures: usual }, plans, 1000)
-  hours.map(ahead => rates.parts[ahead] * million / rates.whole)
+  var account = Account()
+  for _ in 0..720 {
+    account.record(Tally { requests: million, failures: million })
+  }
+
+  future = expected_hours(account, :t99_9, Tally { requests: million, failures: usual }, plans)
+  hours.map(ahead => future[ahead].failures)
 }
 
 test "each job takes a fifth off, allowing for the work that's done" {

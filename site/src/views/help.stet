@@ -33,7 +33,7 @@ pub view Help() {
       </dd>
       <dt>"The forecast"</dt>
       <dd>
-        "It supposes that last week's traffic repeats, and fails at the team's usual rate: its failures divided by its requests, over its last 168 hours without a fault or outage. It adds each known fault until its fix is due, and supposes no rollback and no new fault. For a frozen team, it counts each hardening job up to the thaw."
+        "It supposes that last week's traffic repeats, and fails at the team's usual rate: its failures divided by its requests, over its last 168 hours without a fault or outage. It adds each known fault until its fix is due, and supposes no rollback and no new fault. It counts hardening whenever it has the team frozen with no fault, in this freeze or a later one. Work on a job pauses between freezes."
       </dd>
       <dt>"The pager's prices"</dt>
       <dd>

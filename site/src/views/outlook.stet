@@ -1,5 +1,4 @@
 // A team's forecast, in words.
-import ../rules/allowance { Tally }
 import ../rules/forecast { Forecast }
 import ../rules/services { Service }
 import ../rules/team { Team }
@@ -34,7 +33,7 @@ fn while_frozen(team: Team, expected: Forecast, has_fault: Bool) -> Text {
     none => "It can release only repairs, and needs hardening to lower its usual failure rate."
   }
 
-  clean = forecast.at_rate(team.account, team.target, Tally {})
+  clean = forecast.without_failures(team.account, team.target)
   if has_fault {
     text.add(" A fault is still adding failures.")
   } else if clean.turns_in is some(hours) and clean.turns_in != expected.turns_in {

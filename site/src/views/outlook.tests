@@ -1,4 +1,4 @@
-import ../rules/allowance { Target }
+import ../rules/allowance { Tally, Target }
 import ../rules/rates { KnownFault, Plans }
 import ../world/bank { Bank }
 import ../world/weather { Weather }

@@ -33,7 +33,7 @@ test "waiting is priced beside rolling back, and the line under the headline agr
   tab = open_saved(Diary { seed: 30, now: quarter_start + 199 })
   tab.click(css(".service-ledger"))
   expect text_of(tab, ".now") == "Tue 12 Jan, 16:00"
-  expect text_of(tab, ".prices dd") == "510 customers | 16 days 1 hour | No time"
+  expect text_of(tab, ".prices dd") == "510 customers | 16 days | No time"
   expect text_of(tab, ".outlook").ends_with("it will be over its allowance by Tue 12 Jan, 19:00.")
 }
 

@@ -83,7 +83,7 @@ test "an outage stops the clock under any rule, and every spell that it freezes 
   tab.click("Cause an outage")
   tab.click("+1 day")
   expect text_of(tab, ".now") == "Mon 4 Jan, 10:00"
-  expect text_of(tab, ".prices dd") == "1,120 customers | 12 days 1 hour"
+  expect text_of(tab, ".prices dd") == "1,120 customers | 7 days 16 hours"
 }
 
 test "the clock stops for a team on Ask me, and for no other" {
@@ -116,7 +116,8 @@ test "trying a target, or choosing the same rule again, loses no feature until t
   saved = tab.stored(:local, "quarter")
   tab.click("Save frozen time")
   expect tab.stored(:local, "quarter") == saved
-  expect text_of(tab, ".incident:last-child .prices dd") == "471 customers | 12 days | No time"
+  expect text_of(tab, ".incident:last-child .prices dd")
+    == "471 customers | 11 days 22 hours | No time"
 
   tab.click("+1 hour")
   expect latest_history(tab, 1)
@@ -132,7 +133,7 @@ test "a bound team's rule takes the newer feature first, and prices again" {
   for _ in 0..2 { tab.click("Release now") }
   tab.click("+1 hour")
   expect text_of(tab, ".prices dd")
-    == "497 customers | 734 customers | 22 days 10 hours | 5 days 5 hours"
+    == "497 customers | 734 customers | 11 days 2 hours | 5 days 5 hours"
   expect tab.count(css(".bond")) == 1
 
   tab.click("Save frozen time")

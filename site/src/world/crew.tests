@@ -1,7 +1,7 @@
+import ../rules/account { Account }
 import ../rules/allowance { Tally, Target }
 import ../rules/crossing { Health, cross }
-import ../rules/forecast { as_planned }
-import ../rules/rates
+import ../rules/forecast { as_planned, expected_hours }
 
 // Passes some hours in which every service fails this many requests in a million.
 fn work_for(edit crew: Crew, edit books: Books, hours: Int, failure_rate: Int = 0) {
@@ -119,12 +119,15 @@ test "the forecast's fixes and hardening come in the hours that a frozen crew re
   expect crew.start_outage(books.now()) and crew.plans(books.now()).faults.is_empty()
   work_for(edit crew, edit books, 1 + outage_for % 5, failure_rate: 5000)
 
-  usual = Tally { requests: 1_000_000, failures: Size(crew.everyday_rate) }
-  parts = rates.planned(usual, crew.plans(books.now()), 1000).parts
+  // This account stays frozen too, and is so busy that no failure is lost to rounding.
+  var busy = Account()
+  for _ in 0..720 { busy.record(Tally { requests: 1_000_000, failures: 5000 }) }
+  usual = Tally { requests: 1000, failures: 1 }
+  hours = expected_hours(busy, :t99_99, usual, crew.plans(books.now()))
   for ahead in 1..200 {
     before = crew.failure_rate()
     work_for(edit crew, edit books, 1, failure_rate: 5000)
-    expect (parts[ahead] < parts[ahead - 1]) == (crew.failure_rate() < before)
+    expect (hours[ahead].failures < hours[ahead - 1].failures) == (crew.failure_rate() < before)
   }
 }
 
