@@ -30,6 +30,12 @@ fn fault(tab: BrowserTab) -> (Text, Text) {
   (Text(due.cut('.').0), tab.texts(css(".customers dd"))[0])
 }
 
+// What the pager says of undoing the first fault's rollback.
+fn promise(tab: BrowserTab) -> Text {
+  line = tab.texts(css(".incident span"))[0]
+  Text(line.cut_text("A rollback ends it now, ").1 else panic("it can be rolled back"))
+}
+
 // The history's rows about one feature, newest first, as (when, what happened).
 fn story(tab: BrowserTab, title: Str) -> List<(Text, Text)> {
   tab.click("History")
@@ -101,6 +107,36 @@ test "the offer runs out 24 hours after the rollback" {
   expect not tab.is_visible("Undo rollback") and text_of(tab, ".shipped") == "9"
 }
 
+test "a second rollback doesn't extend the offer, and one after it has run out is final" {
+  tab = open_in_last_hour_of_offer()
+  tab.click("Undo rollback")
+  expect promise(tab) == "with 1 hour to undo it."
+  tab.click("Roll back Early payday v2")
+  expect offer(tab) == offer_of("Early payday v2", "Wed 6 Jan, 16:00")
+
+  tab.click("Undo rollback")
+  tab.reload()
+  tab.click("+1 hour")
+  tab.click(css(".service-ledger"))
+  expect promise(tab) == "with no undo."
+  tab.click("Roll back Early payday v2")
+  expect offer(tab) == "" and text_of(tab, ".shipped") == "9"
+}
+
+test "a save that renewed an offer opens without the undo that's now too late" {
+  steps: [(Int, Order)] = [
+    (31, :roll_back), (54, :undo_rollback), (54, :roll_back), (60, :undo_rollback),
+  ]
+  orders =
+    steps.map(((hours, order)) => Given { hour: quarter_start + hours, service: :ledger, order })
+  tab = open_team(:ledger, 60, orders: orders)
+  expect tab.count(css(".incident, .undo-offer, .toast")) == 0
+
+  tab.click("+1 hour")
+  expect tab.stored(:local, "quarter")
+    == json.encode(Diary { seed: 30, now: quarter_start + 61, orders: orders[..3] })
+}
+
 test "a rule's rollback can be undone, and the rule makes it again as the hour ends" {
   rule = Given { hour: quarter_start, service: :cards, order: :set_rule(:always_roll_back) }
   tab = open_team(:cards, 77, orders: [rule])
@@ -111,7 +147,7 @@ test "a rule's rollback can be undone, and the rule makes it again as the hour e
   // A fault of Fraud's comes to light in the same hour, and the page turns to that team.
   tab.click("+1 hour")
   tab.click(css(".service-cards"))
-  expect offer(tab) == offer_of("One-use numbers v2", "Fri 8 Jan, 15:00")
+  expect offer(tab) == offer_of("One-use numbers v2", "Fri 8 Jan, 14:00")
   tab.click("Undo rollback")
   expect fault(tab) == ("6 hours", "128 customers") and offer(tab) == ""
 }
@@ -132,6 +168,35 @@ test "once the latest rollback is undone, the one before it is on offer" {
   expect offer(tab) == offer_of("Trusted contacts v2", "Sat 16 Jan, 10:00")
   tab.click("Undo rollback")
   expect offer(tab) == "" and tab.is_visible("Roll back Trusted contacts v2")
+}
+
+test "once the latest rollback's offer has run out, an earlier one with time left is on offer" {
+  set_time_limit(120s)
+  strict = Given { hour: quarter_start + 30, service: :fraud, order: :set_target(:t99_99) }
+  tab = open_team(:fraud, 11 * 24, orders: [strict])
+  for step in [
+    "Stop at faults",
+    "99.9%",
+    "Release now",
+    "+1 hour",
+    "Roll back Merchant scores v2",
+  ] {
+    tab.click(step)
+  }
+
+  press_times(tab, "h", 2)
+  for step in ["Undo rollback", "Release now", "+1 hour"] { tab.click(step) }
+  for title in ["Trusted contacts v2", "Merchant scores v2"] { tab.click("Roll back {title}") }
+  press_times(tab, "h", 20)
+  expect text_of(tab, ".now") == "Sat 16 Jan, 09:00"
+  expect offer(tab) == offer_of("Merchant scores v2", "Sat 16 Jan, 10:00")
+
+  tab.click("+1 hour")
+  expect offer(tab) == offer_of("Trusted contacts v2", "Sat 16 Jan, 13:00")
+  expect text_of(tab, ".shipped") == "29"
+  tab.click("Undo rollback")
+  expect text_of(tab, ".shipped") == "30" and fault(tab) == ("3 hours", "540 customers")
+  expect offer(tab) == ""
 }
 
 test "the offer ends with the quarter" {
