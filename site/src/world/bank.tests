@@ -249,12 +249,27 @@ test "a fault is priced only once it has come to light, and under the team's tar
 
 // A feature that went out in the quarter, as README.md tells of it. `to_fix` counts down while it's
 // in service.
-data Shipment { title: Text, per_million: Int, to_fix: Int, is_known: Bool, rolled_back_at: Int? }
+data Shipment {
+  title: Text,
+  per_million: Int,
+  to_fix: Int,
+  is_known: Bool = false,
+  is_in_service: Bool = true,
+  first_rolled_back_at: Int? = none,
+}
 
 // A team's shipments are kept in the order in which they last went in or out of service.
-fn move_last(edit shipments: List<Shipment>, place: Int, rolled_back_at: Int?) {
+fn move_last(edit shipments: List<Shipment>, place: Int, now: Int) {
   shipment = shipments.remove(place)
-  shipments.push(Shipment { ..shipment, rolled_back_at })
+  shipments.push(Shipment {
+    ..shipment,
+    is_in_service: not shipment.is_in_service,
+    first_rolled_back_at: shipment.first_rolled_back_at else now,
+  })
+}
+
+fn is_on_offer(shipment: Shipment, now: Int) -> Bool {
+  not shipment.is_in_service and shipment.first_rolled_back_at is some(hour) and now - hour < 24
 }
 
 // Adds the features that have left the queue since this was last called.
@@ -267,8 +282,6 @@ fn note_releases(edit shipments: List<Shipment>, bank: Bank, service: Service) {
       title: feature.title,
       per_million: feature.flaw?.per_million else 0,
       to_fix: feature.flaw?.hours_to_fix else 0,
-      is_known: false,
-      rolled_back_at: none,
     })
   }
 }
@@ -280,14 +293,13 @@ fn obey_both(edit shipments: List<Shipment>, edit bank: Bank, service: Service, 
   is_done = bank.obey(service, order)
   note_releases(edit shipments, bank, service)
   if order == :roll_back {
-    faulty =
-      shipments.find_last_where(it => it.rolled_back_at is none and it.to_fix > 0 and it.is_known)
+    faulty = shipments.find_last_where(it => it.is_in_service and it.to_fix > 0 and it.is_known)
     expect is_done == (faulty is not none)
     if faulty is some(place) { move_last(edit shipments, place, now) }
   } else if order == :undo_rollback {
-    offered = shipments.find_last_where(it => it.rolled_back_at is some(hour) and now - hour < 24)
+    offered = shipments.find_last_where(it => is_on_offer(it, now))
     expect is_done == (offered is not none and not is_frozen)
-    if is_done and offered is some(place) { move_last(edit shipments, place, none) }
+    if is_done and offered is some(place) { move_last(edit shipments, place, now) }
   }
 }
 
@@ -309,7 +321,10 @@ test "under a lead who keeps changing her mind, what's shipped and faulty is as 
       }
 
       now = bank.books.now()
-      in_service = shipments.filter(it => it.rolled_back_at is none)
+      expect bank.crew(service).next_to_undo(now)?.feature.title
+        == shipments.last_where(it => is_on_offer(it, now))?.title
+
+      in_service = shipments.filter(it => it.is_in_service)
       expect score.of_team(bank.books.team(service)).shipped == in_service.size
       expect bank.crew(service).faults
           .map(it => (it.feature?.title, Int(it.per_million), it.fixed_at - now, it.is_known(now)))
@@ -325,7 +340,7 @@ test "under a lead who keeps changing her mind, what's shipped and faulty is as 
     var expected = List<(Service, Event)>()
     for i, service in Service.all {
       for edit shipment in models[i] {
-        if shipment.rolled_back_at is not none or shipment.to_fix == 0 { continue }
+        if not shipment.is_in_service or shipment.to_fix == 0 { continue }
 
         if not shipment.is_known { expected.push((service, :fault(shipment.title))) }
         shipment.is_known = true

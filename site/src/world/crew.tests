@@ -226,6 +226,36 @@ test "an earlier rollback's offer runs out at its own time" {
   expect not crew.undo_rollback(edit books) and (crew, books) == before
 }
 
+type Move = roll_back | undo | wait_an_hour | wait_eleven
+
+test "however two features are rolled back and put back, each is on offer for just its first 24 hours" (
+  moves: [Move; 24],
+) {
+  var (crew, books) = with_two_rollbacks()
+  var withdrawn: List<(Text, Int)> = [("Partner API", 525), ("Faster app start", 527)]
+  offers = copy withdrawn
+  for move in moves {
+    offered = withdrawn.find_last_where(it => books.now() < it.1)
+    expect crew.next_to_undo(books.now()).map(it => (it.feature.title, it.runs_out()))
+      == offered.map(place => withdrawn[place])
+
+    match move {
+      :roll_back => if copy crew.faults.last()?.feature?.title is some(title) {
+        expect crew.roll_back(edit books)
+        withdrawn.extend(offers.filter(it => it.0 == title))
+      }
+      :undo => {
+        expect crew.undo_rollback(edit books) == (offered is not none)
+        if offered is some(place) {
+          expect crew.faults.last()?.feature?.title == withdrawn.remove(place).0
+        }
+      }
+      :wait_an_hour => work_for(edit crew, edit books, 1)
+      :wait_eleven => work_for(edit crew, edit books, 11)
+    }
+  }
+}
+
 test "a frozen team's undo is refused and changes nothing, and goes through after a thaw" {
   var (crew, books) = with_two_rollbacks()
 
