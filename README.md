@@ -34,10 +34,11 @@ It's a web page with no server, written in Stet. Stet's pages are experimental, 
    - "Stop at faults" stops the clock only for an outage, or for a team on Ask me. The history lists every fault and each change of rule, and says which rollbacks a rule made.
    - Rules are saved with the quarter, and can't be changed once it ends.
 8. **The copies follow her rules.** The seven with a single target take each team's rule from the moment that she chooses it, and each judges its own faults by its own target and forecast. "Left alone" takes no rule, and neither a rollback by hand nor an undo reaches a copy.
-9. **A rollback can be undone for 24 hours.** Team forecast offers the team's latest rollback that hasn't been undone, whether the lead or a rule made it, and says when the offer runs out. There's no offer once the quarter has ended.
+9. **A feature can be put back for 24 hours after its first rollback,** whether the lead or a rule made that. Team forecast offers the team's latest rollback that hasn't been undone and whose offer hasn't run out, and says when it will. There's no offer once the quarter has ended.
+   - For a free team, the pager says how long there would be to undo a rollback, or that there would be no undo.
    - An undo takes no time. The feature is in service again, and counts as shipped. Its wear returns, but a feature that lowered the everyday rate doesn't lower it twice. The queue is left as it is.
    - Its fault returns at the same rate, as the team's newest, and the fix needs the hours that it still needed at the rollback. The fault is already known, so it's priced and forecast at once, isn't announced again and doesn't stop the clock.
-   - It can be rolled back again, which starts a new offer. A standing rule next looks at it as the hour ends, or when a new rule is chosen.
+   - It can be rolled back again, which never extends its offer, and is final once that has run out. A standing rule next looks at it as the hour ends, or when a new rule is chosen.
    - The history says that the team put the feature back. An undo that can't be carried out changes nothing, and the page says why. Undos are saved with the quarter.
 
 **For the owner to confirm:** the ticket for undos doesn't mention freezes, but the brief lets a team over its allowance release only repairs, and putting a faulty feature back is no repair. So **a frozen team's undo is refused**. The offer stays, and its 24 hours keep running. For the same reason **an undo binds a team as any feature does** (rule 2), or else the lead could loosen the target, undo, and tighten it again.
@@ -109,15 +110,16 @@ The rules:
 9. **A feature counts as shipped just when it's in service, and an undo brings back only what was rolled back.**
    - However often features are rolled back and put back, a team's features shipped are those in service now, less those in service as the quarter began.
    - No feature is rolled back twice over, has two faults, or is still faulty once it's rolled back.
-   - Until the quarter ends, an undo works exactly when the team is free, and its latest rollback that hasn't been undone is under 24 hours old. One that's refused changes nothing for any team.
-   - It puts back that feature, with the wear that came off. The feature's own fault returns as the newest, already known, at the same rate and with as long to go.
+   - A feature's offer runs out 24 hours after its first rollback, and nothing ever moves that hour. The time to undo that's quoted before a rollback is just what's left of the offer after it.
+   - Until the quarter ends, an undo works exactly when the team is free, and has a rollback that hasn't been undone and whose offer hasn't run out. One that's refused changes nothing for any team.
+   - It puts back the feature of the latest such rollback, with the wear that came off. The feature's own fault returns as the newest, already known, at the same rate and with as long to go.
    - It takes no time, and changes no queue, no other team and no copy.
    - Only tested: that the score adds up the teams' features, and that the fault isn't announced again or made to stop the clock.
 
 The rest is only tested:
 
 - The simulation that feeds the rules: how much traffic comes, what the features are, and how much faults and repairs change a service's failure rate.
-- The history. Under random orders, every freeze, thaw and feature in it is checked against a fresh sum of the hours. Under a lead who meddles every hour, it has to list each release and fault once, and each fault has to end once. Under one who changes rules, it has to say which rollbacks they made. Under one who keeps rolling back and undoing, each team's faults and features shipped have to match a plain model's in every hour.
+- The history. Under random orders, every freeze, thaw and feature in it is checked against a fresh sum of the hours. Under a lead who meddles every hour, it has to list each release and fault once, and each fault has to end once. Under one who changes rules, it has to say which rollbacks they made. Under one who keeps rolling back and undoing, each team's faults, offer and features shipped have to match a plain model's in every hour.
 - Which faults stop the clock, and that the pager is then clear of the bars, at widths from 390 to 1,920 pixels.
 - The burn rates and the days frozen.
 - Saving. A saved quarter replays exactly, and moves in two tabs play the quarter that one tab would. A save from before undos or the standing rules keeps its figures, and an older one skips the orders that are now refused.
@@ -142,7 +144,6 @@ These are checked at run time, where a failure would be a bug and ends that even
 - A team's time frozen is shown once, on the line of the fault that can be rolled back, or else on its first.
 - "Give it to every team" gives the rule of the team that's shown. A team that has it already is left as it is, so its rule doesn't act.
 - No rule acts as the quarter's last hour ends, since the lead can't press Roll back by then.
-- After an undo, the rollback before it is on offer, if its own 24 hours aren't up.
 - An undo returns the wear that its rollback took off. That's less than the feature's whole wear if the rollback met the floor of 40 failures in a million.
 - The copies of the bank get the same customers, the same features in the same order, and your outages.
 

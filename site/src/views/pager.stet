@@ -4,7 +4,7 @@ import icons { Icon }
 import ../rules/services { Service }
 import ../session
 import ../world/calendar
-import ../world/crew { Fault, hours_to_undo }
+import ../world/crew { Fault }
 import ../world/score
 import ./history
 import ./outlook
@@ -86,8 +86,9 @@ view Incidents(service: Service) {
           "A fix is due in {calendar.span(fault.fixed_at - session.now)}."
           if newest == i and bank.books.team(service).is_frozen() {
             " A rollback ends it now, with no undo in a freeze."
-          } else if newest == i {
-            " A rollback ends it now, with {hours_to_undo} hours to undo it."
+          } else if newest == i and fault.feature is some(feature) {
+            hours = bank.crew(service).time_to_undo(feature, session.now)
+            " A rollback ends it now, with {undo_terms(hours)}."
           } else if fault.feature is not none {
             " It can't be rolled back before the newer one."
           }
@@ -127,6 +128,10 @@ view Incidents(service: Service) {
 fn cause(fault: Fault) -> Text {
   feature = fault.feature else return "in an outage"
   "since releasing “{feature.title}”"
+}
+
+fn undo_terms(hours: Int) -> Text {
+  if hours == 0 { "no undo" } else { "{hours.with_noun("hour", "hours")} to undo it" }
 }
 
 view Closing() {

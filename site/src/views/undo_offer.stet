@@ -11,7 +11,7 @@ pub view UndoOffer(service: Service) {
   if not session.has_ended and bank.crew(service).next_to_undo(session.now) is some(rollback) {
     <div class="undo-offer">
       <p id="undo-terms">
-        "“{rollback.feature.title}” can be put back, with its fault. The offer runs out on {calendar.moment(rollback.runs_out())}."
+        "“{rollback.feature.title}” can be put back, with its fault. The offer runs out on {calendar.moment(rollback.runs_out)}."
         if bank.books.team(service).is_frozen() {
           <strong>" The team has to thaw first."</strong>
         }

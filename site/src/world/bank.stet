@@ -229,8 +229,7 @@ pub spec fn can_obey(bank: Bank, service: Service, order: Order) -> Bool {
     :cause_outage => not crew.has_outage()
     :set_rule(rule) => rule != bank.rule(service)
     :undo_rollback => not team.is_frozen()
-      and crew.rollbacks.last() is some(latest)
-      and bank.books.now() < latest.hour + 24
+      and crew.rollbacks.any(rollback => bank.books.now() < rollback.runs_out)
   }
 }
 
@@ -369,6 +368,10 @@ pub fn Bank.follow_rule(edit self, service: Service) {
 
   first_news = @news.size
   while @is_rollback_due(service) {
+    invariant (old self).is_rollback_due(service) or identical(self, old self)
+    invariant has_only_repairs((old self).crew(service), @crew(service))
+    invariant every i, crew in @crews { i == Int(service) or identical(crew, old @crews[i]) }
+    invariant keeps_the_rest(old @books, @books, service) and @rules == old @rules
     invariant every fault in (old self).crew(service).faults {
       if fault.feature is none or fault.began >= @books.now() { @crew(service).faults.has(fault) }
     }

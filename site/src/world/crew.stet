@@ -9,7 +9,7 @@ import ./roadmap { Feature }
 
 pub const hours_per_feature = 54
 pub const most_waiting = 3
-pub const hours_to_undo = 24
+const hours_to_undo = 24
 
 // These are in failures per million requests.
 const first_everyday_rate = 260
@@ -32,17 +32,15 @@ pub fn Fault.as_known(self, now: Int) -> KnownFault {
 }
 
 // A feature that has been rolled back, with its fault as it was in that hour. `wear` is what came
-// off the everyday rate.
+// off the everyday rate, and `runs_out` is the first hour in which it's too late to undo it.
 pub type Rollback {
   pub readonly hour: Int,
+  pub readonly runs_out: Int,
   pub readonly feature: Feature,
   fault: Fault,
   wear: Size,
 }
   claim @fault.feature == @feature and @fault.began < @hour
-
-// The first hour in which it's too late to undo this.
-pub fn Rollback.runs_out(self) -> Int { @hour + hours_to_undo }
 
 pub type Crew {
   pub readonly seed: Int,
@@ -52,6 +50,8 @@ pub type Crew {
   pub readonly waiting: List<Feature> = [],
   // The rollbacks that haven't been undone, oldest first.
   pub readonly rollbacks: List<Rollback> = [],
+  // When the offer runs out for each feature that has ever been rolled back, by its number.
+  offer_ends: Map<Int, Int> = Map(),
   everyday_rate: Int = first_everyday_rate,
   features_built: Int = 0,
   feature_hours: Int = 0,
@@ -79,6 +79,15 @@ pub type Crew {
   claim every rollback in @rollbacks {
     every fault in @faults { are_apart(rollback.fault, fault) }
   }
+
+  // A feature has one offer. Its first rollback makes it, and nothing ever moves its end.
+  claim every rollback in @rollbacks {
+    @offer_ends.get(rollback.feature.number) == rollback.runs_out
+  }
+  claim every method {
+    every number, end in old @offer_ends { @offer_ends.get(number) == end }
+  }
+  claim every method except [roll_back] { identical(@offer_ends, old @offer_ends) }
 
   claim every method { @seed == old @seed and @service == old @service }
   claim every method except [release_feature, undo_rollback, work] {
@@ -134,7 +143,7 @@ pub spec fn is_booked(was: Crew, now: Crew, old_books: Books, books: Books) -> B
 
 pub fn Crew.new(seed: Int, service: Service) -> Crew {
   claim result.seed == seed and result.service == service and features_out(result) == 0
-  claim result.rollbacks.is_empty()
+  claim result.rollbacks.is_empty() and result.offer_ends.is_empty()
 
   Crew { seed, service }
 }
@@ -169,10 +178,20 @@ pub fn Crew.next_to_roll_back(self, now: Int) -> Size? {
   @faults.find_last_where(fault => fault.feature is not none and fault.is_known(now))
 }
 
-// The latest rollback that hasn't been undone, unless it's too late for that.
-pub fn Crew.next_to_undo(self, now: Int) -> read Rollback? {
-  latest = try @rollbacks.last()
-  if now < latest.runs_out() { latest } else { none }
+// The latest rollback that hasn't been undone, and whose offer hasn't run out.
+pub fn Crew.next_to_undo(self, now: Int) -> read Rollback? { @rollbacks[try @place_on_offer(now)] }
+
+fn Crew.place_on_offer(self, now: Int) -> Size? {
+  @rollbacks.find_last_where(rollback => now < rollback.runs_out)
+}
+
+// The hours that there would be to undo a rollback of this feature, if it were made now.
+pub fn Crew.time_to_undo(self, feature: Feature, now: Int) -> Int {
+  max(@offer_end(feature, now) - now, 0)
+}
+
+fn Crew.offer_end(self, feature: Feature, now: Int) -> Int {
+  @offer_ends.get(feature.number) else now + hours_to_undo
 }
 
 // A feature that isn't built yet. The one in progress is 0 ahead.
@@ -307,6 +326,7 @@ pub fn Crew.roll_back(edit self, edit books: Books) -> Bool {
       faults: @faults,
       everyday_rate: @everyday_rate,
       rollbacks: @rollbacks,
+      offer_ends: @offer_ends,
     })
       and any place in 0..old @faults.size {
         is_next_to_roll_back(old @faults, place, books.now())
@@ -323,6 +343,16 @@ pub fn Crew.roll_back(edit self, edit books: Books) -> Bool {
     identical(self, old self) and identical(books, old books)
   }
 
+  // A feature's first rollback starts its 24 hours, and no other feature's. The time that was
+  // promised for an undo is just the time that's left.
+  claim if result and @rollbacks.last() is some(kept) {
+    kept.runs_out == ((old @offer_ends).get(kept.feature.number) else books.now() + 24)
+      and every number, _ in @offer_ends {
+        number == kept.feature.number or (old @offer_ends).has(number)
+      }
+      and (old self).time_to_undo(kept.feature, books.now()) == max(kept.runs_out - books.now(), 0)
+  }
+
   // A rollback never makes a service fail more.
   claim @failure_rate() <= (old self).failure_rate()
 
@@ -332,15 +362,20 @@ pub fn Crew.roll_back(edit self, edit books: Books) -> Bool {
 
   wear = Size(min(max(feature.wear, 0), @everyday_rate - best_everyday_rate))
   @everyday_rate -= wear
-  @rollbacks.push(Rollback { hour: books.now(), feature, fault: @faults.remove(position), wear })
+  runs_out = @offer_end(feature, books.now())
+  @offer_ends[feature.number] = runs_out
+  fault = @faults.remove(position)
+  @rollbacks.push(Rollback { hour: books.now(), runs_out, feature, fault, wear })
   true
 }
 
-// Whether the latest rollback has been undone, and nothing else has changed. Its wear is back, and
-// its fault is the newest, at the same rate and with as long to go as it had.
+// Whether the latest rollback whose offer hadn't run out has been undone, and nothing else has
+// changed. Its wear is back, and its fault is the newest, at the same rate and with as long to go
+// as it had.
 pub spec fn is_put_back(was: Crew, now: Crew, hour: Int) -> Bool {
-  was.rollbacks.last() is some(undone)
-    and now.rollbacks == was.rollbacks[..was.rollbacks.size - 1]
+  place = was.rollbacks.find_last_where(rollback => hour < rollback.runs_out) else return false
+  undone = was.rollbacks[place]
+  now.rollbacks == was.rollbacks[..place] + was.rollbacks[place + 1..]
     and now.everyday_rate == was.everyday_rate + undone.wear
     and now.faults.last() is some(fault)
     and now.faults == was.faults + [fault]
@@ -355,14 +390,13 @@ pub spec fn is_put_back(was: Crew, now: Crew, hour: Int) -> Bool {
     })
 }
 
-// Puts back the feature that was rolled back last, with its wear and its fault. Returns false if
-// there's none on offer, or if it's refused.
+// Puts back the feature that's on offer, with its wear and its fault. Returns false if there's
+// none, or if it's refused.
 pub fn Crew.undo_rollback(edit self, edit books: Books) -> Bool {
   claim is_booked(old self, self, old books, books)
   claim result
     == (not (old books).team(@service).is_frozen()
-      and (old @rollbacks).last() is some(latest)
-      and books.now() < latest.hour + 24)
+      and (old @rollbacks).any(rollback => books.now() < rollback.runs_out))
   claim if result {
     is_put_back(old self, self, books.now())
       and books.team(@service).count_of(:rollback) == (old books).team(@service).count_of(:rollback)
@@ -370,10 +404,10 @@ pub fn Crew.undo_rollback(edit self, edit books: Books) -> Bool {
     identical(self, old self) and identical(books, old books)
   }
 
-  rollback = copy @next_to_undo(books.now()) else return false
-  if not books.release(@service, :undo, rollback.feature.title) { return false }
+  position = @place_on_offer(books.now()) else return false
+  if not books.release(@service, :undo, @rollbacks[position].feature.title) { return false }
 
-  _ = @rollbacks.pop()
+  rollback = @rollbacks.remove(position)
   @everyday_rate += rollback.wear
 
   // The fault keeps the hour that it began in, so it's known already, and is never new again.

@@ -184,7 +184,8 @@ test "an undo returns just the wear that came off, even at the floor, however of
   before = copy crew
   for _ in 0..3 {
     expect crew.roll_back(edit books) and crew.undo_rollback(edit books)
-    expect crew == before and not crew.undo_rollback(edit books)
+    expect crew == Crew { ..before, offer_ends: crew.offer_ends }
+      and not crew.undo_rollback(edit books)
   }
 }
 
@@ -228,21 +229,22 @@ test "an earlier rollback's offer runs out at its own time" {
 
 type Move = roll_back | undo | wait_an_hour | wait_eleven
 
-test "however two features are rolled back and put back, each is on offer for just its first 24 hours" (
+test "however features are rolled back and put back, each is on offer for just its first 24 hours" (
   moves: [Move; 24],
 ) {
   var (crew, books) = with_two_rollbacks()
   var withdrawn: List<(Text, Int)> = [("Partner API", 525), ("Faster app start", 527)]
-  offers = copy withdrawn
+  var offers = Map.of(withdrawn, it => it)
   for move in moves {
     offered = withdrawn.find_last_where(it => books.now() < it.1)
-    expect crew.next_to_undo(books.now()).map(it => (it.feature.title, it.runs_out()))
+    expect crew.next_to_undo(books.now()).map(it => (it.feature.title, it.runs_out))
       == offered.map(place => withdrawn[place])
 
     match move {
-      :roll_back => if copy crew.faults.last()?.feature?.title is some(title) {
+      :roll_back => if copy crew.faults.last_where(it => it.began < books.now())?.feature?.title
+          is some(title) {
         expect crew.roll_back(edit books)
-        withdrawn.extend(offers.filter(it => it.0 == title))
+        withdrawn.push((title, offers.get_or_insert(title, books.now() + 24)))
       }
       :undo => {
         expect crew.undo_rollback(edit books) == (offered is not none)

@@ -1,8 +1,10 @@
 import random
 import ../helpers { plain_months }
+import ../rules/rates { Plans }
 import ../rules/standing_rule { Rule }
 import ./bank { News }
 import ./crew { Fault }
+import ./roadmap { Feature }
 import ./score
 
 fn pass(edit quarter: Quarter, hours: Int) {
@@ -344,10 +346,24 @@ test "a lead who adopts a target, and then only changes rules and causes outages
   expect rollbacks(twin) == rollbacks(quarter.bank)
 }
 
+// What can be seen of each crew, which leaves out its record of the offers that it has made.
+fn states(bank: Bank) -> List<(List<Fault>, List<Feature>, Size, Int, Int, Plans)> {
+  bank.crews.map(
+    crew => (
+      crew.faults,
+      crew.waiting,
+      crew.rollbacks.size,
+      crew.failure_rate(),
+      crew.percent_built(),
+      crew.plans(bank.books.now()),
+    )
+  )
+}
+
 test "a rollback that's undone at once leaves the quarter as it would have been" {
   var quarter = replay(Diary { seed: 30, now: quarter_start + 31 })
   expect quarter.obey(:ledger, :roll_back) and quarter.obey(:ledger, :undo_rollback)
-  expect quarter.bank.crews == copy_at(quarter, none).crews
+  expect states(quarter.bank) == states(copy_at(quarter, none))
 
   pass(edit quarter, 91 * 24)
   expect score_of(quarter.bank) == (190, 38_342, 144)
