@@ -212,6 +212,17 @@ test "the offer ends with the quarter" {
   expect text_of(tab, ".headline").starts_with("Identity") and not tab.is_visible("Undo rollback")
 }
 
+test "in the quarter's last day, the pager and the offer promise only the hours that are left" {
+  set_time_limit(120s)
+  tab = open_saved(Diary { seed: 2, now: quarter_end - 5 })
+  tab.click(css(".service-payments"))
+  for step in ["Release now", "+1 hour"] { tab.click(step) }
+  expect text_of(tab, ".now") == "Mon 5 Apr, 05:00" and promise(tab) == "with 4 hours to undo it."
+
+  tab.click("Roll back Payee check v6")
+  expect offer(tab) == offer_of("Payee check v6", "Mon 5 Apr, 09:00")
+}
+
 test "a frozen team's undo is refused with the reason, and one under a looser target binds it" {
   strict = Given { hour: quarter_start + 76, service: :cards, order: :set_target(:t99_9) }
   tab = open_team(:cards, 77, orders: [strict])
