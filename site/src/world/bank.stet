@@ -228,8 +228,8 @@ pub spec fn can_obey(bank: Bank, service: Service, order: Order) -> Bool {
       crew.faults.any(fault => fault.feature is not none and fault.began < bank.books.now())
     :cause_outage => not crew.has_outage()
     :set_rule(rule) => rule != bank.rule(service)
-    :undo_rollback => not team.is_frozen()
-      and crew.rollbacks.any(rollback => bank.books.now() < rollback.runs_out)
+    :undo_rollback =>
+      not team.is_frozen() and crew.rollbacks.any(rollback => bank.books.now() < rollback.runs_out)
   }
 }
 

@@ -89,6 +89,9 @@ pub type Crew {
   }
   claim every method except [roll_back] { identical(@offer_ends, old @offer_ends) }
 
+  // No offer outlasts the quarter, after which no order is carried out.
+  claim every _, end in @offer_ends { end <= calendar.quarter_end }
+
   claim every method { @seed == old @seed and @service == old @service }
   claim every method except [release_feature, undo_rollback, work] {
     has_only_repairs(old self, self)

@@ -247,6 +247,11 @@ pub fn Quarter.obey(edit self, service: Service, order: Order) -> Bool {
   claim result == (not (old self).has_ended() and can_obey(old @bank, service, order))
   claim if result { is_carried_out(old @bank, @bank, service, order) }
 
+  // So long as an offer says that it has time left, a free team can take it up.
+  claim if order == :undo_rollback and not (old @bank).books.team(service).is_frozen() {
+    result == (old @bank).crew(service).rollbacks.any(rollback => @diary.now < rollback.runs_out)
+  }
+
   // A rule acts when it's newly chosen, and after no other order. So trying a target loses nothing.
   claim before Bank.follow_rule(_, team) {
     team == service and order is :set_rule(rule) and rule != (old @bank).rule(service)
