@@ -34,8 +34,8 @@ It's a web page with no server, written in Stet. Stet's pages are experimental, 
    - "Stop at faults" stops the clock only for an outage, or for a team on Ask me. The history lists every fault and each change of rule, and says which rollbacks a rule made.
    - Rules are saved with the quarter, and can't be changed once it ends.
 8. **The copies follow her rules.** The seven with a single target take each team's rule from the moment that she chooses it, and each judges its own faults by its own target and forecast. "Left alone" takes no rule, and neither a rollback by hand nor an undo reaches a copy.
-9. **A feature can be put back for 24 hours after its first rollback,** whether the lead or a rule made that. Team forecast offers the team's latest rollback that hasn't been undone and whose offer hasn't run out, and says when it will. There's no offer once the quarter has ended.
-   - For a free team, the pager says how long there would be to undo a rollback, or that there would be no undo.
+9. **A feature can be put back for 24 hours after its first rollback,** whether the lead or a rule made that. Team forecast offers the team's latest rollback that hasn't been undone and whose offer hasn't run out, and says when it will.
+   - An offer runs out with the quarter, if that's sooner. For a free team, the pager says how long there would really be to undo a rollback, or that there would be no undo.
    - An undo takes no time. The feature is in service again, and counts as shipped. Its wear returns, but a feature that lowered the everyday rate doesn't lower it twice. The queue is left as it is.
    - Its fault returns at the same rate, as the team's newest, and the fix needs the hours that it still needed at the rollback. The fault is already known, so it's priced and forecast at once, isn't announced again and doesn't stop the clock.
    - It can be rolled back again, which never extends its offer, and is final once that has run out. A standing rule next looks at it as the hour ends, or when a new rule is chosen.
@@ -110,8 +110,8 @@ The rules:
 9. **A feature counts as shipped just when it's in service, and an undo brings back only what was rolled back.**
    - However often features are rolled back and put back, a team's features shipped are those in service now, less those in service as the quarter began.
    - No feature is rolled back twice over, has two faults, or is still faulty once it's rolled back.
-   - A feature's offer runs out 24 hours after its first rollback, and nothing ever moves that hour. The time to undo that's quoted before a rollback is just what's left of the offer after it.
-   - Until the quarter ends, an undo works exactly when the team is free, and has a rollback that hasn't been undone and whose offer hasn't run out. One that's refused changes nothing for any team.
+   - A feature's offer runs out 24 hours after its first rollback, or with the quarter if that's sooner, and nothing ever moves that hour. The time to undo that's quoted before a rollback is just what's left of the offer after it.
+   - An undo works exactly when the team is free, and has a rollback that hasn't been undone and whose offer hasn't run out. One that's refused changes nothing for any team.
    - It puts back the feature of the latest such rollback, with the wear that came off. The feature's own fault returns as the newest, already known, at the same rate and with as long to go.
    - It takes no time, and changes no queue, no other team and no copy.
    - Only tested: that the score adds up the teams' features, and that the fault isn't announced again or made to stop the clock.

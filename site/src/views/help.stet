@@ -29,7 +29,7 @@ pub view Help() {
       </dd>
       <dt>"Undoing a rollback"</dt>
       <dd>
-        "A feature can be put back for 24 hours after its first rollback, whether you or a rule made that. Rolling it back again adds no time, and is final once the time is up. Team forecast offers a team's latest rollback that still has time. The feature counts as shipped again, and its fault returns, needing as long to fix as it still did. That isn't a repair, so a frozen team can't do it, and it binds a team as any feature does. A rule may roll it back again as the hour ends."
+        "A feature can be put back for 24 hours after its first rollback, whether you or a rule made that, or until the quarter ends if that's sooner. Rolling it back again adds no time, and is final once the time is up. Team forecast offers a team's latest rollback that still has time. The feature counts as shipped again, and its fault returns, needing as long to fix as it still did. That isn't a repair, so a frozen team can't do it, and it binds a team as any feature does. A rule may roll it back again as the hour ends."
       </dd>
       <dt>"The forecast"</dt>
       <dd>

@@ -8,7 +8,7 @@ import ../world/calendar
 pub view UndoOffer(service: Service) {
   bank = session.quarter.bank
 
-  if not session.has_ended and bank.crew(service).next_to_undo(session.now) is some(rollback) {
+  if bank.crew(service).next_to_undo(session.now) is some(rollback) {
     <div class="undo-offer">
       <p id="undo-terms">
         "“{rollback.feature.title}” can be put back, with its fault. The offer runs out on {calendar.moment(rollback.runs_out)}."

@@ -194,7 +194,7 @@ pub fn Crew.time_to_undo(self, feature: Feature, now: Int) -> Int {
 }
 
 fn Crew.offer_end(self, feature: Feature, now: Int) -> Int {
-  @offer_ends.get(feature.number) else now + hours_to_undo
+  @offer_ends.get(feature.number) else min(now + hours_to_undo, calendar.quarter_end)
 }
 
 // A feature that isn't built yet. The one in progress is 0 ahead.
@@ -349,7 +349,8 @@ pub fn Crew.roll_back(edit self, edit books: Books) -> Bool {
   // A feature's first rollback starts its 24 hours, and no other feature's. The time that was
   // promised for an undo is just the time that's left.
   claim if result and @rollbacks.last() is some(kept) {
-    kept.runs_out == ((old @offer_ends).get(kept.feature.number) else books.now() + 24)
+    first_end = min(books.now() + 24, calendar.quarter_end)
+    kept.runs_out == ((old @offer_ends).get(kept.feature.number) else first_end)
       and every number, _ in @offer_ends {
         number == kept.feature.number or (old @offer_ends).has(number)
       }
