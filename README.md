@@ -36,14 +36,13 @@ It's a web page with no server, written in Stet. Stet's pages are experimental, 
 8. **The copies follow her rules.** The seven with a single target take each team's rule from the moment that she chooses it, and each judges its own faults by its own target and forecast. "Left alone" takes no rule, and neither a rollback by hand nor an undo reaches a copy.
 9. **A feature can be put back for 24 hours after its first rollback,** whether the lead or a rule made that. Team forecast offers the team's latest rollback that hasn't been undone and whose offer hasn't run out, and says when it will.
    - An offer runs out with the quarter, if that's sooner. For a free team, the pager says how long there would really be to undo a rollback, or that there would be no undo.
-   - An undo takes no time. The feature is in service again, and counts as shipped. Its wear returns, but a feature that lowered the everyday rate doesn't lower it twice. The queue is left as it is.
+   - An undo takes no time. The feature is in service again, and counts as shipped. Just the wear that came off returns, which is less than the feature's own if the rollback met the floor. A feature that lowered the everyday rate doesn't lower it twice. The queue is left as it is.
    - Its fault returns at the same rate, as the team's newest, and the fix needs the hours that it still needed at the rollback. The fault is already known, so it's priced and forecast at once, isn't announced again and doesn't stop the clock.
    - It can be rolled back again, which never extends its offer, and is final once that has run out. A standing rule next looks at it as the hour ends, or when a new rule is chosen.
+   - Putting a faulty feature back is no repair, so a frozen team's undo is refused. Its offer keeps running, even if the feature is lost by that. An undo binds a team as any feature does (rule 2).
    - The history says that the team put the feature back. An undo that can't be carried out changes nothing, and the page says why. Undos are saved with the quarter.
 
-**For the owner to confirm:** the ticket for undos doesn't mention freezes, but the brief lets a team over its allowance release only repairs, and putting a faulty feature back is no repair. So **a frozen team's undo is refused**. The offer stays, and its 24 hours keep running. For the same reason **an undo binds a team as any feature does** (rule 2), or else the lead could loosen the target, undo, and tighten it again.
-
-A save from before undos opens with the figures that it had. So does one from before the standing rules, with every team on Ask me. One from before rules 1 to 5 replays under them, skipping any order that's now refused, so its figures may change.
+An older save replays under these rules, skipping any order that's now refused, so its figures may change. One from before the standing rules has every team on Ask me.
 
 ## Using it
 
@@ -92,7 +91,7 @@ The rules:
    - It counts just the faults that have come to light, and an hour of hardening for each hour that ends with the team frozen in that same forecast, and those faults fixed.
    - A team's usual rate is the plain sum of its last 168 hours without a fault or outage of its own. An hour with one never changes that rate, even before the fault has come to light, and nor does an order.
    - A frozen team always gets a date if that rate meets its target. No date is earlier than it would be with no failures at all.
-   - Only tested: that each team's forecast is made from its own usual rate, faults and hardening, and that its fixes and hardening really come in the hours supposed.
+   - Only tested: that each team's forecast is made from its own usual rate, faults and hardening, and that a real crew's fixes and hardening come in the hours supposed, through any freezes. Whole forecasts are also compared with a plain model, which finds the hours with a fault from the history.
 6. **The prices are the forecast's.**
    - A fault's customers are its rate times the forecast's requests until its fix, rounded down.
    - A team's time frozen is how many of the next 720 hours its forecast has it over its allowance.
@@ -122,8 +121,8 @@ The rest is only tested:
 - The history. Under random orders, every freeze, thaw and feature in it is checked against a fresh sum of the hours. Under a lead who meddles every hour, it has to list each release and fault once, and each fault has to end once. Under one who changes rules, it has to say which rollbacks they made. Under one who keeps rolling back and undoing, each team's faults, offer and features shipped have to match a plain model's in every hour.
 - Which faults stop the clock, and that the pager is then clear of the bars, at widths from 390 to 1,920 pixels.
 - The burn rates and the days frozen.
-- Saving. A saved quarter replays exactly, and moves in two tabs play the quarter that one tab would. A save from before undos or the standing rules keeps its figures, and an older one skips the orders that are now refused.
-- What the page shows. Page tests read back its figures, tables, lines, bars and points. They compare its thaw dates with a plain model for every team and target, and the pager's lines and prices with the faults and that model when several overlap. They also cover the picker's reason, what Adopt does and says, the offer of an undo and its refusals, and the notice about an unreadable save.
+- Saving. A saved quarter replays exactly, and moves in two tabs play the quarter that one tab would. Older saves still open, and skip the orders that are now refused.
+- What the page shows. Page tests read back its figures, tables, lines, bars and points. They compare its thaw dates with a plain model for every team and target, and the pager's lines and prices with the faults and that model when several overlap. They also cover the picker's reason, what Adopt does and says, the offer of an undo, the time that's promised for it and its refusals, and the notice about an unreadable save.
 - That each label in "Features or customers" finds a place off the curve, the points, the axes' figures and the other labels.
 
 These are checked at run time, where a failure would be a bug and ends that event: counts don't overflow, indexes are in range, and each `require` and `where` that wasn't proved holds. A saved quarter is checked as it's read, and one that can't be read gives way to the first quarter, with a notice.
@@ -144,7 +143,6 @@ These are checked at run time, where a failure would be a bug and ends that even
 - A team's time frozen is shown once, on the line of the fault that can be rolled back, or else on its first.
 - "Give it to every team" gives the rule of the team that's shown. A team that has it already is left as it is, so its rule doesn't act.
 - No rule acts as the quarter's last hour ends, since the lead can't press Roll back by then.
-- An undo returns the wear that its rollback took off. That's less than the feature's whole wear if the rollback met the floor of 40 failures in a million.
 - The copies of the bank get the same customers, the same features in the same order, and your outages.
 
 ## The code

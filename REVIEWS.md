@@ -56,3 +56,7 @@ I saw this from 1,201 to 1,283 pixels, with a scroll bar of 15. Other fonts may 
 
   Save frozen time, chosen in that hour, keeps the fault. This is rare: the rollback was priced higher in 15 of 200 quarters with no orders, each time for one hour, and never in the hour that the fault came to light.
 - **Is it acceptable to lose an order without a word, while another window plays?** README.md names this race, and one person can meet it, since a running clock saves up to 24 times a second. Open two windows, press Play at Fast in one, and click a target in the other. In 130 tries, 93 worked, and 34 were refused with the notice that the quarter had moved on. The other 3 were saved and then overwritten: the target ended as it began, the clock ran on, and neither window said anything. At Steady, none of 60 was lost.
+
+## Since those reviews
+
+Both bugs have been fixed, and the owner has settled all four questions. README.md has the rules as they now stand.
