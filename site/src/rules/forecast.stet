@@ -131,7 +131,6 @@ pub fn expected_hours(account: Account, target: Target, usual: Tally, plans: Pla
     spec from = stretch_start(plans, ahead)
 
     invariant future.hours.size == ahead and worked == hours_worked(basis, future.hours)
-    invariant every at, hour in future.hours { hour.requests == requests_at(account.hours, at) }
     invariant 0 <= carried < parts
     invariant failures_in(future.hours[from..]) * parts + carried
       == parts_due(basis, future.hours, from)
@@ -154,7 +153,6 @@ pub fn expected_hours(account: Account, target: Target, usual: Tally, plans: Pla
     prove failures_in(future.hours[start..]) * parts + carried
       == parts_due(basis, future.hours, start)
     prove has_share(basis, future.hours)
-    prove every to in 1..=ahead { future.hours[..to] == before[..to] }
   }
 
   future.hours

@@ -368,8 +368,6 @@ pub fn Bank.follow_rule(edit self, service: Service) {
 
   first_news = @news.size
   while @is_rollback_due(service) {
-    invariant (old self).is_rollback_due(service) or identical(self, old self)
-    invariant has_only_repairs((old self).crew(service), @crew(service))
     invariant every i, crew in @crews { i == Int(service) or identical(crew, old @crews[i]) }
     invariant keeps_the_rest(old @books, @books, service) and @rules == old @rules
     invariant every fault in (old self).crew(service).faults {

@@ -30,6 +30,7 @@ pub proof fn ships_what_is_in_service(bank: Bank, service: Service) {
     booked_before(team, :feature) - booked_before(team, :rollback) + booked_before(team, :undo)
   claim features_shipped(team) == features_in_service(bank.crew(service)) - at_start
 
+  // Each release was booked either before the quarter or during it.
   prove every kind: Kind {
     team.count_of(kind) == booked_before(team, kind) + released(team, kind)
   }
