@@ -29,7 +29,6 @@ pub type Books { pub readonly teams: List<Team>, pub readonly customers: Account
 
 spec fn keeps_history(was: Team, now: Team) -> Bool {
   now.account.hours.starts_with(was.account.hours)
-    and now.fault_free.hours.starts_with(was.fault_free.hours)
     and now.releases.starts_with(was.releases)
     and now.was_frozen.starts_with(was.was_frozen)
     and now.past_targets.starts_with(was.past_targets)
@@ -74,7 +73,7 @@ spec fn is_an_hour_on(was: Team, now: Team) -> Bool {
 pub spec fn keeps_the_rest(was: Books, now: Books, service: Service) -> Bool {
   identical(now.customers, was.customers)
     and identical(now.team(service).account, was.team(service).account)
-    and identical(now.team(service).fault_free, was.team(service).fault_free)
+    and now.team(service).fault_free == was.team(service).fault_free
     and now.team(service).was_frozen == was.team(service).was_frozen
     and now.team(service).past_targets == was.team(service).past_targets
     and every i, team in now.teams { i == Int(service) or identical(team, was.teams[i]) }

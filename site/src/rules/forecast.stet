@@ -35,15 +35,17 @@ spec fn is_exact(forecast: Forecast, past: [Tally], target: Target, future: [Tal
 pub fn look_ahead(account: Account, target: Target, future: [Tally]) -> Forecast {
   claim is_exact(result, account.hours, target, future)
 
-  var projected = copy account
+  var passed = Account(), months: List<Tally> = [account.month()]
   for done, hour in future {
-    invariant projected.hours == account.hours + future[..done]
+    invariant passed.hours == future[..done] and months.size == done + 1
+    invariant every ahead, month in months {
+      is_sum(month, month_after(account.hours, future, ahead))
+    }
 
-    projected.record(hour)
+    passed.record(hour)
+    months.push(month_ahead(account, passed))
   }
 
-  now = account.hours.size
-  months = List.filled_by(future.size + 1, ahead => projected.month_at(now + ahead))
   is_frozen_now = months[0].is_over(target)
   Forecast { turns_in: months.find_where(month => month.is_over(target) != is_frozen_now), months }
 }

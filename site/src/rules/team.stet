@@ -24,8 +24,8 @@ pub data Bond { feature: Text, target: Target, until: Int }
 pub type Team {
   pub readonly target: Target,
   pub readonly account: Account = Account(),
-  // Just those of its hours in which it had no fault or outage.
-  pub readonly fault_free: Account = Account(),
+  // The last 168 of those hours in which it had no fault or outage, however far back they are.
+  pub readonly fault_free: Deque<Tally> = Deque(),
   pub readonly releases: List<Release> = [],
   // For each hour in the account, whether the team was frozen during it.
   pub readonly was_frozen: List<Bool> = [],
@@ -33,6 +33,7 @@ pub type Team {
   pub readonly past_targets: List<Target> = [],
 }
   claim @was_frozen.size == @account.hours.size and @past_targets.size == @account.hours.size
+  claim @fault_free.size <= 168
   claim every release in @releases { release.hour <= @account.hours.size }
   // Nothing lets a team spend an hour under one target, release a feature under a looser one, and
   // come back from that within seven days of the hour.
@@ -74,15 +75,20 @@ pub spec fn has_kept_target(team: Team) -> Bool {
   every target in team.past_targets { target == team.target }
 }
 
-// Whether the latest hour has joined those without a fault, or been left out if it had one.
+// Whether the latest hour has joined the last 168 without a fault, or been left out if it had one.
 pub spec fn is_noted(was: Team, now: Team, had_fault: Bool) -> Bool {
-  now.account.hours.last() is some(hour)
-    and now.fault_free.hours == was.fault_free.hours + if had_fault { [] } else { [hour] }
+  hour = now.account.hours.last() else return false
+  joined = was.fault_free.into_list() + [hour]
+  if had_fault {
+    now.fault_free == was.fault_free
+  } else {
+    now.fault_free.into_list() == joined[max(0, joined.size - 168)..]
+  }
 }
 
 pub fn Team.new(target: Target) -> Team {
   claim result.target == target and result.account.hours.is_empty() and result.releases.is_empty()
-  claim result.fault_free.hours.is_empty()
+  claim result.fault_free.is_empty()
 
   Team { target }
 }
@@ -95,11 +101,13 @@ pub fn Team.is_frozen(self) -> Bool {
   @account.month().is_over(@target)
 }
 
-// How often its requests fail when nothing is wrong, however long ago that last was.
+// How often its requests fail when nothing is wrong.
 pub fn Team.usual_rate(self) -> Tally {
-  claim is_sum(result, @fault_free.hours[max(0, @fault_free.hours.size - 168)..])
+  claim is_sum(result, @fault_free.into_list())
 
-  @fault_free.latest(usual_hours)
+  var total = Tally {}
+  for hour in @fault_free { total = total.plus(hour) }
+  total
 }
 
 // Like a freeze, a bond is never stored. It's worked out from what happened.
@@ -152,7 +160,10 @@ pub fn Team.record(edit self, hour: Tally, had_fault: Bool = false) {
   @was_frozen.push(@is_frozen())
   @past_targets.push(@target)
   @account.record(hour)
-  if not had_fault { @fault_free.record(hour) }
+  if had_fault { return }
+
+  if @fault_free.size == usual_hours { @fault_free.pop_front() }
+  @fault_free.push_back(hour)
 }
 
 // The new target is applied to the whole rolling month at once. Returns false, and changes

@@ -183,9 +183,9 @@ spec fn fails_at_own_rates(crossing: Crossing, bank: Bank, weather: Weather) -> 
 pub fn Bank.advance(edit self, weather: Weather) {
   claim is_served(old self, self, weather)
 
-  // An hour with a fault or an outage, known or not, leaves its team's usual rate as it was.
+  // An hour with a fault or an outage, known or not, never joins those that make the usual rate.
   claim every i, team in @books.teams {
-    old @crews[i].faults.is_empty() or team.usual_rate() == (old @books.teams[i]).usual_rate()
+    old @crews[i].faults.is_empty() or team.fault_free == old @books.teams[i].fault_free
   }
 
   // No fix is overdue, even in a freeze.
@@ -207,7 +207,7 @@ pub fn Bank.advance(edit self, weather: Weather) {
       and identical(@books.customers, served.books.customers)
     invariant every i, team in @books.teams {
       identical(team.account, served.books.teams[i].account)
-        and identical(team.fault_free, served.books.teams[i].fault_free)
+        and team.fault_free == served.books.teams[i].fault_free
         and team.past_targets == served.books.teams[i].past_targets
     }
 

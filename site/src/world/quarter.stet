@@ -198,7 +198,7 @@ fn pass_hour(edit bank: Bank, weather: Weather) {
       and identical(bank.books.customers, worked.books.customers)
     invariant every i, team in bank.books.teams {
       identical(team.account, worked.books.teams[i].account)
-        and identical(team.fault_free, worked.books.teams[i].fault_free)
+        and team.fault_free == worked.books.teams[i].fault_free
         and team.past_targets == worked.books.teams[i].past_targets
     }
 
