@@ -1,11 +1,9 @@
 // What the page tests share.
 import json
 import test_tabs { BrowserTab, css, open_tab }
-import ./rules/allowance { Tally, Target }
 import ./rules/services { Service }
-import ./world/bank { Bank }
 import ./world/calendar
-import ./world/quarter { Diary, Quarter }
+import ./world/quarter { Diary, Given, Quarter }
 
 // The page draws on every frame, so tests run it at a low frame rate.
 pub fn open_console(browser: Str = "") -> BrowserTab {
@@ -20,6 +18,17 @@ pub fn open_saved(diary: Diary) -> BrowserTab {
   tab.store(:local, "quarter", json.encode(diary))
   tab.reload()
   tab
+}
+
+// The first quarter after some hours, with this team picked.
+pub fn open_team(service: Service, hours: Int, orders: List<Given> = []) -> BrowserTab {
+  tab = open_saved(Diary { seed: 30, now: calendar.quarter_start + hours, orders })
+  tab.click(css(".service-{service.name}"))
+  tab
+}
+
+pub fn press_times(tab: BrowserTab, key: Str, times: Int) {
+  for _ in 0..times { tab.press(key) }
 }
 
 // In Chromium, a toast can cover a button.
@@ -41,83 +50,6 @@ pub fn latest(played: Quarter, service: Service, count: Int) -> (Int, Int) {
     hours[hours.size - count..].sum(it => it.requests),
     hours[hours.size - count..].sum(it => it.failures),
   )
-}
-
-// The sum of a team's last 168 hours without a fault or outage. It finds them from the history.
-pub fn plain_usual(bank: Bank, service: Service) -> Tally {
-  past = bank.books.team(service).account.hours
-  var faults_begun = List.filled(past.size + 1, Int(0))
-  for news in bank.news.filter(it => it.service == service) {
-    match news.event {
-      :fault(_) => faults_begun[news.hour - 1] += 1  // It's announced after its first hour.
-      :released(:undo, _) => faults_begun[news.hour] += 1
-      :released(:fix | :rollback, _) => faults_begun[news.hour] -= 1
-      else => continue
-    }
-  }
-
-  var faults = 0, calm = List<Tally>()
-  for number, hour in past {
-    faults += faults_begun[number]
-    if faults == 0 { calm.push(hour) }
-  }
-
-  week = calm[calm.size - 168..]
-  Tally { requests: week.sum(it => it.requests), failures: week.sum(it => it.failures) }
-}
-
-// A team's rolling month as each coming hour would begin under this target, up to a month after its
-// last fix. It's worked out from README.md and none of the rules' code.
-pub fn plain_months(bank: Bank, service: Service, target: Target) -> List<Tally> {
-  (past, crew) = (bank.books.team(service).account.hours, bank.crew(service))
-  now = past.size
-  (week, sample) = (past[now - 168..], plain_usual(bank, service))
-  known = crew.faults.filter(fault => fault.began < now)
-  last_fix = known.map(fault => fault.fixed_at).max() else now
-
-  var hours = past.list(), owed = 0.0, months = List<Tally>()
-  var usual = F64(sample.failures) / F64(sample.requests), worked = crew.plans(now).hours_hardened
-  for hour in now..=last_fix + 720 {
-    month = Tally {
-      requests: hours[hour - 720..].sum(it => it.requests),
-      failures: hours[hour - 720..].sum(it => it.failures),
-    }
-
-    months.push(month)
-
-    // Whenever it's frozen, the crew hardens unless it has a fault to fix.
-    if is_plainly_over(month, target)
-        and hour > now
-        and known.all(fault => fault.fixed_at <= hour) {
-      worked += 1
-    }
-
-    if worked == 72 {
-      worked = 0
-      if usual > 0.000_04 { usual = max(usual * 0.8, 0.000_04) }
-    }
-
-    if hour == last_fix { owed = 0.0 }
-    added = known.filter(fault => hour < fault.fixed_at).sum(fault => fault.per_million)
-    requests = week[(hour - now) % 168].requests
-    owed += F64(requests) * (usual + F64(added) / 1_000_000.0)
-
-    // A float can fall a hair short of a whole number that the exact sum reaches.
-    failures = (owed + 1e-9).floor()
-    owed -= failures
-    hours.push(Tally { requests, failures: Size(failures.to_int() else -1) })
-  }
-
-  months
-}
-
-// Whether each of those months is over the allowance.
-pub fn plain_overs(bank: Bank, service: Service, target: Target) -> List<Bool> {
-  plain_months(bank, service, target).map(month => is_plainly_over(month, target))
-}
-
-fn is_plainly_over(month: Tally, target: Target) -> Bool {
-  month.failures * 10_000 > month.requests * target.failures_per_10k
 }
 
 // A drawing's coordinate, in pixels or as a percentage.

@@ -1,15 +1,5 @@
+import ./helpers { month_with }
 import ./rates { KnownFault }
-
-// A month of 1,000 requests an hour, so 99.9% allows 720 failures.
-fn month_with(failures: [(Int, Size)]) -> Account {
-  var account = Account()
-  for hour in 0..720 {
-    count = failures.filter(it => it.0 == hour).sum(it => it.1)
-    account.record(Tally { requests: 1000, failures: count })
-  }
-
-  account
-}
 
 // The turn at 99.9%, if each of the coming month's hours has these failures in turn.
 fn turn_with(account: Account, failures: [Size]) -> Size? {

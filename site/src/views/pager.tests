@@ -1,7 +1,8 @@
 import json
 import random
 import test_tabs { BrowserTab, css, wait }
-import ../helpers { latest, open_console, open_saved, plain_overs, quarter_after, text_of }
+import ../helpers { latest, open_console, open_saved, quarter_after, text_of }
+import ../plain_forecast { plain_overs }
 import ../world/bank { Bank }
 import ../world/calendar { quarter_start }
 import ../world/quarter { Diary, Given, Quarter }

@@ -1,15 +1,9 @@
 import test_tabs { BrowserTab, css }
-import ../helpers { open_console, open_saved, text_of }
+import ../helpers { open_console, open_saved, open_team, press_times, text_of }
 import ../world/calendar { quarter_end, quarter_start }
 import ../world/quarter { Diary, Given }
 
 with test_tabs
-
-fn open_team(service: Service, hours: Int, orders: List<Given> = []) -> BrowserTab {
-  tab = open_saved(Diary { seed: 30, now: quarter_start + hours, orders })
-  tab.click(css(".service-{service.name}"))
-  tab
-}
 
 fn rules_shown(tab: BrowserTab) -> List<Text> {
   Service.all.map(service => {
@@ -21,11 +15,6 @@ fn rules_shown(tab: BrowserTab) -> List<Text> {
 fn latest_history(tab: BrowserTab, count: Int) -> List<Text> {
   tab.click("History")
   tab.texts(css(".history td:nth-child(4)"))[..count].list()
-}
-
-// A day that's cut short by a fault leaves the clock short of the end.
-fn pass_days(tab: BrowserTab, days: Int) {
-  for _ in 0..days { tab.press("d") }
 }
 
 test "a rule is one team's until it's given to all, is the same in every tab, and ends with the quarter" {
@@ -62,7 +51,7 @@ test "Save frozen time rolls back at once, and goes on after a reload" {
 
   tab.reload()
   tab.click("Stop at faults")
-  pass_days(tab, 83)
+  press_times(tab, "d", 83)
   expect text_of(tab, ".standings tr:has(.yours) td:not(:last-child)") == "You | 200 | 38,117 | 107"
 
   tab.click("Team forecast")
@@ -101,7 +90,7 @@ test "with Save frozen time for every team, the clock never stops" {
   tab = open_console()
   tab.click("Save frozen time")
   tab.click("Give it to every team")
-  pass_days(tab, 91)
+  press_times(tab, "d", 91)
   expect text_of(tab, ".now") == calendar.moment(quarter_end)
   expect text_of(tab, ".scoreboard dd") == "225 | 32,119"
 }

@@ -1,7 +1,6 @@
 import test_tabs { BrowserTab, css }
-import ../helpers {
-  dismiss_toasts, latest, open_console, open_saved, plain_overs, quarter_after, text_of,
-}
+import ../helpers { dismiss_toasts, latest, open_console, open_saved, quarter_after, text_of }
+import ../plain_forecast { plain_overs }
 import ../world/bank { Bank, Order }
 import ../world/calendar { quarter_start }
 import ../world/quarter { Diary, Given }

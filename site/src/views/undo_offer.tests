@@ -1,21 +1,11 @@
 import json
 import test_tabs { BrowserTab, css }
-import ../helpers { open_console, open_saved, text_of }
+import ../helpers { open_console, open_saved, open_team, press_times, text_of }
 import ../world/bank { Order }
 import ../world/calendar { quarter_end, quarter_start }
 import ../world/quarter { Diary, Given }
 
 with test_tabs
-
-fn open_team(service: Service, hours: Int, orders: List<Given> = []) -> BrowserTab {
-  tab = open_saved(Diary { seed: 30, now: quarter_start + hours, orders })
-  tab.click(css(".service-{service.name}"))
-  tab
-}
-
-fn press_times(tab: BrowserTab, key: Str, times: Int) {
-  for _ in 0..times { tab.press(key) }
-}
 
 fn offer(tab: BrowserTab) -> Text { text_of(tab, ".undo-offer p") }
 

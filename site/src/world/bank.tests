@@ -1,5 +1,6 @@
 import random
 import ../rules/allowance { Tally }
+import ./helpers { Step }
 import ./roadmap
 import ./score
 
@@ -12,8 +13,6 @@ fn is_over_at(bank: Bank, service: Service, hour: Int, target: Target) -> Bool {
   month = bank.books.team(service).account.hours[hour - 720..hour]
   month.sum(it => it.failures) * 10_000 > month.sum(it => it.requests) * target.failures_per_10k
 }
-
-data Step { service: Service, order: Order, hours_after: u8 }
 
 test "whatever the lead does, the news agrees with the counts" (seed: u8, steps: [Step; 6]) {
   set_time_limit(120s)

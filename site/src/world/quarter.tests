@@ -1,17 +1,16 @@
 import random
-import ../helpers { plain_months }
+import ../plain_forecast { plain_months }
 import ../rules/rates { Plans }
 import ../rules/standing_rule { Rule }
 import ./bank { News }
 import ./crew { Fault }
+import ./helpers { Step }
 import ./roadmap { Feature }
 import ./score
 
 fn pass(edit quarter: Quarter, hours: Int) {
   for _ in 0..hours { quarter.advance() }
 }
-
-data Step { service: Service, order: Order, hours_after: u8 }
 
 test "a quarter's diary plays it again exactly" (seed: u8, steps: [Step; 4]) {
   set_time_limit(120s)
