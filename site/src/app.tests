@@ -1,7 +1,8 @@
 import json
 import random
 import test_tabs { BrowserTab, css, wait }
-import ./helpers { dismiss_toasts, open_console, open_saved, quarter_after, text_of }
+import ./first_quarter { quarter_after }
+import ./helpers { dismiss_toasts, open_console, open_saved, text_of }
 import ./rules/services { Service }
 import ./world/calendar { quarter_end, quarter_start }
 import ./world/quarter { Diary }

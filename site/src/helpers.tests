@@ -1,8 +1,10 @@
 // What the page tests share.
 import json
 import test_tabs { BrowserTab, css, open_tab }
+import ./first_quarter { diary_after }
+import ./rules/allowance { Target }
 import ./rules/services { Service }
-import ./world/calendar
+import ./world/calendar { quarter_start }
 import ./world/quarter { Diary, Given, Quarter }
 
 // The page draws on every frame, so tests run it at a low frame rate.
@@ -22,8 +24,23 @@ pub fn open_saved(diary: Diary) -> BrowserTab {
 
 // The first quarter after some hours, with this team picked.
 pub fn open_team(service: Service, hours: Int, orders: List<Given> = []) -> BrowserTab {
-  tab = open_saved(Diary { seed: 30, now: calendar.quarter_start + hours, orders })
+  tab = open_saved(diary_after(hours, orders))
   tab.click(css(".service-{service.name}"))
+  tab
+}
+
+// Fraud on Fri 15 Jan, 09:00. It has been frozen at 99.99% since Tue 5 Jan, 15:00, so its next two
+// features are built and waiting. They're “Merchant scores v2” and “Trusted contacts v2”, and both
+// are faulty.
+pub fn open_fraud_with_faulty_queue() -> BrowserTab {
+  strict = Given { hour: quarter_start + 24 + 6, service: :fraud, order: :set_target(:t99_99) }
+  open_team(:fraud, 11 * 24, orders: [strict])
+}
+
+// An hour later, when both have gone out under this target and their faults have come to light.
+pub fn open_fraud_with_two_faults(target: Target) -> BrowserTab {
+  tab = open_fraud_with_faulty_queue()
+  for step in [target.label, "Release now", "Release now", "+1 hour"] { tab.click(step) }
   tab
 }
 
@@ -37,11 +54,6 @@ pub fn dismiss_toasts(tab: BrowserTab) {
 }
 
 pub fn text_of(tab: BrowserTab, selector: Str) -> Text { tab.texts(css(selector)).join(" | ") }
-
-// The first visit's quarter after some hours, for a test to work its own answers out from.
-pub fn quarter_after(hours: Int) -> Quarter {
-  quarter.replay(Diary { seed: 30, now: calendar.quarter_start + hours })
-}
 
 // A plain sum of a team's latest hours, as (requests, failures).
 pub fn latest(played: Quarter, service: Service, count: Int) -> (Int, Int) {

@@ -1,13 +1,14 @@
 import test_tabs { css, wait }
-import ../helpers { coordinate, latest, open_console, quarter_after, text_of }
+import ../first_quarter { early_payday_hour, quarter_after }
+import ../helpers { coordinate, latest, open_console, text_of }
 
 with test_tabs
 
 test "the failures on the lines are the ones that are charged at the stations" {
   tab = open_console()
   tab.click("+1 day")
-  for _ in 0..7 { tab.click("+1 hour") }
-  played = quarter_after(31)
+  for _ in 24..early_payday_hour { tab.click("+1 hour") }
+  played = quarter_after(early_payday_hour)
   expect text_of(tab, ".map .hour") == "In the hour to 16:00"
 
   failed = played.bank.crossings.map(it => it.started - it.completed)
@@ -28,7 +29,7 @@ test "dots fall at a faulty station, and can be turned off" {
   expect tab.count(css(".faulty")) == 0 and tab.count(css(".dot")) > 40
 
   tab.click("+1 day")
-  for _ in 0..7 { tab.click("+1 hour") }
+  for _ in 24..early_payday_hour { tab.click("+1 hour") }
   wait(2s)
   expect text_of(tab, ".faulty .name") == "Ledger"
   expect tab.count(css(".dot.failed[cx='91.67%']")) > 0

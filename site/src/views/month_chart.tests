@@ -1,7 +1,7 @@
 import random
 import test_tabs { BrowserTab, css }
-import ../helpers { coordinate, is_near, latest, open_console, open_saved, quarter_after, text_of }
-import ../world/quarter { Diary }
+import ../first_quarter { diary_after, quarter_after, spending_trends_hour }
+import ../helpers { coordinate, is_near, latest, open_console, open_saved, text_of }
 
 with test_tabs
 
@@ -144,7 +144,7 @@ test "the keyboard reads whatever the pointer does, out to both ends of the char
 
 test "a free team's chart shows the freeze that its fault will bring, until it's rolled back" {
   set_time_limit(120s)
-  tab = open_saved(Diary { seed: 30, now: calendar.quarter_start + 8 * 24 + 7 })
+  tab = open_saved(diary_after(spending_trends_hour))
   tab.click(css(".service-ledger"))
   expect text_of(tab, ".now, .headline") == "Tue 12 Jan, 16:00 | Ledger is free to release"
   expect text_of(tab, ".side") == "Forecast, with known faults"

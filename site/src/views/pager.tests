@@ -1,7 +1,11 @@
 import json
 import random
 import test_tabs { BrowserTab, css, wait }
-import ../helpers { latest, open_console, open_saved, quarter_after, text_of }
+import ../first_quarter {
+  diary_after, early_payday_hour, first_seed, one_use_numbers_hour, quarter_after,
+  spending_trends_hour,
+}
+import ../helpers { latest, open_console, open_saved, text_of }
 import ../plain_forecast { plain_overs }
 import ../world/bank { Bank }
 import ../world/calendar { quarter_start }
@@ -9,7 +13,6 @@ import ../world/quarter { Diary, Given, Quarter }
 
 with test_tabs
 
-// The first visit's first fault is noticed after 31 hours.
 fn play_to_first_fault() -> BrowserTab {
   tab = open_console()
   tab.click("Fast")
@@ -23,7 +26,8 @@ test "the clock stops at a fault, and the pager says what it's costing" {
   expect text_of(tab, ".now") == "Tue 5 Jan, 16:00" and tab.is_visible("Play")
   expect text_of(tab, ".headline") == "Ledger is free to release"
 
-  expect quarter_after(31).bank.crew(:ledger).faults.map(it => it.per_million) == [15_477]
+  expect quarter_after(early_payday_hour).bank.crew(:ledger).faults.map(it => it.per_million)
+    == [15_477]
   expect text_of(tab, ".incident span")
     == "Ledger is failing about 1.5% of its requests since releasing “Early payday v2”. A fix is due in 4 hours. A rollback ends it now, with 24 hours to undo it."
   expect text_of(tab, ".prices dt")
@@ -31,7 +35,7 @@ test "the clock stops at a fault, and the pager says what it's costing" {
 }
 
 test "waiting is priced beside rolling back, and the line under the headline agrees" {
-  tab = open_saved(Diary { seed: 30, now: quarter_start + 199 })
+  tab = open_saved(diary_after(spending_trends_hour))
   tab.click(css(".service-ledger"))
   expect text_of(tab, ".now") == "Tue 12 Jan, 16:00"
   expect text_of(tab, ".prices dd") == "510 customers | 16 days | No time"
@@ -56,7 +60,7 @@ test "a rollback that brings a brief thaw is priced with the hardening of the ne
 }
 
 test "the prices follow the team's target" {
-  tab = open_saved(Diary { seed: 30, now: quarter_start + 77 })
+  tab = open_saved(diary_after(one_use_numbers_hour))
   tab.click(css(".service-cards"))
   expect text_of(tab, ".now") == "Thu 7 Jan, 14:00"
   expect text_of(tab, ".prices dd") == "150 customers | No time | No time"
@@ -76,7 +80,7 @@ test "a rollback ends the fault, takes the feature off the score and spares cust
 
   tab.click("+1 hour")
   charged = (text_of(tab, ".at-ledger .charged").strip_prefix("−") else "0").to_int()
-  expect (charged else 99) <= 3 and latest(quarter_after(32), :ledger, 1).1 > 40
+  expect (charged else 99) <= 3 and latest(quarter_after(early_payday_hour + 1), :ledger, 1).1 > 40
 }
 
 test "playing on lets the team fix the fault, without stopping for it again" {
@@ -140,7 +144,7 @@ fn is_pager_clear(tab: BrowserTab, height: Int) -> Bool {
 
 test "the clock stops with the pager clear of the bars, whatever the window and its scroll" {
   set_time_limit(120s)
-  (tab, before_fault) = (open_console(), json.encode(Diary { seed: 30, now: quarter_start + 30 }))
+  (tab, before_fault) = (open_console(), json.encode(diary_after(early_payday_hour - 1)))
   var covered = List<(Int, Int, F64)>()
 
   // There's a width for each layout of the bars. 1,265 leaves the room of 1,280 with a scroll bar.
@@ -176,7 +180,7 @@ test "on a phone, the pager is no taller than what it says, and its prices fit" 
 test "with three faults at once, a rollback takes the feature that it names, and is saved" {
   tab = open_console()
   tab.click("+1 day")
-  for _ in 0..6 { tab.click("+1 hour") }
+  for _ in 24..early_payday_hour - 1 { tab.click("+1 hour") }
   for name in ["ledger", "cards"] {
     tab.click(css(".service-{name}"))
     tab.click("Cause an outage")
@@ -196,14 +200,10 @@ test "with three faults at once, a rollback takes the feature that it names, and
   expect tab.count(css(".incident")) == 2
 }
 
-// “Early payday v2” fails 1.5% of the ledger's requests, from 30 hours into the quarter until 35.
-fn ledger_with_outage(began: Int, now: Int) -> BrowserTab {
-  outage = Given { hour: quarter_start + began, service: :ledger, order: :cause_outage }
-  open_saved(Diary { seed: 30, now: quarter_start + now, orders: [outage] })
-}
-
 test "a feature isn't blamed for an outage that its rollback wouldn't end" {
-  expect ledger_with_outage(31, 32).texts(css(".incident strong")) == [
+  outage = Given { hour: quarter_start + early_payday_hour, service: :ledger, order: :cause_outage }
+  tab = open_saved(diary_after(early_payday_hour + 1, [outage]))
+  expect tab.texts(css(".incident strong")) == [
     "Ledger is failing about 1.5% of its requests since releasing “Early payday v2”.",
     "Ledger is failing about 15.0% of its requests in an outage.",
   ]
@@ -330,6 +330,6 @@ test "a quarter that shipped one feature says so in the singular" {
     }
   }
 
-  tab = open_saved(Diary { seed: 30, now: calendar.quarter_end, orders })
+  tab = open_saved(Diary { seed: first_seed, now: calendar.quarter_end, orders })
   expect text_of(tab, ".pager p span").contains("Your teams shipped 1 feature, and ")
 }

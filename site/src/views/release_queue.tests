@@ -1,4 +1,5 @@
 import test_tabs { css }
+import ../first_quarter { diary_after }
 import ../helpers { open_console, open_saved, text_of }
 import ../world/calendar { quarter_start }
 import ../world/quarter { Diary, Given }
@@ -47,7 +48,7 @@ test "an outage at the ledger freezes the ledger, and costs the teams before it 
 test "each team's queue and controls follow its own freeze, and act on that team alone" {
   orders =
     Service.all.map(service => Given { hour: quarter_start, service, order: :set_target(:t99_99) })
-  tab = open_saved(Diary { seed: 30, now: quarter_start + 5 * 24, orders })
+  tab = open_saved(diary_after(5 * 24, orders))
   for done, service in Service.all {
     tab.click(css(".service-{service.name}"))
     title = tab.texts(css(".queue .title"))[0]

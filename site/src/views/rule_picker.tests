@@ -1,5 +1,10 @@
 import test_tabs { BrowserTab, css }
-import ../helpers { open_console, open_saved, open_team, press_times, text_of }
+import ../first_quarter {
+  early_payday_hour, merchant_scores_hour, one_use_numbers_hour, spending_trends_hour,
+}
+import ../helpers {
+  open_console, open_fraud_with_two_faults, open_saved, open_team, press_times, text_of,
+}
 import ../world/calendar { quarter_end, quarter_start }
 import ../world/quarter { Diary, Given }
 
@@ -44,7 +49,7 @@ test "a rule is one team's until it's given to all, is the same in every tab, an
 
 test "Save frozen time rolls back at once, and goes on after a reload" {
   set_time_limit(120s)
-  tab = open_team(:ledger, 199)
+  tab = open_team(:ledger, spending_trends_hour)
   tab.click("Save frozen time")
   expect text_of(tab, ".latest")
     == "Tue 12 Jan, 16:00: Ledger rolled back “Spending trends v2” by its rule, Save frozen time."
@@ -60,7 +65,7 @@ test "Save frozen time rolls back at once, and goes on after a reload" {
 }
 
 test "a rule works for a frozen team, even to save three hours" {
-  tab = open_team(:cards, 77)
+  tab = open_team(:cards, one_use_numbers_hour)
   tab.click("99.9%")
   tab.click("Save frozen time")
   expect text_of(tab, ".latest").contains("Cards rolled back “One-use numbers v2” by its rule")
@@ -97,7 +102,7 @@ test "with Save frozen time for every team, the clock never stops" {
 
 test "trying a target, or choosing the same rule again, loses no feature until the hour ends" {
   rule = Given { hour: quarter_start, service: :fraud, order: :set_rule(:save_frozen_time) }
-  tab = open_team(:fraud, 78, orders: [rule])
+  tab = open_team(:fraud, merchant_scores_hour, orders: [rule])
   expect text_of(tab, ".now") == "Thu 7 Jan, 15:00"
   expect tab.texts(css(".incident:last-child .prices dd"))[1..] == ["No time", "No time"]
 
@@ -115,12 +120,8 @@ test "trying a target, or choosing the same rule again, loses no feature until t
 }
 
 test "a bound team's rule takes the newer feature first, and prices again" {
-  strict = Given { hour: quarter_start + 30, service: :fraud, order: :set_target(:t99_99) }
-  tab = open_team(:fraud, 11 * 24, orders: [strict])
-  expect text_of(tab, ".now") == "Fri 15 Jan, 09:00"
-  tab.click("99.9%")
-  for _ in 0..2 { tab.click("Release now") }
-  tab.click("+1 hour")
+  tab = open_fraud_with_two_faults(:t99_9)
+  expect text_of(tab, ".now") == "Fri 15 Jan, 10:00"
   expect text_of(tab, ".prices dd")
     == "497 customers | 734 customers | 11 days 2 hours | 5 days 5 hours"
   expect tab.count(css(".bond")) == 1
@@ -134,7 +135,7 @@ test "a bound team's rule takes the newer feature first, and prices again" {
 }
 
 test "Roll back works by hand under a rule that would wait, and isn't put down to the rule" {
-  tab = open_team(:ledger, 31)
+  tab = open_team(:ledger, early_payday_hour)
   tab.click("Wait for the fix")
   tab.click("Roll back Early payday v2")
   expect latest_history(tab, 1) == ["Ledger rolled back “Early payday v2”."]

@@ -1,4 +1,5 @@
 import test_tabs { BrowserTab, css, wait }
+import ../first_quarter { diary_after }
 import ../helpers { coordinate, open_saved }
 import ../rules/allowance { Target }
 import ../rules/services { Service }
@@ -120,7 +121,7 @@ test "the labels are clear as they're really drawn, in a crowd and on an axis" w
   frozen =
     Service.all.map(service => Given { hour: quarter_start, service, order: :set_target(:t99_99) })
   for (hours, orders) in [(91 * 24, crowded), (240, crowded), (72, frozen)] {
-    tab = open_saved(Diary { seed: 30, now: quarter_start + hours, orders })
+    tab = open_saved(diary_after(hours, orders))
     tab.click("Features or customers")
     for width in [360, 1100, 1400] {
       tab.resize(width, 900)

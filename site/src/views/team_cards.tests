@@ -1,5 +1,6 @@
 import test_tabs { css }
-import ../helpers { latest, open_console, quarter_after, text_of }
+import ../first_quarter { quarter_after }
+import ../helpers { latest, open_console, text_of }
 import ../rules/allowance { Tally }
 import ../rules/rates { Plans }
 

@@ -1,5 +1,6 @@
 import test_tabs { BrowserTab, css }
-import ../helpers { dismiss_toasts, latest, open_console, open_saved, quarter_after, text_of }
+import ../first_quarter { diary_after, first_seed, quarter_after }
+import ../helpers { dismiss_toasts, latest, open_console, open_saved, text_of }
 import ../plain_forecast { plain_overs }
 import ../world/bank { Bank, Order }
 import ../world/calendar { quarter_start }
@@ -64,8 +65,7 @@ test "the headline, the card and the chart give the plain model's thaw, for ever
   })
 
   // After 15 hours one outage is under way and one is yet to come to light. After 22, all are over.
-  thaws =
-    [15, 22].flat_map(hours => check_thaws(Diary { seed: 30, now: quarter_start + hours, orders }))
+  thaws = [15, 22].flat_map(hours => check_thaws(diary_after(hours, orders)))
   expect thaws.has(0) and thaws.has(none) and Set.of(thaws).size > 10
 }
 
@@ -106,9 +106,9 @@ test "an outage puts the thaw back once it has come to light, to the hour that i
 
 // When a team is first free in the first quarter, after this one order at its start.
 fn real_thaw(service: Service, order: Order) -> Text {
-  var bank = Bank(30)
+  var bank = Bank(first_seed)
   expect bank.obey(service, order)
-  while bank.books.team(service).is_frozen() { bank.advance(Weather(30, bank.books.now())) }
+  while bank.books.team(service).is_frozen() { bank.advance(Weather(first_seed, bank.books.now())) }
   calendar.moment(bank.books.now())
 }
 
@@ -125,7 +125,7 @@ test "a team that only hardening can thaw gets a date, an hour before it really 
 
 // What a team's panel says in each of some hours of the first quarter, with no orders.
 fn said_hourly(service: Service, selector: Str, from: Int, hours: Int) -> List<Text> {
-  tab = open_saved(Diary { seed: 30, now: quarter_start + from })
+  tab = open_saved(diary_after(from))
   List.filled_by(hours, _ => {
     tab.click(css(".service-{service.name}"))
     said = text_of(tab, selector)
@@ -158,7 +158,7 @@ test "a team that had an outage on four days running has a date, and thaws in ju
     order: :cause_outage,
   })
 
-  diary = Diary { seed: 30, now: quarter_start + 4 * 24, orders }
+  diary = diary_after(4 * 24, orders)
   tab = open_saved(diary)
   tab.click(css(".service-cards"))
   expect text_of(tab, ".now, .headline")

@@ -1,5 +1,6 @@
 import test_tabs { BrowserTab, css }
-import ../helpers { coordinate, is_near, open_console, quarter_after, text_of }
+import ../first_quarter { quarter_after }
+import ../helpers { coordinate, is_near, open_console, text_of }
 import ../world/bank { Bank }
 import ../world/calendar { quarter_start }
 

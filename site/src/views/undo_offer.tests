@@ -1,6 +1,12 @@
 import json
 import test_tabs { BrowserTab, css }
-import ../helpers { open_console, open_saved, open_team, press_times, text_of }
+import ../first_quarter {
+  diary_after, early_payday_hour, one_use_numbers_hour, spending_trends_hour,
+}
+import ../helpers {
+  open_console, open_fraud_with_faulty_queue, open_fraud_with_two_faults, open_saved, open_team,
+  press_times, text_of,
+}
 import ../world/bank { Order }
 import ../world/calendar { quarter_end, quarter_start }
 import ../world/quarter { Diary, Given }
@@ -37,7 +43,7 @@ fn story(tab: BrowserTab, title: Str) -> List<(Text, Text)> {
 }
 
 test "an undo puts the feature and its fault back, for its own team, in every tab" {
-  (tab, other) = (open_team(:ledger, 31), open_console())
+  (tab, other) = (open_team(:ledger, early_payday_hour), open_console())
   expect text_of(tab, ".now") == "Tue 5 Jan, 16:00" and not tab.is_visible("Undo rollback")
   before = text_of(tab, ".now, .pager p, .prices, .team-card, .outlook, .queue li")
 
@@ -58,7 +64,7 @@ test "an undo puts the feature and its fault back, for its own team, in every ta
 }
 
 test "a fault that's put back overnight costs less, is listed once, and survives a reload" {
-  tab = open_team(:ledger, 199)
+  tab = open_team(:ledger, spending_trends_hour)
   expect fault(tab) == ("10 hours", "510 customers")
   tab.click("Roll back Spending trends v2")
   press_times(tab, "h", 7)
@@ -80,8 +86,8 @@ test "a fault that's put back overnight costs less, is listed once, and survives
 
 // This is Wed 6 Jan, 15:00.
 fn open_in_last_hour_of_offer() -> BrowserTab {
-  rollback = Given { hour: quarter_start + 31, service: :ledger, order: :roll_back }
-  open_team(:ledger, 31 + 23, orders: [rollback])
+  rollback = Given { hour: quarter_start + early_payday_hour, service: :ledger, order: :roll_back }
+  open_team(:ledger, early_payday_hour + 23, orders: [rollback])
 }
 
 test "an undo in the offer's last hour gives the fix all the hours that it still needed" {
@@ -114,22 +120,23 @@ test "a second rollback doesn't extend the offer, and one after it has run out i
 }
 
 test "a save that renewed an offer opens without the undo that's now too late" {
+  // Each of these comes this many hours after the fault came to light.
   steps: [(Int, Order)] = [
-    (31, :roll_back), (54, :undo_rollback), (54, :roll_back), (60, :undo_rollback),
+    (0, :roll_back), (23, :undo_rollback), (23, :roll_back), (29, :undo_rollback),
   ]
-  orders =
-    steps.map(((hours, order)) => Given { hour: quarter_start + hours, service: :ledger, order })
-  tab = open_team(:ledger, 60, orders: orders)
+  first = quarter_start + early_payday_hour
+  orders = steps.map(((hours, order)) => Given { hour: first + hours, service: :ledger, order })
+  tab = open_team(:ledger, early_payday_hour + 29, orders: orders)
   expect tab.count(css(".incident, .undo-offer, .toast")) == 0
 
   tab.click("+1 hour")
   expect tab.stored(:local, "quarter")
-    == json.encode(Diary { seed: 30, now: quarter_start + 61, orders: orders[..3] })
+    == json.encode(diary_after(early_payday_hour + 30, orders[..3]))
 }
 
 test "a rule's rollback can be undone, and the rule makes it again as the hour ends" {
   rule = Given { hour: quarter_start, service: :cards, order: :set_rule(:always_roll_back) }
-  tab = open_team(:cards, 77, orders: [rule])
+  tab = open_team(:cards, one_use_numbers_hour, orders: [rule])
   expect text_of(tab, ".now, .shipped") == "Thu 7 Jan, 14:00 | 13"
   tab.click("Undo rollback")
   expect text_of(tab, ".shipped") == "14" and fault(tab) == ("7 hours", "150 customers")
@@ -144,13 +151,9 @@ test "a rule's rollback can be undone, and the rule makes it again as the hour e
 
 test "once the latest rollback is undone, the one before it is on offer" {
   set_time_limit(120s)
-  strict = Given { hour: quarter_start + 30, service: :fraud, order: :set_target(:t99_99) }
-  tab = open_team(:fraud, 11 * 24, orders: [strict])
-  tab.click("99.5%")
-  for _ in 0..2 { tab.click("Release now") }
-  for title in ["Trusted contacts v2", "Merchant scores v2"] {
-    tab.click("+1 hour")
-    tab.click("Roll back {title}")
+  tab = open_fraud_with_two_faults(:t99_5)
+  for step in ["Roll back Trusted contacts v2", "+1 hour", "Roll back Merchant scores v2"] {
+    tab.click(step)
   }
 
   expect offer(tab) == offer_of("Merchant scores v2", "Sat 16 Jan, 11:00")
@@ -162,8 +165,7 @@ test "once the latest rollback is undone, the one before it is on offer" {
 
 test "once the latest rollback's offer has run out, an earlier one with time left is on offer" {
   set_time_limit(120s)
-  strict = Given { hour: quarter_start + 30, service: :fraud, order: :set_target(:t99_99) }
-  tab = open_team(:fraud, 11 * 24, orders: [strict])
+  tab = open_fraud_with_faulty_queue()
   for step in [
     "Stop at faults",
     "99.9%",
@@ -214,8 +216,13 @@ test "in the quarter's last day, the pager and the offer promise only the hours 
 }
 
 test "a frozen team's undo is refused with the reason, and one under a looser target binds it" {
-  strict = Given { hour: quarter_start + 76, service: :cards, order: :set_target(:t99_9) }
-  tab = open_team(:cards, 77, orders: [strict])
+  strict = Given {
+    hour: quarter_start + one_use_numbers_hour - 1,
+    service: :cards,
+    order: :set_target(:t99_9),
+  }
+
+  tab = open_team(:cards, one_use_numbers_hour, orders: [strict])
   tab.click("Roll back One-use numbers v2")
   expect offer(tab)
     == offer_of("One-use numbers v2", "Fri 8 Jan, 14:00") + " The team has to thaw first."
@@ -235,10 +242,10 @@ test "a frozen team's undo is refused with the reason, and one under a looser ta
 }
 
 test "an undo from a tab that's out of date is dropped, and the page says why" {
-  tab = open_team(:ledger, 31)
+  tab = open_team(:ledger, early_payday_hour)
   tab.click("Roll back Early payday v2")
-  rollback = Given { hour: quarter_start + 31, service: :ledger, order: :roll_back }
-  later = json.encode(Diary { seed: 30, now: quarter_start + 32, orders: [rollback] })
+  rollback = Given { hour: quarter_start + early_payday_hour, service: :ledger, order: :roll_back }
+  later = json.encode(diary_after(early_payday_hour + 1, [rollback]))
   tab.store(:local, "quarter", later, is_heard: false)
   tab.click("Undo rollback")
   expect tab.is_visible("The quarter has moved on in another tab. Have a look, and try again.")

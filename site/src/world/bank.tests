@@ -1,4 +1,5 @@
 import random
+import ../first_quarter { early_payday_hour, first_seed, one_use_numbers_hour }
 import ../rules/allowance { Tally }
 import ./helpers { Step }
 import ./roadmap
@@ -43,11 +44,11 @@ test "whatever the lead does, the news agrees with the counts" (seed: u8, steps:
 }
 
 test "an outage is reported after an hour, charged to its own team, and fixed in four" {
-  var calm = Bank(30)
+  var calm = Bank(first_seed)
   var bank = copy calm
   expect bank.obey(:ledger, :cause_outage)
-  pass(edit bank, 30, 4)
-  pass(edit calm, 30, 4)
+  pass(edit bank, first_seed, 4)
+  pass(edit calm, first_seed, 4)
 
   // The ledger has some 600 failures to spare, and the outage costs it nearly that each hour.
   events = bank.news.filter(it => it.service == :ledger and it.hour > calendar.quarter_start)
@@ -59,7 +60,7 @@ test "an outage is reported after an hour, charged to its own team, and fixed in
 }
 
 test "an order that changes nothing is refused" {
-  var bank = Bank(30)
+  var bank = Bank(first_seed)
   before = copy bank
   expect not bank.obey(:cards, :set_target(opening_target(:cards)))
   expect not bank.obey(:cards, :roll_back) and not bank.obey(:cards, :undo_rollback)
@@ -68,12 +69,12 @@ test "an order that changes nothing is refused" {
 }
 
 test "the score counts only this quarter, and leaves out a feature that was rolled back" {
-  var bank = Bank(30)
+  var bank = Bank(first_seed)
   expect score.of_bank(bank.books) == score.Score { shipped: 0, disappointed: 0, hours_frozen: 0 }
 
   var lost = 0
   while Service.all.all(it => bank.known_faults(it).is_empty()) {
-    pass(edit bank, 30, 1)
+    pass(edit bank, first_seed, 1)
     lost += bank.crossings.sum(it => it.started - it.completed)
   }
 
@@ -206,10 +207,10 @@ test "a busy lead's score leaves out every rollback, and counts every frozen hou
 // The first quarter's everyday rates for a service: before the feature that's faulty after this
 // many hours, with it, and once it's rolled back.
 fn rates_around_rollback(service: Service, hours: Int, title: Str) -> List<Int> {
-  var bank = Bank(30)
-  pass(edit bank, 30, hours - 2)
+  var bank = Bank(first_seed)
+  pass(edit bank, first_seed, hours - 2)
   before = bank.crew(service).failure_rate()
-  pass(edit bank, 30, 2)
+  pass(edit bank, first_seed, 2)
   [fault] = copy bank.crew(service).faults else panic("there's one fault")
   with_it = bank.crew(service).failure_rate() - fault.per_million
   expect fault.feature?.title == title and bank.obey(service, :roll_back)
@@ -217,9 +218,9 @@ fn rates_around_rollback(service: Service, hours: Int, title: Str) -> List<Int> 
 }
 
 test "a rollback takes off its feature's wear, and keeps its gain" {
-  // These are Thu 7 Jan, 14:00 and Tue 5 Jan, 16:00.
-  expect rates_around_rollback(:cards, 77, "One-use numbers v2") == [469, 501, 469]
-  expect rates_around_rollback(:ledger, 31, "Early payday v2") == [386, 381, 381]
+  expect rates_around_rollback(:cards, one_use_numbers_hour, "One-use numbers v2")
+    == [469, 501, 469]
+  expect rates_around_rollback(:ledger, early_payday_hour, "Early payday v2") == [386, 381, 381]
 }
 
 // A team's prices, as (each fault's customers, hours frozen by waiting, and by rolling back).
@@ -232,12 +233,11 @@ fn prices(bank: Bank, service: Service) -> (List<Int>, Size, Size?) {
 }
 
 test "a fault is priced only once it has come to light, and under the team's target of the moment" {
-  var bank = Bank(30)
-  pass(edit bank, 30, 76)
+  var bank = Bank(first_seed)
+  pass(edit bank, first_seed, one_use_numbers_hour - 1)
   expect bank.crew(:cards).faults.size == 1 and prices(bank, :cards) == ([], 0, none)
 
-  // This is Thu 7 Jan, 14:00.
-  pass(edit bank, 30, 1)
+  pass(edit bank, first_seed, 1)
   expect prices(bank, :cards) == ([150], 0, some(0))
   expect bank.obey(:cards, :set_target(:t99_9))
   expect prices(bank, :cards) == ([150], 6 * 24 + 4, some(6 * 24 + 1))

@@ -1,4 +1,7 @@
 import random
+import ../first_quarter {
+  diary_after, early_payday_hour, first_seed, quarter_after, spending_trends_hour,
+}
 import ../plain_forecast { plain_months }
 import ../rules/rates { Plans }
 import ../rules/standing_rule { Rule }
@@ -24,7 +27,7 @@ test "a quarter's diary plays it again exactly" (seed: u8, steps: [Step; 4]) {
 }
 
 test "a lead who only causes outages ends up level with the opening targets" {
-  var quarter = Quarter(30)
+  var quarter = Quarter(first_seed)
   pass(edit quarter, 100)
   expect quarter.obey(:cards, :cause_outage)
   pass(edit quarter, 400)
@@ -32,7 +35,7 @@ test "a lead who only causes outages ends up level with the opening targets" {
 }
 
 test "every rival meets the same customers, and none follows the lead's targets" {
-  var quarter = Quarter(30)
+  var quarter = Quarter(first_seed)
   expect quarter.obey(:cards, :set_target(:t99_99))
   pass(edit quarter, 300)
 
@@ -44,8 +47,8 @@ test "every rival meets the same customers, and none follows the lead's targets"
 }
 
 test "the lead's rollback and early release reach no rival" {
-  var quarter = Quarter(30)
-  pass(edit quarter, 31)
+  var quarter = Quarter(first_seed)
+  pass(edit quarter, early_payday_hour)
   untouched = copy quarter.rivals
   expect not untouched[0].bank.known_faults(:ledger).is_empty()
   expect quarter.obey(:ledger, :roll_back)
@@ -68,7 +71,7 @@ test "over a quarter, a much stricter target ships less and disappoints fewer" {
 }
 
 test "nothing happens after the quarter's end" {
-  var quarter = replay(Diary { seed: 30, now: quarter_end })
+  var quarter = replay(Diary { seed: first_seed, now: quarter_end })
   before = copy quarter
   quarter.advance()
   expect not quarter.obey(:cards, :cause_outage)
@@ -107,7 +110,7 @@ test "catching up with a diary gives its replay, whether it's ahead, behind or w
   steps: [Step; 3],
 ) {
   set_time_limit(120s)
-  var quarter = Quarter(30)
+  var quarter = Quarter(first_seed)
   var stages: List<Quarter> = [quarter]
   for step in steps {
     _ = quarter.obey(step.service, step.order)
@@ -116,7 +119,7 @@ test "catching up with a diary gives its replay, whether it's ahead, behind or w
   }
 
   // This one has none of the orders, so those that it lacks are in its past.
-  stages.push(replay(Diary { seed: 30, now: quarter.now() }))
+  stages.push(replay(Diary { seed: first_seed, now: quarter.now() }))
   for from in stages {
     for to in stages {
       var follower = copy from
@@ -129,7 +132,7 @@ test "catching up with a diary gives its replay, whether it's ahead, behind or w
 test "an older diary is replayed without the orders that are now refused" {
   given: List<Order> = [:set_target(:t99_5), :release_now, :set_target(:t99_9), :cause_outage]
   orders = given.map(order => Given { hour: quarter_start, service: :gateway, order })
-  older = Diary { seed: 30, now: quarter_start + 2, orders }
+  older = diary_after(2, orders)
   var quarter = replay(older)
   expect quarter.diary.orders == [orders[0], orders[1], orders[3]]
   expect quarter.bank.books.team(:gateway).target == :t99_5
@@ -146,7 +149,7 @@ fn give_all(edit quarter: Quarter, order: Order) {
 
 // The first quarter at its end, with this rule for every team. Nothing may stop the clock.
 fn played_under(rule: Rule) -> Quarter {
-  var quarter = Quarter(30)
+  var quarter = Quarter(first_seed)
   give_all(edit quarter, :set_rule(rule))
   while not quarter.has_ended() {
     quarter.advance()
@@ -307,7 +310,7 @@ test "whatever faults, outages, rollbacks and undos a team has had, its forecast
 test "a new rule acts at once in each copy, by that copy's own target" {
   // Ledger's fault on Tue 12 Jan would freeze it at 99.9%. It wouldn't at the looser targets, and
   // the stricter ones haven't let the feature out.
-  var quarter = replay(Diary { seed: 30, now: quarter_start + 199 })
+  var quarter = quarter_after(spending_trends_hour)
   left_alone = copy_at(quarter, none)
   expect quarter.obey(:ledger, :set_target(:t99_5))
   expect quarter.obey(:ledger, :set_rule(:save_frozen_time)) and rollbacks(quarter.bank).is_empty()
@@ -360,7 +363,7 @@ fn states(bank: Bank) -> List<(List<Fault>, List<Feature>, Size, Int, Int, Plans
 }
 
 test "a rollback that's undone at once leaves the quarter as it would have been" {
-  var quarter = replay(Diary { seed: 30, now: quarter_start + 31 })
+  var quarter = quarter_after(early_payday_hour)
   expect quarter.obey(:ledger, :roll_back) and quarter.obey(:ledger, :undo_rollback)
   expect states(quarter.bank) == states(copy_at(quarter, none))
 
@@ -369,7 +372,7 @@ test "a rollback that's undone at once leaves the quarter as it would have been"
 }
 
 test "a fault that's borne overnight is saved, and reaches no copy" {
-  var quarter = replay(Diary { seed: 30, now: quarter_start + 199 })
+  var quarter = quarter_after(spending_trends_hour)
   expect quarter.obey(:ledger, :roll_back)
   pass(edit quarter, 7)
   expect quarter.obey(:ledger, :undo_rollback)
@@ -377,11 +380,11 @@ test "a fault that's borne overnight is saved, and reaches no copy" {
 
   pass(edit quarter, 91 * 24)
   expect score_of(quarter.bank) == (194, 38_617, 129)
-  expect quarter.rivals == replay(Diary { seed: 30, now: quarter_end }).rivals
+  expect quarter.rivals == replay(Diary { seed: first_seed, now: quarter_end }).rivals
 }
 
 test "a rule leaves a feature that's put back until the hour ends, or a new rule is chosen" {
-  var quarter = replay(Diary { seed: 30, now: quarter_start + 199 })
+  var quarter = quarter_after(spending_trends_hour)
   expect quarter.obey(:ledger, :set_rule(:always_roll_back))
   copies = copy quarter.rivals
   expect quarter.obey(:ledger, :undo_rollback) and quarter.rivals == copies
@@ -391,5 +394,6 @@ test "a rule leaves a feature that's put back until the hour ends, or a new rule
   expect quarter.obey(:ledger, :set_rule(:save_frozen_time)) and rollbacks(quarter.bank).size == 2
   expect quarter.obey(:ledger, :undo_rollback)
   quarter.advance()
-  expect rollbacks(quarter.bank).map(it => it.hour - quarter_start) == [199, 199, 200]
+  expect rollbacks(quarter.bank).map(it => it.hour - quarter_start - spending_trends_hour)
+    == [0, 0, 1]
 }
