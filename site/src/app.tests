@@ -1,8 +1,8 @@
 import json
 import random
 import test_tabs { BrowserTab, css, wait }
-import ./first_quarter { quarter_after }
-import ./helpers { dismiss_toasts, open_console, open_saved, text_of }
+import ./first_quarter { first_seed, quarter_after }
+import ./helpers { dismiss_toasts, open_console, open_saved, press_times, rules_shown, text_of }
 import ./rules/services { Service }
 import ./world/calendar { quarter_end, quarter_start }
 import ./world/quarter { Diary }
@@ -125,6 +125,73 @@ test "the quarter ends on its last hour, with the comparison and a way to play a
   tab.click("Play it again")
   expect text_of(tab, ".now, .headline")
     == "Mon 4 Jan, 09:00 | Gateway is frozen until Fri 8 Jan, 12:00"
+}
+
+fn saved_diary(tab: BrowserTab) -> Diary {
+  json.decode<Diary>(tab.stored(:local, "quarter") else panic("there's a save"))
+}
+
+fn press_for(tab: BrowserTab, service: Service, button: Str) {
+  tab.click(css(".service-{service.name}"))
+  tab.click(button)
+  dismiss_toasts(tab)
+}
+
+// The end of a first quarter in which the lead has given every kind of order.
+fn play_every_order() -> BrowserTab {
+  tab = open_console()
+  press_for(tab, :gateway, "99.8%")
+  press_for(tab, :gateway, "Release now")
+  press_for(tab, :cards, "Always roll back")
+
+  press_times(tab, "d", 2)
+  expect text_of(tab, ".now") == "Tue 5 Jan, 16:00"
+  tab.click("Roll back Early payday v2")
+  press_times(tab, "h", 7)
+  press_for(tab, :ledger, "Undo rollback")
+
+  tab.press("d")
+  press_times(tab, "h", 10)
+  expect text_of(tab, ".now") == "Thu 7 Jan, 09:00"
+  press_for(tab, :payments, "Cause an outage")
+  press_for(tab, :ledger, "Save frozen time")
+
+  // Drawing each of the other days would be slow, so the tab follows a save that has passed them.
+  tab.store(:local, "quarter", json.encode(Diary { ..saved_diary(tab), now: quarter_end - 1 }))
+  tab.press("h")
+  tab
+}
+
+fn check_scores_for_every_order(tab: BrowserTab) {
+  expect text_of(tab, ".trade-off .verdict")
+    .ends_with("you shipped 18 more features and disappointed 3,659 more customers.")
+  expect tab.texts(css(".standings td:not(:last-child)")).chunks(4).map(row => row.join(" | ")) == [
+    "You | 207 | 43,296 | 80",
+    "Left alone | 189 | 39,637 | 145",
+    "All at 99.5% | 238 | 50,721 | 0",
+    "All at 99.7% | 235 | 49,982 | 13",
+    "All at 99.8% | 219 | 46,756 | 50",
+    "All at 99.85% | 203 | 42,015 | 99",
+    "All at 99.9% | 170 | 30,282 | 175",
+    "All at 99.95% | 140 | 15,430 | 248",
+    "All at 99.99% | 55 | 11,361 | 448",
+  ]
+}
+
+test "a quarter with every kind of order keeps its scores through a reload, until New quarter" {
+  set_time_limit(120s)
+  tab = play_every_order()
+  check_scores_for_every_order(tab)
+
+  tab.reload()
+  tab.click("Features or customers")
+  check_scores_for_every_order(tab)
+
+  tab.click("New quarter")
+  expect not tab.is_visible("Discard this quarter")
+  expect text_of(tab, ".now, .scoreboard dd") == "Mon 4 Jan, 09:00 | 0 | 0"
+  expect rules_shown(tab) == List.filled(6, Text("Ask me"))
+  expect saved_diary(tab).seed != first_seed and saved_diary(tab).orders.is_empty()
 }
 
 test "the shortcuts work, but not while a search is being typed" {

@@ -48,12 +48,26 @@ pub fn press_times(tab: BrowserTab, key: Str, times: Int) {
   for _ in 0..times { tab.press(key) }
 }
 
+pub fn search_history(tab: BrowserTab, words: Str) {
+  tab.click("History")
+  tab.type(css(".history input[type=search]"), words)
+  test_tabs.wait(1s)
+}
+
 // In Chromium, a toast can cover a button.
 pub fn dismiss_toasts(tab: BrowserTab) {
   for _ in 0..tab.count(css(".toast")) { tab.click(css(".toast:first-of-type button")) }
 }
 
 pub fn text_of(tab: BrowserTab, selector: Str) -> Text { tab.texts(css(selector)).join(" | ") }
+
+// Each team's standing rule, found by picking the teams in turn.
+pub fn rules_shown(tab: BrowserTab) -> List<Text> {
+  Service.all.map(service => {
+    tab.click(css(".service-{service.name}"))
+    text_of(tab, ".rules [aria-pressed=true]")
+  })
+}
 
 // A plain sum of a team's latest hours, as (requests, failures).
 pub fn latest(played: Quarter, service: Service, count: Int) -> (Int, Int) {

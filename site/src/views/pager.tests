@@ -5,7 +5,7 @@ import ../first_quarter {
   diary_after, early_payday_hour, first_seed, one_use_numbers_hour, quarter_after,
   spending_trends_hour,
 }
-import ../helpers { latest, open_console, open_saved, text_of }
+import ../helpers { latest, open_console, open_fraud_with_two_faults, open_saved, text_of }
 import ../plain_forecast { plain_overs }
 import ../world/bank { Bank }
 import ../world/calendar { quarter_start }
@@ -207,6 +207,22 @@ test "a feature isn't blamed for an outage that its rollback wouldn't end" {
     "Ledger is failing about 1.5% of its requests since releasing “Early payday v2”.",
     "Ledger is failing about 15.0% of its requests in an outage.",
   ]
+}
+
+test "of two faulty features, only the newer has the times frozen and Roll back" {
+  tab = open_fraud_with_two_faults(:t99_9)
+  (older, newer) = (".incident:first-child", ".incident:last-child")
+  expect tab.count(css(".incident")) == 2
+  expect text_of(tab, "{older} span").ends_with(
+    "“Merchant scores v2”. A fix is due in 6 hours. It can't be rolled back before the newer one."
+  )
+  expect text_of(tab, "{older} :is(dt, dd, button)") == "Waiting disappoints | 497 customers"
+
+  expect text_of(tab, "{newer} span").ends_with(
+    "“Trusted contacts v2”. A fix is due in 3 hours. A rollback ends it now, with 24 hours to undo it."
+  )
+  expect text_of(tab, "{newer} :is(dt, button)")
+    == "Waiting disappoints | Frozen by waiting | Frozen by rolling back | Roll back"
 }
 
 test "a fault that's first seen in a quiet hour isn't called harmless" {

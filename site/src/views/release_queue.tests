@@ -1,6 +1,6 @@
 import test_tabs { css }
 import ../first_quarter { diary_after }
-import ../helpers { open_console, open_saved, text_of }
+import ../helpers { open_console, open_saved, open_team, text_of }
 import ../world/calendar { quarter_start }
 import ../world/quarter { Diary, Given }
 
@@ -28,6 +28,13 @@ test "a frozen team's feature is refused, until a looser target lets it out" {
   expect text_of(tab, ".queue .stage") == "0% built | Planned | Planned"
   expect titles[2] == "Push receipts"
   expect text_of(tab, ".queue .title") == "Faster app start v2 | Partner API v2 | Offline mode v2"
+}
+
+test "each of a team's next features has its risk and its stage" {
+  tab = open_team(:ledger, 0)
+  expect text_of(tab, ".queue .title") == "Shared tabs v2 | Early payday v2 | Tax export v2"
+  expect text_of(tab, ".queue .risk") == "High risk | High risk | Some risk"
+  expect text_of(tab, ".queue .stage") == "Ready | 74% built | Planned"
 }
 
 test "an outage at the ledger freezes the ledger, and costs the teams before it nothing" {

@@ -3,19 +3,13 @@ import ../first_quarter {
   early_payday_hour, merchant_scores_hour, one_use_numbers_hour, spending_trends_hour,
 }
 import ../helpers {
-  open_console, open_fraud_with_two_faults, open_saved, open_team, press_times, text_of,
+  open_console, open_fraud_with_two_faults, open_saved, open_team, press_times, rules_shown,
+  text_of,
 }
 import ../world/calendar { quarter_end, quarter_start }
 import ../world/quarter { Diary, Given }
 
 with test_tabs
-
-fn rules_shown(tab: BrowserTab) -> List<Text> {
-  Service.all.map(service => {
-    tab.click(css(".service-{service.name}"))
-    text_of(tab, ".rules [aria-pressed=true]")
-  })
-}
 
 fn latest_history(tab: BrowserTab, count: Int) -> List<Text> {
   tab.click("History")
@@ -45,6 +39,23 @@ test "a rule is one team's until it's given to all, is the same in every tab, an
   tab.click("Restart this quarter")
   tab.click("Discard this quarter")
   expect rules_shown(tab) == List.filled(6, Text("Ask me"))
+}
+
+test "the line under a team's rule says what the rule does" {
+  // The team after the last is the first.
+  tab = open_team(:ledger, 0)
+  tab.press("t")
+  expect text_of(tab, ".headline").starts_with("Gateway")
+  expect text_of(tab, ".rule-picker small") == "Each faulty feature is left to you."
+
+  for (rule, line) in [
+    ("Wait for the fix", "It never rolls back, and doesn't stop the clock to ask."),
+    ("Save frozen time", "It rolls back when that means less time frozen."),
+    ("Always roll back", "It withdraws every feature that's known to be faulty."),
+  ] {
+    tab.click(rule)
+    expect text_of(tab, ".rule-picker small") == line
+  }
 }
 
 test "Save frozen time rolls back at once, and goes on after a reload" {

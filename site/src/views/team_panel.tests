@@ -1,6 +1,6 @@
 import test_tabs { BrowserTab, css }
 import ../first_quarter { diary_after, first_seed, quarter_after }
-import ../helpers { dismiss_toasts, latest, open_console, open_saved, text_of }
+import ../helpers { dismiss_toasts, latest, open_console, open_saved, open_team, text_of }
 import ../plain_forecast { plain_overs }
 import ../world/bank { Bank, Order }
 import ../world/calendar { quarter_start }
@@ -26,6 +26,22 @@ test "the panel has the chosen team's counts and burn rates" {
 
   expect tab.texts(css(".figures dd"))[3] == (failures - requests / 10_000).with_commas()
   expect tab.is_visible("Over by")
+}
+
+test "a team that's one failure over its allowance is frozen, and 101% spent" {
+  tab = open_team(:gateway, 32 * 24 + 11)
+  expect text_of(tab, ".now, .service-gateway .spent, .headline")
+    == "Fri 5 Feb, 20:00 | 101% spent | Gateway is frozen until Sun 28 Feb, 11:00"
+  expect tab.texts(css(".figures div"))[1..] == ["Allowance 3,139", "Failures 3,140", "Over by 1"]
+}
+
+test "a team that has spent its allowance exactly is free, and 100% spent" {
+  set_time_limit(120s)
+  tab = open_team(:identity, 85 * 24 + 11)
+  expect text_of(tab, ".now, .service-identity .spent, .headline")
+    == "Tue 30 Mar, 20:00 | 100% spent | Identity is free to release"
+  expect tab.texts(css(".figures div"))[1..]
+    == ["Allowance 2,473", "Failures 2,473", "Left to spend 0"]
 }
 
 test "the targets in blue are the ones that freeze the team, and no other team is touched" {

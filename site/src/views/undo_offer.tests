@@ -5,7 +5,7 @@ import ../first_quarter {
 }
 import ../helpers {
   open_console, open_fraud_with_faulty_queue, open_fraud_with_two_faults, open_saved, open_team,
-  press_times, text_of,
+  press_times, search_history, text_of,
 }
 import ../world/bank { Order }
 import ../world/calendar { quarter_end, quarter_start }
@@ -34,9 +34,7 @@ fn promise(tab: BrowserTab) -> Text {
 
 // The history's rows about one feature, newest first, as (when, what happened).
 fn story(tab: BrowserTab, title: Str) -> List<(Text, Text)> {
-  tab.click("History")
-  tab.type(css(".history input[type=search]"), title)
-  test_tabs.wait(1s)
+  search_history(tab, title)
   (times, details) =
     (tab.texts(css(".history td:nth-child(1)")), tab.texts(css(".history td:nth-child(4)")))
   List.filled_by(times.size, i => (times[i], details[i]))
