@@ -1,7 +1,7 @@
 // When a frozen team may release again, and when a burning one will be frozen.
 import ./account { Account, failures_in, hours_in_month, is_sum, requests_in }
 import ./allowance { Tally, Target }
-import ./rates { Plans, part_in, planned, whole }
+import ./plans as rates { Plans, parts_due_per_request, parts_per_failure, parts_per_request }
 
 pub const hours_in_week = 7 * 24
 
@@ -94,8 +94,9 @@ spec fn parts_due(basis: Basis, hours: [Tally], from: Int) -> Int {
   if hours.size <= max(from, 0) { return 0 }
 
   ahead = hours.size - 1
-  part = part_in(basis.usual, basis.plans, hours_worked(basis, hours[..ahead]), ahead)
-  parts_due(basis, hours[..ahead], from) + hours[ahead].requests * part
+  per_request =
+    parts_due_per_request(basis.usual, basis.plans, hours_worked(basis, hours[..ahead]), ahead)
+  parts_due(basis, hours[..ahead], from) + hours[ahead].requests * per_request
 }
 
 // Failures are counted in two stretches, before the last fix and after it. This is where the one
@@ -107,7 +108,7 @@ spec fn stretch_start(plans: Plans, count: Int) -> Int {
 // Whether the failures of the latest stretch are its requests' share, rounded down.
 spec fn has_share(basis: Basis, hours: [Tally]) -> Bool {
   from = stretch_start(basis.plans, hours.size)
-  failures_in(hours[from..]) == parts_due(basis, hours, from) / whole(basis.usual)
+  failures_in(hours[from..]) == parts_due(basis, hours, from) / parts_per_failure(basis.usual)
 }
 
 // Whether `future` is the past's last week over and over, up to a month after the last fix, and has
@@ -127,7 +128,7 @@ pub fn expected_hours(account: Account, target: Target, usual: Tally, plans: Pla
   claim is_expected(basis, result)
 
   // Fractions of a failure are carried over, or a low rate would round to none in every hour.
-  (last_fix, parts) = (plans.last_fix(), whole(usual))
+  (last_fix, parts) = (plans.last_fix(), parts_per_failure(usual))
   var future = Account(), carried = 0, worked: Size = 0
   for ahead in 0..last_fix + hours_in_month {
     spec from = stretch_start(plans, ahead)
@@ -145,7 +146,7 @@ pub fn expected_hours(account: Account, target: Target, usual: Tally, plans: Pla
 
     spec before = future.hours
     requests = expected_requests(account, Size(ahead))
-    due = requests * planned(usual, plans, worked, ahead) + carried
+    due = requests * parts_per_request(usual, plans, worked, ahead) + carried
     future.record(Tally { requests, failures: Size(due / parts) })
     carried = due % parts
     if ahead + 1 >= last_fix and month_ahead(account, future).is_over(target) { worked += 1 }
@@ -204,7 +205,7 @@ proof fn last_month_keeps_within(basis: Basis, future: [Tally]) {
     failures_in(future[from..]),
     requests_in(future[from..]),
     parts_due(basis, future, from),
-    whole(basis.usual),
+    parts_per_failure(basis.usual),
     basis.usual.failures * 1_000_000,
     basis.target.failures_per_10k,
   )

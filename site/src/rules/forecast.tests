@@ -1,5 +1,5 @@
 import ./helpers { month_with }
-import ./rates { KnownFault }
+import ./plans as rates { KnownFault }
 
 // The turn at 99.9%, if each of the coming month's hours has these failures in turn.
 fn turn_with(account: Account, failures: [Size]) -> Size? {

@@ -3,7 +3,7 @@ import ./account { Account, hours_in_month }
 import ./allowance { Tally, Target }
 import ./crossing { million }
 import ./forecast { as_planned, expected_requests, hours_in_week, requests_at }
-import ./rates { KnownFault, Plans }
+import ./plans as rates { KnownFault, Plans }
 
 // The customers that a fault would disappoint before its fix.
 pub fn disappointed(account: Account, fault: KnownFault) -> Int {

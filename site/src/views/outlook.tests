@@ -1,5 +1,5 @@
 import ../rules/allowance { Tally, Target }
-import ../rules/rates { KnownFault, Plans }
+import ../rules/plans { KnownFault, Plans }
 import ../world/bank { Bank }
 import ../world/weather { Weather }
 

@@ -23,7 +23,7 @@ pub view ReleaseQueue(service: Service) {
         </FeatureRow>
       }
       for ahead in 0..most_waiting - @crew.waiting.size {
-        <FeatureRow feature={@crew.planned(ahead)}>
+        <FeatureRow feature={@crew.unbuilt_feature(ahead)}>
           if ahead == 0 { "{@crew.percent_built()}% built" } else { "Planned" }
         </FeatureRow>
       }

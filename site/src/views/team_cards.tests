@@ -2,7 +2,7 @@ import test_tabs { css }
 import ../first_quarter { quarter_after }
 import ../helpers { latest, open_console, text_of }
 import ../rules/allowance { Tally }
-import ../rules/rates { Plans }
+import ../rules/plans { Plans }
 
 with test_tabs
 

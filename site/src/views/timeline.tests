@@ -1,5 +1,5 @@
 import ../rules/forecast
-import ../rules/rates { Plans }
+import ../rules/plans { Plans }
 
 // It's 06:00, and 1,000 requests failed in one hour that ended 100 hours ago.
 fn timeline() -> Timeline {

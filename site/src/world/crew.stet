@@ -1,7 +1,8 @@
 // The people behind a service: what they're building, and what's wrong with it. They can release
 // only by asking the books, and a release that's refused has no effect.
 import ../rules/books { Books, keeps_the_rest }
-import ../rules/rates { KnownFault, Plans, best_everyday_rate, hours_per_hardening }
+import ../rules/hardening { best_everyday_rate, hours_per_hardening }
+import ../rules/plans { KnownFault, Plans }
 import ../rules/services { Service }
 import ../rules/team { Release }
 import ./calendar
@@ -197,8 +198,8 @@ fn Crew.offer_end(self, feature: Feature, now: Int) -> Int {
   @offer_ends.get(feature.number) else min(now + hours_to_undo, calendar.quarter_end)
 }
 
-// A feature that isn't built yet. The one in progress is 0 ahead.
-pub fn Crew.planned(self, ahead: Int) -> Feature {
+// The feature that's being built is 0 ahead.
+pub fn Crew.unbuilt_feature(self, ahead: Int) -> Feature {
   roadmap.feature(@seed, @service, @features_built + ahead)
 }
 
@@ -253,7 +254,7 @@ fn Crew.harden(edit self, edit books: Books) {
   number = books.team(@service).count_of(:hardening) + Int(@service)
   if books.release(@service, :hardening, hardening_jobs[number % hardening_jobs.size]) {
     @hardening_hours = 0
-    @everyday_rate = max(@everyday_rate * 80 / 100, best_everyday_rate)
+    @everyday_rate = hardening.after_job(@everyday_rate, best_everyday_rate)
   }
 }
 
@@ -262,7 +263,7 @@ fn Crew.build(edit self) {
 
   @feature_hours += 1
   if @feature_hours == hours_per_feature {
-    @waiting.push(@planned(0))
+    @waiting.push(@unbuilt_feature(0))
     @features_built += 1
     @feature_hours = 0
   }

@@ -45,7 +45,7 @@ test "a frozen team holds its features and hardens its service" {
 
 test "a faulty feature fails requests until its fix is released, even in a freeze" {
   var crew = Crew(seed_where(true), :gateway), books = new_books()
-  flaw = crew.planned(0).flaw else panic("it's faulty")
+  flaw = crew.unbuilt_feature(0).flaw else panic("it's faulty")
   work_for(edit crew, edit books, 58)
   work_for(edit crew, edit books, flaw.hours_to_fix - 1, failure_rate: 500_000)
   expect crew.failure_rate() > flaw.per_million and books.team(:gateway).is_frozen()

@@ -3,7 +3,7 @@ import ../first_quarter {
   diary_after, early_payday_hour, first_seed, quarter_after, spending_trends_hour,
 }
 import ../plain_forecast { plain_months }
-import ../rules/rates { Plans }
+import ../rules/plans { Plans }
 import ../rules/standing_rule { Rule }
 import ./bank { News }
 import ./crew { Fault }
