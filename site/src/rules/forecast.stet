@@ -1,9 +1,17 @@
 // When a frozen team may release again, and when a burning one will be frozen.
 import ./account { Account, failures_in, hours_in_month, is_sum, requests_in }
 import ./allowance { Tally, Target }
-import ./plans as rates { Plans, parts_due_per_request, parts_per_failure, parts_per_request }
+import ./plans { Plans, parts_due_per_request, parts_per_failure, parts_per_request }
+import ./team { Team }
 
 pub const hours_in_week = 7 * 24
+
+// All that a forecast is made from. Requests fail at the rate of `usual`, but for the crew's plans.
+pub data Basis { account: read Account, target: Target, usual: Tally, plans: Plans }
+
+pub fn Basis.new(team: Team, take plans: Plans) -> Basis {
+  Basis { account: team.account, target: team.target, usual: team.usual_rate(), plans }
+}
 
 // `months[n]` is the rolling month n hours from now. `turns_in` is the number of hours until the
 // team's freeze ends, or until one begins if it isn't frozen.
@@ -74,16 +82,13 @@ pub fn expected_requests(account: Account, ahead: Size) -> Size {
   account.hours[account.hours.size - hours_in_week + ahead % hours_in_week].requests
 }
 
-// All that a forecast is made from.
-spec data Basis { past: [Tally], target: Target, usual: Tally, plans: Plans }
-
 // The hours of hardening that the crew has put in once these hours have passed. It puts in one as
 // each hour ends, if the team is frozen then and its faults are fixed.
 spec fn hours_worked(basis: Basis, hours: [Tally]) -> Int {
   claim result >= 0
 
   if hours.is_empty() { return 0 }
-  hardens = is_over(month_after(basis.past, hours, hours.size), basis.target)
+  hardens = is_over(month_after(basis.account.hours, hours, hours.size), basis.target)
     and hours.size >= basis.plans.last_fix()
   hours_worked(basis, hours[..hours.size - 1]) + if hardens { 1 } else { 0 }
 }
@@ -114,48 +119,47 @@ spec fn has_share(basis: Basis, hours: [Tally]) -> Bool {
 // Whether `future` is the past's last week over and over, up to a month after the last fix, and has
 // had its share of failures at every hour.
 spec fn is_expected(basis: Basis, future: [Tally]) -> Bool {
-  basis.past.size >= 168
+  basis.account.hours.size >= 168
     and future.size == basis.plans.last_fix() + 720
-    and every ahead, hour in future { hour.requests == requests_at(basis.past, ahead) }
+    and every ahead, hour in future { hour.requests == requests_at(basis.account.hours, ahead) }
     and every to in 1..=future.size { has_share(basis, future[..to]) }
 }
 
-// The coming hours, if requests fail at the usual rate but for the crew's plans. They're worked out
-// in turn, since failures decide the freezes, and hardening in a freeze lowers the failures.
-pub fn expected_hours(account: Account, target: Target, usual: Tally, plans: Plans) -> List<Tally> {
-  require account.hours.size >= hours_in_week
-  spec basis = Basis { past: account.hours, target, usual, plans }
-  claim is_expected(basis, result)
+// The coming hours. They're worked out in turn, since failures decide the freezes, and hardening in
+// a freeze lowers the failures.
+pub fn Basis.expected_hours(self) -> List<Tally> {
+  require @account.hours.size >= hours_in_week
+  claim is_expected(self, result)
 
   // Fractions of a failure are carried over, or a low rate would round to none in every hour.
-  (last_fix, parts) = (plans.last_fix(), parts_per_failure(usual))
+  (last_fix, parts) = (@plans.last_fix(), parts_per_failure(@usual))
   var future = Account(), carried = 0, worked: Size = 0
   for ahead in 0..last_fix + hours_in_month {
-    spec from = stretch_start(plans, ahead)
+    spec from = stretch_start(@plans, ahead)
 
-    invariant future.hours.size == ahead and worked == hours_worked(basis, future.hours)
+    invariant future.hours.size == ahead and worked == hours_worked(self, future.hours)
     invariant 0 <= carried < parts
     invariant failures_in(future.hours[from..]) * parts + carried
-      == parts_due(basis, future.hours, from)
+      == parts_due(self, future.hours, from)
 
     // Each hour so far has been given its share.
-    invariant every to in 1..=ahead { has_share(basis, future.hours[..to]) }
+    invariant every to in 1..=ahead { has_share(self, future.hours[..to]) }
 
     // None is carried into the last month, or it could tip over a team that just meets its target.
     if ahead == last_fix { carried = 0 }
 
     spec before = future.hours
-    requests = expected_requests(account, Size(ahead))
-    due = requests * parts_per_request(usual, plans, worked, ahead) + carried
+    requests = expected_requests(@account, Size(ahead))
+    due = requests * parts_per_request(@usual, @plans, worked, ahead) + carried
     future.record(Tally { requests, failures: Size(due / parts) })
     carried = due % parts
-    if ahead + 1 >= last_fix and month_ahead(account, future).is_over(target) { worked += 1 }
+    if ahead + 1 >= last_fix and month_ahead(@account, future).is_over(@target) { worked += 1 }
 
-    spec start = stretch_start(plans, ahead + 1)
+    spec start = stretch_start(@plans, ahead + 1)
     prove future.hours[..ahead] == before
     prove failures_in(future.hours[start..]) * parts + carried
-      == parts_due(basis, future.hours, start)
-    prove has_share(basis, future.hours)
+      == parts_due(self, future.hours, start)
+    prove has_share(self, future.hours)
   }
 
   future.hours
@@ -168,26 +172,30 @@ fn month_ahead(account: Account, future: Account) -> Tally {
   account.latest(Size(max(hours_in_month - future.hours.size, 0))).plus(future.month())
 }
 
-// The time up to a month after the last fix, if requests fail at the usual rate but for the crew's
-// plans.
-pub fn as_planned(account: Account, target: Target, usual: Tally, plans: Plans) -> Forecast {
-  claim is_exact(result, account.hours, target, expected_hours(account, target, usual, plans))
+// The time up to a month after the last fix.
+pub fn Basis.forecast(self) -> Forecast {
+  claim is_exact(result, @account.hours, @target, @expected_hours())
 
   // A frozen team whose usual rate meets its target always gets a date.
-  claim if account.month().is_over(target) and not usual.is_over(target) {
+  claim if @account.month().is_over(@target) and not @usual.is_over(@target) {
     result.turns_in is not none
   }
 
-  future = expected_hours(account, target, usual, plans)
-  proof last_month_keeps_within(Basis { past: account.hours, target, usual, plans }, future)
-  look_ahead(account, target, future)
+  future = @expected_hours()
+  proof last_month_keeps_within(self, future)
+  look_ahead(@account, @target, future)
 }
 
 // The coming month, if nothing fails in it.
 pub fn without_failures(account: Account, target: Target) -> Forecast {
-  claim is_exact(result, account.hours, target, expected_hours(account, target, Tally {}, Plans {}))
+  claim is_exact(
+    result,
+    account.hours,
+    target,
+    Basis { account, target, usual: Tally {}, plans: Plans {} }.expected_hours(),
+  )
 
-  as_planned(account, target, Tally {}, Plans {})
+  Basis { account, target, usual: Tally {}, plans: Plans {} }.forecast()
 }
 
 // No hour after the last fix is worse than a usual one. So if that meets the target, the last month
@@ -195,7 +203,7 @@ pub fn without_failures(account: Account, target: Target) -> Forecast {
 proof fn last_month_keeps_within(basis: Basis, future: [Tally]) {
   require is_expected(basis, future)
   claim if not basis.usual.is_over(basis.target) {
-    not is_over(month_after(basis.past, future, future.size), basis.target)
+    not is_over(month_after(basis.account.hours, future, future.size), basis.target)
   }
 
   from = basis.plans.last_fix()
@@ -254,8 +262,8 @@ pub proof fn failures_never_hasten_a_thaw(
   }
 
   if without_failures(account, target) returns _ {
-    basis = Basis { past: account.hours, target, usual: Tally {}, plans: Plans {} }
-    clean = expected_hours(account, target, Tally {}, Plans {})
+    basis = Basis { account, target, usual: Tally {}, plans: Plans {} }
+    clean = basis.expected_hours()
     if forecast.turns_in is some(turn) and turn > 0 {
       due_at_most(basis, clean[..min(turn, 720)])
       clean_is_no_worse(account.hours, failing, clean, min(turn, 720))

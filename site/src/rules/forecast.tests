@@ -1,5 +1,5 @@
 import ./helpers { month_with }
-import ./plans as rates { KnownFault }
+import ./plans { KnownFault }
 
 // The turn at 99.9%, if each of the coming month's hours has these failures in turn.
 fn turn_with(account: Account, failures: [Size]) -> Size? {
@@ -36,7 +36,8 @@ test "a team that isn't frozen is told when its allowance will run out" {
 test "the coming hours repeat last week's traffic, and small rates aren't rounded away" {
   var account = Account()
   for hour in 0..200 { account.record(Tally { requests: hour }) }
-  hours = expected_hours(account, :t99_5, Tally { requests: 1000, failures: 1 }, Plans {})
+  usual = Tally { requests: 1000, failures: 1 }
+  hours = Basis { account, target: :t99_5, usual, plans: Plans {} }.expected_hours()
   expect [0, 1, 167, 168].map(ahead => hours[ahead].requests) == [32, 33, 199, 32]
   expect hours.sum(hour => hour.failures) == hours.sum(hour => hour.requests) / 1000
 }
@@ -44,7 +45,8 @@ test "the coming hours repeat last week's traffic, and small rates aren't rounde
 test "a service with no traffic has a forecast too" {
   var account = Account()
   for _ in 0..168 { account.record(Tally {}) }
-  expect as_planned(account, :t99_99, Tally {}, Plans {}).turns_in is none
+  basis = Basis { account, target: :t99_99, usual: Tally {}, plans: Plans {} }
+  expect basis.forecast().turns_in is none
 }
 
 test "each known fault fails requests until its own fix, and the thaw is sought a month past the last" {
@@ -54,7 +56,8 @@ test "each known fault fails requests until its own fix, and the thaw is sought 
   ]
 
   // The faults add 500, 400 and 400. Once the first two of those have aged out, it's within 720.
-  forecast = as_planned(month_with([(600, 800)]), :t99_9, Tally {}, Plans { faults })
+  account = month_with([(600, 800)])
+  forecast = Basis { account, target: :t99_9, usual: Tally {}, plans: Plans { faults } }.forecast()
   expect forecast.months[..5].map(month => month.failures) == [800, 1300, 1700, 2100, 2100]
   expect forecast.turns_in == 722 and forecast.months.size == 724
 }
@@ -72,7 +75,7 @@ test "a fault's fraction of a failure doesn't cost a team that just meets its ta
 
   // The last month has to meet the target without the help of any hardening, so this target is one
   // that the fault doesn't break.
-  hours = expected_hours(account, :t99_5, usual, plans)[1..]
+  hours = Basis { account, target: :t99_5, usual, plans }.expected_hours()[1..]
   expect hours.sum(it => it.requests) == 27_500 and hours.sum(it => it.failures) == 27
 }
 
@@ -85,12 +88,13 @@ test "hardening stops at a thaw, and a team that stays free does none" {
 
   // Jobs go out in 1 hour and in 73. The next is due in 145, just as the team thaws.
   (usual, plans) = (Tally { requests: 1_000_000, failures: 500 }, Plans { hours_hardened: 71 })
-  frozen = as_planned(account, :t99_9, usual, plans)
+  basis = Basis { account, target: :t99_9, usual, plans }
+  frozen = basis.forecast()
   expect frozen.turns_in == 145 and frozen.months[720].failures == 500 + 72 * 400 + 647 * 320
-  expect as_planned(account, :t99_5, usual, plans).months[720].failures == 720 * 500
+  expect Basis { ..basis, target: :t99_5 }.forecast().months[720].failures == 720 * 500
 
   // At 99.99% there's no thaw, so it hardens throughout.
-  undated = as_planned(account, :t99_99, usual, plans)
+  undated = Basis { ..basis, target: :t99_99 }.forecast()
   expect undated.turns_in is none and undated.months[720].failures < 720 * 200
 }
 
@@ -104,11 +108,12 @@ test "a free team hardens once it's frozen, and work that a thaw cuts short goes
 
   // At 2,000 an hour, it's frozen from 1 hour ahead until 10, and again from 101.
   usual = Tally { requests: 1_000_000, failures: 2000 }
-  months = as_planned(account, :t99_9, usual, Plans {}).months
+  basis = Basis { account, target: :t99_9, usual, plans: Plans {} }
+  months = basis.forecast().months
   expect [0, 1, 9, 10, 100, 101].map(ahead => months[ahead].is_over(:t99_9))
     == [false, true, true, false, false, true]
 
   // So 9 of the first job's 72 hours are done in the first freeze, and the last is at 163.
-  hours = expected_hours(account, :t99_9, usual, Plans {})
+  hours = basis.expected_hours()
   expect [162, 163, 234, 235].map(ahead => hours[ahead].failures) == [2000, 1600, 1600, 1280]
 }

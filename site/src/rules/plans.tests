@@ -1,5 +1,5 @@
 import ./account { Account }
-import ./forecast { expected_hours }
+import ./forecast { Basis }
 
 // The failures per million in some of the coming hours, for a team that stays frozen.
 fn per_million(usual: Size, plans: Plans, hours: [Int]) -> List<Int> {
@@ -8,7 +8,8 @@ fn per_million(usual: Size, plans: Plans, hours: [Int]) -> List<Int> {
     account.record(Tally { requests: million, failures: million })
   }
 
-  future = expected_hours(account, :t99_9, Tally { requests: million, failures: usual }, plans)
+  rate = Tally { requests: million, failures: usual }
+  future = Basis { account, target: :t99_9, usual: rate, plans }.expected_hours()
   hours.map(ahead => future[ahead].failures)
 }
 

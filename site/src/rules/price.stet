@@ -1,9 +1,8 @@
 // What waiting for a fix is forecast to cost, in customers and in time frozen.
 import ./account { Account, hours_in_month }
-import ./allowance { Tally, Target }
 import ./crossing { million }
-import ./forecast { as_planned, expected_requests, hours_in_week, requests_at }
-import ./plans as rates { KnownFault, Plans }
+import ./forecast { Basis, expected_requests, hours_in_week, requests_at }
+import ./plans { KnownFault }
 
 // The customers that a fault would disappoint before its fix.
 pub fn disappointed(account: Account, fault: KnownFault) -> Int {
@@ -16,10 +15,9 @@ pub fn disappointed(account: Account, fault: KnownFault) -> Int {
 }
 
 // How many of the next 720 hours a team would begin over its allowance, in however many spells.
-pub fn hours_frozen(account: Account, target: Target, usual: Tally, plans: Plans) -> Size {
-  claim result == as_planned(account, target, usual, plans).months[..720]
-    .count(month => month.failures * 10_000 > month.requests * target.failures_per_10k)
+pub fn hours_frozen(basis: Basis) -> Size {
+  claim result == basis.forecast().months[..720]
+    .count(month => month.failures * 10_000 > month.requests * basis.target.failures_per_10k)
 
-  as_planned(account, target, usual, plans).months[..hours_in_month]
-    .count(month => month.is_over(target))
+  basis.forecast().months[..hours_in_month].count(month => month.is_over(basis.target))
 }

@@ -1,4 +1,11 @@
+import ./allowance { Tally }
 import ./helpers { month_with }
+import ./plans { Plans }
+
+// The time frozen at 99.9%, for a service that fails only by these faults.
+fn frozen_with(account: Account, faults: List<KnownFault>) -> Size {
+  hours_frozen(Basis { account, target: :t99_9, usual: Tally {}, plans: Plans { faults } })
+}
 
 test "a fault's customers come from last week's requests in the hours before its fix" {
   var account = Account()
@@ -15,16 +22,16 @@ test "a fault's customers come from last week's requests in the hours before its
 
 test "time frozen counts the hour that's beginning, and every spell" {
   account = month_with([(1, 800), (100, 400)])
-  expect hours_frozen(account, :t99_9, Tally {}, Plans {}) == 2
+  expect frozen_with(account, []) == 2
 
   // The fault adds 100 an hour, so the team is over again from 4 hours ahead, and until 101.
-  plans = Plans { faults: [KnownFault { per_million: 100_000, fixed_in: 5 }] }
-  expect hours_frozen(account, :t99_9, Tally {}, plans) == 2 + 97
+  fault = KnownFault { per_million: 100_000, fixed_in: 5 }
+  expect frozen_with(account, [fault]) == 2 + 97
 }
 
 test "time frozen stops at 720 hours, though the freeze may not" {
-  plans = Plans { faults: [KnownFault { per_million: 900_000, fixed_in: 4 }] }
-  expect hours_frozen(month_with([(600, 800)]), :t99_9, Tally {}, plans) == 720
-  expect hours_frozen(month_with([]), :t99_9, Tally {}, plans) == 719
-  expect hours_frozen(month_with([]), :t99_9, Tally {}, Plans {}) == 0
+  fault = KnownFault { per_million: 900_000, fixed_in: 4 }
+  expect frozen_with(month_with([(600, 800)]), [fault]) == 720
+  expect frozen_with(month_with([]), [fault]) == 719
+  expect frozen_with(month_with([]), []) == 0
 }

@@ -1,4 +1,5 @@
 import ../rules/allowance { Tally, Target }
+import ../rules/forecast { Basis }
 import ../rules/plans { KnownFault, Plans }
 import ../world/bank { Bank }
 import ../world/weather { Weather }
@@ -22,7 +23,7 @@ fn words(team: Team, fault: Size? = none) -> [Text; 2] {
     []
   }
 
-  expected = forecast.as_planned(team.account, team.target, team.usual_rate(), Plans { faults })
+  expected = Basis(team, Plans { faults }).forecast()
   [headline(:cards, team, expected), detail(team, expected, fault is not none)]
 }
 

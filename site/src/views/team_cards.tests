@@ -2,6 +2,7 @@ import test_tabs { css }
 import ../first_quarter { quarter_after }
 import ../helpers { latest, open_console, text_of }
 import ../rules/allowance { Tally }
+import ../rules/forecast { Basis }
 import ../rules/plans { Plans }
 
 with test_tabs
@@ -50,7 +51,7 @@ test "a thaw at midnight is dated the day that begins then" {
       team.record(Tally { requests: 1000, failures: if hour == bad_hour { 1000 } else { 0 } })
     }
 
-    thaw(team, forecast.as_planned(team.account, team.target, team.usual_rate(), Plans {}))
+    thaw(team, Basis(team, Plans {}).forecast())
   })
 
   expect dates == ["Frozen until 2 Dec", "Frozen until 3 Dec"]

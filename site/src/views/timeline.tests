@@ -1,4 +1,4 @@
-import ../rules/forecast
+import ../rules/forecast { Basis }
 import ../rules/plans { Plans }
 
 // It's 06:00, and 1,000 requests failed in one hour that ended 100 hours ago.
@@ -12,7 +12,7 @@ fn timeline() -> Timeline {
     )
   }
 
-  Timeline(team, forecast.as_planned(team.account, team.target, team.usual_rate(), Plans {}))
+  Timeline(team, Basis(team, Plans {}).forecast())
 }
 
 test "a bad hour raises the line, and freezes the team, for just a month" {
@@ -38,7 +38,6 @@ test "a free team that's heading for a freeze has it shaded, and no thaw marked"
   }
 
   // It has 48 failures to spare, which last for 12 hours.
-  drawn =
-    Timeline(team, forecast.as_planned(team.account, team.target, team.usual_rate(), Plans {}))
+  drawn = Timeline(team, Basis(team, Plans {}).forecast())
   expect drawn.freezes == [Span { from: 13, to: 720 }] and drawn.thaws_in is none
 }

@@ -3,7 +3,7 @@ import ../rules/account { hours_in_month }
 import ../rules/allowance { Target }
 import ../rules/books { Books, is_charge, is_seen, keeps_the_rest }
 import ../rules/crossing { Crossing, cross }
-import ../rules/forecast { Forecast, as_planned }
+import ../rules/forecast { Basis, Forecast }
 import ../rules/price
 import ../rules/services { Journey, Service }
 import ../rules/standing_rule { Rule }
@@ -106,11 +106,12 @@ pub fn Bank.known_faults(self, service: Service) -> List<Fault> {
   @crew(service).faults.filter(fault => fault.is_known(@books.now()))
 }
 
-// The one forecast that a team's card, headline and chart all show.
-pub fn Bank.forecast(self, service: Service) -> Forecast {
-  team = @books.team(service)
-  as_planned(team.account, team.target, team.usual_rate(), @crew(service).plans(@books.now()))
+fn Bank.basis(self, service: Service) -> Basis {
+  Basis(@books.team(service), @crew(service).plans(@books.now()))
 }
+
+// The one forecast that a team's card, headline and chart all show.
+pub fn Bank.forecast(self, service: Service) -> Forecast { @basis(service).forecast() }
 
 // The customers that a known fault would disappoint before its fix.
 pub fn Bank.disappointed_by_waiting(self, service: Service, fault: Fault) -> Int {
@@ -122,22 +123,15 @@ pub fn Bank.frozen_by_waiting(self, service: Service) -> Size {
   claim result
     == @forecast(service).months[..720].count(month => month.is_over(@books.team(service).target))
 
-  team = @books.team(service)
-  price.hours_frozen(
-    team.account,
-    team.target,
-    team.usual_rate(),
-    @crew(service).plans(@books.now()),
-  )
+  price.hours_frozen(@basis(service))
 }
 
 // The same after a rollback, or none if there's nothing to roll back.
 pub fn Bank.frozen_by_rollback(self, service: Service) -> Size? {
   claim (result is not none) == can_obey(self, service, :roll_back)
 
-  team = @books.team(service)
   plans = try @crew(service).plans_after_rollback(@books.now())
-  price.hours_frozen(team.account, team.target, team.usual_rate(), plans)
+  price.hours_frozen(Basis(@books.team(service), plans))
 }
 
 // The first service with a fault that came to light in the latest hour, and that no rule covers.

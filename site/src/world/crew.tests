@@ -1,7 +1,7 @@
 import ../rules/account { Account }
 import ../rules/allowance { Tally, Target }
 import ../rules/crossing { Health, cross }
-import ../rules/forecast { as_planned, expected_hours }
+import ../rules/forecast { Basis }
 
 // Passes some hours in which every service fails this many requests in a million.
 fn work_for(edit crew: Crew, edit books: Books, hours: Int, failure_rate: Int = 0) {
@@ -123,7 +123,8 @@ test "the forecast's fixes and hardening come in the hours that a frozen crew re
   var busy = Account()
   for _ in 0..720 { busy.record(Tally { requests: 1_000_000, failures: 5000 }) }
   usual = Tally { requests: 1000, failures: 1 }
-  hours = expected_hours(busy, :t99_99, usual, crew.plans(books.now()))
+  basis = Basis { account: busy, target: :t99_99, usual, plans: crew.plans(books.now()) }
+  hours = basis.expected_hours()
   for ahead in 1..200 {
     before = crew.failure_rate()
     work_for(edit crew, edit books, 1, failure_rate: 5000)
@@ -159,7 +160,7 @@ test "a crew that meets its forecast's failures repairs in just the hours suppos
   }
 
   team = copy books.team(:gateway)
-  months = as_planned(team.account, team.target, team.usual_rate(), crew.plans(720)).months
+  months = Basis(team, crew.plans(720)).forecast().months
   failures = List.filled_by(
     720,
     ahead => months[ahead + 1].failures
