@@ -8,10 +8,10 @@ import ../world/calendar
 pub view UndoOffer(service: Service) {
   bank = session.quarter.bank
 
-  if bank.crew(service).next_to_undo(session.now) is some(rollback) {
+  if bank.crew(service).next_to_undo(session.now) is some(offer) {
     <div class="undo-offer">
       <p id="undo-terms">
-        "“{rollback.feature.title}” can be put back, with its fault. The offer runs out on {calendar.moment(rollback.runs_out)}."
+        "“{offer.feature.title}” can be put back, with its fault. The offer runs out on {calendar.moment(offer.runs_out)}."
         if bank.books.team(service).is_frozen() {
           <strong>" The team has to thaw first."</strong>
         }

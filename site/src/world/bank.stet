@@ -9,7 +9,9 @@ import ../rules/services { Journey, Service }
 import ../rules/standing_rule { Rule }
 import ../rules/team { Kind, has_kept_target, is_barred, is_noted }
 import ./calendar
-import ./crew { Crew, Fault, features_in_service, features_out, has_only_repairs, is_put_back }
+import ./crew {
+  Crew, Fault, features_in_service, features_out, has_offer, has_only_repairs, is_put_back,
+}
 import ./weather { Weather }
 
 // What the reliability lead can do to a service.
@@ -222,8 +224,7 @@ pub spec fn can_obey(bank: Bank, service: Service, order: Order) -> Bool {
       crew.faults.any(fault => fault.feature is not none and fault.began < bank.books.now())
     :cause_outage => not crew.has_outage()
     :set_rule(rule) => rule != bank.rule(service)
-    :undo_rollback =>
-      not team.is_frozen() and crew.rollbacks.any(rollback => bank.books.now() < rollback.runs_out)
+    :undo_rollback => not team.is_frozen() and has_offer(crew, bank.books.now())
   }
 }
 

@@ -32,16 +32,17 @@ pub fn Fault.as_known(self, now: Int) -> KnownFault {
   KnownFault { per_million: @per_million, fixed_in: Size(@fixed_at - now) }
 }
 
-// A feature that has been rolled back, with its fault as it was in that hour. `wear` is what came
-// off the everyday rate, and `runs_out` is the first hour in which it's too late to undo it.
-pub type Rollback {
-  pub readonly hour: Int,
-  pub readonly runs_out: Int,
-  pub readonly feature: Feature,
-  fault: Fault,
-  wear: Size,
+// A feature's fault as it was in the hour that the feature was rolled back. `wear` is what came off
+// the everyday rate.
+pub type Rollback { pub readonly hour: Int, fault: Fault, wear: Size }
+  claim @fault.feature is not none and @fault.began < @hour
+
+fn Rollback.feature(self) -> read Feature {
+  @fault.feature else panic("an outage is never rolled back")
 }
-  claim @fault.feature == @feature and @fault.began < @hour
+
+// A feature that can be put back, and the first hour in which it's too late for that.
+pub data Offer { feature: read Feature, runs_out: Int }
 
 pub type Crew {
   pub readonly seed: Int,
@@ -51,7 +52,8 @@ pub type Crew {
   pub readonly waiting: List<Feature> = [],
   // The rollbacks that haven't been undone, oldest first.
   pub readonly rollbacks: List<Rollback> = [],
-  // When the offer runs out for each feature that has ever been rolled back, by its number.
+  // When the offer runs out for each feature that has ever been rolled back, by its number. It's
+  // kept here and not in the rollback, since it outlives an undo.
   offer_ends: Map<Int, Int> = Map(),
   everyday_rate: Int = first_everyday_rate,
   features_built: Int = 0,
@@ -82,9 +84,7 @@ pub type Crew {
   }
 
   // A feature has one offer. Its first rollback makes it, and nothing ever moves its end.
-  claim every rollback in @rollbacks {
-    @offer_ends.get(rollback.feature.number) == rollback.runs_out
-  }
+  claim every rollback in @rollbacks { end_of_offer(self, rollback) is not none }
   claim every method {
     every number, end in old @offer_ends { @offer_ends.get(number) == end }
   }
@@ -182,11 +182,43 @@ pub fn Crew.next_to_roll_back(self, now: Int) -> Size? {
   @faults.find_last_where(fault => fault.feature is not none and fault.is_known(now))
 }
 
-// The latest rollback that hasn't been undone, and whose offer hasn't run out.
-pub fn Crew.next_to_undo(self, now: Int) -> read Rollback? { @rollbacks[try @place_on_offer(now)] }
+// The offer for the latest rollback that hasn't been undone, and that still has time left.
+pub fn Crew.next_to_undo(self, now: Int) -> Offer? {
+  claim never panics
+
+  spec latest = @rollbacks.find_last_where(rollback => has_time_left(self, rollback, now))
+  claim (result is none) == (latest is none)
+  claim if result is some(offer) and latest is some(place) {
+    @rollbacks[place].fault.feature == offer.feature
+      and end_of_offer(self, @rollbacks[place]) == offer.runs_out
+  }
+
+  @offer_for(@rollbacks[try @place_on_offer(now)])
+}
 
 fn Crew.place_on_offer(self, now: Int) -> Size? {
-  @rollbacks.find_last_where(rollback => now < rollback.runs_out)
+  @rollbacks.find_last_where(rollback => now < @offer_for(rollback).runs_out)
+}
+
+fn Crew.offer_for(self, rollback: Rollback) -> Offer {
+  feature = rollback.feature()
+  Offer {
+    feature,
+    runs_out: @offer_ends.get(feature.number) else panic("a rollback makes an offer"),
+  }
+}
+
+spec fn end_of_offer(crew: Crew, rollback: Rollback) -> Int? {
+  crew.offer_ends.get(try rollback.fault.feature?.number)
+}
+
+spec fn has_time_left(crew: Crew, rollback: Rollback, now: Int) -> Bool {
+  end_of_offer(crew, rollback) is some(end) and now < end
+}
+
+// Whether there's a rollback that hasn't been undone, and whose offer hasn't run out.
+pub spec fn has_offer(crew: Crew, now: Int) -> Bool {
+  crew.rollbacks.any(rollback => has_time_left(crew, rollback, now))
 }
 
 // The hours that there would be to undo a rollback of this feature, if it were made now.
@@ -220,7 +252,7 @@ pub fn Crew.work(edit self, edit books: Books) {
   claim books.team(@service).is_frozen()
     or books.team(@service).count_of(:hardening) == (old books).team(@service).count_of(:hardening)
 
-  // Only the lead rolls back, or undoes that.
+  // A crew rolls back only on an order, from the lead or a standing rule. An undo takes one too.
   claim books.team(@service).count_of(:rollback) == (old books).team(@service).count_of(:rollback)
   claim @rollbacks == old @rollbacks
 
@@ -349,13 +381,14 @@ pub fn Crew.roll_back(edit self, edit books: Books) -> Bool {
 
   // A feature's first rollback starts its 24 hours, and no other feature's. The time that was
   // promised for an undo is just the time that's left.
-  claim if result and @rollbacks.last() is some(kept) {
+  claim if result and @rollbacks.last()?.fault.feature is some(withdrawn) {
     first_end = min(books.now() + 24, calendar.quarter_end)
-    kept.runs_out == ((old @offer_ends).get(kept.feature.number) else first_end)
+    end = (old @offer_ends).get(withdrawn.number) else first_end
+    @offer_ends.get(withdrawn.number) == end
       and every number, _ in @offer_ends {
-        number == kept.feature.number or (old @offer_ends).has(number)
+        number == withdrawn.number or (old @offer_ends).has(number)
       }
-      and (old self).time_to_undo(kept.feature, books.now()) == max(kept.runs_out - books.now(), 0)
+      and (old self).time_to_undo(withdrawn, books.now()) == max(end - books.now(), 0)
   }
 
   // A rollback never makes a service fail more.
@@ -367,10 +400,9 @@ pub fn Crew.roll_back(edit self, edit books: Books) -> Bool {
 
   wear = Size(min(max(feature.wear, 0), @everyday_rate - best_everyday_rate))
   @everyday_rate -= wear
-  runs_out = @offer_end(feature, books.now())
-  @offer_ends[feature.number] = runs_out
+  @offer_ends[feature.number] = @offer_end(feature, books.now())
   fault = @faults.remove(position)
-  @rollbacks.push(Rollback { hour: books.now(), runs_out, feature, fault, wear })
+  @rollbacks.push(Rollback { hour: books.now(), fault, wear })
   true
 }
 
@@ -378,14 +410,15 @@ pub fn Crew.roll_back(edit self, edit books: Books) -> Bool {
 // changed. Its wear is back, and its fault is the newest, at the same rate and with as long to go
 // as it had.
 pub spec fn is_put_back(was: Crew, now: Crew, hour: Int) -> Bool {
-  place = was.rollbacks.find_last_where(rollback => hour < rollback.runs_out) else return false
+  place =
+    was.rollbacks.find_last_where(rollback => has_time_left(was, rollback, hour)) else return false
   undone = was.rollbacks[place]
   now.rollbacks == was.rollbacks[..place] + was.rollbacks[place + 1..]
     and now.everyday_rate == was.everyday_rate + undone.wear
     and now.faults.last() is some(fault)
     and now.faults == was.faults + [fault]
     and (fault.feature, fault.per_million, fault.began)
-      == (some(undone.feature), undone.fault.per_million, undone.fault.began)
+      == (undone.fault.feature, undone.fault.per_million, undone.fault.began)
     and fault.fixed_at - hour == undone.fault.fixed_at - undone.hour
     and identical(now, Crew {
       ..was,
@@ -399,9 +432,7 @@ pub spec fn is_put_back(was: Crew, now: Crew, hour: Int) -> Bool {
 // none, or if it's refused.
 pub fn Crew.undo_rollback(edit self, edit books: Books) -> Bool {
   claim is_booked(old self, self, old books, books)
-  claim result
-    == (not (old books).team(@service).is_frozen()
-      and (old @rollbacks).any(rollback => books.now() < rollback.runs_out))
+  claim result == (not (old books).team(@service).is_frozen() and has_offer(old self, books.now()))
   claim if result {
     is_put_back(old self, self, books.now())
       and books.team(@service).count_of(:rollback) == (old books).team(@service).count_of(:rollback)
@@ -410,7 +441,7 @@ pub fn Crew.undo_rollback(edit self, edit books: Books) -> Bool {
   }
 
   position = @place_on_offer(books.now()) else return false
-  if not books.release(@service, :undo, @rollbacks[position].feature.title) { return false }
+  if not books.release(@service, :undo, @rollbacks[position].feature().title) { return false }
 
   rollback = @rollbacks.remove(position)
   @everyday_rate += rollback.wear

@@ -6,6 +6,7 @@ import ../rules/services { Service }
 import ../rules/team { has_kept_target }
 import ./bank { Bank, Order, can_obey, is_carried_out, is_served, keeps_freezes, opening_target }
 import ./calendar { quarter_end, quarter_start }
+import ./crew { has_offer }
 import ./weather { Weather }
 
 // A copy of the bank, which meets the same customers, features and outages. Every team keeps
@@ -249,7 +250,7 @@ pub fn Quarter.obey(edit self, service: Service, order: Order) -> Bool {
 
   // So long as an offer says that it has time left, a free team can take it up.
   claim if order == :undo_rollback and not (old @bank).books.team(service).is_frozen() {
-    result == (old @bank).crew(service).rollbacks.any(rollback => @diary.now < rollback.runs_out)
+    result == has_offer((old @bank).crew(service), @diary.now)
   }
 
   // A rule acts when it's newly chosen, and after no other order. So trying a target loses nothing.
