@@ -3,7 +3,7 @@ import ./account { Account, failures_in }
 import ./allowance { Tally, Target }
 import ./crossing { Crossing }
 import ./services { Service }
-import ./team { Kind, Release, Team, is_barred, is_noted }
+import ./team { Kind, Release, Team, is_barred, updates_fault_free }
 
 // `teams` is in Service's order, and `customers` counts whole journeys.
 pub type Books { pub readonly teams: List<Team>, pub readonly customers: Account = Account() }
@@ -87,7 +87,7 @@ pub fn Books.record(edit self, crossings: [Crossing], had_fault: [Bool]) {
   claim is_seen(@customers.hours[hour_number], crossings)
   claim every i, team in @teams { is_charge(team.account.hours[hour_number], crossings, i) }
   claim every i, team in @teams { is_an_hour_on(old @teams[i], team) }
-  claim every i, team in @teams { is_noted(old @teams[i], team, had_fault[i]) }
+  claim every i, team in @teams { updates_fault_free(old @teams[i], team, had_fault[i]) }
 
   hour = add_up(crossings)
   spec before = @teams
@@ -96,7 +96,7 @@ pub fn Books.record(edit self, crossings: [Crossing], had_fault: [Bool]) {
     invariant every j in 0..i {
       @teams[j].account.hours == before[j].account.hours + [hour.charges[j]]
         and is_an_hour_on(before[j], @teams[j])
-        and is_noted(before[j], @teams[j], had_fault[j])
+        and updates_fault_free(before[j], @teams[j], had_fault[j])
     }
 
     @teams[i].record(hour.charges[i], had_fault: had_fault[i])

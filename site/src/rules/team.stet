@@ -24,7 +24,8 @@ pub data Bond { feature: Text, target: Target, until: Int }
 pub type Team {
   pub readonly target: Target,
   pub readonly account: Account = Account(),
-  // The last 168 of those hours in which it had no fault or outage, however far back they are.
+  // The account's last 168 hours in which the team had no fault or outage, however far back they
+  // are. They make its usual rate.
   pub readonly fault_free: Deque<Tally> = Deque(),
   pub readonly releases: List<Release> = [],
   // For each hour in the account, whether the team was frozen during it.
@@ -75,8 +76,8 @@ pub spec fn has_kept_target(team: Team) -> Bool {
   every target in team.past_targets { target == team.target }
 }
 
-// Whether the latest hour has joined the last 168 without a fault, or been left out if it had one.
-pub spec fn is_noted(was: Team, now: Team, had_fault: Bool) -> Bool {
+// Whether the latest hour has joined `fault_free`, or been left out if it had a fault.
+pub spec fn updates_fault_free(was: Team, now: Team, had_fault: Bool) -> Bool {
   hour = now.account.hours.last() else return false
   joined = was.fault_free.into_list() + [hour]
   if had_fault {
@@ -150,9 +151,10 @@ pub fn Team.may_have(self, target: Target) -> Bool {
 
 pub fn Team.count_of(self, kind: Kind) -> Size { @releases.count(release => release.kind == kind) }
 
-pub fn Team.record(edit self, hour: Tally, had_fault: Bool = false) {
+// `had_fault` is whether the team had a fault or an outage in this hour, known or not.
+pub fn Team.record(edit self, hour: Tally, had_fault: Bool) {
   claim @account.hours == old @account.hours + [hour]
-  claim is_noted(old self, self, had_fault)
+  claim updates_fault_free(old self, self, had_fault)
   claim @was_frozen == old @was_frozen + [(old self).is_frozen()]
   claim @past_targets == old @past_targets + [@target]
   claim @target == old @target and @releases == old @releases

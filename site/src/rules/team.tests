@@ -1,6 +1,6 @@
 fn frozen_team() -> Team {
   var team = Team(:t99_9)
-  team.record(Tally { requests: 10_000, failures: 11 })
+  team.record(Tally { requests: 10_000, failures: 11 }, had_fault: false)
   team
 }
 
@@ -12,7 +12,7 @@ test "a team over its allowance can release every kind of repair, and no feature
 
 test "a team that has spent its allowance exactly may still release a feature" {
   var team = Team(:t99_9)
-  team.record(Tally { requests: 10_000, failures: 10 })
+  team.record(Tally { requests: 10_000, failures: 10 }, had_fault: false)
   expect team.release(:feature, "Pots")
   expect team.releases == [Release { hour: 1, kind: :feature, title: "Pots", target: :t99_9 }]
 }
@@ -26,28 +26,28 @@ test "a new target lifts or starts a freeze at once" {
 
 test "successful requests earn a frozen team its way back" {
   var team = frozen_team()
-  team.record(Tally { requests: 999 })
+  team.record(Tally { requests: 999 }, had_fault: false)
   expect team.is_frozen()
-  team.record(Tally { requests: 1 })
+  team.record(Tally { requests: 1 }, had_fault: false)
   expect not team.is_frozen()
   expect team.was_frozen == [false, true, true]
 }
 
 test "the usual rate is that of the last 168 hours without a fault, however far back they are" {
   var team = Team(:t99_9)
-  team.record(Tally { requests: 500, failures: 500 })
-  team.record(Tally { requests: 9000, failures: 7 })
-  for _ in 0..166 { team.record(Tally { requests: 10 }) }
+  team.record(Tally { requests: 500, failures: 500 }, had_fault: false)
+  team.record(Tally { requests: 9000, failures: 7 }, had_fault: false)
+  for _ in 0..166 { team.record(Tally { requests: 10 }, had_fault: false) }
   for _ in 0..1000 {
     team.record(Tally { requests: 10, failures: 5 }, had_fault: true)
   }
 
-  team.record(Tally { requests: 40, failures: 2 })
+  team.record(Tally { requests: 40, failures: 2 }, had_fault: false)
   expect team.usual_rate() == Tally { requests: 10_700, failures: 9 }
 }
 
 fn pass(edit team: Team, hours: Int) {
-  for _ in 0..hours { team.record(Tally {}) }
+  for _ in 0..hours { team.record(Tally {}, had_fault: false) }
 }
 
 test "a feature binds until 168 hours after the last stricter hour, and no longer" {
@@ -70,7 +70,7 @@ test "repairs bind nothing, and a bound team freezes as any other does" {
   expect [Kind.fix, Kind.hardening, Kind.rollback].all(kind => team.release(kind, "Something"))
   expect team.bond() is none and team.release(:feature, "Pots")
 
-  team.record(Tally { requests: 100, failures: 100 })
+  team.record(Tally { requests: 100, failures: 100 }, had_fault: false)
   expect not team.release(:feature, "Round-ups") and team.release(:fix, "Pots")
   expect team.bond() == Bond { feature: "Pots", target: :t99_8, until: 169 }
 }
@@ -111,7 +111,7 @@ test "the targets that are refused are those of a plain model" (steps: [Step; 12
 
     // Round numbers of hours often add up to just a week.
     for _ in 0..[0, 0, 1, 83, 84, 167][step.hours_after % 6] {
-      team.record(Tally {})
+      team.record(Tally {}, had_fault: false)
       hours.push(target)
     }
 

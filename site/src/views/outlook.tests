@@ -61,7 +61,9 @@ test "a free team's line counts a fault until its fix, and no longer" {
 
 test "a free team is warned when its usual rate has become too high" {
   var team = team_with(0, 0, 0)
-  for _ in 0..168 { team.record(Tally { requests: 10_000, failures: 40 }) }
+  for _ in 0..168 {
+    team.record(Tally { requests: 10_000, failures: 40 }, had_fault: false)
+  }
 
   // It has 480 to spare at midnight on Wed 9 Dec, which lasts for 12 hours.
   expect words(team)[1]

@@ -48,7 +48,10 @@ test "a thaw at midnight is dated the day that begins then" {
   dates = [22, 23].map(bad_hour => {
     var team = Team(:t99_9)
     for hour in 0..720 {
-      team.record(Tally { requests: 1000, failures: if hour == bad_hour { 1000 } else { 0 } })
+      team.record(
+        Tally { requests: 1000, failures: if hour == bad_hour { 1000 } else { 0 } },
+        had_fault: false,
+      )
     }
 
     thaw(team, Basis(team, Plans {}).forecast())

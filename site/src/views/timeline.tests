@@ -34,7 +34,10 @@ test "the days cover the month, and break at midnight" {
 test "a free team that's heading for a freeze has it shaded, and no thaw marked" {
   var team = Team(Target.t99_9)
   for hour in 0..1440 {
-    team.record(Tally { requests: 1000, failures: if hour < 1272 { 0 } else { 4 } })
+    team.record(
+      Tally { requests: 1000, failures: if hour < 1272 { 0 } else { 4 } },
+      had_fault: false,
+    )
   }
 
   // It has 48 failures to spare, which last for 12 hours.

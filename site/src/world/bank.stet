@@ -7,7 +7,7 @@ import ../rules/forecast { Basis, Forecast }
 import ../rules/price
 import ../rules/services { Journey, Service }
 import ../rules/standing_rule { Rule }
-import ../rules/team { Kind, has_kept_target, is_barred, is_noted }
+import ../rules/team { Kind, has_kept_target, is_barred, updates_fault_free }
 import ./calendar
 import ./crew {
   Crew, Fault, features_in_service, features_out, has_offer, has_only_repairs, is_put_back,
@@ -164,7 +164,7 @@ pub spec fn is_served(was: Bank, now: Bank, weather: Weather) -> Bool {
       team.account.hours[..hour] == was.books.teams[i].account.hours
         and team.past_targets == was.books.teams[i].past_targets + [was.books.teams[i].target]
         and is_charge(team.account.hours[hour], now.crossings, i)
-        and is_noted(was.books.teams[i], team, not was.crews[i].faults.is_empty())
+        and updates_fault_free(was.books.teams[i], team, not was.crews[i].faults.is_empty())
     }
 }
 
@@ -173,6 +173,17 @@ spec fn fails_at_own_rates(crossing: Crossing, bank: Bank, weather: Weather) -> 
     health = weather.health_of(Service.all[i], bank.crews[i].failure_rate())
     stop.failures == (stop.requests * health.failure_rate + health.luck) / 1_000_000
   }
+}
+
+// Whether all that's recorded of the hours that have passed is as it was.
+pub spec fn keeps_the_hours(was: Bank, now: Bank) -> Bool {
+  identical(now.crossings, was.crossings)
+    and identical(now.books.customers, was.books.customers)
+    and every i, team in now.books.teams {
+      identical(team.account, was.books.teams[i].account)
+        and team.fault_free == was.books.teams[i].fault_free
+        and team.past_targets == was.books.teams[i].past_targets
+    }
 }
 
 // Passes an hour.
@@ -199,16 +210,9 @@ pub fn Bank.advance(edit self, weather: Weather) {
   @serve_customers(weather)
   spec served = self
   for service in Service.all {
-    invariant identical(@crossings, served.crossings)
-      and identical(@books.customers, served.books.customers)
-    invariant every i, team in @books.teams {
-      identical(team.account, served.books.teams[i].account)
-        and team.fault_free == served.books.teams[i].fault_free
-        and team.past_targets == served.books.teams[i].past_targets
-    }
+    invariant keeps_the_hours(served, self)
 
     for fault in @new_faults(service) { @announce(service, :fault(fault.feature?.title)) }
-    @report_standing(service)
     @crews[Int(service)].work(edit @books)
     @report_standing(service)
   }
@@ -383,6 +387,8 @@ fn Bank.serve_customers(edit self, weather: Weather) {
   @books.record(@crossings, @crews.map(crew => not crew.faults.is_empty()))
 }
 
+// Puts in the news what has changed for a team since it was last reported. A freeze or a thaw comes
+// first, since that decided what the team could release.
 fn Bank.report_standing(edit self, service: Service) {
   was = copy @reported[Int(service)]
   now = Reported {

@@ -4,7 +4,9 @@ import ../rules/allowance { Target }
 import ../rules/books { keeps_the_rest }
 import ../rules/services { Service }
 import ../rules/team { has_kept_target }
-import ./bank { Bank, Order, can_obey, is_carried_out, is_served, keeps_freezes, opening_target }
+import ./bank {
+  Bank, Order, can_obey, is_carried_out, is_served, keeps_freezes, keeps_the_hours, opening_target,
+}
 import ./calendar { quarter_end, quarter_start }
 import ./crew { has_offer }
 import ./weather { Weather }
@@ -194,14 +196,7 @@ fn pass_hour(edit bank: Bank, weather: Weather) {
 
   spec worked = bank
   for service in Service.all {
-    invariant keeps_orders(old bank, bank)
-    invariant identical(bank.crossings, worked.crossings)
-      and identical(bank.books.customers, worked.books.customers)
-    invariant every i, team in bank.books.teams {
-      identical(team.account, worked.books.teams[i].account)
-        and team.fault_free == worked.books.teams[i].fault_free
-        and team.past_targets == worked.books.teams[i].past_targets
-    }
+    invariant keeps_orders(old bank, bank) and keeps_the_hours(worked, bank)
 
     bank.follow_rule(service)
   }
