@@ -214,7 +214,7 @@ pub fn Bank.advance(edit self, weather: Weather) {
 
     for fault in @new_faults(service) { @announce(service, :fault(fault.feature?.title)) }
     @crews[Int(service)].work(edit @books)
-    @report_standing(service)
+    @report_standing(service, by_rule: none)
   }
 }
 
@@ -248,7 +248,8 @@ pub spec fn is_carried_out(was: Bank, now: Bank, service: Service, order: Order)
 }
 
 // Returns false if the order can't be carried out. A new rule doesn't act until `follow_rule`.
-pub fn Bank.obey(edit self, service: Service, order: Order) -> Bool {
+// The order is the lead's, unless `by_rule` names the standing rule that gives it.
+pub fn Bank.obey(edit self, service: Service, order: Order, by_rule: Rule? = none) -> Bool {
   claim result == can_obey(old self, service, order)
   claim if result { is_carried_out(old self, self, service, order) }
 
@@ -293,7 +294,7 @@ pub fn Bank.obey(edit self, service: Service, order: Order) -> Bool {
     :undo_rollback => @crews[Int(service)].undo_rollback(edit @books)
   }
 
-  @report_standing(service)
+  @report_standing(service, by_rule)
   is_done
 }
 
@@ -345,8 +346,11 @@ pub fn Bank.is_rollback_due(self, service: Service) -> Bool {
 
 // A rule acts only by giving the order that the lead's own button gives.
 pub fn Bank.follow_rule(edit self, service: Service) {
-  claim before Bank.obey(bank, team, order) {
-    team == service and order == :roll_back and bank.is_rollback_due(service)
+  claim before Bank.obey(bank, team, order, by_rule) {
+    team == service
+      and order == :roll_back
+      and by_rule == bank.rule(service)
+      and bank.is_rollback_due(service)
   }
 
   // It stops at the first feature that it leaves, and does nothing if that's the newest.
@@ -365,7 +369,6 @@ pub fn Bank.follow_rule(edit self, service: Service) {
   claim has_only_repairs((old self).crew(service), @crew(service))
   claim every i, crew in @crews { i == Int(service) or identical(crew, old @crews[i]) }
 
-  first_news = @news.size
   while @is_rollback_due(service) {
     invariant every i, crew in @crews { i == Int(service) or identical(crew, old @crews[i]) }
     invariant keeps_the_rest(old @books, @books, service) and @rules == old @rules
@@ -373,10 +376,8 @@ pub fn Bank.follow_rule(edit self, service: Service) {
       if fault.feature is none or fault.began >= @books.now() { @crew(service).faults.has(fault) }
     }
 
-    _ = @obey(service, :roll_back)
+    _ = @obey(service, :roll_back, by_rule: @rule(service))
   }
-
-  for number in first_news..@news.size { @news[number].by_rule = @rule(service) }
 }
 
 fn Bank.serve_customers(edit self, weather: Weather) {
@@ -389,7 +390,7 @@ fn Bank.serve_customers(edit self, weather: Weather) {
 
 // Puts in the news what has changed for a team since it was last reported. A freeze or a thaw comes
 // first, since that decided what the team could release.
-fn Bank.report_standing(edit self, service: Service) {
+fn Bank.report_standing(edit self, service: Service, by_rule: Rule?) {
   was = copy @reported[Int(service)]
   now = Reported {
     releases: @books.team(service).releases.size,
@@ -404,10 +405,10 @@ fn Bank.report_standing(edit self, service: Service) {
 
   for number in was.releases..now.releases {
     release = copy @books.team(service).releases[number]
-    @announce(service, :released(release.kind, release.title))
+    @announce(service, :released(release.kind, release.title), by_rule: by_rule)
   }
 }
 
-fn Bank.announce(edit self, service: Service, take event: Event) {
-  @news.push(News { hour: @books.now(), service, event })
+fn Bank.announce(edit self, service: Service, take event: Event, by_rule: Rule? = none) {
+  @news.push(News { hour: @books.now(), service, event, by_rule })
 }
