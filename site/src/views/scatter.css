@@ -15,8 +15,8 @@ text { fill: var(--muted-foreground); font-size: 0.75rem }
 .grid { stroke: var(--foreground); opacity: 0.09 }
 .curve { stroke: var(--input); stroke-width: 2 }
 .pointer { stroke: var(--muted-foreground); stroke-dasharray: 1 2 }
-.rival { fill: var(--muted-foreground) }
-.opening { fill: none; stroke: var(--foreground); stroke-width: 1.5; stroke-dasharray: 3 2 }
+.all-at { fill: var(--muted-foreground) }
+.left-alone { fill: none; stroke: var(--foreground); stroke-width: 1.5; stroke-dasharray: 3 2 }
 .yours { fill: var(--primary-text) }
 
 /* The key is outside the plot, under a line, so that nothing in it can be taken for a point. */
@@ -35,5 +35,5 @@ figcaption {
 figcaption span { display: flex; align-items: center; gap: 5px }
 figcaption span::before { content: ""; width: 8px; height: 8px; border-radius: 50% }
 .key-yours::before { background: var(--primary-text) }
-.key-rival::before { background: var(--muted-foreground) }
-figcaption .key-opening::before { width: 13px; height: 13px; border: 1.5px dashed var(--foreground) }
+.key-all-at::before { background: var(--muted-foreground) }
+figcaption .key-left-alone::before { width: 13px; height: 13px; border: 1.5px dashed var(--foreground) }

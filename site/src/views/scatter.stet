@@ -1,8 +1,9 @@
 // Each bank as a point: further right has shipped more, and higher has disappointed more.
 import browser
+import ../world/score { Score }
 import ./labels { Area, Label, Pixel, Plot, Wanted, around }
 import ./scale { Scale }
-import ./standings { Standing }
+import ./standings { Standings }
 
 // These are in pixels. Across the chart, everything but the labels is a percentage.
 const plot_top = 24.0
@@ -17,19 +18,18 @@ data Axes { across: Scale, up: Scale }
 
 fn Axes.y_of(self, count: Int) -> F64 { plot_bottom - @up.percent(count) * plot_height / 100.0 }
 
-fn Axes.place(self, standing: Standing) -> Point {
-  Point { x: @across.percent(standing.score.shipped), y: @y_of(standing.score.disappointed) }
+fn Axes.place(self, total: Score) -> Point {
+  Point { x: @across.percent(total.shipped), y: @y_of(total.disappointed) }
 }
 
 // A point on the curve of single targets. Its label covers the targets that are too close to it to
 // have their own, as in "99.5–99.8%".
 data Stop { point: Point, label: Text }
 
-fn curve_of(standings: [Standing], axes: Axes) -> List<Stop> {
+fn curve_of(standings: Standings, axes: Axes) -> List<Stop> {
   var stops = List<Stop>(), leader = 0, first_label = ""
-  for standing in standings {
-    :every_team(target) = standing.policy else continue
-    point = axes.place(standing)
+  for (target, total) in standings.all_at {
+    point = axes.place(total)
     if not stops.is_empty() and are_close(stops[leader].point, point) {
       stops[leader].label = "{first_label}–{target.label}"
       stops.push(Stop { point, label: "" })
@@ -44,14 +44,14 @@ fn curve_of(standings: [Standing], axes: Axes) -> List<Stop> {
 
 fn are_close(a: Point, b: Point) -> Bool { (a.x - b.x).abs() < 14.0 and (a.y - b.y).abs() < 14.0 }
 
-fn axes_of(standings: [Standing]) -> Axes {
+fn axes_of(standings: Standings) -> Axes {
   Axes {
-    across: Scale(standings.map(it => it.score.shipped).max() else 0),
-    up: Scale(standings.map(it => it.score.disappointed).max() else 0),
+    across: Scale(standings.scores().map(it => it.shipped).max() else 0),
+    up: Scale(standings.scores().map(it => it.disappointed).max() else 0),
   }
 }
 
-fn labels_of(yours: Point, opening: Point, curve: [Stop], width: F64) -> List<Label> {
+fn labels_of(yours: Point, left_alone: Point, curve: [Stop], width: F64) -> List<Label> {
   (you, stops) = (yours.at_width(width), curve.map(stop => stop.point.at_width(width)))
   title = Area { left: 0.0, top: 0.0, right: 124.0, bottom: 14.0 }
   better = Area { left: width - 60.0, top: plot_bottom - 22.0, right: width, bottom: plot_bottom }
@@ -60,7 +60,7 @@ fn labels_of(yours: Point, opening: Point, curve: [Stop], width: F64) -> List<La
   plot = Plot {
     bounds: Area { left: 0.0, top: 0.0, right: width + 14.0, bottom: plot_bottom },
     marks: stops.map(stop => around(stop, 4.0))
-      + [around(you, 6.0), around(opening.at_width(width), 10.5), title, better],
+      + [around(you, 6.0), around(left_alone.at_width(width), 10.5), title, better],
     curve: stops,
   }
 
@@ -70,7 +70,7 @@ fn labels_of(yours: Point, opening: Point, curve: [Stop], width: F64) -> List<La
   labels.lay_out([Wanted { text: "You", point: you, is_below: true }] + targets, plot)
 }
 
-pub view Scatter(standings: List<Standing>) {
+pub view Scatter(standings: Standings) {
   // The chart stretches and its text doesn't, so where a label fits depends on this.
   var width = 540.0
 
@@ -80,7 +80,7 @@ pub view Scatter(standings: List<Standing>) {
 
   axes = axes_of(standings)
   curve = curve_of(standings, axes)
-  (yours, opening) = (axes.place(standings[0]), axes.place(standings[1]))
+  (yours, left_alone) = (axes.place(standings.yours), axes.place(standings.left_alone))
 
   <figure>
     <div class="frame" on.mount={measure(element)}>
@@ -95,18 +95,18 @@ pub view Scatter(standings: List<Standing>) {
           (from, to) = (curve[i - 1].point, curve[i].point)
           <line class="curve" x1="{from.x}%" y1={from.y} x2="{to.x}%" y2={to.y}/>
         }
-        <Labels all={labels_of(yours, opening, curve, @width)}/>
+        <Labels all={labels_of(yours, left_alone, curve, @width)}/>
         for i, stop in curve key i {
-          <circle class="rival" cx="{stop.point.x}%" cy={stop.point.y} r="4"/>
+          <circle class="all-at" cx="{stop.point.x}%" cy={stop.point.y} r="4"/>
         }
-        <circle class="opening" cx="{opening.x}%" cy={opening.y} r="10"/>
+        <circle class="left-alone" cx="{left_alone.x}%" cy={left_alone.y} r="10"/>
         <circle class="yours" cx="{yours.x}%" cy={yours.y} r="6"/>
       </svg>
     </div>
     <figcaption>
       <span class="key-yours">"Your bank"</span>
-      <span class="key-rival">"All at one target"</span>
-      <span class="key-opening">"Left alone, with the opening targets"</span>
+      <span class="key-all-at">"All at one target"</span>
+      <span class="key-left-alone">"Left alone, with the opening targets"</span>
     </figcaption>
   </figure>
 }

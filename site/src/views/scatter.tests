@@ -6,8 +6,6 @@ import ../rules/services { Service }
 import ../rules/standing_rule { Rule }
 import ../world/calendar { quarter_start }
 import ../world/quarter { Diary, Given, Quarter }
-import ../world/score { Score }
-import ./standings { Policy }
 
 fn overlaps(a: Area, b: Area) -> Bool {
   a.left < b.right and b.left < a.right and a.top < b.bottom and b.top < a.bottom
@@ -40,11 +38,11 @@ fn check_clear(boxes: [Area], points: [Point], width: F64) {
 }
 
 // Every label has to find a place, which is clear however wide the chart is.
-fn check_layout(all: [Standing]) {
+fn check_layout(all: Standings) {
   axes = axes_of(all)
-  (curve, points) = (curve_of(all, axes), all.map(it => axes.place(it)))
+  (curve, points) = (curve_of(all, axes), all.scores().map(it => axes.place(it)))
   for width in [214.0, 300.0, 540.0, 1012.0] {
-    placed = labels_of(points[0], points[1], curve, width)
+    placed = labels_of(axes.place(all.yours), axes.place(all.left_alone), curve, width)
     expect placed.size == 1 + curve.count(stop => stop.label != "")
     check_clear(placed.map(label => label.area()), points, width)
   }
@@ -61,7 +59,7 @@ fn check_quarter(seed: Int, rule: Rule, target: Target) {
   while not played.has_ended() {
     played.advance()
     hours = played.now() - quarter_start
-    if hours % (if hours < 72 { 3 } else { 120 }) == 0 { check_layout(standings.standings(played)) }
+    if hours % (if hours < 72 { 3 } else { 120 }) == 0 { check_layout(Standings(played)) }
   }
 }
 
@@ -81,12 +79,9 @@ test "a label that the others would hem in still finds a place" {
 }
 
 test "the labels are clear when every point is in one corner" {
-  (shipped, disappointed) = (each(0, 5), each(0, 5))
-  policies = [Policy.yours, :opening] + Target.all.map(target => Policy.every_team(target))
-  check_layout(policies.map(policy => Standing {
-    policy,
-    score: Score { shipped, disappointed, hours_frozen: 0 },
-  }))
+  total = Score { shipped: each(0, 5), disappointed: each(0, 5), hours_frozen: 0 }
+  all_at = Target.all.map(target => (target, total))
+  check_layout(Standings { yours: total, left_alone: total, all_at })
 }
 
 fn check_page(tab: BrowserTab) {
@@ -99,15 +94,15 @@ fn check_page(tab: BrowserTab) {
     Area { left, top: top + 2.0, right: left + box.width, bottom: top + box.height - 2.0 }
   })
 
-  circles = [Text("circle.yours"), "circle.opening"]
-    + List.filled_by(7, i => "circle:nth-child({i + 1} of .rival)")
+  circles = [Text("circle.yours"), "circle.left-alone"]
+    + List.filled_by(7, i => "circle:nth-child({i + 1} of .all-at)")
   points = circles.map(it => Point { x: coordinate(tab, it, "cx"), y: coordinate(tab, it, "cy") })
   expect boxes.size > 1 and tab.count(css(".scatter .you")) == 1
   check_clear(boxes, points, plot.width)
 
   // The key is under the chart, which has no circle but its nine points.
   expect tab.count(css(".scatter circle")) == 9
-  expect tab.bounding_box(css(".key-opening")).y >= plot.y + plot.height
+  expect tab.bounding_box(css(".key-left-alone")).y >= plot.y + plot.height
 }
 
 test "the labels are clear as they're really drawn, in a crowd and on an axis" with test_tabs {

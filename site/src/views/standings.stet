@@ -1,35 +1,27 @@
-// The lead's quarter beside its rivals', as rows to draw.
+// The lead's score beside those of the copies.
 import ../rules/allowance { Target }
 import ../world/quarter { Quarter }
 import ../world/score { Score }
 
-pub type Policy = yours | opening | every_team(Target)
+// `all_at` has the copies with a single target, from loose to strict.
+pub data Standings { yours: Score, left_alone: Score, all_at: List<(Target, Score)> }
 
-pub data Standing { key policy: Policy, score: Score }
-
-pub fn Policy.label(self) -> Text {
-  match self {
-    :yours => "You"
-    :opening => "Left alone"
-    :every_team(target) => "All at {target.label}"
+pub fn Standings.new(quarter: Quarter) -> Standings {
+  Standings {
+    yours: score.of_bank(quarter.bank.books),
+    left_alone: score.of_bank(quarter.copy_for(:left_alone).books),
+    all_at: Target.all.map(
+      target => (target, score.of_bank(quarter.copy_for(:all_at(target)).books))
+    ),
   }
 }
 
-// The lead's own standing comes first, and the single targets run from loose to strict.
-pub fn standings(quarter: Quarter) -> List<Standing> {
-  var all: List<Standing> = [Standing { policy: :yours, score: score.of_bank(quarter.bank.books) }]
-  for rival in quarter.rivals {
-    policy: Policy = if rival.target is some(target) { :every_team(target) } else { :opening }
-    all.push(Standing { policy, score: score.of_bank(rival.bank.books) })
-  }
+pub fn Standings.scores(self) -> List<Score> { [@yours, @left_alone] + @all_at.map(it => it.1) }
 
-  all
-}
-
-// How the lead has done, against a bank in which she changed nothing.
-pub fn verdict(yours: Score, untouched: Score) -> Text {
+// How the lead has done, against the copy that's left alone.
+pub fn verdict(yours: Score, left_alone: Score) -> Text {
   (features, customers) =
-    (yours.shipped - untouched.shipped, yours.disappointed - untouched.disappointed)
+    (yours.shipped - left_alone.shipped, yours.disappointed - left_alone.disappointed)
   if features == 0 and customers == 0 { return "You're level with the one that's left alone." }
 
   shipped = difference(features, "feature", "features")
@@ -43,10 +35,10 @@ fn difference(count: Int, one: Str, many: Str) -> Text {
 }
 
 test "the verdict says which way each figure went" {
-  untouched = Score { shipped: 10, disappointed: 5000, hours_frozen: 0 }
-  expect verdict(untouched, untouched).starts_with("You're level")
-  expect verdict(Score { ..untouched, shipped: 9, disappointed: 6200 }, untouched)
+  left_alone = Score { shipped: 10, disappointed: 5000, hours_frozen: 0 }
+  expect verdict(left_alone, left_alone).starts_with("You're level")
+  expect verdict(Score { ..left_alone, shipped: 9, disappointed: 6200 }, left_alone)
     .ends_with("you shipped 1 fewer feature and disappointed 1,200 more customers.")
-  expect verdict(Score { ..untouched, disappointed: 4998 }, untouched)
+  expect verdict(Score { ..left_alone, disappointed: 4998 }, left_alone)
     .ends_with("you shipped as many features and disappointed 2 fewer customers.")
 }

@@ -1,16 +1,17 @@
-// Features shipped against customers disappointed, for the lead and for each rival.
+// Features shipped against customers disappointed, for the lead and for each copy of the bank.
 import fields
 import extra/data_table
 import widgets/toasts
 import ../rules/allowance { Target }
 import ../rules/services { Service }
 import ../session
+import ../world/score { Score }
 import ./scatter { Scatter }
-import ./standings { Standing }
+import ./standings { Standings }
 import ./wording
 
 pub view TradeOff() {
-  live all = standings.standings(session.quarter)
+  live all = Standings(session.quarter)
 
   <section class="card panel trade-off" aria-label="Features or customers">
     <hgroup>
@@ -18,9 +19,9 @@ pub view TradeOff() {
       <p class="copies">
         "Copies of the bank meet the same customers, features and outages as yours. Those with one target follow your standing rules, each by its own forecast. “Left alone” takes no rule, and neither a rollback by hand nor an undo reaches a copy."
       </p>
-      <p class="verdict">{standings.verdict(@all[0].score, @all[1].score)}</p>
+      <p class="verdict">{standings.verdict(@all.yours, @all.left_alone)}</p>
     </hgroup>
-    if @all.all(standing => standing.score.shipped == 0) {
+    if @all.scores().all(it => it.shipped == 0) {
       <div class="empty">
         <p>"Nothing has shipped yet. Play a few days, and the banks will draw apart."</p>
         <button on.click={session.pass(7 * 24)}>"Skip ahead"</button>
@@ -43,18 +44,23 @@ data Row {
 
 Row is fields.Fields
 
-fn row_of(standing: Standing) -> Row {
+fn row_of(name: Str, total: Score, target: Target? = none, is_yours: Bool = false) -> Row {
   Row {
-    name: standing.policy.label(),
-    shipped: standing.score.shipped,
-    disappointed: standing.score.disappointed,
-    days_frozen: standing.score.hours_frozen.ceil_div(24),
-    target: if standing.policy is :every_team(target) { target } else { none },
-    is_yours: standing.policy == :yours,
+    name,
+    shipped: total.shipped,
+    disappointed: total.disappointed,
+    days_frozen: total.hours_frozen.ceil_div(24),
+    target,
+    is_yours,
   }
 }
 
-view StandingsTable(all: List<Standing>) {
+fn rows_of(all: Standings) -> List<Row> {
+  [row_of("You", all.yours, is_yours: true), row_of("Left alone", all.left_alone)]
+    + all.all_at.map(((target, total)) => row_of("All at {target.label}", total, target: target))
+}
+
+view StandingsTable(all: Standings) {
   live columns = [
     data_table.column("name", "Targets", sortable: false),
     data_table.column("shipped", "Features"),
@@ -62,7 +68,7 @@ view StandingsTable(all: List<Standing>) {
     data_table.column("days_frozen", "Team-days frozen"),
     data_table.actions_column("Adopt"),
   ]
-  live table = data_table.table(all.map(row_of), row => row.name, @columns)
+  live table = data_table.table(rows_of(all), row => row.name, @columns)
 
   <data_table.Table table={@table} label="Standings" class="standings" cards={false}>
     view cell(row, field) {

@@ -24,7 +24,7 @@ test "the table has each bank's own features, failures and frozen days" {
   after_ten_days(tab)
 
   played = quarter_after(240)
-  banks = [played.bank] + played.rivals.map(rival => rival.bank)
+  banks = [played.bank] + played.copies.map(bank_copy => bank_copy.bank)
   expect tab.texts(css(".standings td:nth-child(2)")) == banks.map(bank => "{results(bank).0}")
   expect tab.texts(css(".standings td:nth-child(3)"))
     == banks.map(bank => results(bank).1.with_commas())
@@ -38,7 +38,7 @@ test "the table has each bank's own features, failures and frozen days" {
   expect frozen[2] == "0" and frozen[8] == "60"
 }
 
-test "adopting a target from the first hour lands the lead on that rival's point" {
+test "adopting a target from the first hour lands the lead on that copy's point" {
   tab = open_console()
   tab.click("Features or customers")
   tab.click("Adopt 99.5%")
@@ -46,7 +46,7 @@ test "adopting a target from the first hour lands the lead on that rival's point
   after_ten_days(tab)
 
   played = quarter_after(240)
-  (features, failures) = results(played.rivals[1].bank)
+  (features, failures) = results(played.copy_for(:all_at(:t99_5)))
   (usual_features, usual_failures) = results(played.bank)
   expect text_of(tab, ".trade-off .verdict").ends_with(
     "you shipped {features - usual_features} more features and disappointed {(failures - usual_failures).with_commas()} more customers."
@@ -55,11 +55,11 @@ test "adopting a target from the first hour lands the lead on that rival's point
   // The plot is 280 pixels high, and ends 304 from the top.
   (most_features, most_failures) = (last_tick(tab, ".across"), last_tick(tab, ".up"))
   var points: List<(Text, Bank)> = [
-    ("circle.yours", played.rivals[1].bank),
-    ("circle.opening", played.bank),
+    ("circle.yours", played.copy_for(:all_at(:t99_5))),
+    ("circle.left-alone", played.bank),
   ]
-  for i in 1..=7 {
-    points.push(("circle:nth-child({i} of .rival)", played.rivals[i].bank))
+  for i, target in Target.all {
+    points.push(("circle:nth-child({i + 1} of .all-at)", played.copy_for(:all_at(target))))
   }
 
   for (selector, bank) in points {
@@ -120,8 +120,8 @@ test "the copies follow the lead's rules, but for the one that's left alone, and
   expect text_of(tab, ".copies").contains("follow your standing rules")
 
   disappointed = tab.texts(css(".standings td:nth-child(3)"))
-  untouched = quarter_after(240)
+  no_orders = quarter_after(240)
   expect disappointed[0] == disappointed[4]
-  expect disappointed[4] != results(untouched.rivals[3].bank).1.with_commas()
-  expect disappointed[1] == results(untouched.bank).1.with_commas()
+  expect disappointed[4] != results(no_orders.copy_for(:all_at(:t99_8))).1.with_commas()
+  expect disappointed[1] == results(no_orders.bank).1.with_commas()
 }

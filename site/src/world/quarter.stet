@@ -11,10 +11,20 @@ import ./calendar { quarter_end, quarter_start }
 import ./crew { has_offer }
 import ./weather { Weather }
 
-// A copy of the bank, which meets the same customers, features and outages. Every team keeps
-// `target`, and follows the lead's rule for it. With no target, the copy is left alone: its teams
-// keep their opening targets, and take no rule.
-pub data Rival { target: Target?, bank: Bank }
+// What a copy's teams do. Left alone, they keep their opening targets, and take no rule. Otherwise
+// they all keep one target, and follow the lead's rules.
+pub type Policy = left_alone | all_at(Target)
+
+// Where a copy comes in a quarter's list. The single targets run from loose to strict.
+fn Policy.place(self) -> Int {
+  match self {
+    :left_alone => 0
+    :all_at(target) => 1 + Int(target)
+  }
+}
+
+// A copy of the bank, which meets the same customers, features and outages.
+pub data BankCopy { policy: Policy, bank: Bank }
 
 pub type Hour = Int where quarter_start <= it <= quarter_end
 pub data Given { hour: Hour, service: Service, order: Order }
@@ -26,31 +36,31 @@ pub Diary is Json
 pub type Quarter {
   pub readonly diary: Diary,
   pub readonly bank: Bank,
-  pub readonly rivals: List<Rival>,
+  pub readonly copies: List<BankCopy>,
 }
   claim @bank.books.now() == @diary.now
   claim every crew in @bank.crews { crew.seed == @diary.seed }
-  claim @rivals.size == Target.all.size + 1
-  claim every i, rival in @rivals {
-    rival.target == if i == 0 { none } else { some(Target.all[i - 1]) }
+  claim @copies.size == Target.all.size + 1
+  claim every i, bank_copy in @copies {
+    bank_copy.policy == if i == 0 { Policy.left_alone } else { Policy.all_at(Target.all[i - 1]) }
   }
-  claim every rival in @rivals {
-    is_in_step(rival, @bank) and has_same_luck(rival.bank, @bank)
+  claim every bank_copy in @copies {
+    is_in_step(bank_copy, @bank) and has_same_luck(bank_copy.bank, @bank)
   }
   claim every method {
     keeps_freezes(old @bank, @bank)
-      and every i, rival in @rivals { keeps_freezes(old @rivals[i].bank, rival.bank) }
+      and every i, bank_copy in @copies { keeps_freezes(old @copies[i].bank, bank_copy.bank) }
   }
 
 // Whether a copy has its own targets and the lead's rules. The one that's left alone has no rule,
 // and nothing has ever been rolled back in it.
-spec fn is_in_step(rival: Rival, lead: Bank) -> Bool {
-  every i, team in rival.bank.books.teams {
-    if rival.target is some(target) {
-      team.target == target and rival.bank.rules[i] == lead.rules[i]
+spec fn is_in_step(bank_copy: BankCopy, lead: Bank) -> Bool {
+  every i, team in bank_copy.bank.books.teams {
+    if bank_copy.policy is :all_at(target) {
+      team.target == target and bank_copy.bank.rules[i] == lead.rules[i]
     } else {
       team.target == opening_target(Service.all[i])
-        and rival.bank.rules[i] == :ask_me
+        and bank_copy.bank.rules[i] == :ask_me
         and team.count_of(:rollback) == 0
     }
   }
@@ -69,14 +79,16 @@ pub fn Quarter.new(seed: Int) -> Quarter {
   claim result.diary == Diary { seed }
 
   bank = Bank(seed)
-  var rivals: List<Rival> = [Rival { target: none, bank }]
+  var copies: List<BankCopy> = [BankCopy { policy: :left_alone, bank }]
   for target in Target.all {
-    invariant every rival in rivals { is_in_step(rival, bank) and has_same_luck(rival.bank, bank) }
+    invariant every bank_copy in copies {
+      is_in_step(bank_copy, bank) and has_same_luck(bank_copy.bank, bank)
+    }
 
-    rivals.push(Rival { target, bank: with_target(bank, target) })
+    copies.push(BankCopy { policy: :all_at(target), bank: with_target(bank, target) })
   }
 
-  Quarter { diary: Diary { seed }, bank, rivals }
+  Quarter { diary: Diary { seed }, bank, copies }
 }
 
 fn with_target(bank: Bank, target: Target) -> Bank {
@@ -86,9 +98,9 @@ fn with_target(bank: Bank, target: Target) -> Bank {
     team.target == target and team.releases == bank.books.teams[i].releases
   }
 
-  var rival = copy bank
+  var changed = copy bank
   for done, service in Service.all {
-    invariant every i, team in rival.books.teams {
+    invariant every i, team in changed.books.teams {
       if i < done {
         team.target == target and team.releases == bank.books.teams[i].releases
       } else {
@@ -96,10 +108,10 @@ fn with_target(bank: Bank, target: Target) -> Bank {
       }
     }
 
-    _ = rival.obey(service, :set_target(target))
+    _ = changed.obey(service, :set_target(target))
   }
 
-  rival
+  changed
 }
 
 pub fn replay(diary: Diary) -> Quarter {
@@ -143,6 +155,12 @@ fn play_on(edit quarter: Quarter, orders: [Given], end: Hour) {
 pub fn Quarter.now(self) -> Hour { @diary.now }
 pub fn Quarter.has_ended(self) -> Bool { @diary.now == quarter_end }
 
+pub fn Quarter.copy_for(self, policy: Policy) -> read Bank {
+  claim @copies.any(it => it.policy == policy and identical(it.bank, result))
+
+  @copies[policy.place()].bank
+}
+
 // Passes an hour, unless the quarter has ended.
 pub fn Quarter.advance(edit self) {
   claim if (old self).has_ended() {
@@ -152,8 +170,8 @@ pub fn Quarter.advance(edit self) {
   }
 
   // A copy that's the same as the lead's bank stays so.
-  claim every i, rival in @rivals {
-    if identical(old @rivals[i].bank, old @bank) { identical(rival.bank, @bank) }
+  claim every i, bank_copy in @copies {
+    if identical(old @copies[i].bank, old @bank) { identical(bank_copy.bank, @bank) }
   }
 
   claim never uses Bank.obey except [Bank.follow_rule]
@@ -162,21 +180,21 @@ pub fn Quarter.advance(edit self) {
 
   weather = Weather(@diary.seed, @diary.now)
   pass_hour(edit @bank, weather)
-  for done, edit rival in @rivals {
+  for done, edit bank_copy in @copies {
     invariant every i in 0..done {
-      if identical(old @rivals[i].bank, old @bank) { identical(@rivals[i].bank, @bank) }
+      if identical(old @copies[i].bank, old @bank) { identical(@copies[i].bank, @bank) }
     }
 
-    pass_hour(edit rival.bank, weather)
+    pass_hour(edit bank_copy.bank, weather)
 
     // Both banks were given this hour's weather, so the same journeys started in each.
-    prove is_in_step(rival, @bank)
-    prove has_same_luck(rival.bank, @bank) by {
-      prove every i, crossing in rival.bank.crossings {
+    prove is_in_step(bank_copy, @bank)
+    prove has_same_luck(bank_copy.bank, @bank) by {
+      prove every i, crossing in bank_copy.bank.crossings {
         crossing.started == @bank.crossings[i].started
       }
 
-      prove rival.bank.crossings.sum(it => it.started) == @bank.crossings.sum(it => it.started)
+      prove bank_copy.bank.crossings.sum(it => it.started) == @bank.crossings.sum(it => it.started)
     }
   }
 
@@ -267,20 +285,24 @@ pub fn Quarter.obey(edit self, service: Service, order: Order) -> Bool {
   // Only outages and rules reach the copies. An outage books nothing there, and a rule doesn't
   // reach the one that's left alone.
   claim if result and order == :cause_outage {
-    every i, rival in @rivals {
-      rival.bank.crew(service).has_outage()
-        and identical(rival.bank.books, old @rivals[i].bank.books)
+    every i, bank_copy in @copies {
+      bank_copy.bank.crew(service).has_outage()
+        and identical(bank_copy.bank.books, old @copies[i].bank.books)
     }
   } else if result and order is :set_rule(_) {
-    identical(@rivals[0], old @rivals[0])
+    every i, bank_copy in @copies {
+      if bank_copy.policy == :left_alone { identical(bank_copy, old @copies[i]) }
+    }
   } else {
-    identical(@rivals, old @rivals)
+    identical(@copies, old @copies)
   }
 
   // Neither parts the lead's bank from a single target's copy that's the same as it.
   claim if order is :cause_outage | :set_rule(_) {
-    every i in 1..@rivals.size {
-      if identical(old @rivals[i].bank, old @bank) and result { identical(@rivals[i].bank, @bank) }
+    every i, bank_copy in @copies {
+      if result and bank_copy.policy != :left_alone and identical(old @copies[i].bank, old @bank) {
+        identical(bank_copy.bank, @bank)
+      }
     }
   }
 
@@ -290,21 +312,21 @@ pub fn Quarter.obey(edit self, service: Service, order: Order) -> Bool {
   if order is not (:cause_outage | :set_rule(_)) { return true }
 
   spec lead = @bank
-  for done, edit rival in @rivals {
-    invariant every i in done..@rivals.size { identical(@rivals[i], old @rivals[i]) }
+  for done, edit bank_copy in @copies {
+    invariant every i in done..@copies.size { identical(@copies[i], old @copies[i]) }
     invariant every i in 0..done {
-      is_passed_on(old @rivals[i], @rivals[i], old @bank, lead, service, order)
+      is_passed_on(old @copies[i], @copies[i], old @bank, lead, service, order)
     }
 
-    spec was = rival
-    if order == :cause_outage or rival.target is not none {
-      _ = carry_out(edit rival.bank, service, order)
-      prove if identical(was.bank, old @bank) { identical(rival.bank, lead) }
+    spec was = bank_copy
+    if order == :cause_outage or bank_copy.policy != :left_alone {
+      _ = carry_out(edit bank_copy.bank, service, order)
+      prove if identical(was.bank, old @bank) { identical(bank_copy.bank, lead) }
     }
 
-    prove is_in_step(rival, lead)
-    prove has_same_luck(rival.bank, lead)
-    prove is_passed_on(was, rival, old @bank, lead, service, order)
+    prove is_in_step(bank_copy, lead)
+    prove has_same_luck(bank_copy.bank, lead)
+    prove is_passed_on(was, bank_copy, old @bank, lead, service, order)
   }
 
   true
@@ -312,20 +334,20 @@ pub fn Quarter.obey(edit self, service: Service, order: Order) -> Bool {
 
 // Whether a copy has been given the outage or the rule that took the lead's bank from `lead_was`.
 spec fn is_passed_on(
-  was: Rival,
-  now: Rival,
+  was: BankCopy,
+  now: BankCopy,
   lead_was: Bank,
   lead: Bank,
   service: Service,
   order: Order,
 ) -> Bool {
-  now.target == was.target
+  now.policy == was.policy
     and is_in_step(now, lead)
     and has_same_luck(now.bank, lead)
     and keeps_freezes(was.bank, now.bank)
     and if order == :cause_outage {
       now.bank.crew(service).has_outage() and identical(now.bank.books, was.bank.books)
     }
-    and if order != :cause_outage and was.target is none { identical(now, was) }
-    and if was.target is not none and identical(was.bank, lead_was) { identical(now.bank, lead) }
+    and if order != :cause_outage and was.policy == :left_alone { identical(now, was) }
+    and if was.policy != :left_alone and identical(was.bank, lead_was) { identical(now.bank, lead) }
 }

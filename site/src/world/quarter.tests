@@ -26,34 +26,35 @@ test "a quarter's diary plays it again exactly" (seed: u8, steps: [Step; 4]) {
   expect replay(json.decode<Diary>(json.encode(quarter.diary))) == quarter
 }
 
-test "a lead who only causes outages ends up level with the opening targets" {
+test "a lead who only causes outages ends up level with the copy that's left alone" {
   var quarter = Quarter(first_seed)
   pass(edit quarter, 100)
   expect quarter.obey(:cards, :cause_outage)
   pass(edit quarter, 400)
-  expect quarter.rivals[0].bank == quarter.bank
+  expect quarter.copy_for(:left_alone) == quarter.bank
 }
 
-test "every rival meets the same customers, and none follows the lead's targets" {
+test "every copy meets the same customers, and none follows the lead's targets" {
   var quarter = Quarter(first_seed)
   expect quarter.obey(:cards, :set_target(:t99_99))
   pass(edit quarter, 300)
 
-  arrivals = quarter.bank.books.customers.hours.map(hour => hour.requests)
-  for rival in quarter.rivals {
-    expect rival.bank.books.customers.hours.map(hour => hour.requests) == arrivals
-    expect rival.bank.books.team(:cards).target == (rival.target else :t99_8)
+  arcopies = quarter.bank.books.customers.hours.map(hour => hour.requests)
+  for bank_copy in quarter.copies {
+    expect bank_copy.bank.books.customers.hours.map(hour => hour.requests) == arcopies
+    expect bank_copy.bank.books.team(:cards).target
+      == if bank_copy.policy is :all_at(target) { target } else { :t99_8 }
   }
 }
 
-test "the lead's rollback and early release reach no rival" {
+test "the lead's rollback and early release reach no copy" {
   var quarter = Quarter(first_seed)
   pass(edit quarter, early_payday_hour)
-  untouched = copy quarter.rivals
-  expect not untouched[0].bank.known_faults(:ledger).is_empty()
+  before = copy quarter.copies
+  expect not quarter.copy_for(:left_alone).known_faults(:ledger).is_empty()
   expect quarter.obey(:ledger, :roll_back)
   expect quarter.obey(:gateway, :set_target(:t99_5)) and quarter.obey(:gateway, :release_now)
-  expect quarter.rivals == untouched
+  expect quarter.copies == before
 
   // Generated orders seldom include a rollback that's carried out, so this diary is replayed too.
   pass(edit quarter, 5)
@@ -63,8 +64,9 @@ test "the lead's rollback and early release reach no rival" {
 test "over a quarter, a much stricter target ships less and disappoints fewer" {
   for seed in 1..=5 {
     quarter = replay(Diary { seed, now: quarter_end })
-    [loose, middling, strict] =
-      [1, 5, 7].map(i => score.of_bank(quarter.rivals[i].bank.books)) else panic("three")
+    [loose, middling, strict] = [Target.t99_5, :t99_9, :t99_99].map(
+      target => score.of_bank(quarter.copy_for(:all_at(target)).books)
+    ) else panic("three")
     expect loose.shipped > middling.shipped > strict.shipped
     expect loose.disappointed > middling.disappointed > strict.disappointed
   }
@@ -78,7 +80,7 @@ test "nothing happens after the quarter's end" {
   expect quarter == before and quarter.bank.books.now() == quarter_end
 }
 
-test "every rival has the lead's outages, hour for hour, and no others" (
+test "every copy has the lead's outages, hour for hour, and no others" (
   seed: u8,
   steps: [Step; 4],
 ) {
@@ -89,7 +91,7 @@ test "every rival has the lead's outages, hour for hour, and no others" (
     _ = quarter.obey(step.service, step.order)
     for _ in 0..step.hours_after % 7 {
       quarter.advance()
-      expect quarter.rivals.all(rival => outages(rival.bank) == outages(quarter.bank))
+      expect quarter.copies.all(bank_copy => outages(bank_copy.bank) == outages(quarter.bank))
     }
   }
 }
@@ -165,11 +167,6 @@ fn score_of(bank: Bank) -> (Int, Int, Int) {
   (total.shipped, total.disappointed, total.hours_frozen.ceil_div(24))
 }
 
-fn copy_at(quarter: Quarter, target: Target?) -> Bank {
-  quarter.rivals.first_where(rival => rival.target == target)?.bank
-    else panic("there's such a copy")
-}
-
 fn rollbacks(bank: Bank) -> List<News> {
   bank.news.filter(it => it.event is :released(:rollback, _))
 }
@@ -180,17 +177,17 @@ test "Save frozen time makes 11 rollbacks in the first quarter" {
   expect made.map(it => it.by_rule) == List.filled(11, some(Rule.save_frozen_time))
   expect made[0].service == :ledger and calendar.moment(made[0].hour) == "Tue 12 Jan, 16:00"
   expect score_of(quarter.bank) == (225, 32_119, 15)
-  expect score_of(copy_at(quarter, :t99_8)) == (236, 43_068, 0)
-  expect score_of(copy_at(quarter, :t99_9)) == (211, 24_385, 43)
-  expect score_of(copy_at(quarter, none)) == (190, 38_342, 144)
+  expect score_of(quarter.copy_for(:all_at(:t99_8))) == (236, 43_068, 0)
+  expect score_of(quarter.copy_for(:all_at(:t99_9))) == (211, 24_385, 43)
+  expect score_of(quarter.copy_for(:left_alone)) == (190, 38_342, 144)
 }
 
 test "Always roll back makes 24, and Wait for the fix makes none" {
   always = played_under(:always_roll_back)
   expect rollbacks(always.bank).size == 24 and score_of(always.bank) == (214, 26_141, 5)
-  expect score_of(copy_at(always, :t99_9)) == (210, 23_304, 20)
-  expect score_of(played_under(:wait_for_fix).bank) == score_of(copy_at(always, none))
-  expect score_of(copy_at(always, none)) == (190, 38_342, 144)
+  expect score_of(always.copy_for(:all_at(:t99_9))) == (210, 23_304, 20)
+  expect score_of(played_under(:wait_for_fix).bank) == score_of(always.copy_for(:left_alone))
+  expect score_of(always.copy_for(:left_alone)) == (190, 38_342, 144)
 }
 
 test "a rule doesn't act as the quarter ends, when the lead couldn't, and can't be changed then" {
@@ -307,18 +304,22 @@ test "whatever faults, outages, rollbacks and undos a team has had, its forecast
   }
 }
 
+fn rollbacks_by_target(quarter: Quarter) -> List<Size> {
+  Target.all.map(target => rollbacks(quarter.copy_for(:all_at(target))).size)
+}
+
 test "a new rule acts at once in each copy, by that copy's own target" {
   // Ledger's fault on Tue 12 Jan would freeze it at 99.9%. It wouldn't at the looser targets, and
   // the stricter ones haven't let the feature out.
   var quarter = quarter_after(spending_trends_hour)
-  left_alone = copy_at(quarter, none)
+  left_alone = copy quarter.copy_for(:left_alone)
   expect quarter.obey(:ledger, :set_target(:t99_5))
   expect quarter.obey(:ledger, :set_rule(:save_frozen_time)) and rollbacks(quarter.bank).is_empty()
-  expect quarter.rivals[1..].map(rival => rollbacks(rival.bank).size) == [0, 0, 0, 0, 1, 0, 0]
+  expect rollbacks_by_target(quarter) == [0, 0, 0, 0, 1, 0, 0]
 
   expect quarter.obey(:ledger, :set_rule(:always_roll_back))
-  expect quarter.rivals[1..].map(rival => rollbacks(rival.bank).size) == [1, 1, 1, 1, 1, 0, 0]
-  expect copy_at(quarter, none) == left_alone
+  expect rollbacks_by_target(quarter) == [1, 1, 1, 1, 1, 0, 0]
+  expect quarter.copy_for(:left_alone) == left_alone
 }
 
 test "a lead who adopts a target, and then only changes rules and causes outages, is level with its copy" (
@@ -343,7 +344,7 @@ test "a lead who adopts a target, and then only changes rules and causes outages
     quarter.advance()
   }
 
-  twin = copy_at(quarter, target)
+  twin = quarter.copy_for(:all_at(target))
   expect twin.books == quarter.bank.books and twin.crews == quarter.bank.crews
   expect rollbacks(twin) == rollbacks(quarter.bank)
 }
@@ -365,7 +366,7 @@ fn states(bank: Bank) -> List<(List<Fault>, List<Feature>, Size, Int, Int, Plans
 test "a rollback that's undone at once leaves the quarter as it would have been" {
   var quarter = quarter_after(early_payday_hour)
   expect quarter.obey(:ledger, :roll_back) and quarter.obey(:ledger, :undo_rollback)
-  expect states(quarter.bank) == states(copy_at(quarter, none))
+  expect states(quarter.bank) == states(quarter.copy_for(:left_alone))
 
   pass(edit quarter, 91 * 24)
   expect score_of(quarter.bank) == (190, 38_342, 144)
@@ -380,14 +381,14 @@ test "a fault that's borne overnight is saved, and reaches no copy" {
 
   pass(edit quarter, 91 * 24)
   expect score_of(quarter.bank) == (194, 38_617, 129)
-  expect quarter.rivals == replay(Diary { seed: first_seed, now: quarter_end }).rivals
+  expect quarter.copies == replay(Diary { seed: first_seed, now: quarter_end }).copies
 }
 
 test "a rule leaves a feature that's put back until the hour ends, or a new rule is chosen" {
   var quarter = quarter_after(spending_trends_hour)
   expect quarter.obey(:ledger, :set_rule(:always_roll_back))
-  copies = copy quarter.rivals
-  expect quarter.obey(:ledger, :undo_rollback) and quarter.rivals == copies
+  copies = copy quarter.copies
+  expect quarter.obey(:ledger, :undo_rollback) and quarter.copies == copies
   expect not quarter.obey(:ledger, :set_rule(:always_roll_back))
   expect rollbacks(quarter.bank).size == 1
 
