@@ -3,8 +3,10 @@
 import icons { Icon }
 import ../rules/services { Service }
 import ../session
+import ../world/bank { Bank }
 import ../world/calendar
 import ../world/crew { Fault }
+import ../world/roadmap { Feature }
 import ../world/score
 import ./history
 import ./outlook
@@ -67,62 +69,84 @@ view AllClear() {
   </p>
 }
 
+// A line for each of a team's known faults. Its time frozen is given once, beside the rollback if
+// there's one, so that the two choices can be compared. Without one, its only fault is an outage.
 view Incidents(service: Service) {
-  bank = session.quarter.bank
-  faults = bank.known_faults(service)
+  next = session.quarter.bank.fault_to_roll_back(service)
 
-  // A rollback takes the newest faulty feature. The team's time frozen is given once, on that
-  // fault's line if there's one, so that the two choices stand side by side.
-  newest = faults.find_last_where(fault => fault.feature is not none)
-
-  for i, fault in faults key cause(fault) {
-    <div class="incident">
-      <p>
-        <Icon name={icons.siren}/>
-        <span>
-          <strong>
-            "{service.label} is failing about {wording.failed_share(fault.per_million)} of its requests {cause(fault)}. "
-          </strong>
-          "A fix is due in {calendar.span(fault.fixed_at - session.now)}."
-          if newest == i and bank.books.team(service).is_frozen() {
-            " A rollback ends it now, with no undo in a freeze."
-          } else if newest == i and fault.feature is some(feature) {
-            hours = bank.crew(service).time_to_undo(feature, session.now)
-            " A rollback ends it now, with {undo_terms(hours)}."
-          } else if fault.feature is not none {
-            " It can't be rolled back before the newer one."
-          }
-        </span>
-      </p>
-      <dl class="prices">
-        <div class="customers">
-          <dt>"Waiting disappoints"</dt>
-          <dd>{wording.customers(bank.disappointed_by_waiting(service, fault))}</dd>
-        </div>
-        if i == (newest else 0) {
-          <div class="by-waiting">
-            <dt>"Frozen by waiting"</dt>
-            <dd>{wording.time_frozen(bank.frozen_by_waiting(service))}</dd>
-          </div>
-        }
-        if newest == i and bank.frozen_by_rollback(service) is some(hours) {
-          <div class="by-rollback">
-            <dt>"Frozen by rolling back"</dt>
-            <dd>{wording.time_frozen(hours)}</dd>
-          </div>
-        }
-      </dl>
-      if newest == i and fault.feature is some(feature) {
-        <button
-          class="danger small"
-          aria-label="Roll back {feature.title}"
-          on.click={session.give(service, :roll_back)}
-        >
-          "Roll back"
-        </button>
-      }
-    </div>
+  for fault in session.quarter.bank.known_faults(service) key cause(fault) {
+    if next == fault and fault.feature is some(feature) {
+      <RollbackChoice service={service} fault={fault} feature={feature}/>
+    } else {
+      <OtherFault service={service} fault={fault} shows_time_frozen={next is none}/>
+    }
   }
+}
+
+view RollbackChoice(service: Service, fault: Fault, feature: Feature) {
+  bank = session.quarter.bank
+
+  <div class="incident">
+    <Report service={service} fault={fault}>
+      " A rollback ends it now, with {undo_terms(bank, service, feature)}."
+    </Report>
+    <dl class="prices">
+      <Disappointed service={service} fault={fault}/>
+      <FrozenByWaiting service={service}/>
+      if bank.frozen_by_rollback(service) is some(hours) {
+        <div class="by-rollback">
+          <dt>"Frozen by rolling back"</dt>
+          <dd>{wording.time_frozen(hours)}</dd>
+        </div>
+      }
+    </dl>
+    <button
+      class="danger small"
+      aria-label="Roll back {feature.title}"
+      on.click={session.give(service, :roll_back)}
+    >
+      "Roll back"
+    </button>
+  </div>
+}
+
+view OtherFault(service: Service, fault: Fault, shows_time_frozen: Bool) {
+  <div class="incident">
+    <Report service={service} fault={fault}>
+      if fault.feature is not none { " It can't be rolled back before the newer one." }
+    </Report>
+    <dl class="prices">
+      <Disappointed service={service} fault={fault}/>
+      if shows_time_frozen { <FrozenByWaiting service={service}/> }
+    </dl>
+  </div>
+}
+
+view Report(service: Service, fault: Fault, children: view()) {
+  <p>
+    <Icon name={icons.siren}/>
+    <span>
+      <strong>
+        "{service.label} is failing about {wording.failed_share(fault.per_million)} of its requests {cause(fault)}. "
+      </strong>
+      "A fix is due in {calendar.span(fault.fixed_at - session.now)}."
+      children()
+    </span>
+  </p>
+}
+
+view Disappointed(service: Service, fault: Fault) {
+  <div class="customers">
+    <dt>"Waiting disappoints"</dt>
+    <dd>{wording.customers(session.quarter.bank.disappointed_by_waiting(service, fault))}</dd>
+  </div>
+}
+
+view FrozenByWaiting(service: Service) {
+  <div class="by-waiting">
+    <dt>"Frozen by waiting"</dt>
+    <dd>{wording.time_frozen(session.quarter.bank.frozen_by_waiting(service))}</dd>
+  </div>
 }
 
 fn cause(fault: Fault) -> Text {
@@ -130,7 +154,10 @@ fn cause(fault: Fault) -> Text {
   "since releasing “{feature.title}”"
 }
 
-fn undo_terms(hours: Int) -> Text {
+fn undo_terms(bank: Bank, service: Service, feature: Feature) -> Text {
+  if bank.books.team(service).is_frozen() { return "no undo in a freeze" }
+
+  hours = bank.crew(service).time_to_undo(feature, bank.books.now())
   if hours == 0 { "no undo" } else { "{hours.with_noun("hour", "hours")} to undo it" }
 }
 

@@ -108,6 +108,12 @@ pub fn Bank.known_faults(self, service: Service) -> List<Fault> {
   @crew(service).faults.filter(fault => fault.is_known(@books.now()))
 }
 
+// The known fault that a rollback would end.
+pub fn Bank.fault_to_roll_back(self, service: Service) -> read Fault? {
+  crew = @crew(service)
+  crew.faults[try crew.next_to_roll_back(@books.now())]
+}
+
 fn Bank.basis(self, service: Service) -> Basis {
   Basis(@books.team(service), @crew(service).plans(@books.now()))
 }
