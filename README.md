@@ -1,157 +1,183 @@
 # Spending the Failure Allowance
 
-A service health console for a simulated digital bank. Sign-ins, payments and card requests cross six teams' services, and each one that fails is charged to a team's allowance for the rolling month. A team that overspends is frozen, and the console works out when it may release again.
+This is a web page on which you run a simulated digital bank for one quarter of a year. It shows what it costs to hold software teams to a limit on their failures. Loose limits ship more features, and strict ones disappoint fewer customers.
 
-It's a web page with no server, written in Stet. Stet's pages are experimental, and this one has been tried only in Chromium.
+## Running it
+
+The page is written in Stet, and has no server. Run these commands in this folder.
 
     stet run --watch    # serves it at http://127.0.0.1:8080, and needs Node 22.15 or later
-    stet prove          # proves the claims
+    stet prove          # proves the claims, which are the rules as the code states them
     stet test           # runs the tests, a few of them in Chromium
     stet release        # writes the site to site/dist
 
-## What the owner has settled
+## How it works
 
-1. **The forecast counts known faults and hardening.** It repeats last week's traffic, failing at the team's usual rate.
-   - The usual rate is its failures divided by its requests, over its last 168 hours without a fault or outage of its own, however far back that reaches. A fault's first hour is left out too.
-   - Each known fault adds the rate that the pager gives it, in every hour until its fix is due. The forecast supposes no rollback, and counts no fault that hasn't come to light.
-   - Hardening counts whenever the forecast has the team frozen with no fault, just as the crew works. That includes later freezes, and a team that's free now. Work on a job pauses between freezes, and isn't lost.
-   - Each job counts from the hour in which the crew would release it, allowing for the work already done. It takes a fifth off the usual rate, down to 40 failures in a million, and never raises it.
-   - The date is the first hour in which the team would be free, sought until 30 days after the last fix is due. The card, the headline, the line under it and the chart show this one forecast, even during a fault.
-2. **A looser target lifts a freeze at once, but using it binds the lead.** When a feature goes out, in its slot, by hand or by an undo, and any of the last 168 hours passed under a stricter target, the team is bound. It can't be given a target stricter than the one that the feature went out under, until 168 hours after the last such hour ended.
-   - A target that's only tried and changed within an hour doesn't count as a stricter one. Repairs bind nothing. Loosening is always allowed, and a bound team freezes as any other does.
-   - The target picker says until when the team is bound, and why. A refused target changes nothing. Adopt changes the teams that it can, and names the rest.
-3. **A rollback takes off its feature's wear,** though the everyday rate never goes below 40 failures in a million. If the feature had lowered that rate, the gain stays, so a rollback never makes a service fail more. A fix leaves the wear.
-4. **A brief thaw is announced,** since the lead can use it with Release now.
-5. **A finished quarter isn't kept.** When the page opens on a save that can't be read, a notice says so, and that the first quarter has begun in its place. A first visit has no notice.
-6. **The pager prices each fault.**
-   - Waiting disappoints the fault's rate times the forecast's requests until its fix is due, rounded down.
-   - The team's time frozen is how many of the next 720 hours it would begin over its allowance, in its forecast. Every spell counts.
-   - The fault that can be rolled back also shows the time frozen in a forecast made without it.
-7. **Each team has a standing rule.** Every quarter begins with **Ask me**, which leaves each fault to the lead. **Wait for the fix** never rolls back. **Save frozen time** rolls back when that gives strictly less time frozen than waiting. **Always roll back** withdraws every feature that's known to be faulty.
-   - A rule acts when it's newly chosen, and as each hour ends, after the crews' work. It acts at no other time, and choosing the rule that a team already has does nothing.
-   - It takes the newest faulty feature, prices again after each rollback, and stops at the first that it leaves. It works for frozen and bound teams too, and Roll back works by hand under any rule.
-   - A rule does nothing that the lead couldn't, so it never acts on a fault that hasn't come to light.
-   - "Stop at faults" stops the clock only for an outage, or for a team on Ask me. The history lists every fault and each change of rule, and says which rollbacks a rule made.
-   - Rules are saved with the quarter, and can't be changed once it ends.
-8. **The copies follow her rules.** The seven with a single target take each team's rule from the moment that she chooses it, and each judges its own faults by its own target and forecast. "Left alone" takes no rule, and neither a rollback by hand nor an undo reaches a copy.
-9. **A feature can be put back for 24 hours after its first rollback,** whether the lead or a rule made that. Team forecast offers the team's latest rollback that hasn't been undone and whose offer hasn't run out, and says when it will.
-   - An offer runs out with the quarter, if that's sooner. For a free team, the pager says how long there would really be to undo a rollback, or that there would be no undo.
-   - An undo takes no time. The feature is in service again, and counts as shipped. Just the wear that came off returns, which is less than the feature's own if the rollback met the floor. A feature that lowered the everyday rate doesn't lower it twice. The queue is left as it is.
-   - Its fault returns at the same rate, as the team's newest, and the fix needs the hours that it still needed at the rollback. The fault is already known, so it's priced and forecast at once, isn't announced again and doesn't stop the clock.
-   - It can be rolled back again, which never extends its offer, and is final once that has run out. A standing rule next looks at it as the hour ends, or when a new rule is chosen.
-   - Putting a faulty feature back is no repair, so a frozen team's undo is refused. Its offer keeps running, even if the feature is lost by that. An undo binds a team as any feature does (rule 2).
-   - The history says that the team put the feature back. An undo that can't be carried out changes nothing, and the page says why. Undos are saved with the quarter.
+The bank has six **services**, such as Gateway and Ledger, and each is run by a team. A **journey** is one customer's sign-in, payment or card request. It makes a **request** of each service on its route, and if one fails, that customer is **disappointed**. Time moves an hour at a time, and journeys are counted in bulk.
 
-An older save replays under these rules, skipping any order that's now refused, so its figures may change. One from before the standing rules has every team on Ask me.
+Each team has a **target**, which is the share of its requests that should succeed. Its **allowance** is the number of failures that this permits in its **month**, which is always the last 30 days. A team that goes over is **frozen** until it's back within its allowance, when it **thaws** and is **free** again.
 
-## Using it
+Teams build **features**, which wait in a queue to be released. Each one changes its service's **everyday rate**, which is the share of requests that fail when nothing is wrong, and what it adds to that is its **wear**. Some also bring a **fault**, which fails many more requests, and is **known** once it has lasted an hour. A fault ends with the team's **fix**, or with a **rollback**, which withdraws the feature. An **undo** puts that feature back. An **outage** is a fault that you cause yourself, and it can't be rolled back.
 
-You're the reliability lead for one quarter. Press **Play**, or **?** for help and the shortcuts.
+A frozen team spends its time on **hardening**, which makes its service fail less. Fixes, rollbacks and hardening are the **repairs**, and they're all that a frozen team may release.
 
-- **The map** shows the latest hour's journeys. A failed one drops into the card of the team that pays for it.
-- **The pager** prices each fault, and stops the clock at those that no rule covers. The page then scrolls to bring it clear of the bars. Roll the feature back, and lose it unless you undo that, or wait for the fix. Each fault has its own line, and a team's newest faulty feature is rolled back first.
-- **Team forecast** has a team's burn rates, its month against its allowance, and when its failures will age out. Point at the chart, or use the arrow keys on it, to read any hour. Change the team's target or its standing rule there, give that rule to every team, undo its latest rollback, release a feature early, or cause an outage.
-- **Features or customers** plots your quarter against eight copies of the bank that keep other targets. Seven of them follow your rules.
-- **History** lists every release, undo, fault, freeze and change of rule.
+You're the reliability lead, and you give the teams **orders**. You can set a target, release a feature early, roll back, undo, or cause an outage. You can also give a team a **standing rule**, which decides about its faulty features for you. Eight **copies** of the bank play the same quarter, so that you can see what other targets would have done.
 
-The quarter is saved in the browser, and every tab shows the same one. A move in one tab stops the clock in the others. A browser has no lock on its storage, so if two tabs move within a few milliseconds, one of the moves may be lost.
+## A first fault
 
-## The rules, and what's proved
+Every first visit begins the same quarter. If you've played before, use a private window.
 
-These rules are proved for every input, in site/src/rules and site/src/world, except where a line says "Only tested". They share three gaps:
+1. Open the page. It's Mon 4 Jan, 09:00, and "Gateway is frozen until Fri 8 Jan, 12:00".
+2. Press **Play**. The clock stops on Tue 5 Jan, 16:00, with 10 features shipped. The **pager**, which is the strip under the clock, says "Ledger is failing about 1.5% of its requests since releasing “Early payday v2”. A fix is due in 4 hours."
+3. Read the prices beside that. Waiting for the fix disappoints 231 customers, and Ledger is frozen for "No time" either way. So you can keep the feature, or spare the customers.
+4. Press **Roll back**. The pager says "No faults at the moment.", and the features shipped drop to 9. You're offered an undo until Wed 6 Jan, 16:00.
+5. Press **+1 day**, and then **Features or customers**. The page compares you with the copy that waited, and says "you shipped 1 fewer feature and disappointed 203 fewer customers."
 
-- **The page isn't proved.** That it passes your orders on, and shows the right team's figures, dates and prices, is only tested.
-- **The rules are proved of one bank, yours or a copy.** Until the quarter ends, each order of yours that can be carried out is proved to be, on the team that it names. That the code which hands it to your bank does nothing else there, such as changing another team, is only tested.
-- **A proof says nothing about a step that panics,** as one would if a count overflowed. A few proofs also suppose that the traffic, the features, a failure rate, a forecast or a price can be worked out without one.
+## The screen
 
-The rules:
+Press **?** for help and the keyboard's shortcuts.
 
-1. **A failed journey is charged once, to the service where it first failed.**
-   - Every journey either completes or is charged to one service. A service is asked only for the journeys on its route that haven't failed yet, and is never charged for another's failure.
-   - Each hour's journeys are recorded once, with each service failing at its own rate.
-   - The teams' charges add up to the failures that customers had, in every hour and in the score.
-   - Only tested: the routes, and how faults and luck make up a service's rate.
-2. **Allowances come from request counts.**
-   - A team's month is the plain sum of its last 720 hours. Its allowance is the target's share of those requests, rounded down.
-   - More successes, or a looser target, never put a team over.
-   - No past hour or release is rewritten, and an order for one team changes no other.
-   - Only tested: that each target's share matches its label.
-3. **A team over its allowance can release only repairs.**
-   - A release is refused exactly when it's a feature or an undo, and the team is over. The hour that has just ended counts.
-   - No feature reaches a frozen team's service by any route, and the service gains no wear.
-   - A freeze never holds up a fix or a rollback.
-   - A rollback ends the newest fault that a feature is known to have caused, and no other. It takes off just that feature's wear, down to 40 failures in a million, and never makes the service fail more.
-   - A free team's waiting feature goes out when you release it. Features leave the queue in their planned order, and none rejoins it.
-   - Only tested: that a free team releases at its own time of day, that a frozen one hardens, and that a fix leaves the wear.
-4. **Using a looser target binds the team.**
-   - Say that a team spends an hour under one target, and then releases or puts back a feature under a looser one. Until 168 hours after its last such hour ended, it can't have a target stricter than the feature's.
-   - A new target is refused in just that case, and then changes nothing. So loosening is always allowed.
-5. **The forecast is exact for the future that it supposes,** which is described at the top of this page. The real future may differ.
-   - It names the first hour in which a freeze would end, or begin, up to 720 hours after the last fix.
-   - It counts just the faults that have come to light, and an hour of hardening for each hour that ends with the team frozen in that same forecast, and those faults fixed.
-   - A team's usual rate is the plain sum of its last 168 hours without a fault or outage of its own. An hour with one never changes that rate, even before the fault has come to light, and nor does an order.
-   - A frozen team always gets a date if that rate meets its target. No date is earlier than it would be with no failures at all.
-   - Only tested: that each team's forecast is made from its own usual rate, faults and hardening, and that a real crew's fixes and hardening come in the hours supposed, through any freezes. Whole forecasts are also compared with a plain model, which finds the hours with a fault from the history.
-6. **The prices are the forecast's.**
-   - A fault's customers are its rate times the forecast's requests until its fix, rounded down.
-   - A team's time frozen is how many of the next 720 hours its forecast has it over its allowance.
-   - A rollback is priced just when one can be made. The time frozen that's quoted for it is what the forecast gives just after it.
-7. **A standing rule does nothing that you couldn't.**
-   - The only order that it gives is Roll back, for its own team. It ends no outage and no fault that hasn't come to light, and changes no target.
-   - Ask me and Wait for the fix never roll back. Save frozen time does so only for strictly less time frozen, and Always roll back does for any known faulty feature. A rule goes on until it calls for no more.
-   - It acts only when it's newly chosen or an hour has passed, and not as the quarter ends.
-   - Only tested: that it does act at each of those moments, and that your quarter then matches one played by hand.
-8. **The copies get your rules and your outages, and none of your other orders.**
-   - Each keeps its own targets, and has the same features to build and as many customers in every hour.
-   - The seven with a single target always have your rules. "Left alone" has none, and never rolls anything back.
-   - Once your bank is the same as one of the seven, history and all, no hour, outage or change of rule parts them.
-   - Only tested: that the copies' outages begin and end with yours, and that adopting a target in the first hour makes you level with its copy, even if you tried other targets or rules first.
-9. **A feature counts as shipped just when it's in service, and an undo brings back only what was rolled back.**
-   - However often features are rolled back and put back, a team's features shipped are those in service now, less those in service as the quarter began.
-   - No feature is rolled back twice over, has two faults, or is still faulty once it's rolled back.
-   - A feature's offer runs out 24 hours after its first rollback, or with the quarter if that's sooner, and nothing ever moves that hour. The time to undo that's quoted before a rollback is just what's left of the offer after it.
-   - An undo works exactly when the team is free, and has a rollback that hasn't been undone and whose offer hasn't run out. One that's refused changes nothing for any team.
-   - It puts back the feature of the latest such rollback, with the wear that came off. The feature's own fault returns as the newest, already known, at the same rate and with as long to go.
-   - It takes no time, and changes no queue, no other team and no copy.
-   - Only tested: that the score adds up the teams' features, and that the fault isn't announced again or made to stop the clock.
+- **The map** shows the latest hour's journeys. A failed one drops into the card of the team that pays for it, and pressing a card picks that team.
+- **Team forecast** has that team's controls, and charts its failures against its allowance, a month back and a month ahead. Point at the chart, or use the arrow keys on it, to read any hour. A **burn rate** of 1× would spend the allowance in just a month.
+- **Features or customers** plots your quarter beside the copies. **Adopt** gives a copy's target to all of your teams.
+- **History** lists every release, undo, fault, freeze, thaw and change of target or rule.
 
-The rest is only tested:
+## The rules
 
-- The simulation that feeds the rules: how much traffic comes, what the features are, and how much faults and repairs change a service's failure rate.
-- The history. Under random orders, every freeze, thaw and feature in it is checked against a fresh sum of the hours. Under a lead who meddles every hour, it has to list each release and fault once, and each fault has to end once. Under one who changes rules, it has to say which rollbacks they made. Under one who keeps rolling back and undoing, each team's faults, offer and features shipped have to match a plain model's in every hour.
-- Which faults stop the clock, and that the pager is then clear of the bars, at widths from 390 to 1,920 pixels.
-- The burn rates and the days frozen.
-- Saving. A saved quarter replays exactly, and moves in two tabs play the quarter that one tab would. Older saves still open, and skip the orders that are now refused.
-- What the page shows. Page tests read back its figures, tables, lines, bars and points. They compare its thaw dates with a plain model for every team and target, and the pager's lines and prices with the faults and that model when several overlap. They also cover the picker's reason, what Adopt does and says, the offer of an undo, the time that's promised for it and its refusals, and the notice about an unreadable save.
-- That each label in "Features or customers" finds a place off the curve, the points, the axes' figures and the other labels.
+A rule that's proved holds for every input, apart from the gaps that the next section lists. One that's only tested has held for the inputs that the tests try.
 
-These are checked at run time, where a failure would be a bug and ends that event: counts don't overflow, indexes are in range, and each `require` and `where` that wasn't proved holds. A saved quarter is checked as it's read, and one that can't be read gives way to the first quarter, with a notice.
+### Charging
 
-## Where the brief was silent
+These are proved:
 
-- Time moves an hour at a time, and journeys are counted in bulk. A month is 30 days.
-- Spending the allowance exactly isn't being over it.
-- Every feature counts as risky. Fixes, rollbacks and hardening are the repairs. A frozen team hardens its service, which is why strict targets disappoint fewer customers.
-- A new target applies to the whole month at once, so loosening it can lift a freeze. The history records that.
-- Team-days frozen are the teams' frozen hours added up, and rounded up to whole days.
-- Each failed journey is one disappointed customer. A feature that's rolled back doesn't count as shipped, and only an undo brings it back.
-- The forecast carries fractions of a failure from hour to hour, but drops the one that's left when the last fix is due. Otherwise rounding could leave a team that just meets its target without a date.
-- A fault can put a thaw a few hours more than 30 days away, and the chart then runs on to it. A team that a month's hardening wouldn't thaw has no date yet.
-- A feature binds its team even if it's rolled back later. The picker names the latest feature that binds it.
-- The notice about an unreadable save stays until it's dismissed. It comes back on a reload, until a move replaces that save.
-- The pager gives each fault's average rate in the simulation, since one hour can be too quiet to measure it.
-- A team's time frozen is shown once, on the line of the fault that can be rolled back, or else on its first.
-- "Give it to every team" gives the rule of the team that's shown. A team that has it already is left as it is, so its rule doesn't act.
-- No rule acts as the quarter's last hour ends, since the lead can't press Roll back by then.
-- The copies of the bank get the same customers, the same features in the same order, and your outages.
+- Each hour's journeys are recorded once, with each service failing at its own rate.
+- A journey either completes, or is charged to the one service where it first failed. A service is asked only for the journeys on its route that haven't failed yet.
+- The teams' charges add up to the customers disappointed, in every hour and in the score.
+
+The routes are only tested, and so is how faults and luck make up a service's rate.
+
+### Allowances and freezes
+
+These are proved:
+
+- A team's month is the plain sum of its last 720 hours, including the one that has just ended. Its allowance is the target's share of those requests, rounded down, and spending it exactly isn't going over.
+- A new target applies to the whole month at once, so a looser one can lift a freeze. Neither that nor more successes can put a team over.
+- A release is refused exactly when it's a feature or an undo, and the team is frozen. No feature reaches a frozen team's service by any route, and the service gains no wear. A freeze never holds up a fix or a rollback.
+- A free team's waiting feature goes out when you release it. Features leave the queue in their planned order, and none rejoins it.
+- No past hour or release is rewritten, and an order for one team changes no other.
+
+It's only tested that each target's share matches its label, that a free team releases at its own time of day, and that a frozen one hardens.
+
+### Using a looser target
+
+These are proved:
+
+- A team is **bound** if it releases or puts back a feature when any of its last 168 hours passed under a stricter target. Until 168 hours after the last such hour ended, it can't have a target stricter than the feature's, even if the feature is rolled back.
+- Repairs bind nothing, and a target that's tried and changed within an hour doesn't count. A bound team freezes as any other does.
+- A new target is refused only if the team is bound against it, and then nothing changes. So you can always loosen one.
+
+What the page does about this is only tested. The target picker says until when a team is bound, and names the latest feature that binds it. Adopt changes the teams that it can, and names the rest.
+
+### Rolling back and undoing
+
+These are proved:
+
+- A rollback ends the newest fault that a feature is known to have caused, and no other. It takes off that feature's wear, down to an everyday rate of 40 failures in a million. If the feature had lowered the rate, the gain stays, so a rollback never makes a service fail more.
+- A feature's first rollback, by you or by a rule, starts an **offer** to undo it. That runs out after 24 hours, or with the quarter if that's sooner. Neither a freeze nor another rollback moves its end, and the time that's quoted before a rollback is just what's left after it.
+- An undo works exactly when the team is free, and has a rollback that hasn't been undone and whose offer hasn't run out. It takes back the latest such rollback. One that's refused changes nothing.
+- An undo takes no time, and leaves the queue alone. Just the wear that came off returns. The feature's fault returns as the team's newest, already known, at the same rate and with as long to go until its fix.
+- No feature is rolled back twice over, has two faults, or is still faulty once it's rolled back.
+- A team's features shipped are those in service now, less those in service as the quarter began.
+
+It's only tested that a fix leaves the wear, and that a fault that's put back isn't announced again and doesn't stop the clock. What the page says is only tested too. For a free team, the pager gives the time that there would be to undo, or says that there would be none. Team forecast shows the offer and when it runs out, and a refused undo says why.
+
+### The forecast
+
+The forecast names the first hour in which a team would thaw, or be frozen, up to 720 hours after its last fix. Even a brief thaw is announced, since you could release in it. It's proved to be exact for this future:
+
+- Last week's traffic repeats, and fails at the team's **usual rate**. That's its failures divided by its requests, over its last 168 hours without a fault or outage of its own, however far back they are. No order changes that rate, and nor does an hour with a fault, even one that isn't known yet.
+- Each known fault adds its own rate until its fix is due. There's no rollback, and no other fault.
+- The team does an hour of hardening whenever an hour ends with it frozen and its faults fixed, in this freeze or a later one. Work that's done is never lost. Each 72 hours of it take a fifth off the usual rate, down to 40 failures in a million, and never raise it.
+- Fractions of a failure are carried from hour to hour. The one that's left at the last fix is dropped, or it could cost a team that just meets its target its date.
+
+It's also proved that a frozen team gets a date if its usual rate meets its target, and that no date is earlier than it would be with no failures at all.
+
+It's only tested that each team's forecast is made from its own usual rate, faults and hardening, and that real fixes and hardening come in the hours supposed. Tests also compare whole forecasts with a plain model, and check that the card, the headline, the line under it and the chart all show the same one. The chart runs on to a thaw that's more than 30 days away, and a team that a month's hardening wouldn't thaw has "no date yet".
+
+### The pager's prices
+
+These are proved:
+
+- Waiting disappoints a fault's rate times the forecast's requests until its fix, rounded down.
+- A team's **time frozen** is how many of the next 720 hours its forecast has it begin over its allowance, in however many spells.
+- A rollback is priced just when one can be made, at the time frozen that the forecast gives just after it.
+
+The pager's lines are only tested. Each known fault has one, with its average rate in the simulation, since one hour can be too quiet to measure it. A team's time frozen is shown once, on the line of the fault that can be rolled back, or else on its first.
+
+### Standing rules
+
+These are proved:
+
+- **Ask me** and **Wait for the fix** never roll back. **Save frozen time** does so when that gives strictly less time frozen than waiting. **Always roll back** withdraws every feature that's known to be faulty.
+- A rule takes the newest faulty feature, prices again after each rollback, and stops at the first that it leaves. It works for frozen and bound teams too.
+- The only order that a rule gives is Roll back, for its own team, and you can give that by hand under any rule. So it ends no outage and no fault that isn't known.
+- A rule acts only when it's newly chosen or an hour ends, and not as the quarter ends. Choosing the rule that a team already has does nothing, and no rule can be changed after the quarter.
+
+These are only tested:
+
+- Every team begins on Ask me. "Give it to every team" gives them all the rule of the team that's picked.
+- A rule does act at each of those moments, after the hour's releases, and your quarter then matches one played by hand. The history says which rollbacks a rule made.
+- "Stop at faults" stops the clock only for an outage, or for a fault of a team on Ask me. The page then scrolls the pager clear of the bars, at widths from 390 to 1,920 pixels.
+
+### The copies
+
+These are proved:
+
+- Each copy has the same features to build as your bank, and as many customers in every hour. It gets your outages.
+- Seven copies each keep one target for every team. They always have your rules, and apply them by their own targets and forecasts.
+- The eighth, "Left alone", keeps the targets that the quarter opened with, takes no rule, and never rolls anything back.
+- None of your other orders reaches a copy.
+- Once your bank is the same as one of the seven, history and all, no hour, outage or change of rule parts them.
+
+It's only tested that the copies' outages begin and end with yours, and that adopting a target in the first hour makes you level with its copy, even if you tried other targets or rules first.
+
+### Saving
+
+These are only tested:
+
+- The quarter is saved in the browser, as its orders and the hour that it has reached, and replays exactly. A finished quarter isn't kept once you start another.
+- Every tab shows the same quarter, and a move in one stops the clock in the others.
+- A replay skips any order that's refused, so a save that was made under other rules may open with other figures.
+- If a save can't be read, the first quarter begins in its place, and a notice says so until it's dismissed. The notice comes back on a reload, until a move replaces that save. A first visit has none.
+
+## Gaps and limits
+
+The proofs have these gaps:
+
+- **The page isn't proved.** It's only tested that it passes your orders on, shows the right team's figures, dates and prices, and finds a clear place for each label in "Features or customers".
+- **The rules are proved of one bank, yours or a copy.** Until the quarter ends, each order of yours that can be carried out is proved to be, on the team that it names. It's only tested that the code which hands it to your bank does nothing else there, such as changing another team.
+- **A proof says nothing about a step that panics,** which means that a check fails as it runs. The page checks that counts don't overflow, that indexes are in range, and that each `require` and `where` that wasn't proved holds. A panic would be a bug, and ends just that event. A few proofs also suppose that the traffic, the features, a failure rate, a forecast or a price can be worked out without one.
+- **The simulation that feeds the rules is only tested.** That covers how much traffic comes, what the features are, and how much faults and repairs change a service's failure rate.
+- **The history, the burn rates and the rest of the score are only tested.** The score adds up the teams' features, and their frozen hours, which it rounds up to whole team-days.
+
+The program has these limits:
+
+- The real future can differ from the forecast's.
+- A browser has no lock on its storage, so if two tabs move within a few milliseconds, one of the moves may be lost.
+- Stet's pages are experimental, and this one has been tried only in Chromium.
 
 ## The code
 
-| In site/src | |
+| In site/src | What it has |
 |-|-|
-| rules/ | Allowances, charging, the release gate, the bond, the forecast and the prices, with their claims |
-| world/ | The simulated bank, which is decided by a seed and the lead's orders, with its claims |
+| rules/ | Allowances, charging, freezes, bound teams, the forecast and the prices, with their claims |
+| world/ | The simulated bank and its copies, which are decided by a random seed and your orders, with their claims |
 | session.stet | The page's state, its clock and its saving |
 | views/ | What's drawn, with a style sheet beside each view |
+| helpers.tests | The steps that the page tests share |
+| first_quarter.tests | The quarter that most tests play, with a name for each fault that they use |
+| plain_forecast.tests | A slow, plain model of the forecast |
 
-It uses Stet's look, data tables, tabs, dialogs, menus, toasts, tooltips, shortcuts and icons. The map and the charts are SVG drawn by hand, since there's no part for charts. They fit their width, so extra/zoomable and extra/panes were left out, and widgets/range_slider was too, since a target is one choice from seven. A rule is chosen by buttons and not from a select, since it acts at once, and arrowing through a list would try each one.
+A module's tests are in the .tests file beside it. Each spec function and plain model is kept apart from the code that it checks, however alike they look, so that one slip can't change both.
+
+The page uses Stet's look, data tables, tabs, dialogs, menus, toasts, tooltips, shortcuts and icons. The map and the charts are SVG drawn by hand, since Stet has no part for charts. They fit their width, so extra/zoomable and extra/panes were left out, and widgets/range_slider was too, since a target is one choice from seven. A rule is chosen by buttons and not from a select, since it acts at once, and arrowing through a list would try each one.

@@ -9,6 +9,29 @@ import ./world/quarter { Diary }
 
 with test_tabs
 
+test "README.md's first fault goes as it says" {
+  tab = open_console()
+  expect text_of(tab, ".now, .headline")
+    == "Mon 4 Jan, 09:00 | Gateway is frozen until Fri 8 Jan, 12:00"
+
+  tab.click("Play")
+  wait(6s)
+  expect text_of(tab, ".now, .shipped") == "Tue 5 Jan, 16:00 | 10"
+  expect text_of(tab, ".incident span").starts_with(
+    "Ledger is failing about 1.5% of its requests since releasing “Early payday v2”. A fix is due in 4 hours."
+  )
+  expect text_of(tab, ".prices dd") == "231 customers | No time | No time"
+
+  tab.click("Roll back Early payday v2")
+  expect tab.is_visible("No faults at the moment.") and text_of(tab, ".shipped") == "9"
+  expect text_of(tab, ".undo-offer p").ends_with("runs out on Wed 6 Jan, 16:00.")
+
+  tab.click("+1 day")
+  tab.click("Features or customers")
+  expect text_of(tab, ".trade-off .verdict")
+    .ends_with("you shipped 1 fewer feature and disappointed 203 fewer customers.")
+}
+
 test "the clock moves only while it's playing, at the chosen speed" {
   tab = open_console()
   wait(2s)

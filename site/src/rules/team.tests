@@ -93,7 +93,7 @@ test "an undo waits for a thaw, and binds as a new feature does" {
 
 data Step { target: Target, kind: Kind?, hours_after: u8 }
 
-// This keeps every bond as the ticket words it, where the team works out just one.
+// This keeps every bond as README.md words it, where the team works out just one.
 test "the targets that are refused are those of a plain model" (steps: [Step; 12]) {
   var team = Team(:t99_9), hours = List<Int>(), target = Int(Target.t99_9)
   var bonds = List<(Int, Int)>()
